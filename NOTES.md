@@ -1,0 +1,17 @@
+# Notes
+
+## Open questions about the spec
+- Has land "changed hands between two dates" if it was lost and won back in between? We say no:
+  only the two dates' maps are compared. The timeline shows what happened in between.
+- Is it a change of hands when land becomes disputed or unclaimed, or when a dispute gains or loses
+  a claimant? We say yes. Each change names both sides, so an exhibit can leave those out.
+- What does a year before the first map show? We refuse it, since there's no earlier map to use.
+
+## Rules that must always hold
+1. Every map that I supplied comes back cell for cell, through any window.
+2. A year between maps shows the latest earlier map, and never a later one.
+3. A spot's timeline agrees with the maps, and has no overlaps, gaps or repeated neighbors.
+4. Land that I marked as disputed is never shown as one claimant's.
+5. The changes between two dates cover each cell whose holder differs, once, and no other cell.
+6. The index grows only with what changed. Land that stays as it was costs nothing more.
+7. A map that's refused leaves no trace.
