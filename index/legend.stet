@@ -1,0 +1,60 @@
+// Who can hold land, and the short labels that stand for them in a grid.
+
+// A dispute is a holder in its own right, with a label of its own. The tree only ever stores and
+// compares labels, so it has no way to choose among the claimants.
+pub type Holder = unclaimed | state(Text) | disputed(List<Text>)
+
+pub Holder is Shown {
+  fn text(self) -> Text {
+    match self {
+      :unclaimed => "unclaimed"
+      :state(name) => name
+      :disputed([]) => "disputed"
+      :disputed(claimants) => "disputed ({claimants.join(", ")})"
+    }
+  }
+}
+
+// Labels count up from 0, so Int(label) can index a palette.
+pub type Label = distinct u16
+
+// No holder has two labels, so cells whose labels differ really are in different hands.
+pub type Legend { pub readonly holders: List<Holder>, labels: Map<Holder, Label> }
+  claim every holder, label in @labels { @holders.get(Int(label)) == holder }
+  claim every at, holder in @holders { @labels.get(holder) is some(label) and Int(label) == at }
+
+pub fn Legend.new() -> Legend { Legend { holders: [], labels: Map() } }
+
+// Returns the holder's label, which is added if it's new, or none if the labels have run out.
+pub fn Legend.label(edit self, holder: Holder) -> Label? {
+  claim if result is some(label) { is_same_holder(@holders[Int(label)], holder) }
+  claim if result is none { @holders.size >= 65_536 and @holders == old @holders }
+  claim @holders.starts_with(old @holders)
+
+  // Disputed land never gets the label of a state, even if only one claimant is named.
+  claim if holder is :disputed(_) and result is some(label) { @holders[Int(label)] is :disputed(_) }
+
+  key = normalized(holder)
+  if @labels.get(key) is some(known) { return known }
+  label = Label(try u16.of(@holders.size))
+  @labels[key] = label
+  @holders.push(key)
+  label
+}
+
+fn normalized(holder: Holder) -> Holder {
+  claim is_same_holder(result, holder)
+
+  :disputed(claimants) = holder else return holder
+  var names = claimants.sorted()
+  names.dedup()
+  :disputed(names)
+}
+
+spec fn is_same_holder(a: Holder, b: Holder) -> Bool {
+  if a is :disputed(ours) and b is :disputed(theirs) {
+    (every name in ours { theirs.has(name) }) and every name in theirs { ours.has(name) }
+  } else {
+    a == b
+  }
+}
