@@ -2,6 +2,7 @@
 
 pub module
 
+import ./index/geometry
 import ./index/legend
 
 // Who has a piece of land: nobody, one state, or claimants who dispute it.
@@ -9,3 +10,6 @@ pub type Holder = legend.Holder
 
 // The 16-bit number that stands for a Holder in a grid.
 pub type Label = legend.Label
+
+// A rectangle of cells, whose x and y count from the map's top left corner.
+pub type Rect = geometry.Rect
