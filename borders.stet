@@ -4,6 +4,7 @@ pub module
 
 import ./index/geometry
 import ./index/legend
+import ./index/timeline
 
 // Who has a piece of land: nobody, one state, or claimants who dispute it.
 pub type Holder = legend.Holder
@@ -13,3 +14,9 @@ pub type Label = legend.Label
 
 // A rectangle of cells, whose x and y count from the map's top left corner.
 pub type Rect = geometry.Rect
+
+// Only the order of years matters. They may be negative, or finer dates such as 1648_10_24.
+pub type Year = timeline.Year
+
+// An entry of a timeline: a `label`, from the year `start` until just before `end`, if it ended.
+pub type Span = timeline.Span

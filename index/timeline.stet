@@ -1,0 +1,49 @@
+// Turns what's recorded about one cell into its timeline.
+
+import ./legend { Label }
+
+pub type Year = i32
+
+// Says that a cell had this label on that year's map.
+pub data Mark { year: Year, label: Label }
+
+// A span includes the year `start` and leaves out `end`. The last span has no end.
+pub data Span { label: Label, start: Year, end: Year? }
+
+// A mark that repeats the label before it only continues that span.
+pub fn spans_of(marks: [Mark]) -> List<Span> {
+  require every i in 1..marks.size { marks[i - 1].year < marks[i].year }
+  claim is_timeline(result)
+  claim result.first()?.start == marks.first()?.year
+
+  var spans = List<Span>()
+  for mark in marks {
+    if edit spans.last() is some(current) {
+      if current.label == mark.label { continue }
+      current.end = mark.year
+    }
+
+    spans.push(Span { label: mark.label, start: mark.year, end: none })
+  }
+
+  spans
+}
+
+// Each span lasts at least a year, ends just as the next one starts, and has a different label.
+pub spec fn is_timeline(spans: [Span]) -> Bool {
+  (spans.size == 0 or spans[spans.size - 1].end is none) and every i in 1..spans.size {
+    spans[i - 1].start < spans[i].start
+      and spans[i - 1].end == spans[i].start
+      and spans[i - 1].label != spans[i].label
+  }
+}
+
+spec fn Span.covers(self, year: Year) -> Bool {
+  @start <= year and if @end is some(end) { year < end } else { true }
+}
+
+// A visitor is never told of two holders in one year, however far apart their spans are listed.
+pub proof fn no_year_has_two_spans(spans: [Span], earlier: Size, later: Size, year: Year) {
+  require is_timeline(spans), earlier < later < spans.size
+  claim not (spans[earlier].covers(year) and spans[later].covers(year))
+}
