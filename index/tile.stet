@@ -1,0 +1,49 @@
+// The quadtree's leaves. A tile has 8 by 8 cells, so a set of them is one machine word.
+
+import masks
+import ./geometry { Rect, tile_side }
+import ./legend { Label }
+
+// A set of a tile's cells, in which bit 8 * y + x stands for the cell at (x, y).
+pub type Cells = u64
+
+pub const all_cells: Cells = u64.max_value()
+
+pub data Tile { labels: [Label; 64] }
+
+// Copies the square `place` out of a grid. Where it overhangs the grid, it repeats the cells at the
+// edge, so that the overhang has no label, and no change, that the real cells don't have.
+pub inline fn Tile.load(place: Rect, grid: [Label], bounds: Rect) -> Tile {
+  var labels = [Label(0); 64]
+  width = min(tile_side, bounds.width - place.x)
+  for y in 0..tile_side {
+    start = min(place.y + y, bounds.height - 1) * bounds.width + place.x
+    row = grid[start..start + width]
+    if row.size == tile_side {
+      for x in 0..tile_side { labels[y * tile_side + x] = row[x] }
+    } else {
+      for x in 0..tile_side { labels[y * tile_side + x] = row[min(x, width - 1)] }
+    }
+  }
+
+  Tile { labels }
+}
+
+pub inline fn Tile.cells_with(self, label: Label) -> Cells {
+  masks.bitmask_x64(at => @labels[at] == label)
+}
+
+pub inline fn Tile.cells_unlike(self, other: Tile) -> Cells {
+  masks.bitmask_x64(at => @labels[at] != other.labels[at])
+}
+
+pub inline fn Tile.first_label(self, among: Cells) -> Label {
+  require among != 0
+
+  @labels[among.trailing_zeros()]
+}
+
+// Returns the label that every cell has, if there is one.
+pub inline fn Tile.sole_label(self) -> Label? {
+  if @cells_with(@labels[0]) == all_cells { @labels[0] } else { none }
+}
