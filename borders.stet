@@ -2,9 +2,19 @@
 
 pub module
 
+import ./index/atlas
+import ./index/builder
 import ./index/geometry
 import ./index/legend
 import ./index/timeline
+
+// Takes labeled grids, oldest first, and builds an Atlas of them.
+pub type Builder = builder.Builder
+pub type BuildError = builder.BuildError
+
+// All the maps in one quadtree. Asking it a question never changes it.
+pub type Atlas = atlas.Atlas
+pub type QueryError = atlas.QueryError
 
 // Who has a piece of land: nobody, one state, or claimants who dispute it.
 pub type Holder = legend.Holder

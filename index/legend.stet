@@ -25,6 +25,8 @@ pub type Legend { pub readonly holders: List<Holder>, labels: Map<Holder, Label>
 
 pub fn Legend.new() -> Legend { Legend { holders: [], labels: Map() } }
 
+pub fn Legend.has(self, label: Label) -> Bool { Int(label) < @holders.size }
+
 // Returns the holder's label, which is added if it's new, or none if the labels have run out.
 pub fn Legend.label(edit self, holder: Holder) -> Label? {
   claim if result is some(label) { is_same_holder(@holders[Int(label)], holder) }

@@ -1,0 +1,58 @@
+// The finished index, and the questions that an exhibit asks of it.
+
+import ./geometry { Rect, Square }
+import ./legend { Holder, Label }
+import ./spot
+import ./timeline { Year }
+import ./tree { Tree }
+
+pub type QueryError = before_first_map(Year) | outside_map
+
+pub QueryError is Shown {
+  fn text(self) -> Text {
+    match self {
+      :before_first_map(first) => "there is no map before {first}"
+      :outside_map => "that place isn't within the map"
+    }
+  }
+}
+
+pub type Atlas {
+  // The whole map, as a window.
+  pub readonly bounds: Rect,
+
+  // The years of the supplied maps, in order.
+  pub readonly years: List<Year>,
+
+  // Each label's holder, at Int(label).
+  pub readonly holders: List<Holder>,
+
+  root: Square,
+  tree: Tree,
+} where years.size > 0
+
+pub fn assemble(bounds: Rect, years: [Year], holders: [Holder], take packed: Tree) -> Atlas {
+  Atlas { bounds, years, holders, root: Square.root(bounds.width, bounds.height), tree: packed }
+}
+
+// Returns who a label stands for. The label has to be one of this atlas's.
+pub fn Atlas.holder(self, label: Label) -> read Holder {
+  require Int(label) < @holders.size
+
+  @holders[Int(label)]
+}
+
+// Returns a cell's label on the latest map that's no later than `year`.
+pub fn Atlas.label_at(self, year: Year, x: Int, y: Int) -> Label fails QueryError {
+  @check_year(year)
+  @check_place(Rect { x, y, width: 1, height: 1 })
+  spot.label_at(@tree, @root, year, x, y)
+}
+
+fn Atlas.check_year(self, year: Year) fails QueryError {
+  if year < @years[0] { fail :before_first_map(@years[0]) }
+}
+
+fn Atlas.check_place(self, place: Rect) fails QueryError {
+  if not @bounds.contains(place) { fail :outside_map }
+}

@@ -1,0 +1,41 @@
+import borders { Builder, Label }
+
+test "a size that no map can have is refused" {
+  (width, height) = each((0, 5), (5, 0), (-2, -2), (Int.max_value(), Int.max_value()))
+  expect Builder.new(width, height) fails :bad_size
+}
+
+expect Builder.new(2, 2).build() fails :no_maps
+
+test "a map that's refused leaves no trace" {
+  var builder = Builder.new(2, 2)
+  (avar, bren) = (builder.label(:state("Avar")), builder.label(:state("Bren")))
+  builder.add(1000, [avar, avar, avar, bren])
+
+  expect builder.add(1000, [bren; 4]) fails :out_of_order(1000)
+  expect builder.add(999, [bren; 4]) fails :out_of_order(1000)
+  expect builder.add(1200, [bren; 3]) fails :wrong_cell_count(4)
+  expect builder.add(1200, [bren; 5]) fails :wrong_cell_count(4)
+  expect builder.add(1200, [bren, bren, Label(2), avar]) fails :unknown_label(0, 1)
+
+  builder.add(1100, [bren, avar, avar, bren])
+  atlas = builder.build()
+  expect atlas.years == [1000, 1100]
+  expect atlas.label_at(1000, 0, 0) == avar and atlas.label_at(1200, 0, 0) == bren
+  expect atlas.label_at(1200, 1, 0) == avar and atlas.label_at(1200, 1, 1) == bren
+}
+
+test "even label 0 has to stand for a holder" {
+  var builder = Builder.new(1, 1)
+  expect builder.add(1000, [Label(0)]) fails :unknown_label(0, 0)
+}
+
+test "a builder can go on after an atlas is built, and that atlas stays as it was" {
+  var builder = Builder.new(1, 1)
+  avar = builder.label(:state("Avar"))
+  builder.add(1000, [avar])
+  early = builder.build()
+  bren = builder.label(:state("Bren"))
+  builder.add(1100, [bren])
+  expect early.label_at(1100, 0, 0) == avar and builder.build().label_at(1100, 0, 0) == bren
+}

@@ -1,0 +1,97 @@
+// The plain version, written from the spec: it keeps every map whole. This file also makes up
+// histories to compare it with the index on.
+
+import borders { Atlas, Builder, Holder, Label, Rect, Year }
+import random { Rng }
+
+pub data Model { width: Int, height: Int, maps: List<(Year, List<Label>)> }
+
+// Label n stands for the holder at n.
+pub const holders: List<Holder> = [
+  :state("Avar"),
+  :state("Bren"),
+  :disputed(["Avar", "Bren"]),
+  :disputed(["Avar"]),
+  :unclaimed,
+]
+
+pub fn Model.label_at(self, year: Year, x: Int, y: Int) -> Label {
+  latest = @maps.last_where(map => map.0 <= year) else panic("there's no map yet")
+  latest.1[y * @width + x]
+}
+
+pub fn Model.atlas(self) -> Atlas {
+  var builder = Builder.new(@width, @height)
+  for holder in holders { _ = builder.label(holder) }
+  for map in @maps { builder.add(map.0, map.1) }
+  builder.build()
+}
+
+// Every year from the first map's until just after the last one's.
+pub fn Model.all_years(self) -> List<Year> {
+  first = Int(@maps[0].0)
+  List.filled_by(@maps[@maps.size - 1].0 - first + 2, at => Year(first + at))
+}
+
+// Sides on and beside the edges of tiles and of larger squares.
+const sides = [1, 2, 7, 8, 9, 16, 17, 24, 32, 33, 41, 70]
+
+pub fn random_model(edit rng: Rng) -> Model {
+  var model = Model {
+    width: sides[rng.below(sides.size)],
+    height: sides[rng.below(sides.size)],
+    maps: [],
+  }
+
+  var grid = List.filled(model.width * model.height, random_label(edit rng))
+  var year = rng.below(20) - 15
+  for _ in 0..1 + rng.below(12) {
+    for _ in 0..rng.below(4) { model.redraw_part(edit grid, edit rng) }
+    model.maps.push((Year(year), grid))
+    year += 1 + rng.below(3)
+  }
+
+  model
+}
+
+// Conquers a part, scatters labels over it, or restores it from an earlier map.
+fn Model.redraw_part(self, edit grid: List<Label>, edit rng: Rng) {
+  place = if rng.chance(0.5) { @random_window(edit rng) } else { @random_square(edit rng) }
+  (kind, conqueror) = (rng.below(5), random_label(edit rng))
+  earlier = @maps.get(rng.below(@maps.size + 1))
+  for y in place.y..min(place.y + place.height, @height) {
+    for x in place.x..min(place.x + place.width, @width) {
+      at = y * @width + x
+      grid[at] = if kind == 0 {
+        random_label(edit rng)
+      } else if kind == 1 and earlier is some(map) {
+        map.1[at]
+      } else {
+        conqueror
+      }
+    }
+  }
+}
+
+fn random_label(edit rng: Rng) -> Label { Label(u16(rng.below(holders.size))) }
+
+// One that lines up with the quadtree, so that squares are often merged and divided again.
+fn Model.random_square(self, edit rng: Rng) -> Rect {
+  side = 1 << rng.below(8)
+  (x, y) = (rng.below(@width), rng.below(@height))
+  Rect { x: x - x % side, y: y - y % side, width: side, height: side }
+}
+
+pub fn Model.random_window(self, edit rng: Rng) -> Rect {
+  (x, y) = (rng.below(@width), rng.below(@height))
+  Rect { x, y, width: 1 + rng.below(@width - x), height: 1 + rng.below(@height - y) }
+}
+
+// Calls `check` with several histories, since one seed's may be a dull one.
+pub fn each_history<E>(seed: u64, check: fn(Model, Atlas, edit Rng) fails E) {
+  var rng = random.new(seed)
+  for _ in 0..3 {
+    model = random_model(edit rng)
+    check(model, model.atlas(), edit rng)
+  }
+}
