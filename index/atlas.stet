@@ -1,18 +1,20 @@
 // The finished index, and the questions that an exhibit asks of it.
 
+import ./drawing
 import ./geometry { Rect, Square }
 import ./legend { Holder, Label }
 import ./spot
 import ./timeline { Year }
 import ./tree { Tree }
 
-pub type QueryError = before_first_map(Year) | outside_map
+pub type QueryError = before_first_map(Year) | outside_map | wrong_cell_count(Int)
 
 pub QueryError is Shown {
   fn text(self) -> Text {
     match self {
       :before_first_map(first) => "there is no map before {first}"
       :outside_map => "that place isn't within the map"
+      :wrong_cell_count(expected) => "the window's buffer must have {expected} cells"
     }
   }
 }
@@ -47,6 +49,25 @@ pub fn Atlas.label_at(self, year: Year, x: Int, y: Int) -> Label fails QueryErro
   @check_year(year)
   @check_place(Rect { x, y, width: 1, height: 1 })
   spot.label_at(@tree, @root, year, x, y)
+}
+
+// Returns a window's cells, row by row, from the latest map that's no later than `year`. The window
+// has to be within the map, and `bounds.overlap(place)` gives the part of one that is.
+pub fn Atlas.window(self, year: Year, place: Rect) -> List<Label> fails QueryError {
+  @check_year(year)
+  @check_place(place)
+  var cells = List.filled(place.width * place.height, Label(0))
+  @draw(year, place, edit cells)
+  cells
+}
+
+// Like `window`, but writes into the caller's buffer, so that a frame allocates nothing.
+pub fn Atlas.draw(self, year: Year, place: Rect, edit cells: [Label]) fails QueryError {
+  @check_year(year)
+  @check_place(place)
+  area = place.width * place.height
+  if cells.size != area { fail :wrong_cell_count(area) }
+  drawing.draw(@tree, @root, @tree.root_view(year), place, edit cells)
 }
 
 fn Atlas.check_year(self, year: Year) fails QueryError {

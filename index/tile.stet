@@ -47,3 +47,28 @@ pub inline fn Tile.first_label(self, among: Cells) -> Label {
 pub inline fn Tile.sole_label(self) -> Label? {
   if @cells_with(@labels[0]) == all_cells { @labels[0] } else { none }
 }
+
+pub inline fn Tile.paint(edit self, cells: Cells, label: Label) {
+  for at in 0..64 {
+    @labels[at] = if ((cells >> at) & 1) != 0 { label } else { @labels[at] }
+  }
+}
+
+// Copies the tile, which is at `place`, into the cells of a window, as far as it shows there.
+pub inline fn Tile.store(self, place: Rect, edit out: [Label], window: Rect) {
+  visible = window.overlap(place) else return
+  corner = (visible.y - window.y) * window.width + visible.x - window.x
+  if visible == place {
+    // Most tiles are whole, and with fixed sizes each row is one instruction.
+    for y in 0..tile_side {
+      edit row = out[corner + y * window.width..][..tile_side]
+      for x in 0..tile_side { row[x] = @labels[y * tile_side + x] }
+    }
+  } else {
+    skipped = (visible.y - place.y) * tile_side + visible.x - place.x
+    for y in 0..visible.height {
+      edit row = out[corner + y * window.width..][..visible.width]
+      row.copy_from(@labels[skipped + y * tile_side..][..visible.width])
+    }
+  }
+}

@@ -7,7 +7,7 @@
 
 import ./geometry { Quadrant }
 import ./legend { Label }
-import ./tile { Cells }
+import ./tile { Cells, Tile, all_cells }
 import ./timeline { Year }
 
 // Applies from `year` until the square's next entry, or until a larger square is painted over it.
@@ -70,4 +70,19 @@ pub inline fn Tree.patches_over(self, parent: View, quadrant: Quadrant) -> [Patc
   history = @patches[node.start..node.end]
   past = history[..history.partition_point(patch => patch.year <= parent.year)]
   past[past.partition_point(patch => patch.year < parent.entry.since)..]
+}
+
+// Returns what a tile looks like with these patches over `ground`. It starts from the newest, so
+// that it can stop once the rest are hidden.
+pub inline fn patched_tile(ground: Label, patches: [Patch]) -> Tile {
+  var painted = Tile { labels: [ground; 64] }, unpainted = all_cells
+  for patch in reverse patches {
+    showing = patch.cells & unpainted
+    if showing == 0 { continue }
+    painted.paint(showing, patch.label)
+    unpainted ^= showing
+    if unpainted == 0 { break }
+  }
+
+  painted
 }

@@ -20,6 +20,15 @@ pub fn Model.label_at(self, year: Year, x: Int, y: Int) -> Label {
   latest.1[y * @width + x]
 }
 
+pub fn Model.window(self, year: Year, place: Rect) -> List<Label> {
+  var cells = List<Label>()
+  for y in place.y..place.y + place.height {
+    for x in place.x..place.x + place.width { cells.push(@label_at(year, x, y)) }
+  }
+
+  cells
+}
+
 pub fn Model.atlas(self) -> Atlas {
   var builder = Builder.new(@width, @height)
   for holder in holders { _ = builder.label(holder) }
