@@ -4,7 +4,7 @@ import ./drawing
 import ./geometry { Rect, Square }
 import ./legend { Holder, Label }
 import ./spot
-import ./timeline { Year }
+import ./timeline { Span, Year, is_timeline, spans_of }
 import ./tree { Tree }
 
 pub type QueryError = before_first_map(Year) | outside_map | wrong_cell_count(Int)
@@ -68,6 +68,15 @@ pub fn Atlas.draw(self, year: Year, place: Rect, edit cells: [Label]) fails Quer
   area = place.width * place.height
   if cells.size != area { fail :wrong_cell_count(area) }
   drawing.draw(@tree, @root, @tree.root_view(year), place, edit cells)
+}
+
+// Returns everyone who has held a cell, in order, from the first map on.
+pub fn Atlas.timeline(self, x: Int, y: Int) -> List<Span> fails QueryError {
+  claim succeeds == @bounds.covers(x, y)
+  claim if succeeds { is_timeline(result) and result.first()?.start == @years[0] }
+
+  @check_place(Rect { x, y, width: 1, height: 1 })
+  spans_of(spot.marks_at(@tree, @root, @years[0], x, y))
 }
 
 fn Atlas.check_year(self, year: Year) fails QueryError {

@@ -24,7 +24,7 @@ pub fn Rect.contains(self, other: Rect) -> Bool {
     and @y <= other.y <= end_of(other.y, other.height) <= end_of(@y, @height)
 }
 
-spec fn Rect.covers(self, x: Int, y: Int) -> Bool {
+pub spec fn Rect.covers(self, x: Int, y: Int) -> Bool {
   @x <= x < @x + @width and @y <= y < @y + @height
 }
 

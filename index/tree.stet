@@ -47,26 +47,31 @@ pub data Node { start: u32 = 0, end: u32 = 0, first_child: u32 = 0 }
 // The first node is the root.
 pub data Tree { nodes: List<Node>, entries: List<Entry>, patches: List<Patch> }
 
+// Below a square that was never divided, the nodes have no history.
+pub fn Tree.child(self, parent: Node, quadrant: Quadrant) -> Node {
+  if parent.first_child == 0 { Node {} } else { @nodes[Int(parent.first_child) + quadrant] }
+}
+
 // A square above the tiles, as it was in one year.
-pub type View { year: Year, first_child: u32, pub readonly entry: Entry }
+pub type View { year: Year, node: Node, pub readonly entry: Entry }
 
 pub fn Tree.root_view(self, year: Year) -> View { @view(@nodes[0], year, backdrop) }
 
 pub inline fn Tree.child_view(self, parent: View, quadrant: Quadrant) -> View {
   if not parent.entry.is_divided { return parent }
-  @view(@nodes[Int(parent.first_child) + quadrant], parent.year, parent.entry)
+  @view(@child(parent.node, quadrant), parent.year, parent.entry)
 }
 
 inline fn Tree.view(self, node: Node, year: Year, above: Entry) -> View {
   history = @entries[node.start..node.end]
   past = history[..history.partition_point(entry => entry.year <= year)]
-  View { year, first_child: node.first_child, entry: applying_entry(past, above) }
+  View { year, node, entry: applying_entry(past, above) }
 }
 
 // Returns the patches that one of a square's four tiles has on top of that square's label.
 pub inline fn Tree.patches_over(self, parent: View, quadrant: Quadrant) -> [Patch] {
   if not parent.entry.is_divided { return [] }
-  node = @nodes[Int(parent.first_child) + quadrant]
+  node = @child(parent.node, quadrant)
   history = @patches[node.start..node.end]
   past = history[..history.partition_point(patch => patch.year <= parent.year)]
   past[past.partition_point(patch => patch.year < parent.entry.since)..]
