@@ -4,6 +4,7 @@ pub module
 
 import ./index/atlas
 import ./index/builder
+import ./index/changes
 import ./index/geometry
 import ./index/legend
 import ./index/timeline
@@ -30,3 +31,7 @@ pub type Year = timeline.Year
 
 // An entry of a timeline: a `label`, from the year `start` until just before `end`, if it ended.
 pub type Span = timeline.Span
+
+// The `land` that passed from the label `before` to `after`, as rectangles that don't overlap, and
+// its `area` in cells.
+pub type Transfer = changes.Transfer

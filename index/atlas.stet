@@ -1,5 +1,6 @@
 // The finished index, and the questions that an exhibit asks of it.
 
+import ./changes { Transfer }
 import ./drawing
 import ./geometry { Rect, Square }
 import ./legend { Holder, Label }
@@ -77,6 +78,14 @@ pub fn Atlas.timeline(self, x: Int, y: Int) -> List<Span> fails QueryError {
 
   @check_place(Rect { x, y, width: 1, height: 1 })
   spans_of(spot.marks_at(@tree, @root, @years[0], x, y))
+}
+
+// Returns the land in a window whose holder in `end` isn't the one that it had in `start`. There's
+// one Transfer for each pair of holders, with the largest first. Either year may be the earlier.
+pub fn Atlas.changes(self, start: Year, end: Year, place: Rect) -> List<Transfer> fails QueryError {
+  @check_year(min(start, end))
+  @check_place(place)
+  changes.between(@tree, @root, start, end, place)
 }
 
 fn Atlas.check_year(self, year: Year) fails QueryError {

@@ -72,3 +72,30 @@ pub inline fn Tile.store(self, place: Rect, edit out: [Label], window: Rect) {
     }
   }
 }
+
+// Returns the cells of a rectangle that's measured from a tile's corner.
+pub inline fn cells_in(block: Rect) -> Cells {
+  require 0 <= block.x < 8, 1 <= block.width <= 8 - block.x
+  require 0 <= block.y < 8, 1 <= block.height <= 8 - block.y
+
+  one_row = (u64(0xff) >> (8 - block.width)) << block.x
+  one_column = (u64(0x0101_0101_0101_0101) >> (64 - 8 * block.height)) << (8 * block.y)
+  one_row * one_column
+}
+
+// Returns a rectangle of cells that starts at the first one, and goes as far right, and then as far
+// down, as the set allows.
+pub inline fn first_block(cells: Cells) -> Rect {
+  require cells != 0
+
+  first = cells.trailing_zeros()
+  (x, y) = (first % tile_side, first / tile_side)
+  width = min((~(cells >> first)).trailing_zeros(), tile_side - x)
+  run = (u64(1) << width) - 1
+  var height = 1
+  while y + height < tile_side and ((cells >> (first + tile_side * height)) & run) == run {
+    height += 1
+  }
+
+  Rect { x, y, width, height }
+}
