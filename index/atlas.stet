@@ -88,6 +88,9 @@ pub fn Atlas.changes(self, start: Year, end: Year, place: Rect) -> List<Transfer
   changes.between(@tree, @root, start, end, place)
 }
 
+// Counts the dated records in the tree, which its memory is in proportion to.
+pub fn Atlas.entry_count(self) -> Int { @tree.entries.size + @tree.patches.size }
+
 fn Atlas.check_year(self, year: Year) fails QueryError {
   if year < @years[0] { fail :before_first_map(@years[0]) }
 }
