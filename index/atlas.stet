@@ -77,6 +77,8 @@ pub fn Atlas.timeline(self, x: Int, y: Int) -> List<Span> fails QueryError {
   claim if succeeds { is_timeline(result) and result.first()?.start == @years[0] }
 
   @check_place(Rect { x, y, width: 1, height: 1 })
+
+  // allow(slow-guard): checking that no year has two marks costs less than sorting them did.
   spans_of(spot.marks_at(@tree, @root, @years[0], x, y))
 }
 

@@ -1,6 +1,5 @@
 // Finds the land that changed hands, by going down the tree in two years at once. It passes over
-// each square that has no entry between them, so the work follows the change and not the map's
-// size.
+// each square that has no entry between them, so the work follows how much changed.
 
 import ./geometry { Rect, Square }
 import ./legend { Label }
@@ -52,6 +51,8 @@ inline fn Search.compare_tiles(edit self, place: Rect, before: Tile, after: Tile
   in_window = cells_in(Rect { ..visible, x: visible.x - place.x, y: visible.y - place.y })
   var changed = before.cells_unlike(after) & in_window
   while changed != 0 {
+    decreases changed
+
     (was, now) = (before.first_label(changed), after.first_label(changed))
     cells = changed & before.cells_with(was) & after.cells_with(now)
     @transfer(was, now).add_cells(place, cells)
@@ -71,6 +72,8 @@ fn Transfer.add(edit self, place: Rect) {
 fn Transfer.add_cells(edit self, tile_place: Rect, cells: Cells) {
   var left = cells
   while left != 0 {
+    decreases left
+
     block = first_block(left)
     @add(Rect { ..block, x: tile_place.x + block.x, y: tile_place.y + block.y })
     left &= ~cells_in(block)

@@ -108,6 +108,8 @@ simd fn add_patches(edit patches: List<Patch>, place: Rect, step: Step, bounds: 
   after = Tile.load(place, step.after, bounds)
   var changed: Cells = after.cells_unlike(Tile.load(place, step.before, bounds))
   while changed != 0 {
+    decreases changed
+
     label = after.first_label(changed)
     cells = after.cells_with(label)
     patches.push(Patch { cells, year: step.year, label })

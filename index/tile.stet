@@ -77,6 +77,7 @@ pub inline fn Tile.store(self, place: Rect, edit out: [Label], window: Rect) {
 pub inline fn cells_in(block: Rect) -> Cells {
   require 0 <= block.x < 8, 1 <= block.width <= 8 - block.x
   require 0 <= block.y < 8, 1 <= block.height <= 8 - block.y
+  claim ((result >> (8 * block.y + block.x)) & 1) == 1 by bits
 
   one_row = (u64(0xff) >> (8 - block.width)) << block.x
   one_column = (u64(0x0101_0101_0101_0101) >> (64 - 8 * block.height)) << (8 * block.y)
@@ -87,6 +88,10 @@ pub inline fn cells_in(block: Rect) -> Cells {
 // down, as the set allows.
 pub inline fn first_block(cells: Cells) -> Rect {
   require cells != 0
+  claim 0 <= result.x < 8 and 1 <= result.width <= 8 - result.x
+  claim 0 <= result.y < 8 and 1 <= result.height <= 8 - result.y
+  claim 8 * result.y + result.x == cells.trailing_zeros()
+  tested claim (cells_in(result) & ~cells) == 0
 
   first = cells.trailing_zeros()
   (x, y) = (first % tile_side, first / tile_side)

@@ -15,9 +15,16 @@ pub fn spans_of(marks: [Mark]) -> List<Span> {
   require every i in 1..marks.size { marks[i - 1].year < marks[i].year }
   claim is_timeline(result)
   claim result.first()?.start == marks.first()?.year
+  claim every mark in marks { agrees_with(result, mark) }
+  claim every span in result { marks.has(Mark { year: span.start, label: span.label }) }
 
   var spans = List<Span>()
-  for mark in marks {
+  for at, mark in marks {
+    invariant every done in marks[..at] { done.year <= marks[at - 1].year }
+    invariant every span in spans { span.start <= marks[at - 1].year }
+    invariant is_timeline(spans)
+    invariant every done in marks[..at] { agrees_with(spans, done) }
+
     if edit spans.last() is some(current) {
       if current.label == mark.label { continue }
       current.end = mark.year
@@ -36,6 +43,10 @@ pub spec fn is_timeline(spans: [Span]) -> Bool {
       and spans[i - 1].end == spans[i].start
       and spans[i - 1].label != spans[i].label
   }
+}
+
+spec fn agrees_with(spans: [Span], mark: Mark) -> Bool {
+  every span in spans { not span.covers(mark.year) or span.label == mark.label }
 }
 
 spec fn Span.covers(self, year: Year) -> Bool {
