@@ -15,3 +15,13 @@
 5. The changes between two dates cover each cell whose holder differs, once, and no other cell.
 6. The index grows only with what changed. Land that stays as it was costs nothing more.
 7. A map that's refused leaves no trace.
+
+## Other rules
+- Each map has to be later than the one before, so a second map for the same year is refused.
+- Names are compared exactly. A dispute's claimants come back sorted, with no repeats.
+- A dispute that names one claimant, or none, is accepted and stays a dispute.
+- A window with no width or no height is allowed, and has no cells.
+- `changes` may go backward in time: `before` is always the holder in `start`.
+- Transfers of the same area are ordered by their labels. Their rectangles follow the tree's
+  squares, and aren't the fewest possible.
+- A builder can take more maps after `build`, which doesn't affect the atlas that it returned.
