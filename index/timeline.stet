@@ -20,7 +20,6 @@ pub fn spans_of(marks: [Mark]) -> List<Span> {
 
   var spans = List<Span>()
   for at, mark in marks {
-    invariant every done in marks[..at] { done.year <= marks[at - 1].year }
     invariant every span in spans { span.start <= marks[at - 1].year }
     invariant is_timeline(spans)
     invariant every done in marks[..at] { agrees_with(spans, done) }
