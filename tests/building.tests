@@ -1,4 +1,4 @@
-import borders { Builder, Label }
+import borders { BuildError, Builder, Label }
 
 test "a size that no map can have is refused" {
   (width, height) = each((0, 5), (5, 0), (-2, -2), (Int.max_value(), Int.max_value()))
@@ -39,3 +39,14 @@ test "a builder can go on after an atlas is built, and that atlas stays as it wa
   builder.add(1100, [bren])
   expect early.label_at(1100, 0, 0) == avar and builder.build().label_at(1100, 0, 0) == bren
 }
+
+test "the last label works, and one more holder is refused" {
+  var builder = Builder.new(2, 1)
+  for n in 0..65_536 { _ = builder.label(:state("{n}")) }
+  expect builder.label(:unclaimed) fails :too_many_holders
+  builder.add(1000, [65_535, 32_767])
+  atlas = builder.build()
+  expect atlas.window(1000, atlas.bounds) == [65_535, 32_767]
+}
+
+expect "{BuildError.unknown_label(3, 4)}".starts_with("the cell at (3, 4) ")

@@ -1,3 +1,4 @@
+import borders { QueryError }
 import ./model { Model, each_history }
 
 test "every cell in every year is as on the latest map" (seed: u64) {
@@ -25,3 +26,5 @@ test "a year before the first map, or a spot off the map, is refused" {
   (x, y) = each((-1, 0), (2, 0), (0, -1), (0, 1), (Int.max_value(), Int.min_value()))
   expect atlas.label_at(800, x, y) fails :outside_map
 }
+
+expect "{QueryError.before_first_map(800)}" == "there is no map before 800"
