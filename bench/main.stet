@@ -1,62 +1,123 @@
-// Times building an atlas of 500 large maps, and each kind of question.
+// Times an exhibit's start and a busy day of visitors. An argument picks another History.
+//
+// Only the package's calls are timed. Each part also prints a digest of its answers, for comparing
+// two builds.
 
-import borders { Atlas, Label, Rect, Year }
-import random
-import extra/timing
-import ./world
+import borders { Atlas, Label, Rect, Transfer, Year }
+import random { Rng }
+import ./world { History }
 
 const screen = Rect { x: 0, y: 0, width: 1920, height: 1080 }
 
-data Question { year: Year, other_year: Year, window: Rect }
+type Meter { elapsed: Duration = 0s, digest: u64 = 0 }
 
-fn main() {
-  atlas = timed_build()
-  questions = timing.inputs(random_questions())
-  var frame = List.filled(screen.width * screen.height, Label(0))
-  report = timing.run((edit bench) => {
-    bench.time("draw a screen", questions, ask => {
-      atlas.draw(ask.year, ask.window, edit frame)
-      frame[0]
-    })
-
-    bench.time("label_at", questions, ask => atlas.label_at(ask.year, ask.window.x, ask.window.y))
-    bench.time("timeline", questions, ask => atlas.timeline(ask.window.x, ask.window.y))
-    bench.time("changes, next map", questions, ask => {
-      atlas.changes(ask.year, ask.year + 4, atlas.bounds).size
-    })
-
-    bench.time("changes, any two", questions, ask => {
-      atlas.changes(ask.year, ask.other_year, atlas.bounds).size
-    })
-  })
-
-  Console.print(report.text())
+fn Meter.time<T: Owned, E>(edit self, call: fn() -> T fails E) -> T fails E {
+  start = Clock.monotonic()
+  answer = call()
+  @elapsed += Clock.monotonic() - start
+  answer
 }
 
-fn timed_build() -> Atlas {
-  var builder = world.new_builder(), adding = 0s
-  world.play((year, cells) => {
-    start = Clock.monotonic()
-    builder.add(year, cells)
-    adding += Clock.monotonic() - start
-  })
+fn Meter.note(edit self, number: Int) {
+  @digest = (@digest.rotate_left(5) ^ u64.wrap(number)) *% 0x517c_c1b7_2722_0a95
+}
 
-  start = Clock.monotonic()
-  atlas = builder.build()
-  Console.print("{world.map_count} maps of {world.width} by {world.height} added in {adding}")
-  Console.print("{atlas.entry_count().with_commas()} entries packed in {Clock.monotonic() - start}")
+fn Meter.report(self, name: Str) {
+  Console.print("{name.pad_end(22)}{"{@elapsed.ms()}".pad_start(7)} ms  {@digest.hex(16)}")
+}
+
+fn main() {
+  name = Env.args().first()?.utf8_lossy() else "provinces"
+  history = History.from_name(name) else panic("there's no such history")
+  atlas = build(history)
+
+  // The speckle's answers are so large that a hundredth of the day is enough.
+  share = if history is :speckle { 100 } else { 1 }
+  var rng = random.new(1)
+  draw_windows(atlas, 10_000 / share, edit rng)
+  read_timelines(atlas, 1_000_000 / share, edit rng)
+  list_changes(atlas, 250 / share, edit rng)
+}
+
+fn build(history: History) -> Atlas {
+  var meter = Meter {}
+  var builder = meter.time(() => world.new_builder())
+  history.play((year, cells) => meter.time(() => builder.add(year, cells)))
+  atlas = meter.time(() => builder.build())
+  meter.report("building")
   atlas
 }
 
-fn random_questions() -> List<Question> {
-  var rng = random.new(1)
-  List.filled_by(64, _ => Question {
-    year: world.year_of(rng.below(world.map_count)),
-    other_year: world.year_of(rng.below(world.map_count)),
-    window: Rect {
-      ..screen,
-      x: rng.below(world.width - screen.width),
-      y: rng.below(world.height - screen.height),
-    },
+// The slider is dragged back and forth while the view pans, with a jump in one frame out of 50.
+fn draw_windows(atlas: Atlas, count: Int, edit rng: Rng) {
+  var meter = Meter {}, frame = List.filled(screen.width * screen.height, Label(0))
+  var year = 0, place = screen, pace = (1, 0, 0)
+  for _ in 0..count {
+    if rng.chance(0.02) {
+      (year, place) = (Int(random_year(edit rng)), random_window(edit rng))
+    }
+
+    if rng.chance(0.03) {
+      pace = (rng.between(-6, 6), rng.between(-9, 9), rng.between(-5, 5))
+    }
+
+    year = (year + pace.0).clamp(0, world.year_of(world.map_count))
+    place.x = (place.x + pace.1).clamp(0, world.width - screen.width)
+    place.y = (place.y + pace.2).clamp(0, world.height - screen.height)
+    meter.time(() => atlas.draw(Year(year), place, edit frame))
+    for _ in 0..8 { meter.note(Int(frame[rng.below(frame.size)])) }
+  }
+
+  meter.report("windows")
+}
+
+fn read_timelines(atlas: Atlas, count: Int, edit rng: Rng) {
+  var meter = Meter {}, spots = List<(u16, u16)>()
+  while spots.size < count {
+    (x, y) = (rng.below(world.width), rng.below(world.height))
+    if atlas.label_at(world.year_of(1), x, y) != world.sea { spots.push((u16(x), u16(y))) }
+  }
+
+  digest = meter.time(() => {
+    var sum = 0
+    for (x, y) in spots {
+      for span in atlas.timeline(x, y) { sum += (Int(span.label) + 1) * (Int(span.start) + 1) }
+    }
+
+    sum
   })
+
+  meter.note(digest)
+  meter.report("timelines")
+}
+
+// Asks `count` times in each of four ways, which take turns.
+fn list_changes(atlas: Atlas, count: Int, edit rng: Rng) {
+  ways = ["next map, window", "next map, whole", "any years, window", "any years, whole"]
+  var meters = [Meter {}; 4]
+  for turn in 0..4 * count {
+    map = rng.below(world.map_count - 1)
+    end = if turn % 4 < 2 { world.year_of(map + 1) } else { random_year(edit rng) }
+    place = if turn % 2 == 0 { random_window(edit rng) } else { atlas.bounds }
+    edit meter = meters[turn % 4]
+    var transfers = meter.time(() => atlas.changes(world.year_of(map), end, place))
+    for transfer in transfers { meter.note_transfer(transfer) }
+    meter.time(() => transfers.clear())
+  }
+
+  for at, way in ways { meters[at].report(way) }
+}
+
+fn Meter.note_transfer(edit self, transfer: Transfer) {
+  @note((transfer.area << 32) + (Int(transfer.before) << 16) + Int(transfer.after))
+  for place in transfer.land {
+    @note((place.x << 48) + (place.y << 32) + (place.width << 16) + place.height)
+  }
+}
+
+fn random_year(edit rng: Rng) -> Year { Year(rng.below(world.year_of(world.map_count))) }
+
+fn random_window(edit rng: Rng) -> Rect {
+  (x, y) = (rng.below(world.width - screen.width), rng.below(world.height - screen.height))
+  Rect { ..screen, x, y }
 }

@@ -6,12 +6,13 @@ import ../bench/world
 data Mismatch { what: Text, year: Year }
 
 fn main() {
+  history = world.History.provinces
   var builder = world.new_builder()
-  world.play((year, cells) => builder.add(year, cells))
+  history.play((year, cells) => builder.add(year, cells))
   atlas = builder.build()
 
   var frame = atlas.window(atlas.years[0], atlas.bounds), shown = atlas.years[0]
-  world.play((year, cells) => {
+  history.play((year, cells) => {
     apply_changes(atlas, shown, year, edit frame)
     if frame != cells { fail Mismatch { what: "changes", year } }
 
