@@ -1,0 +1,84 @@
+// The cells of one of the quadtree's leaves. A row of 32 labels is one 64-byte vector, and a set of
+// a row's cells is one u32.
+
+import masks
+import ./geometry { Rect }
+import ./legend { Label }
+
+pub const side = 32
+pub const cell_count = side * side
+
+// Counts a block's cells in reading order.
+pub type Cell = Int where 0 <= it < cell_count
+
+// Bit x of row y stands for the cell at (x, y).
+pub data Mask { rows: [u32; side] }
+
+pub inline fn Mask.of(row: fn(Int) -> u32) -> Mask {
+  var rows = [u32(0); side]
+  for y in 0..side { rows[y] = row(y) }
+  Mask { rows }
+}
+
+pub inline fn Mask.count(self) -> Int {
+  var count: u32 = 0
+  for y in 0..side { count += u32(@rows[y].count_ones()) }
+  count
+}
+
+// Returns a bit for each row that has a cell.
+pub inline fn Mask.used_rows(self) -> u32 { masks.bitmask_x32(y => @rows[y] != 0) }
+
+pub inline fn Mask.first(self) -> Cell? {
+  used = @used_rows()
+  if used == 0 { return none }
+  y = used.trailing_zeros()
+  y * side + @rows[y].trailing_zeros()
+}
+
+pub inline fn Mask.within(self, other: Mask) -> Mask { Mask.of(y => @rows[y] & other.rows[y]) }
+pub inline fn Mask.without(self, other: Mask) -> Mask { Mask.of(y => @rows[y] & ~other.rows[y]) }
+
+pub data Block { labels: [Label; cell_count] }
+
+pub inline fn Block.filled(label: Label) -> Block { Block { labels: [label; cell_count] } }
+
+// Copies the square `place` out of a grid. Where it overhangs the grid, it repeats the cells at the
+// edge, so that the overhang has no label, and no change, that the real cells don't have.
+pub inline fn Block.load(edit self, place: Rect, grid: [Label], bounds: Rect) {
+  width = min(side, bounds.width - place.x)
+  for y in 0..side {
+    start = min(place.y + y, bounds.height - 1) * bounds.width + place.x
+    edit row = @labels[y * side..][..side]
+    if width == side {
+      row.copy_from(grid[start..][..side])
+    } else {
+      row.fill(grid[start + width - 1])
+      row[..width].copy_from(grid[start..][..width])
+    }
+  }
+}
+
+pub inline fn Block.cells_with(self, label: Label) -> Mask {
+  Mask.of(y => masks.bitmask_x32(x => @labels[y * side + x] == label))
+}
+
+pub inline fn Block.cells_unlike(self, other: Block) -> Mask {
+  Mask.of(y => masks.bitmask_x32(x => @labels[y * side + x] != other.labels[y * side + x]))
+}
+
+// Returns the label that every cell has, if there is one.
+pub inline fn Block.sole_label(self) -> Label? {
+  var differences: u16 = 0
+  for label in @labels { differences |= u16(label ^ @labels[0]) }
+  if differences == 0 { @labels[0] } else { none }
+}
+
+// Gives a label to those of a row's cells whose bits are set.
+pub inline fn paint_row(edit row: [Label], cells: u32, label: Label) {
+  require row.size == side
+
+  for x in 0..side {
+    row[x] = if ((cells >> x) & 1) != 0 { label } else { row[x] }
+  }
+}

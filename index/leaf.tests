@@ -1,0 +1,85 @@
+import random { Rng }
+import ./block { cell_count, side }
+import ./era { Sighting }
+
+// A leaf's maps, kept whole. Each is from the map with that number on.
+type Versions = List<(MapNumber, Block)>
+
+// Makes up a history that's mostly the passing of whole provinces, some of it traced badly.
+fn random_versions(edit rng: Rng) -> Versions {
+  (province_count, label_count) = (1 + rng.below(24), [2, 5, 40, 65_536][rng.below(4)])
+  var provinces = List.filled(cell_count, 0), map = rng.below(3), versions: Versions = []
+  for province in 1..province_count { draw_province(edit provinces, province, edit rng) }
+  var holders = List.filled_by(province_count, _ => Label(u16(rng.below(label_count))))
+  for _ in 0..1 + rng.below(60) {
+    match rng.below(8) {
+      0 => draw_province(edit provinces, rng.below(province_count), edit rng)
+      1 => provinces[rng.below(cell_count)] = rng.below(province_count)
+      2 | 3 | 4 => holders[rng.below(province_count)] = Label(u16(rng.below(label_count)))
+      else => {}
+    }
+
+    var cells = Block.filled(0)
+    for at, province in provinces { cells.labels[at] = holders[province] }
+    for _ in 0..[0, 0, 0, 0, 1, 5, 20, 200][rng.below(8)] {
+      cells.labels[rng.below(cell_count)] = Label(u16(rng.below(label_count)))
+    }
+
+    versions.push((MapNumber(map), cells))
+    map += if rng.chance(0.02) { 65_530 + rng.below(8) } else { 1 + rng.below(2) }
+  }
+
+  versions
+}
+
+fn draw_province(edit provinces: [Int], province: Int, edit rng: Rng) {
+  (left, top, reach) = (rng.below(side), rng.below(side), 2 << rng.below(5))
+  for y in top..min(side, top + 1 + rng.below(reach)) {
+    provinces[y * side..][left..min(side, left + 1 + rng.below(reach))].fill(province)
+  }
+}
+
+fn packed(versions: Versions) -> (List<Era>, List<u16>) {
+  var leaf = Leaf.new(0), eras = List<Era>(), words: List<u16> = [1, 2, 3]
+  for (map, cells) in versions {
+    leaf.update(map, cells)
+    expect leaf.shows(cells)
+  }
+
+  leaf.pack(edit eras, edit words)
+  (eras, words)
+}
+
+test "each version comes back, until the next one" (seed: u64) {
+  var rng = random.new(seed)
+  versions = random_versions(edit rng)
+  (eras, words) = packed(versions)
+  for at, (first, cells) in versions {
+    last = if versions.get(at + 1) is some(next) { next.0 - 1 } else { u32.max_value() }
+    for map in [first, last] {
+      found = eras.last_where(each_era => each_era.first_map <= map) else panic("it has an era")
+      var drawn = Block.filled(999)
+      found.draw(words, map, edit drawn.labels, side)
+      expect drawn == cells
+
+      cell = rng.below(cell_count)
+      expect found.label_at(words, map, cell) == cells.labels[cell]
+    }
+  }
+}
+
+test "following a cell finds each label that it had, in order" (seed: u64) {
+  var rng = random.new(seed)
+  versions = random_versions(edit rng)
+  (eras, words) = packed(versions)
+  for cell in 0..cell_count {
+    var expected = versions.map(((map, cells)) => Sighting { map, label: cells.labels[cell] })
+    var sightings = List<Sighting>()
+    for each_era in eras { each_era.follow(words, cell, edit sightings) }
+    expect every at in 1..sightings.size { sightings[at - 1].map < sightings[at].map }
+
+    expected.dedup_by(sighting => sighting.label)
+    sightings.dedup_by(sighting => sighting.label)
+    expect sightings == expected
+  }
+}

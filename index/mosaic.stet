@@ -1,0 +1,38 @@
+// An era that's still being written, and that keeps a label for each cell.
+
+import masks
+import ./block { Block, side }
+import ./era { Date, Era, MapNumber, Move }
+
+// The moves then take a little more room than the cells, so a new era at most doubles the cost.
+const max_moves = 256
+
+pub type Mosaic { pub readonly latest: Block, moves: List<Move> = [] }
+
+pub fn Mosaic.new(cells: Block) -> Mosaic { Mosaic { latest: cells } }
+
+// Records a later map's cells. Returns false, and records nothing, if a new era would be better.
+pub simd fn Mosaic.update(edit self, date: Date, cells: Block) -> Bool {
+  (changed, earlier_count) = (cells.cells_unlike(@latest), @moves.size)
+  for y in 0..side {
+    var left = changed.rows[y]
+    while left != 0 {
+      was = @latest.labels[y * side + left.trailing_zeros()]
+      moved = left & masks.bitmask_x32(x => @latest.labels[y * side + x] == was)
+      @moves.push(Move { cells: moved, date, y: u16(y), was: u16(was) })
+      left &= ~moved
+    }
+
+    if @moves.size > max_moves {
+      @moves.truncate(earlier_count)
+      return false
+    }
+  }
+
+  @latest = cells
+  true
+}
+
+pub fn Mosaic.pack(self, first_map: MapNumber, edit words: List<u16>) -> Era {
+  era.pack(first_map, @latest.labels, @moves, edit words)
+}
