@@ -2,6 +2,7 @@
 
 import ./changes { Transfer }
 import ./drawing
+import ./era { MapNumber }
 import ./geometry { Rect, Square }
 import ./legend { Holder, Label }
 import ./spot
@@ -47,15 +48,15 @@ pub fn Atlas.holder(self, label: Label) -> read Holder {
 
 // Returns a cell's label on the latest map that's no later than `year`.
 pub fn Atlas.label_at(self, year: Year, x: Int, y: Int) -> Label fails QueryError {
-  @check_year(year)
+  map = @map_in(year)
   @check_place(Rect { x, y, width: 1, height: 1 })
-  spot.label_at(@tree, @root, year, x, y)
+  spot.label_at(@tree, @root, map, x, y)
 }
 
 // Returns a window's cells, row by row, from the latest map that's no later than `year`. The window
 // has to be within the map, and `bounds.overlap(place)` gives the part of one that is.
 pub fn Atlas.window(self, year: Year, place: Rect) -> List<Label> fails QueryError {
-  @check_year(year)
+  _ = @map_in(year)
   @check_place(place)
   var cells = List.filled(place.width * place.height, Label(0))
   @draw(year, place, edit cells)
@@ -64,11 +65,11 @@ pub fn Atlas.window(self, year: Year, place: Rect) -> List<Label> fails QueryErr
 
 // Like `window`, but writes into the caller's buffer, so that a frame allocates nothing.
 pub fn Atlas.draw(self, year: Year, place: Rect, edit cells: [Label]) fails QueryError {
-  @check_year(year)
+  map = @map_in(year)
   @check_place(place)
   area = place.width * place.height
   if cells.size != area { fail :wrong_cell_count(area) }
-  drawing.draw(@tree, @root, @tree.root_view(year), place, edit cells)
+  drawing.draw(@tree, @root, map, place, edit cells)
 }
 
 // Returns everyone who has held a cell, in order, from the first map on.
@@ -79,22 +80,24 @@ pub fn Atlas.timeline(self, x: Int, y: Int) -> List<Span> fails QueryError {
   @check_place(Rect { x, y, width: 1, height: 1 })
 
   // allow(slow-guard): checking that no year has two marks costs less than sorting them did.
-  spans_of(spot.marks_at(@tree, @root, @years[0], x, y))
+  spans_of(spot.marks_at(@tree, @root, @years, x, y))
 }
 
 // Returns the land in a window whose holder in `end` isn't the one that it had in `start`. There's
 // one Transfer for each pair of holders, with the largest first. Either year may be the earlier.
 pub fn Atlas.changes(self, start: Year, end: Year, place: Rect) -> List<Transfer> fails QueryError {
-  @check_year(min(start, end))
+  (before, after) = (@map_in(start), @map_in(end))
   @check_place(place)
-  changes.between(@tree, @root, start, end, place)
+  changes.between(@tree, @root, before, after, place)
 }
 
-// Counts the dated records in the tree, which its memory is in proportion to.
-pub fn Atlas.entry_count(self) -> Int { @tree.entries.size + @tree.patches.size }
+// Counts the dated records in the tree: the larger squares' entries, and the leaves' versions.
+pub fn Atlas.entry_count(self) -> Int { @tree.entries.size + @tree.version_count }
 
-fn Atlas.check_year(self, year: Year) fails QueryError {
+// Returns the latest map that's no later than `year`.
+fn Atlas.map_in(self, year: Year) -> MapNumber fails QueryError {
   if year < @years[0] { fail :before_first_map(@years[0]) }
+  MapNumber(@years.partition_point(supplied => supplied <= year) - 1)
 }
 
 fn Atlas.check_place(self, place: Rect) fails QueryError {

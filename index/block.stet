@@ -2,10 +2,10 @@
 // a row's cells is one u32.
 
 import masks
-import ./geometry { Rect }
+import ./geometry { Rect, leaf_side }
 import ./legend { Label }
 
-pub const side = 32
+pub const side = leaf_side
 pub const cell_count = side * side
 
 // Counts a block's cells in reading order.

@@ -1,18 +1,24 @@
-// Finds the land that changed hands, by going down the tree in two years at once. It passes over
-// each square that has no entry between them, so the work follows how much changed.
+// Finds the land that changed hands, by going down the tree on two maps at once.
 
-import ./geometry { Rect, Square }
+import ./block { Block, Mask, side }
+import ./era { MapNumber }
+import ./geometry { Quadrant, Rect, Square }
 import ./legend { Label }
-import ./tile { Cells, Tile, cells_in, first_block }
-import ./timeline { Year }
-import ./tree { Tree, View, patched_tile }
+import ./tile { Cells, all_cells, cells_in, first_block, tile_side }
+import ./tree { Tree, View }
 
 // The rectangles don't overlap, and `area` counts their cells.
 pub data Transfer { before: Label, after: Label, area: Int = 0, land: List<Rect> = [] }
 
 type Search { window: Rect, transfers: Map<(Label, Label), Transfer> = Map() }
 
-pub fn between(packed: Tree, root: Square, start: Year, end: Year, window: Rect) -> List<Transfer> {
+pub fn between(
+  packed: Tree,
+  root: Square,
+  start: MapNumber,
+  end: MapNumber,
+  window: Rect,
+) -> List<Transfer> {
   var search = Search { window }
   search.compare_squares(packed, root, packed.root_view(start), packed.root_view(end))
 
@@ -25,7 +31,6 @@ pub fn between(packed: Tree, root: Square, start: Year, end: Year, window: Rect)
 simd fn Search.compare_squares(edit self, packed: Tree, square: Square, before: View, after: View) {
   decreases square.level
 
-  if before.entry == after.entry { return }
   visible = @window.overlap(square.rect()) else return
   (was, now) = (before.entry.label, after.entry.label)
   if not before.entry.is_divided and not after.entry.is_divided {
@@ -38,25 +43,31 @@ simd fn Search.compare_squares(edit self, packed: Tree, square: Square, before: 
     if child.level > 0 {
       views = (packed.child_view(before, quadrant), packed.child_view(after, quadrant))
       @compare_squares(packed, child, views.0, views.1)
-    } else {
-      old_tile = patched_tile(was, packed.patches_over(before, quadrant))
-      new_tile = patched_tile(now, packed.patches_over(after, quadrant))
-      @compare_tiles(child.rect(), old_tile, new_tile)
+    } else if @window.overlap(child.rect()) is not none {
+      @compare_leaves(child.rect(), drawn(packed, before, quadrant), drawn(packed, after, quadrant))
     }
   }
 }
 
-inline fn Search.compare_tiles(edit self, place: Rect, before: Tile, after: Tile) {
-  visible = @window.overlap(place) else return
-  in_window = cells_in(Rect { ..visible, x: visible.x - place.x, y: visible.y - place.y })
-  var changed = before.cells_unlike(after) & in_window
-  while changed != 0 {
-    decreases changed
+inline fn drawn(packed: Tree, parent: View, quadrant: Quadrant) -> Block {
+  var cells = Block.filled(parent.entry.label)
+  if packed.leaf_era(parent, quadrant) is some(era) {
+    era.draw(packed.words, parent.map, edit cells.labels, side)
+  }
 
-    (was, now) = (before.first_label(changed), after.first_label(changed))
-    cells = changed & before.cells_with(was) & after.cells_with(now)
-    @transfer(was, now).add_cells(place, cells)
-    changed &= ~cells
+  cells
+}
+
+inline fn Search.compare_leaves(edit self, place: Rect, before: Block, after: Block) {
+  visible = @window.overlap(place) else return
+  columns = (u32.max_value() >> (side - visible.width)) << (visible.x - place.x)
+  in_window = Mask.of(y => if 0 <= place.y + y - visible.y < visible.height { columns } else { 0 })
+  var changed = before.cells_unlike(after).within(in_window)
+  while changed.first() is some(cell) {
+    (was, now) = (before.labels[cell], after.labels[cell])
+    passed = before.cells_with(was).within(after.cells_with(now))
+    @transfer(was, now).add_square(place, passed, visible)
+    changed = changed.without(passed)
   }
 }
 
@@ -67,6 +78,28 @@ fn Search.transfer(edit self, before: Label, after: Label) -> edit Transfer {
 fn Transfer.add(edit self, place: Rect) {
   @area += place.width * place.height
   @land.push(place)
+}
+
+// Adds what the window shows of a leaf's cells, within a square that's at least a tile.
+fn Transfer.add_square(edit self, square: Rect, passed: Mask, window: Rect) {
+  visible = window.overlap(square) else return
+  (left, top) = (square.x % side, square.y % side)
+  columns = (u32.max_value() >> (side - square.width)) << left
+  rows = passed.rows[top..][..square.height]
+  if rows.all(row => (row & columns) == 0) { return }
+  if rows.all(row => (row & columns) == columns) { return @add(visible) }
+  if square.width == tile_side {
+    var cells: Cells = 0
+    for y, row in rows { cells |= u64((row & columns) >> left) << (tile_side * y) }
+    in_window = cells_in(Rect { ..visible, x: visible.x - square.x, y: visible.y - square.y })
+    return @add_cells(square, cells & in_window)
+  }
+
+  half = square.width / 2
+  for quadrant in 0..4 {
+    (x, y) = (square.x + quadrant % 2 * half, square.y + quadrant / 2 * half)
+    @add_square(Rect { x, y, width: half, height: half }, passed, window)
+  }
 }
 
 fn Transfer.add_cells(edit self, tile_place: Rect, cells: Cells) {

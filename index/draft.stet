@@ -1,13 +1,24 @@
-// The quadtree while maps are still being added. It has every square, each with a list of its own
-// that can grow, and `pack` keeps just those that were used.
+// The quadtree while maps are still being added. It has every square, each with a history of its
+// own that can grow, and `pack` keeps just those that were used.
 
+import parallel
+import ./block { Block }
+import ./era { MapNumber }
 import ./geometry { Rect, Square }
+import ./leaf { Leaf }
 import ./legend { Label }
-import ./tile { Cells, Tile }
-import ./timeline { Year }
-import ./tree { Entry, Node, Patch, Tree, applying_entry, backdrop }
+import ./survey { Survey }
+import ./tree { Entry, Node, Tree, applying_entry, backdrop }
 
-pub type Draft { bounds: Rect, root: Square, layers: List<Layer> }
+pub type Draft {
+  bounds: Rect,
+  root: Square,
+  layers: List<Layer>,
+
+  // In the same order as the first layer's slots.
+  leaves: List<Leaf>,
+  version_count: Int = 0,
+}
 
 // The squares of one level that touch the map, in reading order.
 type Layer { columns: Size, rows: Size, slots: List<Slot> }
@@ -15,13 +26,9 @@ type Layer { columns: Size, rows: Size, slots: List<Slot> }
 type Slot {
   // The label that the whole square has on the latest map, if it has just one.
   sole_label: Label? = backdrop.label,
-  is_changed: Bool = false,
+  is_marked: Bool = false,
   entries: List<Entry> = [],
-  patches: List<Patch> = [],
 }
-
-// Two maps that follow each other, and the later one's year.
-pub data Step { year: Year, before: [Label], after: [Label] }
 
 pub fn Draft.new(bounds: Rect) -> Draft {
   root = Square.root(bounds.width, bounds.height)
@@ -31,16 +38,52 @@ pub fn Draft.new(bounds: Rect) -> Draft {
     Layer { columns, rows, slots: List.filled(columns * rows, Slot {}) }
   })
 
-  Draft { bounds, root, layers }
+  leaves = List.filled(layers[0].slots.size, Leaf.new(backdrop.label))
+  Draft { bounds, root, layers, leaves }
 }
 
-// `tiles` has to list all those in which the step's two maps differ.
-pub simd fn Draft.add(edit self, step: Step, tiles: [Square]) {
-  for square in tiles {
-    @mark_changed(square, Tile.load(square.rect(), step.after, @bounds).sole_label())
+// Returns how a map differs from the latest, in each row of leaves.
+pub fn Draft.survey(self, grid: [Label]) -> List<Survey> {
+  (columns, rows) = (@layers[0].columns, @layers[0].rows)
+  parallel.filled_by(rows, row => survey.of_row(@leaves.chunk(row, columns), row, grid, @bounds))
+}
+
+// Adds a map, given what `survey` has just returned for it.
+pub fn Draft.add(edit self, map: MapNumber, grid: [Label], surveys: [Survey]) {
+  for row, found in surveys {
+    for change in found.changes {
+      @set_sole_label(Square { level: 0, column: change.column, row }, change.sole_label)
+    }
   }
 
-  @record(@root, backdrop, step)
+  @record(@root, backdrop, map)
+
+  var version_counts = List.filled(surveys.size, 0)
+  edit leaves = @leaves[..]
+  (columns, parents, bounds) = (@layers[0].columns, @layers[1], @bounds)
+  parallel.each_index(surveys.size, row => {
+    above = parents.slots.chunk(row / 2, parents.columns)
+    step = Step { map, grid, bounds, row }
+    version_counts[row] = update_row(edit leaves.chunk(row, columns), above, surveys[row], step)
+  })
+
+  @version_count += version_counts.sum()
+}
+
+data Step { map: MapNumber, grid: [Label], bounds: Rect, row: Size }
+
+// Records the leaves that changed, unless a larger square says it all, and returns how many.
+simd fn update_row(edit leaves: [Leaf], parents: [Slot], found: Survey, step: Step) -> Int {
+  var cells = Block.filled(0), count = 0
+  for change in found.changes {
+    if parents[change.column / 2].sole_label is not none { continue }
+    square = Square { level: 0, column: change.column, row: step.row }
+    cells.load(square.rect(), step.grid, step.bounds)
+    leaves[change.column].update(step.map, cells)
+    count += 1
+  }
+
+  count
 }
 
 fn Draft.has(self, square: Square) -> Bool {
@@ -48,23 +91,28 @@ fn Draft.has(self, square: Square) -> Bool {
   square.column < layer.columns and square.row < layer.rows
 }
 
-fn Draft.slot(self, square: Square) -> edit Slot {
-  edit layer = @layers[square.level]
-  layer.slots[square.row * layer.columns + square.column]
+fn Draft.position(self, square: Square) -> Int {
+  square.row * @layers[square.level].columns + square.column
 }
 
-// Marks a square and those above it, and brings their sole labels up to date.
-fn Draft.mark_changed(edit self, tile: Square, tile_label: Label?) {
-  var square = tile, sole_label = tile_label
+fn Draft.slot(self, square: Square) -> edit Slot {
+  at = @position(square)
+  @layers[square.level].slots[at]
+}
+
+// Brings the sole labels of a leaf and the squares above it up to date, and marks that path.
+fn Draft.set_sole_label(edit self, leaf: Square, leaf_label: Label?) {
+  if @slot(leaf).sole_label == leaf_label { return }
+  var square = leaf, sole_label = leaf_label
   loop {
-    decreases 53 - square.level
+    decreases 51 - square.level
 
     edit slot = @slot(square)
-    if slot.is_changed and slot.sole_label == sole_label { return }
-    (slot.is_changed, slot.sole_label) = (true, sole_label)
+    if slot.is_marked and slot.sole_label == sole_label { return }
+    (slot.is_marked, slot.sole_label) = (true, sole_label)
     if square == @root { return }
     square = square.parent()
-    if not @children_all_have(square, sole_label) { sole_label = none }
+    if sole_label is not none and not @children_all_have(square, sole_label) { sole_label = none }
   }
 }
 
@@ -77,54 +125,46 @@ fn Draft.children_all_have(self, square: Square, sole_label: Label?) -> Bool {
   true
 }
 
-// Clears the marks, and adds to the history of each marked square unless a larger one says it all.
-fn Draft.record(edit self, square: Square, above: Entry, step: Step) {
+// Clears the marks, and gives each marked square an entry if the one that applies is now wrong.
+fn Draft.record(edit self, square: Square, above: Entry, map: MapNumber) {
   decreases square.level
 
-  edit slot = @slot(square)
-  if not slot.is_changed { return }
-  slot.is_changed = false
   if square.level == 0 {
-    if above.is_divided { add_patches(edit slot.patches, square.rect(), step, @bounds) }
+    @slot(square).is_marked = false
+    at = @position(square)
+    if not above.is_divided { @leaves[at].hide(above.label) }
     return
   }
 
+  edit slot = @slot(square)
+  if not slot.is_marked { return }
+  slot.is_marked = false
+  applying = applying_entry(slot.entries, above)
   entry = if slot.sole_label is some(label) {
-    Entry { year: step.year, label, since: step.year, is_divided: false }
+    Entry { map, since: map, label, is_divided: false }
   } else {
-    Entry { ..applying_entry(slot.entries, above), year: step.year, is_divided: true }
+    Entry { ..applying, map, is_divided: true }
   }
 
-  if above.is_divided { slot.entries.push(entry) }
+  if above.is_divided and not (entry.is_divided and applying.is_divided) {
+    slot.entries.push(entry)
+  }
+
   for quadrant in 0..4 {
     child = square.child(quadrant)
-    if @has(child) { @record(child, entry, step) }
+    if @has(child) { @record(child, entry, map) }
   }
 }
 
-// Adds a patch for each label that gained cells. It also covers the cells that the label kept,
-// which takes no more room, and saves a reader from going further back for them.
-simd fn add_patches(edit patches: List<Patch>, place: Rect, step: Step, bounds: Rect) {
-  after = Tile.load(place, step.after, bounds)
-  var changed: Cells = after.cells_unlike(Tile.load(place, step.before, bounds))
-  while changed != 0 {
-    decreases changed
-
-    label = after.first_label(changed)
-    cells = after.cells_with(label)
-    patches.push(Patch { cells, year: step.year, label })
-    changed &= ~cells
-  }
-}
-
-// Lays the tree out in three flat lists, or returns none if one is too long for 32-bit positions.
+// Lays the tree out in flat lists, or returns none if one is too long for 32-bit positions.
 pub fn Draft.pack(self) -> Tree? {
-  var packed = Tree { nodes: [Node {}], entries: [], patches: [] }
+  var packed = Tree { nodes: [Node {}], version_count: @version_count }
   root = try @pack_square(@root, edit packed)
   packed.nodes[0] = root
   packed.nodes.shrink_to_fit()
   packed.entries.shrink_to_fit()
-  packed.patches.shrink_to_fit()
+  packed.eras.shrink_to_fit()
+  packed.words.shrink_to_fit()
   packed
 }
 
@@ -132,10 +172,17 @@ fn Draft.pack_square(self, square: Square, edit packed: Tree) -> Node? {
   decreases square.level
 
   if not @has(square) { return Node {} }
-  slot = @slot(square)
-  if square.level == 0 { return append_history(edit packed.patches, slot.patches) }
-  var node = try append_history(edit packed.entries, slot.entries)
-  if slot.entries.any(entry => entry.is_divided) {
+  if square.level == 0 {
+    start = try u32.of(packed.eras.size)
+    @leaves[@position(square)].pack(edit packed.eras, edit packed.words)
+    return Node { start, end: try u32.of(packed.eras.size) }
+  }
+
+  entries = @slot(square).entries
+  start = try u32.of(packed.entries.size)
+  packed.entries.extend(entries)
+  var node = Node { start, end: try u32.of(packed.entries.size) }
+  if entries.any(entry => entry.is_divided) {
     node.first_child = try u32.of(packed.nodes.size)
     packed.nodes.grow_by(4, Node {})
     for quadrant in 0..4 {
@@ -145,10 +192,4 @@ fn Draft.pack_square(self, square: Square, edit packed: Tree) -> Node? {
   }
 
   node
-}
-
-fn append_history<T: Plain>(edit all: List<T>, history: [T]) -> Node? {
-  start = try u32.of(all.size)
-  all.extend(history)
-  Node { start, end: try u32.of(all.size) }
 }

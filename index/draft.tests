@@ -1,22 +1,11 @@
-// Builds a tree from maps of 32 by 32 cells, for the years 1, 2 and so on.
+// Builds a tree from maps of 128 by 128 cells.
 fn tree_of(maps: [List<Label>]) -> Tree {
-  var draft = Draft.new(Rect { x: 0, y: 0, width: 32, height: 32 })
-  var before = filled(backdrop.label)
-  for at, after in maps {
-    var tiles = List<Square>()
-    for cell, label in after {
-      square = Square { level: 0, column: cell % 32 / 8, row: cell / 32 / 8 }
-      if label != before[cell] { tiles.push_unique(square) }
-    }
-
-    draft.add(Step { year: Year(at + 1), before, after }, tiles)
-    before = after
-  }
-
+  var draft = Draft.new(Rect { x: 0, y: 0, width: 128, height: 128 })
+  for map, grid in maps { draft.add(MapNumber(map), grid, draft.survey(grid)) }
   draft.pack() else panic("a small tree fits")
 }
 
-fn filled(label: Label) -> List<Label> { List.filled(32 * 32, label) }
+fn filled(label: Label) -> List<Label> { List.filled(128 * 128, label) }
 
 fn with_village(empire: Label, village: Label) -> List<Label> {
   var grid = filled(empire)
@@ -26,27 +15,33 @@ fn with_village(empire: Label, village: Label) -> List<Label> {
 
 test "an empire that never changes is one entry" {
   packed = tree_of([filled(1), filled(1), filled(1)])
-  expect packed.entries == [Entry { year: 1, label: 1, since: 1, is_divided: false }]
-  expect packed.nodes.size == 1 and packed.patches.is_empty()
+  expect packed.entries == [Entry { map: 0, since: 0, label: 1, is_divided: false }]
+  expect packed.nodes.size == 1 and packed.eras.is_empty()
 }
 
 test "a village that leaves costs one path, and the empire shows through around it" {
   packed = tree_of([filled(1), with_village(1, 2)])
   expect packed.entries.size == 3
-  expect packed.patches == [Patch { cells: 0b10, year: 2, label: 2 }]
+  expect packed.eras.size == 1 and packed.eras[0].first_map == 1
 
-  near = packed.child_view(packed.root_view(2), 0)
-  far = packed.child_view(packed.root_view(2), 3)
-  expect near.entry.label == 1 and packed.patches_over(near, 0) == packed.patches
+  near = packed.child_view(packed.root_view(1), 0)
+  far = packed.child_view(packed.root_view(1), 3)
+  expect near.entry.label == 1 and packed.leaf_era(near, 0) == packed.eras[0]
+  expect packed.leaf_era(near, each(1..4)) is none
   expect far.entry.label == 1 and not far.entry.is_divided
 }
 
 test "a conquest of everything is one entry, and hides what was there" {
-  packed = tree_of([with_village(1, 2), filled(3), with_village(3, 4)])
-  expect packed.entries.count(entry => entry.year == 2) == 1
-  expect packed.patches.all(patch => patch.year != 2)
+  var last = filled(3)
+  last[32] = 4
+  packed = tree_of([with_village(1, 2), filled(3), last])
+  expect packed.entries.count(entry => entry.map == 1) == 1
+  expect packed.eras.all(era => era.first_map != 1)
 
-  near = packed.child_view(packed.root_view(3), 0)
+  // The four leaves around the first village, and then the second village's.
+  expect packed.version_count == 4 + 1
+
+  near = packed.child_view(packed.root_view(2), 0)
   expect near.entry.label == 3
-  expect packed.patches_over(near, 0) == [Patch { cells: 0b10, year: 3, label: 4 }]
+  expect packed.leaf_era(near, 0) is none and packed.leaf_era(near, 1)?.first_map == 2
 }

@@ -1,11 +1,17 @@
-// Draws a window of one year's map. It only goes down into squares that are divided in that year.
+// Draws a window of one map. It only goes down into squares that are divided on that map.
 
+import ./block { Block, side }
+import ./era { Era, MapNumber }
 import ./geometry { Rect, Square }
 import ./legend { Label }
-import ./tree { Tree, View, patched_tile }
+import ./tree { Tree, View }
+
+pub fn draw(packed: Tree, root: Square, map: MapNumber, window: Rect, edit out: [Label]) {
+  draw_square(packed, root, packed.root_view(map), window, edit out)
+}
 
 // Sets each cell of `out`, which are the window's, that's in the square.
-pub simd fn draw(packed: Tree, square: Square, view: View, window: Rect, edit out: [Label]) {
+simd fn draw_square(packed: Tree, square: Square, view: View, window: Rect, edit out: [Label]) {
   decreases square.level
 
   visible = window.overlap(square.rect()) else return
@@ -13,12 +19,35 @@ pub simd fn draw(packed: Tree, square: Square, view: View, window: Rect, edit ou
 
   for quadrant in 0..4 {
     child = square.child(quadrant)
+    part = window.overlap(child.rect()) else continue
     if child.level > 0 {
-      draw(packed, child, packed.child_view(view, quadrant), window, edit out)
+      draw_square(packed, child, packed.child_view(view, quadrant), window, edit out)
+    } else if packed.leaf_era(view, quadrant) is some(era) {
+      draw_leaf(era, packed.words, view.map, part, window, edit out)
     } else {
-      tile = patched_tile(view.entry.label, packed.patches_over(view, quadrant))
-      tile.store(child.rect(), edit out, window)
+      fill(part, view.entry.label, window, edit out)
     }
+  }
+}
+
+inline fn draw_leaf(
+  era: Era,
+  words: [u16],
+  map: MapNumber,
+  part: Rect,
+  window: Rect,
+  edit out: [Label],
+) {
+  corner = (part.y - window.y) * window.width + part.x - window.x
+  if part.width == side and part.height == side {
+    return era.draw(words, map, edit out[corner..], window.width)
+  }
+
+  var cells = Block.filled(0)
+  era.draw(words, map, edit cells.labels, side)
+  shown = cells.labels[part.y % side * side + part.x % side..]
+  for y in 0..part.height {
+    out[corner + y * window.width..][..part.width].copy_from(shown[y * side..][..part.width])
   }
 }
 

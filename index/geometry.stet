@@ -38,26 +38,26 @@ fn shared_range(a: Int, a_size: Int, b: Int, b_size: Int) -> (Int, Int)? {
 // A caller's rectangle can hold any numbers, so its far edge may not fit an Int.
 fn end_of(start: Int, size: Int) -> i128 { i128(start) + size }
 
-// The smallest squares are called tiles.
-pub const tile_side = 8
+// The smallest squares are the leaves.
+pub const leaf_side = 32
 
-// Tiles are at level 0, and each level's squares are twice as wide as those below. At level 53,
+// Leaves are at level 0, and each level's squares are twice as wide as those below. At level 51,
 // one is as wide as the longest list.
-pub type Level = Int where 0 <= it <= 53
+pub type Level = Int where 0 <= it <= 51
 
 // The column and the row count the squares of that level, and not cells.
 pub data Square { level: Level, column: Size, row: Size }
 
-// Returns the smallest square above the tiles that covers a whole map.
+// Returns the smallest square above the leaves that covers a whole map.
 pub fn Square.root(width: Size, height: Size) -> Square {
   require width > 0, height > 0
 
-  last_tile = u64(max(width, height) - 1) / tile_side
-  Square { level: max(1, last_tile.bit_width()), column: 0, row: 0 }
+  last_leaf = u64(max(width, height) - 1) / leaf_side
+  Square { level: max(1, last_leaf.bit_width()), column: 0, row: 0 }
 }
 
 pub fn Square.rect(self) -> Rect {
-  side = tile_side << @level
+  side = leaf_side << @level
   Rect { x: @column * side, y: @row * side, width: side, height: side }
 }
 

@@ -13,14 +13,14 @@ test "a map contains itself and an empty window, but no negative or endless one"
   expect not map.contains(Rect { x: 5, y: 5, width: 1, height: each(-1, 16, Int.max_value()) })
 }
 
-expect Square.root(1, 1).rect().width == 16
-expect Square.root(16, 32).rect().width == 32
-expect Square.root(33, 2).rect().width == 64
+expect Square.root(1, 1).rect().width == 64
+expect Square.root(64, 128).rect().width == 128
+expect Square.root(129, 2).rect().width == 256
 
 test "a square's children are its four corners" {
   square = Square { level: 2, column: 1, row: 3 }
-  for quadrant, (x, y) in [(32, 96), (48, 96), (32, 112), (48, 112)] {
-    expect square.child(quadrant).rect() == Rect { x, y, width: 16, height: 16 }
+  for quadrant, (x, y) in [(128, 384), (192, 384), (128, 448), (192, 448)] {
+    expect square.child(quadrant).rect() == Rect { x, y, width: 64, height: 64 }
     expect square.child(quadrant).parent() == square
   }
 }

@@ -1,50 +1,52 @@
 // Questions about one cell, each answered along the one path from the root down to it.
 
-import ./geometry { Level, Quadrant, Square, tile_side }
+import ./block { Cell, side }
+import ./era { MapNumber, Sighting }
+import ./geometry { Level, Quadrant, Square }
 import ./legend { Label }
-import ./tile { Cells }
 import ./timeline { Mark, Year }
 import ./tree { Tree, backdrop }
 
-pub fn label_at(packed: Tree, root: Square, year: Year, x: Size, y: Size) -> Label {
-  var view = packed.root_view(year)
+pub fn label_at(packed: Tree, root: Square, map: MapNumber, x: Size, y: Size) -> Label {
+  var view = packed.root_view(map)
   for level in reverse 1..root.level { view = packed.child_view(view, quadrant_at(level, x, y)) }
 
-  cell = cell_at(x, y)
-  patches = packed.patches_over(view, quadrant_at(0, x, y))
-  patches.last_where(patch => (patch.cells & cell) != 0)?.label else view.entry.label
+  era = packed.leaf_era(view, quadrant_at(0, x, y)) else return view.entry.label
+  era.label_at(packed.words, map, cell_at(x, y))
 }
 
 // Returns each label that the cell was given, oldest first. No year has two, since nothing is
-// recorded below a square in a year that gives the whole of it one label.
-pub fn marks_at(packed: Tree, root: Square, first_year: Year, x: Size, y: Size) -> List<Mark> {
-  claim result.first()?.year == first_year
+// recorded below a square on a map that gives the whole of it one label.
+pub fn marks_at(packed: Tree, root: Square, years: [Year], x: Size, y: Size) -> List<Mark> {
+  require years.size > 0
+  tested claim result.first()?.year == years[0]
 
-  var marks = List<Mark>(), node = packed.nodes[0]
+  var sightings = List<Sighting>(), node = packed.nodes[0]
   for level in reverse 0..root.level {
     for entry in packed.entries[node.start..node.end] {
-      if not entry.is_divided { marks.push(Mark { year: entry.year, label: entry.label }) }
+      if not entry.is_divided {
+        sightings.push(Sighting { map: entry.map, label: entry.label })
+      }
     }
 
     node = packed.child(node, quadrant_at(level, x, y))
   }
 
-  cell = cell_at(x, y)
-  for patch in packed.patches[node.start..node.end] {
-    if (patch.cells & cell) != 0 { marks.push(Mark { year: patch.year, label: patch.label }) }
+  for era in packed.eras[node.start..node.end] {
+    era.follow(packed.words, cell_at(x, y), edit sightings)
   }
 
-  marks.sort_by(mark => mark.year)
-  if marks.first()?.year != first_year {
-    marks.insert(0, Mark { year: first_year, label: backdrop.label })
+  sightings.sort_by(sighting => sighting.map)
+  if sightings.first()?.map != 0 {
+    sightings.insert(0, Sighting { map: 0, label: backdrop.label })
   }
 
-  marks
+  sightings.map(sighting => Mark { year: years[sighting.map], label: sighting.label })
 }
 
 // Returns which quadrant of its parent is the square of this level that has the cell.
 fn quadrant_at(level: Level, x: Size, y: Size) -> Quadrant {
-  ((x / tile_side) >> level) % 2 + ((y / tile_side) >> level) % 2 * 2
+  ((x / side) >> level) % 2 + ((y / side) >> level) % 2 * 2
 }
 
-fn cell_at(x: Size, y: Size) -> Cells { u64(1) << (y % tile_side * tile_side + x % tile_side) }
+fn cell_at(x: Size, y: Size) -> Cell { y % side * side + x % side }

@@ -1,77 +1,13 @@
-// The quadtree's leaves. A tile has 8 by 8 cells, so a set of them is one machine word.
+// Changed land is cut into rectangles within tiles of 8 by 8 cells, whose sets are machine words.
 
-import masks
-import ./geometry { Rect, tile_side }
-import ./legend { Label }
+import ./geometry { Rect }
+
+pub const tile_side = 8
 
 // A set of a tile's cells, in which bit 8 * y + x stands for the cell at (x, y).
 pub type Cells = u64
 
 pub const all_cells: Cells = u64.max_value()
-
-pub data Tile { labels: [Label; 64] }
-
-// Copies the square `place` out of a grid. Where it overhangs the grid, it repeats the cells at the
-// edge, so that the overhang has no label, and no change, that the real cells don't have.
-pub inline fn Tile.load(place: Rect, grid: [Label], bounds: Rect) -> Tile {
-  var labels = [Label(0); 64]
-  width = min(tile_side, bounds.width - place.x)
-  for y in 0..tile_side {
-    start = min(place.y + y, bounds.height - 1) * bounds.width + place.x
-    row = grid[start..start + width]
-    if row.size == tile_side {
-      for x in 0..tile_side { labels[y * tile_side + x] = row[x] }
-    } else {
-      for x in 0..tile_side { labels[y * tile_side + x] = row[min(x, width - 1)] }
-    }
-  }
-
-  Tile { labels }
-}
-
-pub inline fn Tile.cells_with(self, label: Label) -> Cells {
-  masks.bitmask_x64(at => @labels[at] == label)
-}
-
-pub inline fn Tile.cells_unlike(self, other: Tile) -> Cells {
-  masks.bitmask_x64(at => @labels[at] != other.labels[at])
-}
-
-pub inline fn Tile.first_label(self, among: Cells) -> Label {
-  require among != 0
-
-  @labels[among.trailing_zeros()]
-}
-
-// Returns the label that every cell has, if there is one.
-pub inline fn Tile.sole_label(self) -> Label? {
-  if @cells_with(@labels[0]) == all_cells { @labels[0] } else { none }
-}
-
-pub inline fn Tile.paint(edit self, cells: Cells, label: Label) {
-  for at in 0..64 {
-    @labels[at] = if ((cells >> at) & 1) != 0 { label } else { @labels[at] }
-  }
-}
-
-// Copies the tile, which is at `place`, into the cells of a window, as far as it shows there.
-pub inline fn Tile.store(self, place: Rect, edit out: [Label], window: Rect) {
-  visible = window.overlap(place) else return
-  corner = (visible.y - window.y) * window.width + visible.x - window.x
-  if visible == place {
-    // Most tiles are whole, and with fixed sizes each row is one instruction.
-    for y in 0..tile_side {
-      edit row = out[corner + y * window.width..][..tile_side]
-      for x in 0..tile_side { row[x] = @labels[y * tile_side + x] }
-    }
-  } else {
-    skipped = (visible.y - place.y) * tile_side + visible.x - place.x
-    for y in 0..visible.height {
-      edit row = out[corner + y * window.width..][..visible.width]
-      row.copy_from(@labels[skipped + y * tile_side..][..visible.width])
-    }
-  }
-}
 
 // Returns the cells of a rectangle that's measured from a tile's corner.
 pub inline fn cells_in(block: Rect) -> Cells {

@@ -42,8 +42,8 @@ pub fn Model.all_years(self) -> List<Year> {
   List.filled_by(@maps[@maps.size - 1].0 - first + 2, at => Year(first + at))
 }
 
-// Sides on and beside the edges of tiles and of larger squares.
-const sides = [1, 2, 7, 8, 9, 16, 17, 24, 32, 33, 41, 70]
+// Sides on and beside the edges of tiles, of leaves and of larger squares.
+const sides = [1, 2, 7, 8, 9, 16, 17, 24, 32, 33, 41, 64, 70, 128]
 
 pub fn random_model(edit rng: Rng) -> Model {
   var model = Model {
