@@ -51,8 +51,8 @@ simd fn Search.compare_squares(edit self, packed: Tree, square: Square, before: 
 
 inline fn drawn(packed: Tree, parent: View, quadrant: Quadrant) -> Block {
   var cells = Block.filled(parent.entry.label)
-  if packed.leaf_era(parent, quadrant) is some(era) {
-    era.draw(packed.words, parent.map, edit cells.labels, side)
+  if packed.leaf(parent, quadrant) is some(leaf) {
+    leaf.draw(packed.words, edit cells.labels, side)
   }
 
   cells

@@ -161,6 +161,7 @@ pub fn Draft.pack(self) -> Tree? {
   var packed = Tree { nodes: [Node {}], version_count: @version_count }
   root = try @pack_square(@root, edit packed)
   packed.nodes[0] = root
+  packed.words.grow_by(era.padding, 0)
   packed.nodes.shrink_to_fit()
   packed.entries.shrink_to_fit()
   packed.eras.shrink_to_fit()

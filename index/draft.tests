@@ -26,8 +26,8 @@ test "a village that leaves costs one path, and the empire shows through around 
 
   near = packed.child_view(packed.root_view(1), 0)
   far = packed.child_view(packed.root_view(1), 3)
-  expect near.entry.label == 1 and packed.leaf_era(near, 0) == packed.eras[0]
-  expect packed.leaf_era(near, each(1..4)) is none
+  expect near.entry.label == 1 and packed.leaf(near, 0)?.since == 1
+  expect packed.leaf(near, each(1..4)) is none
   expect far.entry.label == 1 and not far.entry.is_divided
 }
 
@@ -43,5 +43,5 @@ test "a conquest of everything is one entry, and hides what was there" {
 
   near = packed.child_view(packed.root_view(2), 0)
   expect near.entry.label == 3
-  expect packed.leaf_era(near, 0) is none and packed.leaf_era(near, 1)?.first_map == 2
+  expect packed.leaf(near, 0) is none and packed.leaf(near, 1)?.since == 2
 }

@@ -1,7 +1,7 @@
 // Draws a window of one map. It only goes down into squares that are divided on that map.
 
 import ./block { Block, side }
-import ./era { Era, MapNumber }
+import ./era { MapNumber, Version }
 import ./geometry { Rect, Square }
 import ./legend { Label }
 import ./tree { Tree, View }
@@ -22,29 +22,22 @@ simd fn draw_square(packed: Tree, square: Square, view: View, window: Rect, edit
     part = window.overlap(child.rect()) else continue
     if child.level > 0 {
       draw_square(packed, child, packed.child_view(view, quadrant), window, edit out)
-    } else if packed.leaf_era(view, quadrant) is some(era) {
-      draw_leaf(era, packed.words, view.map, part, window, edit out)
+    } else if packed.leaf(view, quadrant) is some(leaf) {
+      draw_leaf(leaf, packed.words, part, window, edit out)
     } else {
       fill(part, view.entry.label, window, edit out)
     }
   }
 }
 
-inline fn draw_leaf(
-  era: Era,
-  words: [u16],
-  map: MapNumber,
-  part: Rect,
-  window: Rect,
-  edit out: [Label],
-) {
+inline fn draw_leaf(leaf: Version, words: [u16], part: Rect, window: Rect, edit out: [Label]) {
   corner = (part.y - window.y) * window.width + part.x - window.x
   if part.width == side and part.height == side {
-    return era.draw(words, map, edit out[corner..], window.width)
+    return leaf.draw(words, edit out[corner..], window.width)
   }
 
   var cells = Block.filled(0)
-  era.draw(words, map, edit cells.labels, side)
+  leaf.draw(words, edit cells.labels, side)
   shown = cells.labels[part.y % side * side + part.x % side..]
   for y in 0..part.height {
     out[corner + y * window.width..][..part.width].copy_from(shown[y * side..][..part.width])

@@ -1,10 +1,13 @@
 // A stretch of one leaf's history, packed into 16-bit words, and how to read it.
 //
-// An era keeps the leaf's cells as they were at its end, and a dated move for the cells of a row
-// that changed together. An earlier map is drawn by undoing the moves that came after it.
+// An era keeps a grid of the leaf's cells as they were at its end. The grid has each cell's zone,
+// and dated palettes give the zones their labels. In a leaf with too many labels for that, it has
+// the labels themselves, and an earlier map is drawn by undoing the dated moves that came after it.
 
+import masks
 import ./block { Cell, cell_count, paint_row, side }
 import ./legend { Label }
+import ./zones { Palette, max_zones }
 
 // Counts the supplied maps from 0. Each has its own Year, so the count fits.
 pub type MapNumber = u32
@@ -13,20 +16,51 @@ pub type MapNumber = u32
 pub type Date = u16
 pub const last_date: Date = 65_534
 
-// Some cells of row `y` had the label `was` until `date`.
+// Until `date`, the grid had `was` for some cells of row `y`.
 pub data Move { cells: u32, date: Date, y: u16, was: u16 }
 const move_size = 5
 
 // Says that a cell had this label on that map.
 pub data Sighting { map: MapNumber, label: Label }
 
-// Its words begin at `start`, and are the cells and then the moves.
-pub type Era { start: Size, pub readonly first_map: MapNumber, move_count: u16 }
+// What an era is packed from. Each list is in order of date.
+pub data Contents {
+  // This is 0 if the grid has labels.
+  zone_count: Int = 0,
+  dates: [Date] = [],
+  palettes: [Palette] = [],
+  grid: [u16],
+  moves: [Move] = [],
+}
 
-pub fn pack(first_map: MapNumber, cells: [Label], moves: [Move], edit words: List<u16>) -> Era {
-  era = Era { start: words.size, first_map, move_count: u16(moves.size) }
-  for label in cells { words.push(u16(label)) }
-  for move in moves {
+// Its words begin at `start`, and are in the same order as the fields of Contents.
+pub type Era {
+  start: Size,
+  pub readonly first_map: MapNumber,
+  zone_count: u8,
+  palette_count: u16,
+  move_count: u16,
+}
+
+// Reading goes by whole vectors, so the last era has to be followed by this many words.
+pub const padding = 32
+
+pub fn pack(first_map: MapNumber, contents: Contents, edit words: List<u16>) -> Era {
+  era = Era {
+    start: words.size,
+    first_map,
+    zone_count: u8(contents.zone_count),
+    palette_count: u16(contents.palettes.size),
+    move_count: u16(contents.moves.size),
+  }
+
+  words.extend(contents.dates)
+  for palette in contents.palettes {
+    for label in palette[..contents.zone_count] { words.push(u16(label)) }
+  }
+
+  words.extend(contents.grid[..era.grid_size()])
+  for move in contents.moves {
     words.extend([move.date, move.y, u16(move.cells & 0xffff), u16(move.cells >> 16), move.was])
   }
 
@@ -36,43 +70,124 @@ pub fn pack(first_map: MapNumber, cells: [Label], moves: [Move], edit words: Lis
 // Returns the era as it is once its words have been copied to after `count` others.
 pub fn Era.shifted(self, count: Size) -> Era { Era { ..self, start: @start + count } }
 
+inline fn Era.has_zones(self) -> Bool { @zone_count > 0 }
+
+inline fn Era.grid_size(self) -> Int {
+  if @zone_count > 1 { zones.word_count } else if @has_zones() { 0 } else { cell_count }
+}
+
+// These return where each part begins.
+inline fn Era.palettes(self) -> Int { @start + @palette_count }
+inline fn Era.grid(self) -> Int { @palettes() + Int(@palette_count) * @zone_count }
+inline fn Era.moves(self) -> Int { @grid() + @grid_size() }
+
 inline fn Era.move(self, words: [u16], number: Int) -> Move {
-  part = words[@start + cell_count + number * move_size..][..move_size]
+  part = words[@moves() + number * move_size..][..move_size]
   Move { date: part[0], y: part[1], cells: u32(part[2]) | (u32(part[3]) << 16), was: part[4] }
 }
 
-inline fn Era.date_of(self, map: MapNumber) -> Date { Date(min(map - @first_map, last_date)) }
+inline fn Move.has(self, cell: Cell) -> Bool {
+  (Int(@y) == cell / side) & (((@cells >> (cell % side)) & 1) != 0)
+}
 
-// Draws the leaf as it was on a map, into rows that begin every `stride` cells.
-pub inline fn Era.draw(self, words: [u16], map: MapNumber, edit out: [Label], stride: Size) {
-  cells = words[@start..][..cell_count]
-  for y in 0..side {
-    edit row = out[y * stride..][..side]
-    for x in 0..side { row[x] = Label(cells[y * side + x]) }
+// Returns the cell's zone at the era's end, or its label if there are no zones.
+inline fn Era.last_value(self, words: [u16], cell: Cell) -> u16 {
+  if not @has_zones() { return words[@grid() + cell] }
+  if @zone_count == 1 { 0 } else { u16(zones.zone_of(words[@grid()..], cell)) }
+}
+
+// Counts how many of the first `count` dates, which are in order, are no later than `date`.
+inline fn count_up_to(dates: [Date], count: Int, date: Date) -> Int {
+  var low = 0, high = count
+  while high - low > 4 * padding {
+    middle = (low + high) / 2
+    if dates[middle] <= date { low = middle } else { high = middle }
   }
 
-  date = @date_of(map)
-  for number in reverse 0..Int(@move_count) {
-    move = @move(words, number)
-    if move.date <= date { break }
-    paint_row(edit out[move.y * stride..][..side], move.cells, Label(move.was))
+  while low < high {
+    some_dates = dates[low..][..padding]
+    later = masks.bitmask_x32(at => some_dates[at] > date)
+    if later != 0 { return min(high, low + later.trailing_zeros()) }
+    low += padding
+  }
+
+  high
+}
+
+// A leaf as it was on one map.
+pub type Version {
+  era: Era,
+  date: Date,
+
+  // Where its palette begins, if it has one.
+  palette: Int,
+
+  // The latest map on which all of the leaf was given labels.
+  pub readonly since: MapNumber,
+}
+
+pub inline fn Era.version(self, words: [u16], map: MapNumber) -> Version {
+  date = Date(min(map - @first_map, last_date))
+  if not @has_zones() {
+    return Version { era: self, date, palette: 0, since: @first_map }
+  }
+
+  number = count_up_to(words[@start..], @palette_count, date) - 1
+  since = @first_map + words[@start + number]
+  Version { era: self, date, palette: @palettes() + number * @zone_count, since }
+}
+
+inline fn Version.label_of(self, words: [u16], value: u16) -> Label {
+  Label(if @era.has_zones() { words[@palette + value] } else { value })
+}
+
+// Draws the leaf into rows that begin every `stride` cells.
+pub inline fn Version.draw(self, words: [u16], edit out: [Label], stride: Size) {
+  grid = words[@era.grid()..]
+  if @era.has_zones() {
+    labels = words[@palette..][..max_zones]
+    var palette = [Label(0); max_zones]
+    for zone in 0..max_zones { palette[zone] = Label(labels[zone]) }
+    cells = if @era.zone_count == 1 { zones.one_zone[..] } else { grid[..zones.word_count] }
+    zones.draw(cells, palette, edit out, stride)
+  } else {
+    for y in 0..side {
+      edit row = out[y * stride..][..side]
+      labels = grid[y * side..][..side]
+      for x in 0..side { row[x] = Label(labels[x]) }
+    }
+  }
+
+  for number in reverse 0..Int(@era.move_count) {
+    move = @era.move(words, number)
+    if move.date <= @date { break }
+    paint_row(edit out[move.y * stride..][..side], move.cells, @label_of(words, move.was))
   }
 }
 
-pub fn Era.label_at(self, words: [u16], map: MapNumber, cell: Cell) -> Label {
-  var label = words[@start + cell]
-  date = @date_of(map)
-  for number in reverse 0..Int(@move_count) {
-    move = @move(words, number)
-    if move.date <= date { break }
-    if move.has(cell) { label = move.was }
+pub fn Version.label_at(self, words: [u16], cell: Cell) -> Label {
+  var value = @era.last_value(words, cell)
+  for number in reverse 0..Int(@era.move_count) {
+    move = @era.move(words, number)
+    if move.date <= @date { break }
+    if move.has(cell) { value = move.was }
   }
 
-  Label(label)
+  @label_of(words, value)
 }
 
-// Adds the cell's label on the era's first map, and on each later one that changed it.
+// Adds the cell's label on the era's first map, and on each later one that may have changed it.
 pub fn Era.follow(self, words: [u16], cell: Cell, edit sightings: List<Sighting>) {
+  if @has_zones() {
+    zone = @last_value(words, cell)
+    for number in 0..Int(@palette_count) {
+      label = Label(words[@palettes() + number * @zone_count + zone])
+      sightings.push(Sighting { map: @first_map + words[@start + number], label })
+    }
+
+    return
+  }
+
   var map = @first_map
   for number in 0..Int(@move_count) {
     move = @move(words, number)
@@ -81,9 +196,5 @@ pub fn Era.follow(self, words: [u16], cell: Cell, edit sightings: List<Sighting>
     map = @first_map + move.date
   }
 
-  sightings.push(Sighting { map, label: Label(words[@start + cell]) })
-}
-
-inline fn Move.has(self, cell: Cell) -> Bool {
-  (Int(@y) == cell / side) & (((@cells >> (cell % side)) & 1) != 0)
+  sightings.push(Sighting { map, label: Label(@last_value(words, cell)) })
 }

@@ -4,9 +4,10 @@ import ./block { Block }
 import ./era { Date, Era, MapNumber, last_date }
 import ./legend { Label }
 import ./mosaic { Mosaic }
+import ./zoning { Zoning }
 
 // A blank leaf has no open era, and shows the label of a larger square.
-type Open = blank(Label) | mosaic(Box<Mosaic>)
+type Open = blank(Label) | zoning(Box<Zoning>) | mosaic(Box<Mosaic>)
 
 pub type Leaf { open: Open, first_map: MapNumber = 0, ended: List<Era> = [], words: List<u16> = [] }
 
@@ -16,32 +17,52 @@ pub fn Leaf.new(label: Label) -> Leaf { Leaf { open: :blank(label) } }
 pub inline fn Leaf.shows(self, cells: Block) -> Bool {
   match @open {
     :blank(label) => cells.sole_label() == label
+    :zoning(open) => open.cells_unlike(cells).used_rows() == 0
     :mosaic(open) => cells.cells_unlike(open.latest).used_rows() == 0
   }
 }
 
 pub fn Leaf.update(edit self, map: MapNumber, cells: Block) {
-  if edit @open is :mosaic(open) and map - @first_map <= last_date {
-    if open.update(Date(map - @first_map), cells) { return }
+  if @date_of(map) is some(date) {
+    if edit @open is :zoning(open) and open.update(date, cells) { return }
+    if edit @open is :mosaic(open) and open.update(date, cells) { return }
   }
 
   @end_era()
-  (@open, @first_map) = (:mosaic(Box.of(Mosaic.new(cells))), map)
+  @first_map = map
+  @open = match Zoning.of(cells) {
+    some(zoning) => :zoning(Box.of(zoning))
+    none => :mosaic(Box.of(Mosaic.new(cells)))
+  }
+}
+
+fn Leaf.date_of(self, map: MapNumber) -> Date? {
+  if map - @first_map <= last_date { Date(map - @first_map) } else { none }
 }
 
 // Notes that a larger square has been given one label. That square's entry says so for the leaf.
 pub fn Leaf.hide(edit self, label: Label) {
+  // The zones are kept, since the same borders often come back.
+  if edit @open is :zoning(open) { return open.hide(label) }
   @end_era()
   @open = :blank(label)
 }
 
 fn Leaf.end_era(edit self) {
-  if @open is :mosaic(open) { @ended.push(open.pack(@first_map, edit @words)) }
+  if @open.pack(@first_map, edit @words) is some(packed) { @ended.push(packed) }
 }
 
 // Adds all of the leaf's eras to a tree's lists.
 pub fn Leaf.pack(self, edit eras: List<Era>, edit words: List<u16>) {
   for ended in @ended { eras.push(ended.shifted(words.size)) }
   words.extend(@words)
-  if @open is :mosaic(open) { eras.push(open.pack(@first_map, edit words)) }
+  if @open.pack(@first_map, edit words) is some(packed) { eras.push(packed) }
+}
+
+fn Open.pack(self, first_map: MapNumber, edit words: List<u16>) -> Era? {
+  match self {
+    :blank(_) => none
+    :zoning(open) => open.pack(first_map, edit words)
+    :mosaic(open) => open.pack(first_map, edit words)
+  }
 }

@@ -47,6 +47,7 @@ fn packed(versions: Versions) -> (List<Era>, List<u16>) {
   }
 
   leaf.pack(edit eras, edit words)
+  words.grow_by(era.padding, 0)
   (eras, words)
 }
 
@@ -59,13 +60,25 @@ test "each version comes back, until the next one" (seed: u64) {
     for map in [first, last] {
       found = eras.last_where(each_era => each_era.first_map <= map) else panic("it has an era")
       var drawn = Block.filled(999)
-      found.draw(words, map, edit drawn.labels, side)
+      version = found.version(words, map)
+      version.draw(words, edit drawn.labels, side)
       expect drawn == cells
 
       cell = rng.below(cell_count)
-      expect found.label_at(words, map, cell) == cells.labels[cell]
+      expect version.label_at(words, cell) == cells.labels[cell]
     }
   }
+}
+
+test "provinces that change hands share one era, and cost a palette each" {
+  var cells = Block.filled(0), versions: Versions = []
+  for map in 0..400 {
+    cells.labels[map % 4 * 256..][..256].fill(Label(u16(map)))
+    versions.push((MapNumber(map), cells))
+  }
+
+  (eras, words) = packed(versions)
+  expect eras.size == 1 and words.size < 300 + 400 * 5
 }
 
 test "following a cell finds each label that it had, in order" (seed: u64) {

@@ -2,7 +2,7 @@
 
 import masks
 import ./block { Block, side }
-import ./era { Date, Era, MapNumber, Move }
+import ./era { Contents, Date, Era, MapNumber, Move }
 
 // The moves then take a little more room than the cells, so a new era at most doubles the cost.
 const max_moves = 256
@@ -34,5 +34,6 @@ pub simd fn Mosaic.update(edit self, date: Date, cells: Block) -> Bool {
 }
 
 pub fn Mosaic.pack(self, first_map: MapNumber, edit words: List<u16>) -> Era {
-  era.pack(first_map, @latest.labels, @moves, edit words)
+  grid = @latest.labels.map(label => u16(label))
+  era.pack(first_map, Contents { grid, moves: @moves }, edit words)
 }

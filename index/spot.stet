@@ -11,8 +11,8 @@ pub fn label_at(packed: Tree, root: Square, map: MapNumber, x: Size, y: Size) ->
   var view = packed.root_view(map)
   for level in reverse 1..root.level { view = packed.child_view(view, quadrant_at(level, x, y)) }
 
-  era = packed.leaf_era(view, quadrant_at(0, x, y)) else return view.entry.label
-  era.label_at(packed.words, map, cell_at(x, y))
+  leaf = packed.leaf(view, quadrant_at(0, x, y)) else return view.entry.label
+  leaf.label_at(packed.words, cell_at(x, y))
 }
 
 // Returns each label that the cell was given, oldest first. No year has two, since nothing is

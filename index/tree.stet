@@ -5,7 +5,7 @@
 // So when a village leaves an empire, the squares on the way down to it get an entry each, and the
 // rest of the empire still shows through. A leaf has eras in place of entries (era.stet).
 
-import ./era { Era, MapNumber }
+import ./era { Era, MapNumber, Version }
 import ./geometry { Quadrant }
 import ./legend { Label }
 
@@ -54,7 +54,7 @@ pub inline fn Tree.child(self, parent: Node, quadrant: Quadrant) -> Node {
 }
 
 // A square above the leaves, as it was on one map.
-pub type View { pub readonly map: MapNumber, node: Node, pub readonly entry: Entry }
+pub type View { map: MapNumber, node: Node, pub readonly entry: Entry }
 
 pub fn Tree.root_view(self, map: MapNumber) -> View { @view(@nodes[0], map, backdrop) }
 
@@ -69,11 +69,12 @@ inline fn Tree.view(self, node: Node, map: MapNumber, above: Entry) -> View {
   View { map, node, entry: applying_entry(past, above) }
 }
 
-// Returns the era that one of a square's four leaves is in, or none if it has that square's label.
-pub inline fn Tree.leaf_era(self, parent: View, quadrant: Quadrant) -> Era? {
+// Returns one of a square's four leaves, or none if the leaf has that square's label.
+pub inline fn Tree.leaf(self, parent: View, quadrant: Quadrant) -> Version? {
   if not parent.entry.is_divided { return none }
   node = @child(parent.node, quadrant)
   history = @eras[node.start..node.end]
   latest = try history[..history.partition_point(era => era.first_map <= parent.map)].last()
-  if latest.first_map >= parent.entry.since { latest } else { none }
+  version = latest.version(@words, parent.map)
+  if version.since >= parent.entry.since { version } else { none }
 }
