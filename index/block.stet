@@ -20,6 +20,10 @@ pub inline fn Mask.of(row: fn(Int) -> u32) -> Mask {
   Mask { rows }
 }
 
+pub inline fn Mask.of_cell(cell: Cell) -> Mask {
+  Mask.of(y => if y == cell / side { u32(1) << (cell % side) } else { 0 })
+}
+
 pub inline fn Mask.count(self) -> Int {
   var count: u32 = 0
   for y in 0..side { count += u32(@rows[y].count_ones()) }
@@ -38,6 +42,17 @@ pub inline fn Mask.first(self) -> Cell? {
 
 pub inline fn Mask.within(self, other: Mask) -> Mask { Mask.of(y => @rows[y] & other.rows[y]) }
 pub inline fn Mask.without(self, other: Mask) -> Mask { Mask.of(y => @rows[y] & ~other.rows[y]) }
+
+// Returns whether the cells include a square of two by two.
+pub inline fn Mask.has_area(self) -> Bool {
+  var below = [u32(0); side], squares: u32 = 0
+  below[..side - 1].copy_from(@rows[1..])
+  for y in 0..side {
+    squares |= @rows[y] & below[y] & ((@rows[y] & below[y]) >> 1)
+  }
+
+  squares != 0
+}
 
 pub data Block { labels: [Label; cell_count] }
 

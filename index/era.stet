@@ -2,11 +2,13 @@
 //
 // An era keeps a grid of the leaf's cells as they were at its end. The grid has each cell's zone,
 // and dated palettes give the zones their labels. In a leaf with too many labels for that, it has
-// the labels themselves, and an earlier map is drawn by undoing the dated moves that came after it.
+// the labels themselves. An earlier map is drawn by undoing the dated moves that came after it, and
+// then painting the specks of the overlay that covers its date, if one does.
 
 import masks
 import ./block { Cell, cell_count, paint_row, side }
 import ./legend { Label }
+import ./overlays { Overlay, cell_of, ink_of }
 import ./zones { Palette, max_zones }
 
 // Counts the supplied maps from 0. Each has its own Year, so the count fits.
@@ -16,9 +18,13 @@ pub type MapNumber = u32
 pub type Date = u16
 pub const last_date: Date = 65_534
 
+// The end of an overlay that lasts as long as its era.
+pub const no_date: Date = 65_535
+
 // Until `date`, the grid had `was` for some cells of row `y`.
 pub data Move { cells: u32, date: Date, y: u16, was: u16 }
 const move_size = 5
+const speckled_size = cell_count / 16
 
 // Says that a cell had this label on that map.
 pub data Sighting { map: MapNumber, label: Label }
@@ -31,15 +37,21 @@ pub data Contents {
   palettes: [Palette] = [],
   grid: [u16],
   moves: [Move] = [],
+  overlays: [Overlay] = [],
+  inks: [Label] = [],
+  specks: [u16] = [],
 }
 
-// Its words begin at `start`, and are in the same order as the fields of Contents.
+// Its words begin at `start`, and `pack` shows their order.
 pub type Era {
   start: Size,
   pub readonly first_map: MapNumber,
   zone_count: u8,
+  ink_count: u8,
   palette_count: u16,
   move_count: u16,
+  overlay_count: u16,
+  speck_count: u16,
 }
 
 // Reading goes by whole vectors, so the last era has to be followed by this many words.
@@ -52,6 +64,9 @@ pub fn pack(first_map: MapNumber, contents: Contents, edit words: List<u16>) -> 
     zone_count: u8(contents.zone_count),
     palette_count: u16(contents.palettes.size),
     move_count: u16(contents.moves.size),
+    ink_count: u8(contents.inks.size),
+    overlay_count: u16(contents.overlays.size),
+    speck_count: u16(contents.specks.size),
   }
 
   words.extend(contents.dates)
@@ -64,6 +79,20 @@ pub fn pack(first_map: MapNumber, contents: Contents, edit words: List<u16>) -> 
     words.extend([move.date, move.y, u16(move.cells & 0xffff), u16(move.cells >> 16), move.was])
   }
 
+  if contents.overlays.is_empty() { return era }
+  for overlay in contents.overlays { words.push(overlay.start) }
+  for overlay in contents.overlays { words.push(overlay.end) }
+  for overlay in contents.overlays { words.push(overlay.speck_end) }
+  for label in contents.inks { words.push(u16(label)) }
+
+  // A bit for each cell says if it's ever a speck, so that most timelines needn't search them.
+  var speckled = [u16(0); speckled_size]
+  for speck in contents.specks {
+    speckled[cell_of(speck) / 16] |= u16(1) << (cell_of(speck) % 16)
+  }
+
+  words.extend(speckled)
+  words.extend(contents.specks)
   era
 }
 
@@ -80,6 +109,12 @@ inline fn Era.grid_size(self) -> Int {
 inline fn Era.palettes(self) -> Int { @start + @palette_count }
 inline fn Era.grid(self) -> Int { @palettes() + Int(@palette_count) * @zone_count }
 inline fn Era.moves(self) -> Int { @grid() + @grid_size() }
+inline fn Era.overlay_starts(self) -> Int { @moves() + Int(@move_count) * move_size }
+inline fn Era.overlay_ends(self) -> Int { @overlay_starts() + @overlay_count }
+inline fn Era.speck_ends(self) -> Int { @overlay_ends() + @overlay_count }
+inline fn Era.inks(self) -> Int { @speck_ends() + @overlay_count }
+inline fn Era.speckled(self) -> Int { @inks() + @ink_count }
+inline fn Era.specks(self) -> Int { @speckled() + speckled_size }
 
 inline fn Era.move(self, words: [u16], number: Int) -> Move {
   part = words[@moves() + number * move_size..][..move_size]
@@ -90,11 +125,28 @@ inline fn Move.has(self, cell: Cell) -> Bool {
   (Int(@y) == cell / side) & (((@cells >> (cell % side)) & 1) != 0)
 }
 
-// Returns the cell's zone at the era's end, or its label if there are no zones.
-inline fn Era.last_value(self, words: [u16], cell: Cell) -> u16 {
-  if not @has_zones() { return words[@grid() + cell] }
-  if @zone_count == 1 { 0 } else { u16(zones.zone_of(words[@grid()..], cell)) }
+// Returns the cell's zone on a date, or its label if there are no zones.
+inline fn Era.value_at(self, words: [u16], date: Date, cell: Cell) -> u16 {
+  if @zone_count == 1 { return 0 }
+  grid = words[@grid()..]
+  var value = if @has_zones() { u16(zones.zone_of(grid, cell)) } else { grid[cell] }
+  for number in reverse 0..Int(@move_count) {
+    move = @move(words, number)
+    if move.date <= date { break }
+    if move.has(cell) { value = move.was }
+  }
+
+  value
 }
+
+inline fn Era.specks_at(self, words: [u16], date: Date) -> [u16] {
+  number = count_up_to(words[@overlay_starts()..], @overlay_count, date) - 1
+  if number < 0 or words[@overlay_ends() + number] <= date { return [] }
+  start = if number == 0 { 0 } else { words[@speck_ends() + number - 1] }
+  words[@specks()..][start..words[@speck_ends() + number]]
+}
+
+inline fn Era.ink(self, words: [u16], speck: u16) -> Label { Label(words[@inks() + ink_of(speck)]) }
 
 // Counts how many of the first `count` dates, which are in order, are no later than `date`.
 inline fn count_up_to(dates: [Date], count: Int, date: Date) -> Int {
@@ -163,31 +215,65 @@ pub inline fn Version.draw(self, words: [u16], edit out: [Label], stride: Size) 
     if move.date <= @date { break }
     paint_row(edit out[move.y * stride..][..side], move.cells, @label_of(words, move.was))
   }
+
+  for speck in @era.specks_at(words, @date) {
+    cell = Int(cell_of(speck))
+    out[cell / side * stride + cell % side] = @era.ink(words, speck)
+  }
 }
 
 pub fn Version.label_at(self, words: [u16], cell: Cell) -> Label {
-  var value = @era.last_value(words, cell)
-  for number in reverse 0..Int(@era.move_count) {
-    move = @era.move(words, number)
-    if move.date <= @date { break }
-    if move.has(cell) { value = move.was }
+  for speck in @era.specks_at(words, @date) {
+    if cell_of(speck) == cell { return @era.ink(words, speck) }
   }
 
-  @label_of(words, value)
+  @label_of(words, @era.value_at(words, @date, cell))
 }
 
 // Adds the cell's label on the era's first map, and on each later one that may have changed it.
-pub fn Era.follow(self, words: [u16], cell: Cell, edit sightings: List<Sighting>) {
-  if @has_zones() {
-    zone = @last_value(words, cell)
-    for number in 0..Int(@palette_count) {
-      label = Label(words[@palettes() + number * @zone_count + zone])
-      sightings.push(Sighting { map: @first_map + words[@start + number], label })
-    }
+pub inline fn Era.follow(self, words: [u16], cell: Cell, edit sightings: List<Sighting>) {
+  if not @has_zones() { return @follow_moves(words, cell, edit sightings) }
+  var zone = @value_at(words, 0, cell), next = 0
+  dates = words[@start..][..@palette_count]
+  if @overlay_count > 0 and ((words[@speckled() + cell / 16] >> (cell % 16)) & 1) != 0 {
+    for block_start in 0..Int(@speck_count) by padding {
+      specks = words[@specks() + block_start..][..padding]
+      var found = masks.bitmask_x32(at => cell_of(specks[at]) == u16(cell))
+      while found != 0 {
+        at = found.trailing_zeros()
+        found &= found - 1
+        if block_start + at >= @speck_count { break }
+        overlay = count_up_to(words[@speck_ends()..], @overlay_count, u16(block_start + at))
+        (start, end) = (words[@overlay_starts() + overlay], words[@overlay_ends() + overlay])
+        while next < dates.size and dates[next] < start {
+          sightings.push(@sighting(words, dates[next], next, zone))
+          next += 1
+        }
 
-    return
+        // If the overlay before this one had the cell too, it never went back to its zone's label.
+        if sightings.last()?.map == @first_map + start { _ = sightings.pop() }
+        sightings.push(Sighting { map: @first_map + start, label: @ink(words, specks[at]) })
+        if end == no_date { return }
+
+        // A cell only moves to another zone when a speck of it ends.
+        while next < dates.size and dates[next] <= end { next += 1 }
+        zone = @value_at(words, end, cell)
+        sightings.push(@sighting(words, end, next - 1, zone))
+      }
+    }
   }
 
+  for number in next..dates.size {
+    sightings.push(@sighting(words, dates[number], number, zone))
+  }
+}
+
+inline fn Era.sighting(self, words: [u16], date: Date, palette: Int, zone: u16) -> Sighting {
+  label = Label(words[@palettes() + palette * @zone_count + zone])
+  Sighting { map: @first_map + date, label }
+}
+
+fn Era.follow_moves(self, words: [u16], cell: Cell, edit sightings: List<Sighting>) {
   var map = @first_map
   for number in 0..Int(@move_count) {
     move = @move(words, number)
@@ -196,5 +282,5 @@ pub fn Era.follow(self, words: [u16], cell: Cell, edit sightings: List<Sighting>
     map = @first_map + move.date
   }
 
-  sightings.push(Sighting { map, label: Label(@last_value(words, cell)) })
+  sightings.push(Sighting { map, label: Label(words[@grid() + cell]) })
 }

@@ -17,7 +17,7 @@ pub fn Leaf.new(label: Label) -> Leaf { Leaf { open: :blank(label) } }
 pub inline fn Leaf.shows(self, cells: Block) -> Bool {
   match @open {
     :blank(label) => cells.sole_label() == label
-    :zoning(open) => open.cells_unlike(cells).used_rows() == 0
+    :zoning(open) => open.shows(cells)
     :mosaic(open) => cells.cells_unlike(open.latest).used_rows() == 0
   }
 }

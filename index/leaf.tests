@@ -51,22 +51,26 @@ fn packed(versions: Versions) -> (List<Era>, List<u16>) {
   (eras, words)
 }
 
-test "each version comes back, until the next one" (seed: u64) {
-  var rng = random.new(seed)
-  versions = random_versions(edit rng)
-  (eras, words) = packed(versions)
+// Checks each version on its first map and its last, both whole and at one cell.
+fn expect_versions(versions: Versions, eras: [Era], words: [u16], cell: Int) {
   for at, (first, cells) in versions {
     last = if versions.get(at + 1) is some(next) { next.0 - 1 } else { u32.max_value() }
     for map in [first, last] {
       found = eras.last_where(each_era => each_era.first_map <= map) else panic("it has an era")
-      var drawn = Block.filled(999)
       version = found.version(words, map)
+      var drawn = Block.filled(999)
       version.draw(words, edit drawn.labels, side)
-      expect drawn == cells
-
-      cell = rng.below(cell_count)
-      expect version.label_at(words, cell) == cells.labels[cell]
+      expect drawn == cells and version.label_at(words, cell) == cells.labels[cell]
     }
+  }
+}
+
+test "each version comes back, until the next one" (seed: u64) {
+  var rng = random.new(seed)
+  versions = random_versions(edit rng)
+  (eras, words) = packed(versions)
+  for _ in 0..4 {
+    expect_versions(versions, eras, words, rng.below(cell_count))
   }
 }
 
@@ -79,6 +83,48 @@ test "provinces that change hands share one era, and cost a palette each" {
 
   (eras, words) = packed(versions)
   expect eras.size == 1 and words.size < 300 + 400 * 5
+}
+
+// Two provinces, with the cells of one row on the wrong side where `mistakes` has a bit.
+fn traced(mistakes: u32) -> Block {
+  var cells = Block.filled(1)
+  cells.labels[16 * side..].fill(2)
+  block.paint_row(edit cells.labels[16 * side..][..side], mistakes, 1)
+  cells
+}
+
+test "a badly traced border costs its mistakes, even if the first map had some too" {
+  versions = List.filled_by(400, map => {
+    (MapNumber(map), traced(if map % 2 == 0 { u32(0x1_0401).rotate_left(map / 2) } else { 0 }))
+  })
+
+  // Each tracing is an overlay of three words, and three specks.
+  (eras, words) = packed(versions)
+  expect eras.size == 1 and words.size < 450 + 200 * (3 + 3)
+}
+
+test "cells that change for good, one at a time, aren't stored again and again" {
+  label_count = each(2, 10, 1000)
+  var cells = Block.filled(0), versions: Versions = []
+  for map in 0..1000 {
+    cells.labels[map * 37 % cell_count] = Label(u16(1 + map % label_count))
+    versions.push((MapNumber(map), cells))
+  }
+
+  expect packed(versions).1.size < 1000 * 24
+}
+
+test "an era ends before its specks outnumber its 16-bit positions" {
+  var versions: Versions = []
+  for map in 0..1500 {
+    var cells = traced(0)
+    for n in 0..46 * min(map, 1) { cells.labels[(map + n * 22) % cell_count] = 3 }
+    versions.push((MapNumber(map), cells))
+  }
+
+  (eras, words) = packed(versions)
+  expect eras.size == 2
+  expect_versions(versions, eras, words, 5)
 }
 
 test "following a cell finds each label that it had, in order" (seed: u64) {

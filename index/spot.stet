@@ -17,7 +17,7 @@ pub fn label_at(packed: Tree, root: Square, map: MapNumber, x: Size, y: Size) ->
 
 // Returns each label that the cell was given, oldest first. No year has two, since nothing is
 // recorded below a square on a map that gives the whole of it one label.
-pub fn marks_at(packed: Tree, root: Square, years: [Year], x: Size, y: Size) -> List<Mark> {
+pub simd fn marks_at(packed: Tree, root: Square, years: [Year], x: Size, y: Size) -> List<Mark> {
   require years.size > 0
   tested claim result.first()?.year == years[0]
 
