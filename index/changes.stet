@@ -51,9 +51,7 @@ simd fn Search.compare_squares(edit self, packed: Tree, square: Square, before: 
 
 inline fn drawn(packed: Tree, parent: View, quadrant: Quadrant) -> Block {
   var cells = Block.filled(parent.entry.label)
-  if packed.leaf(parent, quadrant) is some(leaf) {
-    leaf.draw(packed.words, edit cells.labels, side)
-  }
+  if packed.leaf(parent, quadrant) is some(leaf) { leaf.draw(packed.words, edit cells) }
 
   cells
 }

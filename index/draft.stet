@@ -158,7 +158,7 @@ fn Draft.record(edit self, square: Square, above: Entry, map: MapNumber) {
 
 // Lays the tree out in flat lists, or returns none if one is too long for 32-bit positions.
 pub fn Draft.pack(self) -> Tree? {
-  var packed = Tree { nodes: [Node {}], version_count: @version_count }
+  var packed = Tree { nodes: [Node {}], words: era.preamble.list(), version_count: @version_count }
   root = try @pack_square(@root, edit packed)
   packed.nodes[0] = root
   packed.words.grow_by(era.padding, 0)

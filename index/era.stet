@@ -6,7 +6,7 @@
 // then painting the specks of the overlay that covers its date, if one does.
 
 import masks
-import ./block { Cell, cell_count, paint_row, side }
+import ./block { Block, Cell, cell_count, paint_row, side }
 import ./legend { Label }
 import ./overlays { Overlay, cell_of, ink_of }
 import ./zones { Palette, max_zones }
@@ -50,12 +50,17 @@ pub type Era {
   ink_count: u8,
   palette_count: u16,
   move_count: u16,
+  last_move: Date,
   overlay_count: u16,
   speck_count: u16,
 }
 
 // Reading goes by whole vectors, so the last era has to be followed by this many words.
 pub const padding = 32
+
+// The first era has to come after these zeros, which are a padded grid of a single zone.
+pub const preamble = [u16(0); padding + zones.word_count + padding]
+pub const one_zone = padding
 
 pub fn pack(first_map: MapNumber, contents: Contents, edit words: List<u16>) -> Era {
   era = Era {
@@ -64,6 +69,7 @@ pub fn pack(first_map: MapNumber, contents: Contents, edit words: List<u16>) -> 
     zone_count: u8(contents.zone_count),
     palette_count: u16(contents.palettes.size),
     move_count: u16(contents.moves.size),
+    last_move: contents.moves.last()?.date else 0,
     ink_count: u8(contents.inks.size),
     overlay_count: u16(contents.overlays.size),
     speck_count: u16(contents.specks.size),
@@ -121,6 +127,16 @@ inline fn Era.move(self, words: [u16], number: Int) -> Move {
   Move { date: part[0], y: part[1], cells: u32(part[2]) | (u32(part[3]) << 16), was: part[4] }
 }
 
+// Calls `undo` with each move after a date, latest first.
+inline fn Era.rewind(self, words: [u16], date: Date, undo: fn(Move)) {
+  if @last_move <= date { return }
+  for number in reverse 0..Int(@move_count) {
+    move = @move(words, number)
+    if move.date <= date { break }
+    undo(move)
+  }
+}
+
 inline fn Move.has(self, cell: Cell) -> Bool {
   (Int(@y) == cell / side) & (((@cells >> (cell % side)) & 1) != 0)
 }
@@ -130,20 +146,19 @@ inline fn Era.value_at(self, words: [u16], date: Date, cell: Cell) -> u16 {
   if @zone_count == 1 { return 0 }
   grid = words[@grid()..]
   var value = if @has_zones() { u16(zones.zone_of(grid, cell)) } else { grid[cell] }
-  for number in reverse 0..Int(@move_count) {
-    move = @move(words, number)
-    if move.date <= date { break }
+  @rewind(words, date, move => {
     if move.has(cell) { value = move.was }
-  }
+  })
 
   value
 }
 
-inline fn Era.specks_at(self, words: [u16], date: Date) -> [u16] {
+// Returns the range of the words that has the specks for a date.
+inline fn Era.specks_at(self, words: [u16], date: Date) -> (Int, Int) {
   number = count_up_to(words[@overlay_starts()..], @overlay_count, date) - 1
-  if number < 0 or words[@overlay_ends() + number] <= date { return [] }
+  if number < 0 or words[@overlay_ends() + number] <= date { return (0, 0) }
   start = if number == 0 { 0 } else { words[@speck_ends() + number - 1] }
-  words[@specks()..][start..words[@speck_ends() + number]]
+  (@specks() + start, @specks() + words[@speck_ends() + number])
 }
 
 inline fn Era.ink(self, words: [u16], speck: u16) -> Label { Label(words[@inks() + ink_of(speck)]) }
@@ -166,13 +181,20 @@ inline fn count_up_to(dates: [Date], count: Int, date: Date) -> Int {
   high
 }
 
+pub inline fn Era.prefetch_dates(self, words: [u16]) {
+  for line in 0..2 { words.prefetch(@start + line * padding) }
+  for line in 0..3 { words.prefetch(@overlay_starts() + line * padding) }
+}
+
 // A leaf as it was on one map.
 pub type Version {
   era: Era,
   date: Date,
 
-  // Where its palette begins, if it has one.
-  palette: Int,
+  // These are positions in the words.
+  palette_start: Size = 0,
+  specks_start: Size = 0,
+  specks_end: Size = 0,
 
   // The latest map on which all of the leaf was given labels.
   pub readonly since: MapNumber,
@@ -180,50 +202,77 @@ pub type Version {
 
 pub inline fn Era.version(self, words: [u16], map: MapNumber) -> Version {
   date = Date(min(map - @first_map, last_date))
-  if not @has_zones() {
-    return Version { era: self, date, palette: 0, since: @first_map }
-  }
-
+  if not @has_zones() { return Version { era: self, date, since: @first_map } }
   number = count_up_to(words[@start..], @palette_count, date) - 1
-  since = @first_map + words[@start + number]
-  Version { era: self, date, palette: @palettes() + number * @zone_count, since }
+  (specks_start, specks_end) = @specks_at(words, date)
+  Version {
+    era: self,
+    date,
+    palette_start: @palettes() + number * @zone_count,
+    specks_start,
+    specks_end,
+    since: @first_map + words[@start + number],
+  }
+}
+
+// Asks for what `draw` reads, apart from the palette.
+pub inline fn Version.prefetch(self, words: [u16]) {
+  for line in 0..=zones.word_count / padding { words.prefetch(@zones() + line * padding) }
+  if @specks_end > 0 {
+    words.prefetch(@specks_start)
+    words.prefetch(@era.inks())
+  }
 }
 
 inline fn Version.label_of(self, words: [u16], value: u16) -> Label {
-  Label(if @era.has_zones() { words[@palette + value] } else { value })
+  Label(if @era.has_zones() { words[@palette_start + value] } else { value })
 }
 
-// Draws the leaf into rows that begin every `stride` cells.
-pub inline fn Version.draw(self, words: [u16], edit out: [Label], stride: Size) {
-  grid = words[@era.grid()..]
-  if @era.has_zones() {
-    labels = words[@palette..][..max_zones]
-    var palette = [Label(0); max_zones]
-    for zone in 0..max_zones { palette[zone] = Label(labels[zone]) }
-    cells = if @era.zone_count == 1 { zones.one_zone[..] } else { grid[..zones.word_count] }
-    zones.draw(cells, palette, edit out, stride)
-  } else {
-    for y in 0..side {
-      edit row = out[y * stride..][..side]
-      labels = grid[y * side..][..side]
-      for x in 0..side { row[x] = Label(labels[x]) }
-    }
+pub inline fn Version.has_zones(self) -> Bool { @era.has_zones() }
+
+// Past the era's own zones, it has whatever words follow.
+pub inline fn Version.palette(self, words: [u16]) -> Palette {
+  labels = words[@palette_start..][..max_zones]
+  var palette = [Label(0); max_zones]
+  for zone in 0..max_zones { palette[zone] = Label(labels[zone]) }
+  palette
+}
+
+// Returns where the leaf's zones are in the words.
+pub inline fn Version.zones(self) -> Size {
+  if @era.zone_count > 1 { @era.grid() } else { one_zone }
+}
+
+// Calls `paint` with the cells that the zones and the palette get wrong. A later call overrides.
+pub inline fn Version.each_stray(self, words: [u16], paint: fn(Cell, Label)) {
+  require @has_zones()
+
+  // With zones, a move has just one cell.
+  @era.rewind(words, @date, move => {
+    paint(move.y * side + move.cells.trailing_zeros(), @label_of(words, move.was))
+  })
+
+  inks = words[@era.inks()..]
+  for speck in words[@specks_start..@specks_end] {
+    paint(cell_of(speck), Label(inks[ink_of(speck)]))
+  }
+}
+
+pub inline fn Version.draw(self, words: [u16], edit cells: Block) {
+  if @has_zones() {
+    zones.draw(words[@zones()..][..zones.word_count], @palette(words), edit cells)
+    return @each_stray(words, (cell, label) => { cells.labels[cell] = label })
   }
 
-  for number in reverse 0..Int(@era.move_count) {
-    move = @era.move(words, number)
-    if move.date <= @date { break }
-    paint_row(edit out[move.y * stride..][..side], move.cells, @label_of(words, move.was))
-  }
-
-  for speck in @era.specks_at(words, @date) {
-    cell = Int(cell_of(speck))
-    out[cell / side * stride + cell % side] = @era.ink(words, speck)
-  }
+  labels = words[@era.grid()..][..cell_count]
+  for cell in 0..cell_count { cells.labels[cell] = Label(labels[cell]) }
+  @era.rewind(words, @date, move => {
+    paint_row(edit cells.labels.chunk(move.y, side), move.cells, Label(move.was))
+  })
 }
 
 pub fn Version.label_at(self, words: [u16], cell: Cell) -> Label {
-  for speck in @era.specks_at(words, @date) {
+  for speck in words[@specks_start..@specks_end] {
     if cell_of(speck) == cell { return @era.ink(words, speck) }
   }
 

@@ -64,6 +64,11 @@ pub fn Square.rect(self) -> Rect {
 // Quadrants are numbered in reading order.
 pub type Quadrant = Int where 0 <= it < 4
 
+// Returns which quadrant of its parent is the square of this level that has a leaf.
+pub inline fn quadrant_at(level: Level, column: Size, row: Size) -> Quadrant {
+  (column >> level) % 2 + (row >> level) % 2 * 2
+}
+
 pub fn Square.child(self, quadrant: Quadrant) -> Square {
   require @level > 0
 

@@ -40,7 +40,7 @@ fn draw_province(edit provinces: [Int], province: Int, edit rng: Rng) {
 }
 
 fn packed(versions: Versions) -> (List<Era>, List<u16>) {
-  var leaf = Leaf.new(0), eras = List<Era>(), words: List<u16> = [1, 2, 3]
+  var leaf = Leaf.new(0), eras = List<Era>(), words: List<u16> = era.preamble.list()
   for (map, cells) in versions {
     leaf.update(map, cells)
     expect leaf.shows(cells)
@@ -59,7 +59,7 @@ fn expect_versions(versions: Versions, eras: [Era], words: [u16], cell: Int) {
       found = eras.last_where(each_era => each_era.first_map <= map) else panic("it has an era")
       version = found.version(words, map)
       var drawn = Block.filled(999)
-      version.draw(words, edit drawn.labels, side)
+      version.draw(words, edit drawn)
       expect drawn == cells and version.label_at(words, cell) == cells.labels[cell]
     }
   }
@@ -82,7 +82,7 @@ test "provinces that change hands share one era, and cost a palette each" {
   }
 
   (eras, words) = packed(versions)
-  expect eras.size == 1 and words.size < 300 + 400 * 5
+  expect eras.size == 1 and words.size < 620 + 400 * 5
 }
 
 // Two provinces, with the cells of one row on the wrong side where `mistakes` has a bit.
@@ -100,7 +100,7 @@ test "a badly traced border costs its mistakes, even if the first map had some t
 
   // Each tracing is an overlay of three words, and three specks.
   (eras, words) = packed(versions)
-  expect eras.size == 1 and words.size < 450 + 200 * (3 + 3)
+  expect eras.size == 1 and words.size < 770 + 200 * (3 + 3)
 }
 
 test "cells that change for good, one at a time, aren't stored again and again" {

@@ -2,16 +2,18 @@
 
 import ./block { Cell, side }
 import ./era { MapNumber, Sighting }
-import ./geometry { Level, Quadrant, Square }
+import ./geometry { Square, quadrant_at }
 import ./legend { Label }
 import ./timeline { Mark, Year }
 import ./tree { Tree, backdrop }
 
 pub fn label_at(packed: Tree, root: Square, map: MapNumber, x: Size, y: Size) -> Label {
   var view = packed.root_view(map)
-  for level in reverse 1..root.level { view = packed.child_view(view, quadrant_at(level, x, y)) }
+  for level in reverse 1..root.level {
+    view = packed.child_view(view, quadrant_at(level, x / side, y / side))
+  }
 
-  leaf = packed.leaf(view, quadrant_at(0, x, y)) else return view.entry.label
+  leaf = packed.leaf(view, quadrant_at(0, x / side, y / side)) else return view.entry.label
   leaf.label_at(packed.words, cell_at(x, y))
 }
 
@@ -29,7 +31,7 @@ pub simd fn marks_at(packed: Tree, root: Square, years: [Year], x: Size, y: Size
       }
     }
 
-    node = packed.child(node, quadrant_at(level, x, y))
+    node = packed.child(node, quadrant_at(level, x / side, y / side))
   }
 
   for era in packed.eras[node.start..node.end] {
@@ -42,11 +44,6 @@ pub simd fn marks_at(packed: Tree, root: Square, years: [Year], x: Size, y: Size
   }
 
   sightings.map(sighting => Mark { year: years[sighting.map], label: sighting.label })
-}
-
-// Returns which quadrant of its parent is the square of this level that has the cell.
-fn quadrant_at(level: Level, x: Size, y: Size) -> Quadrant {
-  ((x / side) >> level) % 2 + ((y / side) >> level) % 2 * 2
 }
 
 fn cell_at(x: Size, y: Size) -> Cell { y % side * side + x % side }

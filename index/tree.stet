@@ -69,12 +69,32 @@ inline fn Tree.view(self, node: Node, map: MapNumber, above: Entry) -> View {
   View { map, node, entry: applying_entry(past, above) }
 }
 
-// Returns one of a square's four leaves, or none if the leaf has that square's label.
-pub inline fn Tree.leaf(self, parent: View, quadrant: Quadrant) -> Version? {
-  if not parent.entry.is_divided { return none }
+// A leaf's square on one map, before anything has been read from its era's words.
+pub type LeafView { map: MapNumber, above: Entry, era: Era? }
+
+// Returns any of the leaves in a square that isn't divided.
+pub inline fn View.solid_leaf(self) -> LeafView { LeafView { map: @map, above: @entry, era: none } }
+
+// This also asks for the era's dates, so a caller that finds many leaves before it reads any of
+// them waits for memory only once.
+pub inline fn Tree.leaf_view(self, parent: View, quadrant: Quadrant) -> LeafView {
+  if not parent.entry.is_divided { return parent.solid_leaf() }
   node = @child(parent.node, quadrant)
   history = @eras[node.start..node.end]
-  latest = try history[..history.partition_point(era => era.first_map <= parent.map)].last()
-  version = latest.version(@words, parent.map)
-  if version.since >= parent.entry.since { version } else { none }
+  past = history[..history.partition_point(era => era.first_map <= parent.map)]
+  latest = past.last() else return parent.solid_leaf()
+  latest.prefetch_dates(@words)
+  LeafView { map: parent.map, above: parent.entry, era: latest }
+}
+
+// The label of the square above, which shows unless the leaf has a later version.
+pub inline fn LeafView.ground(self) -> Label { @above.label }
+
+pub inline fn LeafView.version(self, words: [u16]) -> Version? {
+  version = (try @era).version(words, @map)
+  if version.since >= @above.since { version } else { none }
+}
+
+pub inline fn Tree.leaf(self, parent: View, quadrant: Quadrant) -> Version? {
+  @leaf_view(parent, quadrant).version(@words)
 }

@@ -2,7 +2,7 @@
 // changes hands, only the palette changes.
 
 import masks
-import ./block { Cell, Mask, side }
+import ./block { Block, Cell, Mask, side }
 import ./legend { Label }
 
 pub const max_zones = 16
@@ -37,12 +37,11 @@ pub inline fn zone_of(zones: [u16], cell: Cell) -> Zone {
 
 inline fn word_of(cell: Cell) -> Int { cell / side / strip_height * side + cell % side }
 
-// Draws into rows that begin every `stride` cells.
-pub inline fn draw(zones: [u16], palette: Palette, edit out: [Label], stride: Size) {
+pub inline fn draw(zones: [u16], palette: Palette, edit cells: Block) {
   for number in 0..side / strip_height {
     words = strip(zones, number)
     for y in 0..strip_height {
-      edit row = out[(number * strip_height + y) * stride..][..side]
+      edit row = cells.labels.chunk(number * strip_height + y, side)
       for x in 0..side { row[x] = palette[zone_in(words[x], y)] }
     }
   }

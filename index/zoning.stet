@@ -51,7 +51,7 @@ pub simd fn Zoning.of(cells: Block) -> Zoning? {
 
 inline fn Zoning.cells_unlike(self, cells: Block) -> Mask {
   var drawn = Block.filled(0)
-  zones.draw(@zones, @palette, edit drawn.labels, side)
+  zones.draw(@zones, @palette, edit drawn)
   drawn.cells_unlike(cells)
 }
 
