@@ -82,6 +82,13 @@ pub inline fn Block.cells_unlike(self, other: Block) -> Mask {
   Mask.of(y => masks.bitmask_x32(x => @labels[y * side + x] != other.labels[y * side + x]))
 }
 
+// Returns the cells that have the label `before` in this block, and `after` in a later one.
+pub inline fn Block.cells_that_pass(self, before: Label, later: Block, after: Label) -> Mask {
+  Mask.of(y => masks.bitmask_x32(x => {
+    ((@labels[y * side + x] ^ before) | (later.labels[y * side + x] ^ after)) == 0
+  }))
+}
+
 // Returns the label that every cell has, if there is one.
 pub inline fn Block.sole_label(self) -> Label? {
   var differences: u16 = 0

@@ -1,16 +1,30 @@
-// Finds the land that changed hands, by going down the tree on two maps at once.
+// Finds the land that changed hands. The cores first share out the map's regions, and then the
+// pairs of holders, so that each Transfer's list is written once, by one core, at its exact size.
 
-import ./block { Block, Mask, side }
+import parallel
 import ./era { MapNumber }
-import ./geometry { Quadrant, Rect, Square }
+import ./geometry { Rect, Square }
 import ./legend { Label }
-import ./tile { Cells, all_cells, cells_in, first_block, tile_side }
+import ./region { Code, Piece }
 import ./tree { Tree, View }
 
 // The rectangles don't overlap, and `area` counts their cells.
 pub data Transfer { before: Label, after: Label, area: Int = 0, land: List<Rect> = [] }
 
-type Search { window: Rect, transfers: Map<(Label, Label), Transfer> = Map() }
+// A region, or a larger square that's divided on neither map.
+data Job { square: Square, before: View, after: View }
+
+// The pairs of holders are dealt into this many shares.
+const share_count = 16
+
+// What a job found. Share n has the pieces from `starts[n]` until `starts[n + 1]`.
+data Report {
+  visible: Rect,
+  square: Square,
+  starts: [u32; share_count + 1],
+  pieces: List<Piece>,
+  codes: List<Code>,
+}
 
 pub fn between(
   packed: Tree,
@@ -19,94 +33,112 @@ pub fn between(
   end: MapNumber,
   window: Rect,
 ) -> List<Transfer> {
-  var search = Search { window }
-  search.compare_squares(packed, root, packed.root_view(start), packed.root_view(end))
+  if start == end { return [] }
+  var jobs = List<Job>()
+  list_jobs(
+    packed,
+    Job { square: root, before: packed.root_view(start), after: packed.root_view(end) },
+    window,
+    edit jobs,
+  )
+  reports = parallel.map(jobs, job => report_on(packed, job, window))
 
   var transfers = List<Transfer>()
-  for _, transfer in take search.transfers { transfers.push(transfer) }
+  for share in take parallel.filled_by(share_count, share => gather(reports, share)) {
+    transfers.append(share)
+  }
+
   transfers.sort_by(transfer => (-transfer.area, transfer.before, transfer.after))
   transfers
 }
 
-simd fn Search.compare_squares(edit self, packed: Tree, square: Square, before: View, after: View) {
-  decreases square.level
+fn list_jobs(packed: Tree, job: Job, window: Rect, edit jobs: List<Job>) {
+  decreases job.square.level
 
-  visible = @window.overlap(square.rect()) else return
-  (was, now) = (before.entry.label, after.entry.label)
+  if window.overlap(job.square.rect()) is none { return }
+  (before, after) = (job.before, job.after)
   if not before.entry.is_divided and not after.entry.is_divided {
-    if was != now { @transfer(was, now).add(visible) }
+    if before.entry.label != after.entry.label { jobs.push(job) }
     return
   }
 
+  if job.square.level <= region.level { return jobs.push(job) }
   for quadrant in 0..4 {
-    child = square.child(quadrant)
-    if child.level > 0 {
-      views = (packed.child_view(before, quadrant), packed.child_view(after, quadrant))
-      @compare_squares(packed, child, views.0, views.1)
-    } else if @window.overlap(child.rect()) is not none {
-      @compare_leaves(child.rect(), drawn(packed, before, quadrant), drawn(packed, after, quadrant))
+    views = (packed.child_view(before, quadrant), packed.child_view(after, quadrant))
+    list_jobs(
+      packed,
+      Job { square: job.square.child(quadrant), before: views.0, after: views.1 },
+      window,
+      edit jobs,
+    )
+  }
+}
+
+fn report_on(packed: Tree, job: Job, window: Rect) -> Report {
+  visible = window.overlap(job.square.rect()) else panic("list_jobs left out the others")
+  var found = if job.square.level <= region.level {
+    region.compare(packed, job.square, job.before, job.after, window)
+  } else {
+    // Its one rectangle is too large for a code, so `gather` takes it from `visible`.
+    (before, after) = (job.before.entry.label, job.after.entry.label)
+    region.Found { pieces: [Piece { before, after, area: 0, start: 0, end: 1 }] }
+  }
+
+  // This is a counting sort, which keeps each pair's pieces in order.
+  var starts = [u32(0); share_count + 1]
+  for piece in found.pieces { starts[share_of(piece) + 1] += 1 }
+  for share in 0..share_count { starts[share + 1] += starts[share] }
+  var pieces = copy found.pieces, next = copy starts
+  for piece in found.pieces {
+    pieces[next[share_of(piece)]] = piece
+    next[share_of(piece)] += 1
+  }
+
+  Report { visible, square: job.square, starts, pieces, codes: take found.codes }
+}
+
+inline fn share_of(piece: Piece) -> Int { (Int(piece.before) * 7 + Int(piece.after)) % share_count }
+
+inline fn Report.share(self, share: Int) -> [Piece] { @pieces[@starts[share]..@starts[share + 1]] }
+
+// Returns the transfers for one share of the pairs.
+simd fn gather(reports: [Report], share: Int) -> List<Transfer> {
+  var numbers = Map<u32, Int>(), transfers = List<Transfer>(), sizes = List<Int>()
+
+  // Each piece's transfer, in the order that they're visited.
+  var owners = List<Int>()
+  for report in reports {
+    for piece in report.share(share) {
+      pair = (u32(piece.before) << 16) | u32(piece.after)
+      number = numbers.get_or_insert(pair, transfers.size)
+      if number == transfers.size {
+        transfers.push(Transfer { before: piece.before, after: piece.after })
+        sizes.push(0)
+      }
+
+      sizes[number] += piece.end - piece.start
+      owners.push(number)
     }
   }
-}
 
-inline fn drawn(packed: Tree, parent: View, quadrant: Quadrant) -> Block {
-  var cells = Block.filled(parent.entry.label)
-  if packed.leaf(parent, quadrant) is some(leaf) { leaf.draw(packed.words, edit cells) }
-
-  cells
-}
-
-inline fn Search.compare_leaves(edit self, place: Rect, before: Block, after: Block) {
-  visible = @window.overlap(place) else return
-  columns = (u32.max_value() >> (side - visible.width)) << (visible.x - place.x)
-  in_window = Mask.of(y => if 0 <= place.y + y - visible.y < visible.height { columns } else { 0 })
-  var changed = before.cells_unlike(after).within(in_window)
-  while changed.first() is some(cell) {
-    (was, now) = (before.labels[cell], after.labels[cell])
-    passed = before.cells_with(was).within(after.cells_with(now))
-    @transfer(was, now).add_square(place, passed, visible)
-    changed = changed.without(passed)
-  }
-}
-
-fn Search.transfer(edit self, before: Label, after: Label) -> edit Transfer {
-  @transfers.get_or_insert((before, after), Transfer { before, after })
-}
-
-fn Transfer.add(edit self, place: Rect) {
-  @area += place.width * place.height
-  @land.push(place)
-}
-
-// Adds what the window shows of a leaf's cells, within a square that's at least a tile.
-fn Transfer.add_square(edit self, square: Rect, passed: Mask, window: Rect) {
-  visible = window.overlap(square) else return
-  (left, top) = (square.x % side, square.y % side)
-  columns = (u32.max_value() >> (side - square.width)) << left
-  rows = passed.rows[top..][..square.height]
-  if rows.all(row => (row & columns) == 0) { return }
-  if rows.all(row => (row & columns) == columns) { return @add(visible) }
-  if square.width == tile_side {
-    var cells: Cells = 0
-    for y, row in rows { cells |= u64((row & columns) >> left) << (tile_side * y) }
-    in_window = cells_in(Rect { ..visible, x: visible.x - square.x, y: visible.y - square.y })
-    return @add_cells(square, cells & in_window)
+  for number, edit transfer in transfers { transfer.land.reserve_exact(sizes[number]) }
+  var visited = 0
+  for report in reports {
+    corner = report.square.rect()
+    for piece in report.share(share) {
+      edit transfer = transfers[owners[visited]]
+      visited += 1
+      if report.square.level > region.level {
+        transfer.area += report.visible.width * report.visible.height
+        transfer.land.push(report.visible)
+      } else {
+        transfer.area += piece.area
+        for code in report.codes[piece.start..piece.end] {
+          transfer.land.push(region.decode(code, corner.x, corner.y))
+        }
+      }
+    }
   }
 
-  half = square.width / 2
-  for quadrant in 0..4 {
-    (x, y) = (square.x + quadrant % 2 * half, square.y + quadrant / 2 * half)
-    @add_square(Rect { x, y, width: half, height: half }, passed, window)
-  }
-}
-
-fn Transfer.add_cells(edit self, tile_place: Rect, cells: Cells) {
-  var left = cells
-  while left != 0 {
-    decreases left
-
-    block = first_block(left)
-    @add(Rect { ..block, x: tile_place.x + block.x, y: tile_place.y + block.y })
-    left &= ~cells_in(block)
-  }
+  transfers
 }

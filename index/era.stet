@@ -224,6 +224,13 @@ pub inline fn Version.prefetch(self, words: [u16]) {
   }
 }
 
+// Returns true only if two versions of one leaf have the same cells.
+pub inline fn Version.is_same_as(self, other: Version) -> Bool {
+  @era.start == other.era.start
+    and (@palette_start, @specks_end) == (other.palette_start, other.specks_end)
+    and (@era.last_move <= min(@date, other.date) or @date == other.date)
+}
+
 inline fn Version.label_of(self, words: [u16], value: u16) -> Label {
   Label(if @era.has_zones() { words[@palette_start + value] } else { value })
 }

@@ -1,6 +1,7 @@
 // Changed land is cut into rectangles within tiles of 8 by 8 cells, whose sets are machine words.
 
-import ./geometry { Rect }
+import masks
+import ./block { Mask }
 
 pub const tile_side = 8
 
@@ -8,35 +9,57 @@ pub const tile_side = 8
 pub type Cells = u64
 
 pub const all_cells: Cells = u64.max_value()
+const first_column: Cells = 0x0101_0101_0101_0101
+const last_column: Cells = first_column << 7
 
-// Returns the cells of a rectangle that's measured from a tile's corner.
-pub inline fn cells_in(block: Rect) -> Cells {
-  require 0 <= block.x < 8, 1 <= block.width <= 8 - block.x
-  require 0 <= block.y < 8, 1 <= block.height <= 8 - block.y
-  claim ((result >> (8 * block.y + block.x)) & 1) == 1 by bits
+// A leaf's tiles in the tree's order, which is by quadrant and then by quadrant again.
+pub data Tiles { cells: [Cells; 16] }
 
-  one_row = (u64(0xff) >> (8 - block.width)) << block.x
-  one_column = (u64(0x0101_0101_0101_0101) >> (64 - 8 * block.height)) << (8 * block.y)
-  one_row * one_column
-}
+pub inline fn column_of(tile: Int) -> Int { (tile & 1) | ((tile >> 1) & 2) }
+pub inline fn row_of(tile: Int) -> Int { ((tile >> 1) & 1) | ((tile >> 2) & 2) }
 
-// Returns a rectangle of cells that starts at the first one, and goes as far right, and then as far
-// down, as the set allows.
-pub inline fn first_block(cells: Cells) -> Rect {
-  require cells != 0
-  claim 0 <= result.x < 8 and 1 <= result.width <= 8 - result.x
-  claim 0 <= result.y < 8 and 1 <= result.height <= 8 - result.y
-  claim 8 * result.y + result.x == cells.trailing_zeros()
-  tested claim (cells_in(result) & ~cells) == 0
+// For each byte of eight tiles, where it is in sixteen rows of a Mask.
+const sources = source_bytes()
 
-  first = cells.trailing_zeros()
-  (x, y) = (first % tile_side, first / tile_side)
-  width = min((~(cells >> first)).trailing_zeros(), tile_side - x)
-  run = (u64(1) << width) - 1
-  var height = 1
-  while y + height < tile_side and ((cells >> (first + tile_side * height)) & run) == run {
-    height += 1
+fn source_bytes() -> [u8; 64] {
+  var bytes = [u8(0); 64]
+  for at in 0..64 {
+    bytes[at] = u8((row_of(at / 8) * tile_side + at % 8) * 4 + column_of(at / 8))
   }
 
-  Rect { x, y, width, height }
+  bytes
+}
+
+pub inline fn Tiles.of(mask: Mask) -> Tiles {
+  var cells = [Cells(0); 16]
+  for half in 0..2 {
+    var rows = [u8(0); 64], shuffled = [u8(0); 64]
+    for y in 0..16 { rows.store_le32(4 * y, mask.rows[16 * half + y]) }
+    for at in 0..64 { shuffled[at] = rows[Int(sources[at] & 63)] }
+    for tile in 0..8 { cells[8 * half + tile] = shuffled.load_le64(8 * tile) }
+  }
+
+  Tiles { cells }
+}
+
+// These return a bit for each tile.
+pub inline fn Tiles.used(self) -> u16 { masks.bitmask_x16(tile => @cells[tile] != 0) }
+pub inline fn Tiles.full(self) -> u16 { masks.bitmask_x16(tile => @cells[tile] == all_cells) }
+
+// Returns the rectangle that starts at the first cell, and goes as far right, and then as far down,
+// as the set allows.
+pub inline fn first_block(cells: Cells) -> Cells {
+  require cells != 0
+  tested claim (result & ~cells) == 0
+  tested claim result.trailing_zeros() == cells.trailing_zeros()
+
+  // Adding the first cell carries along its run, and the last column stops that at the row's end.
+  inner = cells & ~last_column
+  run = ((inner +% (cells & (0 -% cells))) ^ inner) & cells
+  below = run *% first_column
+
+  // Bit 7 of each row that lacks one of the run's cells.
+  lacking = below & ~cells
+  broken = (((lacking & ~last_column) +% ~last_column) | lacking) & last_column
+  below & (((broken & (0 -% broken)) >> 7) -% 1)
 }

@@ -71,3 +71,16 @@ test "the rectangles follow the tree's squares" (seed: u64) {
     }
   })
 }
+
+test "that holds across regions, and for a square that's larger than one" {
+  (width, height) = (1030, 520)
+  before = List.filled_by(width * height, at => Label(u16(Int(at % width > 700 + at / width % 9))))
+  after = List.filled_by(
+    width * height,
+    at => Label(u16(2 + Int(at / width > 514 - at % width / 512 * 300))),
+  )
+  plain = Model { width, height, maps: [(800, before), (900, after)] }
+  window = each(Rect { x: 0, y: 0, width, height }, Rect { x: 3, y: 200, width: 800, height: 317 })
+  ask = Question { start: 800, end: 900, window }
+  expect plain.atlas().changes(800, 900, window) == plain_transfers(plain, ask)
+}
