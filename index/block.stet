@@ -89,11 +89,21 @@ pub inline fn Block.cells_that_pass(self, before: Label, later: Block, after: La
   }))
 }
 
-// Returns the label that every cell has, if there is one.
-pub inline fn Block.sole_label(self) -> Label? {
-  var differences: u16 = 0
-  for label in @labels { differences |= u16(label ^ @labels[0]) }
-  if differences == 0 { @labels[0] } else { none }
+pub inline fn Block.sole_label(self) -> Label? { sole_label(@labels, side) }
+
+// Returns the label that every cell has, if there is one, for rows that begin every `stride` cells.
+pub inline fn sole_label(grid: [Label], stride: Size) -> Label? {
+  label = grid[0]
+
+  // Opposite corners settle most leaves that a border crosses.
+  last_row = grid[(side - 1) * stride..][..side]
+  if (last_row[side - 1] != label) | (last_row[0] != grid[side - 1]) { return none }
+  for y in 0..side {
+    row = grid[y * stride..][..side]
+    if masks.bitmask_x32(x => row[x] != label) != 0 { return none }
+  }
+
+  label
 }
 
 // Gives a label to those of a row's cells whose bits are set.

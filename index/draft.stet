@@ -77,10 +77,16 @@ simd fn update_row(edit leaves: [Leaf], parents: [Slot], found: Survey, step: St
   var cells = Block.filled(0), count = 0
   for change in found.changes {
     if parents[change.column / 2].sole_label is not none { continue }
+    count += 1
+    edit leaf = leaves[change.column]
+    if change.strays is some((start, end))
+        and leaf.update_strays(step.map, found.strays[start..end]) {
+      continue
+    }
+
     square = Square { level: 0, column: change.column, row: step.row }
     cells.load(square.rect(), step.grid, step.bounds)
-    leaves[change.column].update(step.map, cells)
-    count += 1
+    leaf.update(step.map, cells)
   }
 
   count

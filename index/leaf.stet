@@ -4,6 +4,8 @@ import ./block { Block }
 import ./era { Date, Era, MapNumber, last_date }
 import ./legend { Label }
 import ./mosaic { Mosaic }
+import ./overlays { Stray }
+import ./zones { Palette, max_zones }
 import ./zoning { Zoning }
 
 // A blank leaf has no open era, and shows the label of a larger square.
@@ -20,6 +22,35 @@ pub inline fn Leaf.shows(self, cells: Block) -> Bool {
     :zoning(open) => open.shows(cells)
     :mosaic(open) => cells.cells_unlike(open.latest).used_rows() == 0
   }
+}
+
+pub inline fn Leaf.is_mosaic(self) -> Bool { @open is :mosaic(_) }
+
+// The latest map, apart from its strays. It means nothing for a mosaic.
+pub data Picture { palette: Palette, zones: [u16] }
+
+pub inline fn Leaf.picture(self) -> Picture {
+  match @open {
+    :zoning(open) => Picture { palette: open.palette, zones: open.zones }
+    :blank(label) => Picture { palette: [label; max_zones], zones: zones.one_zone }
+    :mosaic(_) => Picture { palette: [0; max_zones], zones: zones.one_zone }
+  }
+}
+
+// Returns whether the latest map differed from the picture in just these cells.
+pub inline fn Leaf.shows_strays(self, strays: [Stray]) -> Bool {
+  if @open is :zoning(open) { open.overlays.are_showing(strays) } else { strays.is_empty() }
+}
+
+pub inline fn Leaf.prefetch_strays(self) {
+  if @open is :zoning(open) { open.overlays.prefetch() }
+}
+
+// A shortcut for `update`, given how a map differs from the picture. Returns false if it can't be
+// taken, and the cells are needed after all.
+pub inline fn Leaf.update_strays(edit self, map: MapNumber, strays: [Stray]) -> Bool {
+  date = @date_of(map) else return false
+  edit @open is :zoning(open) and open.record(date, strays)
 }
 
 pub fn Leaf.update(edit self, map: MapNumber, cells: Block) {

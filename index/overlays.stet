@@ -3,7 +3,7 @@
 // Each is kept as a speck of one word, which has the cell and the number of an ink. The specks that
 // a map has in one leaf are an overlay, which lasts until they change.
 
-import ./block { Cell }
+import ./block { Mask, side }
 import ./era { Date, no_date }
 import ./legend { Label }
 
@@ -46,6 +46,13 @@ pub inline fn Overlays.are_showing(self, strays: [Stray]) -> Bool {
   true
 }
 
+// Asks for what `are_showing` and `record` will use.
+pub inline fn Overlays.prefetch(self) {
+  @all.prefetch(@all.size - 1)
+  @specks.prefetch(@specks.size - 1)
+  @inks.prefetch(0)
+}
+
 // Returns whether an overlay of these strays fits, and adds the inks that it would need.
 pub inline fn Overlays.make_room(edit self, strays: [Stray]) -> Bool {
   for stray in strays {
@@ -86,14 +93,21 @@ pub inline fn Overlays.record(edit self, date: Date, strays: [Stray]) {
 // The latest overlay stays open until the leaf shows again, since a larger square covers it.
 pub fn Overlays.hide(edit self) { (@showing, @streak) = (0, 0) }
 
-// Adds the cells that are set in one row of a mask, given that row's labels.
-pub inline fn collect_row(y: Int, cells: u32, labels: [Label], edit strays: List<Stray>) {
-  var left = cells
-  while left != 0 {
-    decreases left
+// Adds a mask's cells, with their labels in rows that begin every `stride` cells.
+pub inline fn collect(cells: Mask, grid: [Label], stride: Size, edit strays: List<Stray>) {
+  var rows = cells.used_rows()
+  while rows != 0 {
+    decreases rows
 
-    x = left.trailing_zeros()
-    strays.push(Stray { cell: u16(Cell(y * block.side + x)), label: labels[x] })
-    left &= left - 1
+    y = rows.trailing_zeros()
+    rows &= rows - 1
+    var left = cells.rows[y]
+    while left != 0 {
+      decreases left
+
+      x = left.trailing_zeros()
+      left &= left - 1
+      strays.push(Stray { cell: u16(y * side + x), label: grid[y * stride + x] })
+    }
   }
 }

@@ -20,16 +20,16 @@ const max_lasting = 48
 pub inline fn deserves_zone(cells: Mask) -> Bool { cells.has_area() or cells.count() >= 48 }
 
 pub type Zoning {
-  zones: Zones = zones.one_zone,
+  pub readonly zones: Zones = zones.one_zone,
   zone_count: Int where 1 <= it <= max_zones = 1,
 
   // The latest map's, which is only recorded if a larger square doesn't hide the leaf.
-  palette: Palette,
+  pub readonly palette: Palette,
   is_hidden: Bool = false,
 
   dates: List<Date> = [],
   palettes: List<Palette> = [],
-  overlays: Overlays = Overlays.new(),
+  pub readonly overlays: Overlays = Overlays.new(),
   moves: List<Move> = [],
   lasting_count: Int = 0,
 }
@@ -59,10 +59,7 @@ inline fn Zoning.strays(self, cells: Block) -> List<Stray>? {
   unlike = @cells_unlike(cells)
   if unlike.count() > max_strays { return none }
   var strays = List<Stray>()
-  for y, row in unlike.rows {
-    overlays.collect_row(y, row, cells.labels[y * side..], edit strays)
-  }
-
+  overlays.collect(unlike, cells.labels, side, edit strays)
   strays
 }
 
@@ -85,11 +82,13 @@ pub simd fn Zoning.update(edit self, date: Date, cells: Block) -> Bool {
   }
 
   strays = @strays(cells) else return false
-  @record(date, strays)
+  if not @record(date, strays) { return false }
+  if @palettes.last() != @palette { @record_palette(date) }
+  true
 }
 
 // Like `update`, for a map that differs from the palette in just these cells.
-simd fn Zoning.record(edit self, date: Date, strays: [Stray]) -> Bool {
+pub simd fn Zoning.record(edit self, date: Date, strays: [Stray]) -> Bool {
   if @is_hidden or not @overlays.are_showing(strays) {
     if @lasting_count >= max_lasting or not @overlays.make_room(strays) { return false }
     if strays.any(stray => @overlays.has_lasted(stray)) {
@@ -104,7 +103,7 @@ simd fn Zoning.record(edit self, date: Date, strays: [Stray]) -> Bool {
     }
   }
 
-  @record_palette(date)
+  if @is_hidden { @record_palette(date) }
   true
 }
 
@@ -166,7 +165,6 @@ inline fn Zoning.split(edit self, parent: Zone, cells: Mask, label: Label) {
 }
 
 fn Zoning.record_palette(edit self, date: Date) {
-  if not @is_hidden and @palettes.last() == @palette { return }
   @is_hidden = false
   @dates.push(date)
   @palettes.push(@palette)
