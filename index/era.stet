@@ -9,6 +9,7 @@ import masks
 import ./block { Block, Cell, cell_count, paint_row, side }
 import ./legend { Label }
 import ./overlays { Overlay, cell_of, ink_of }
+import ./timeline { Mark, Year }
 import ./zones { Palette, max_zones }
 
 // Counts the supplied maps from 0. Each has its own Year, so the count fits.
@@ -25,9 +26,6 @@ pub const no_date: Date = 65_535
 pub data Move { cells: u32, date: Date, y: u16, was: u16 }
 const move_size = 5
 const speckled_size = cell_count / 16
-
-// Says that a cell had this label on that map.
-pub data Sighting { map: MapNumber, label: Label }
 
 // What an era is packed from. Each list is in order of date.
 pub data Contents {
@@ -55,12 +53,15 @@ pub type Era {
   speck_count: u16,
 }
 
+// The words in one vector.
+const lanes = 32
+
 // Reading goes by whole vectors, so the last era has to be followed by this many words.
-pub const padding = 32
+pub const padding = 2 * lanes
 
 // The first era has to come after these zeros, which are a padded grid of a single zone.
-pub const preamble = [u16(0); padding + zones.word_count + padding]
-pub const one_zone = padding
+pub const preamble = [u16(0); lanes + zones.word_count + lanes]
+pub const one_zone = lanes
 
 pub fn pack(first_map: MapNumber, contents: Contents, edit words: List<u16>) -> Era {
   era = Era {
@@ -166,24 +167,24 @@ inline fn Era.ink(self, words: [u16], speck: u16) -> Label { Label(words[@inks()
 // Counts how many of the first `count` dates, which are in order, are no later than `date`.
 inline fn count_up_to(dates: [Date], count: Int, date: Date) -> Int {
   var low = 0, high = count
-  while high - low > 4 * padding {
+  while high - low > 4 * lanes {
     middle = (low + high) / 2
     if dates[middle] <= date { low = middle } else { high = middle }
   }
 
   while low < high {
-    some_dates = dates[low..][..padding]
+    some_dates = dates[low..][..lanes]
     later = masks.bitmask_x32(at => some_dates[at] > date)
     if later != 0 { return min(high, low + later.trailing_zeros()) }
-    low += padding
+    low += lanes
   }
 
   high
 }
 
 pub inline fn Era.prefetch_dates(self, words: [u16]) {
-  for line in 0..2 { words.prefetch(@start + line * padding) }
-  for line in 0..3 { words.prefetch(@overlay_starts() + line * padding) }
+  for line in 0..2 { words.prefetch(@start + line * lanes) }
+  for line in 0..3 { words.prefetch(@overlay_starts() + line * lanes) }
 }
 
 // A leaf as it was on one map.
@@ -217,7 +218,7 @@ pub inline fn Era.version(self, words: [u16], map: MapNumber) -> Version {
 
 // Asks for what `draw` reads, apart from the palette.
 pub inline fn Version.prefetch(self, words: [u16]) {
-  for line in 0..=zones.word_count / padding { words.prefetch(@zones() + line * padding) }
+  for line in 0..=zones.word_count / lanes { words.prefetch(@zones() + line * lanes) }
   if @specks_end > 0 {
     words.prefetch(@specks_start)
     words.prefetch(@era.inks())
@@ -287,56 +288,77 @@ pub fn Version.label_at(self, words: [u16], cell: Cell) -> Label {
 }
 
 // Adds the cell's label on the era's first map, and on each later one that may have changed it.
-pub inline fn Era.follow(self, words: [u16], cell: Cell, edit sightings: List<Sighting>) {
-  if not @has_zones() { return @follow_moves(words, cell, edit sightings) }
-  var zone = @value_at(words, 0, cell), next = 0
+pub inline fn Era.follow(
+  self,
+  words: [u16],
+  all_years: [Year],
+  cell: Cell,
+  edit marks: List<Mark>,
+) {
+  years = all_years[@first_map..]
+  if not @has_zones() { return @follow_moves(words, years, cell, edit marks) }
+
+  for line in 0..5 { words.prefetch(@start + line * lanes) }
   dates = words[@start..][..@palette_count]
+  var zone = @value_at(words, last_date, cell), next = 0
+
+  // A cell that was never a speck has never moved either.
   if @overlay_count > 0 and ((words[@speckled() + cell / 16] >> (cell % 16)) & 1) != 0 {
-    for block_start in 0..Int(@speck_count) by padding {
-      specks = words[@specks() + block_start..][..padding]
-      var found = masks.bitmask_x32(at => cell_of(specks[at]) == u16(cell))
-      while found != 0 {
-        at = found.trailing_zeros()
-        found &= found - 1
-        if block_start + at >= @speck_count { break }
-        overlay = count_up_to(words[@speck_ends()..], @overlay_count, u16(block_start + at))
-        (start, end) = (words[@overlay_starts() + overlay], words[@overlay_ends() + overlay])
-        while next < dates.size and dates[next] < start {
-          sightings.push(@sighting(words, dates[next], next, zone))
-          next += 1
-        }
-
-        // If the overlay before this one had the cell too, it never went back to its zone's label.
-        if sightings.last()?.map == @first_map + start { _ = sightings.pop() }
-        sightings.push(Sighting { map: @first_map + start, label: @ink(words, specks[at]) })
-        if end == no_date { return }
-
-        // A cell only moves to another zone when a speck of it ends.
-        while next < dates.size and dates[next] <= end { next += 1 }
-        zone = @value_at(words, end, cell)
-        sightings.push(@sighting(words, end, next - 1, zone))
+    for at in @moves()..@specks() + min(@speck_count, 1024) by lanes { words.prefetch(at) }
+    zone = @value_at(words, 0, cell)
+    @each_speck_of(words, cell, (start, end, label) => {
+      while next < dates.size and dates[next] < start {
+        marks.push(Mark { year: years[dates[next]], label: @label_in(words, next, zone) })
+        next += 1
       }
-    }
+
+      // If the overlay before this one had the cell too, it never went back to its zone's label.
+      if marks.last()?.year == years[start] { _ = marks.pop() }
+      marks.push(Mark { year: years[start], label })
+      while next < dates.size and dates[next] <= end { next += 1 }
+      if end != no_date {
+        // A cell only moves to another zone when a speck of it ends.
+        zone = @value_at(words, end, cell)
+        marks.push(Mark { year: years[end], label: @label_in(words, next - 1, zone) })
+      }
+    })
   }
 
   for number in next..dates.size {
-    sightings.push(@sighting(words, dates[number], number, zone))
+    marks.push(Mark { year: years[dates[number]], label: @label_in(words, number, zone) })
   }
 }
 
-inline fn Era.sighting(self, words: [u16], date: Date, palette: Int, zone: u16) -> Sighting {
-  label = Label(words[@palettes() + palette * @zone_count + zone])
-  Sighting { map: @first_map + date, label }
+inline fn Era.label_in(self, words: [u16], palette: Int, zone: u16) -> Label {
+  Label(words[@palettes() + palette * @zone_count + zone])
 }
 
-fn Era.follow_moves(self, words: [u16], cell: Cell, edit sightings: List<Sighting>) {
-  var map = @first_map
+// Calls `visit` with the start, the end and the label of each of a cell's specks, in order.
+inline fn Era.each_speck_of(self, words: [u16], cell: Cell, visit: fn(Date, Date, Label)) {
+  for first in 0..Int(@speck_count) by 2 * lanes {
+    specks = words[@specks() + first..][..2 * lanes]
+    var found = masks.bitmask_x64(at => cell_of(specks[at]) == u16(cell))
+    while found != 0 {
+      decreases found
+
+      number = first + found.trailing_zeros()
+      found &= found - 1
+      if number >= @speck_count { return }
+      overlay = count_up_to(words[@speck_ends()..], @overlay_count, u16(number))
+      (start, end) = (words[@overlay_starts() + overlay], words[@overlay_ends() + overlay])
+      visit(start, end, @ink(words, words[@specks() + number]))
+    }
+  }
+}
+
+fn Era.follow_moves(self, words: [u16], years: [Year], cell: Cell, edit marks: List<Mark>) {
+  var year = years[0]
   for number in 0..Int(@move_count) {
     move = @move(words, number)
     if not move.has(cell) { continue }
-    sightings.push(Sighting { map, label: Label(move.was) })
-    map = @first_map + move.date
+    marks.push(Mark { year, label: Label(move.was) })
+    year = years[move.date]
   }
 
-  sightings.push(Sighting { map, label: Label(words[@grid() + cell]) })
+  marks.push(Mark { year, label: Label(words[@grid() + cell]) })
 }

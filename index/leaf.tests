@@ -1,6 +1,6 @@
 import random { Rng }
 import ./block { cell_count, side }
-import ./era { Sighting }
+import ./timeline { Mark, Year }
 
 // A leaf's maps, kept whole. Each is from the map with that number on.
 type Versions = List<(MapNumber, Block)>
@@ -131,14 +131,16 @@ test "following a cell finds each label that it had, in order" (seed: u64) {
   var rng = random.new(seed)
   versions = random_versions(edit rng)
   (eras, words) = packed(versions)
+  years = List.filled_by(versions[versions.size - 1].0 + 1, map => Year(map - 7))
   for cell in 0..cell_count {
-    var expected = versions.map(((map, cells)) => Sighting { map, label: cells.labels[cell] })
-    var sightings = List<Sighting>()
-    for each_era in eras { each_era.follow(words, cell, edit sightings) }
-    expect every at in 1..sightings.size { sightings[at - 1].map < sightings[at].map }
+    var expected =
+      versions.map(((map, cells)) => Mark { year: years[map], label: cells.labels[cell] })
+    var marks = List<Mark>()
+    for each_era in eras { each_era.follow(words, years, cell, edit marks) }
+    expect every at in 1..marks.size { marks[at - 1].year < marks[at].year }
 
-    expected.dedup_by(sighting => sighting.label)
-    sightings.dedup_by(sighting => sighting.label)
-    expect sightings == expected
+    expected.dedup_by(mark => mark.label)
+    marks.dedup_by(mark => mark.label)
+    expect marks == expected
   }
 }

@@ -19,6 +19,7 @@ pub fn spans_of(marks: [Mark]) -> List<Span> {
   claim every span in result { marks.has(Mark { year: span.start, label: span.label }) }
 
   var spans = List<Span>()
+  spans.reserve(marks.size)
   for at, mark in marks {
     invariant every span in spans { span.start <= marks[at - 1].year }
     invariant is_timeline(spans)
