@@ -51,6 +51,8 @@ fn packed(versions: Versions) -> (List<Era>, List<u16>) {
   (eras, words)
 }
 
+fn own_size(words: [u16]) -> Int { words.size - era.preamble.size - era.padding }
+
 // Checks each version on its first map and its last, both whole and at one cell.
 fn expect_versions(versions: Versions, eras: [Era], words: [u16], cell: Int) {
   for at, (first, cells) in versions {
@@ -82,7 +84,7 @@ test "provinces that change hands share one era, and cost a palette each" {
   }
 
   (eras, words) = packed(versions)
-  expect eras.size == 1 and words.size < 620 + 400 * 5
+  expect eras.size == 1 and own_size(words) < 260 + 400 * 5
 }
 
 // Two provinces, with the cells of one row on the wrong side where `mistakes` has a bit.
@@ -100,7 +102,7 @@ test "a badly traced border costs its mistakes, even if the first map had some t
 
   // Each tracing is an overlay of three words, and three specks.
   (eras, words) = packed(versions)
-  expect eras.size == 1 and words.size < 770 + 200 * (3 + 3)
+  expect eras.size == 1 and own_size(words) < 410 + 200 * (3 + 3)
 }
 
 test "cells that change for good, one at a time, aren't stored again and again" {
@@ -111,7 +113,7 @@ test "cells that change for good, one at a time, aren't stored again and again" 
     versions.push((MapNumber(map), cells))
   }
 
-  expect packed(versions).1.size < 1000 * 24
+  expect own_size(packed(versions).1) < 1000 * 24
 }
 
 test "an era ends before its specks outnumber its 16-bit positions" {

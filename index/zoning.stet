@@ -83,7 +83,7 @@ pub simd fn Zoning.update(edit self, date: Date, cells: Block) -> Bool {
 
   strays = @strays(cells) else return false
   if not @record(date, strays) { return false }
-  if @palettes.last() != @palette { @record_palette(date) }
+  @record_palette(date)
   true
 }
 
@@ -98,6 +98,7 @@ pub simd fn Zoning.record(edit self, date: Date, strays: [Stray]) -> Bool {
       }
 
       @overlays.record(date, left)
+      @record_palette(date)
     } else {
       @overlays.record(date, strays)
     }
@@ -165,6 +166,7 @@ inline fn Zoning.split(edit self, parent: Zone, cells: Mask, label: Label) {
 }
 
 fn Zoning.record_palette(edit self, date: Date) {
+  if not @is_hidden and @palettes.last() == @palette { return }
   @is_hidden = false
   @dates.push(date)
   @palettes.push(@palette)

@@ -15,6 +15,9 @@ pub const holders: List<Holder> = [
   :unclaimed,
 ]
 
+// The rest are states, so that a leaf can have more labels than it has zones or inks for.
+const label_count = 100
+
 pub fn Model.label_at(self, year: Year, x: Int, y: Int) -> Label {
   latest = @maps.last_where(map => map.0 <= year) else panic("there's no map yet")
   latest.1[y * @width + x]
@@ -32,6 +35,7 @@ pub fn Model.window(self, year: Year, place: Rect) -> List<Label> {
 pub fn Model.atlas(self) -> Atlas {
   var builder = Builder.new(@width, @height)
   for holder in holders { _ = builder.label(holder) }
+  for n in holders.size..label_count { _ = builder.label(:state("{n}")) }
   for map in @maps { builder.add(map.0, map.1) }
   builder.build()
 }
@@ -96,11 +100,45 @@ pub fn Model.random_window(self, edit rng: Rng) -> Rect {
   Rect { x, y, width: 1 + rng.below(@width - x), height: 1 + rng.below(@height - y) }
 }
 
+// A longer history, of provinces that change hands, and of single cells that stray from them for
+// one map or for good.
+pub fn traced_model(edit rng: Rng) -> Model {
+  (width, height) = [(32, 32), (64, 64), (70, 33), (100, 40)][rng.below(4)]
+  var model = Model { width, height, maps: [] }, grid = List.filled(width * height, Label(0))
+  labels = [3, 8, label_count][rng.below(3)]
+  provinces = List.filled_by(1 + rng.below(20), _ => model.random_window(edit rng))
+  for year in 0..1 + rng.below(40) {
+    for _ in 0..rng.below(3) {
+      place = if rng.chance(0.05) {
+        Rect { x: 0, y: 0, width, height }
+      } else {
+        provinces[rng.below(provinces.size)]
+      }
+
+      label = Label(u16(rng.below(labels)))
+      for y in place.y..place.y + place.height {
+        grid.chunk(y, width)[place.x..][..place.width].fill(label)
+      }
+    }
+
+    scatter(edit grid, [0, 0, 1, 3][rng.below(4)], labels, edit rng)
+    var traced = grid
+    scatter(edit traced, [0, 0, 5, 20, 20, 400][rng.below(6)], labels, edit rng)
+    model.maps.push((Year(year), traced))
+  }
+
+  model
+}
+
+fn scatter(edit grid: [Label], count: Int, labels: Int, edit rng: Rng) {
+  for _ in 0..count { grid[rng.below(grid.size)] = Label(u16(rng.below(labels))) }
+}
+
 // Calls `check` with several histories, since one seed's may be a dull one.
 pub fn each_history<E>(seed: u64, check: fn(Model, Atlas, edit Rng) fails E) {
   var rng = random.new(seed)
-  for _ in 0..3 {
-    model = random_model(edit rng)
+  for turn in 0..4 {
+    model = if turn < 3 { random_model(edit rng) } else { traced_model(edit rng) }
     check(model, model.atlas(), edit rng)
   }
 }
