@@ -165,13 +165,13 @@ fn Draft.record(edit self, square: Square, above: Entry, map: MapNumber) {
 // Lays the tree out in flat lists, or returns none if one is too long for 32-bit positions.
 pub fn Draft.pack(self) -> Tree? {
   var packed = Tree { nodes: [Node {}], words: era.preamble.list(), version_count: @version_count }
+  packed.words.reserve_exact(@leaves.sum(leaf => leaf.word_count()) + era.padding)
   root = try @pack_square(@root, edit packed)
   packed.nodes[0] = root
   packed.words.grow_by(era.padding, 0)
   packed.nodes.shrink_to_fit()
   packed.entries.shrink_to_fit()
   packed.eras.shrink_to_fit()
-  packed.words.shrink_to_fit()
   packed
 }
 

@@ -29,11 +29,14 @@ const speckled_size = cell_count / 16
 
 // What an era is packed from. Each list is in order of date.
 pub data Contents {
-  // This is 0 if the grid has labels.
   zone_count: Int = 0,
   dates: [Date] = [],
   palettes: [Palette] = [],
-  grid: [u16],
+
+  // The grid is one or the other.
+  zones: [u16] = [],
+  labels: [Label] = [],
+
   moves: [Move] = [],
   overlays: [Overlay] = [],
   inks: [Label] = [],
@@ -63,43 +66,52 @@ pub const padding = 2 * lanes
 pub const preamble = [u16(0); lanes + zones.word_count + lanes]
 pub const one_zone = lanes
 
-pub fn pack(first_map: MapNumber, contents: Contents, edit words: List<u16>) -> Era {
-  era = Era {
-    start: words.size,
+fn Era.of(first_map: MapNumber, contents: Contents, start: Size) -> Era {
+  Era {
+    start,
     first_map,
     zone_count: u8(contents.zone_count),
+    ink_count: u8(contents.inks.size),
     palette_count: u16(contents.palettes.size),
     move_count: u16(contents.moves.size),
     last_move: contents.moves.last()?.date else 0,
-    ink_count: u8(contents.inks.size),
     overlay_count: u16(contents.overlays.size),
     speck_count: u16(contents.specks.size),
   }
+}
 
-  words.extend(contents.dates)
-  for palette in contents.palettes {
-    for label in palette[..contents.zone_count] { words.push(u16(label)) }
+pub fn Contents.word_count(self) -> Int {
+  era = Era.of(0, self, 0)
+  if @overlays.is_empty() { era.overlay_starts() } else { era.specks() + era.speck_count }
+}
+
+pub fn Contents.pack(self, first_map: MapNumber, edit words: List<u16>) -> Era {
+  era = Era.of(first_map, self, words.size)
+  words.extend(@dates)
+  for palette in @palettes {
+    for label in palette[..@zone_count] { words.push(u16(label)) }
   }
 
-  words.extend(contents.grid[..era.grid_size()])
-  for move in contents.moves {
+  if @zone_count > 1 { words.extend(@zones) }
+  for label in @labels { words.push(u16(label)) }
+  for move in @moves {
     words.extend([move.date, move.y, u16(move.cells & 0xffff), u16(move.cells >> 16), move.was])
   }
 
-  if contents.overlays.is_empty() { return era }
-  for overlay in contents.overlays { words.push(overlay.start) }
-  for overlay in contents.overlays { words.push(overlay.end) }
-  for overlay in contents.overlays { words.push(overlay.speck_end) }
-  for label in contents.inks { words.push(u16(label)) }
+  if @overlays.is_empty() { return era }
+  for overlay in @overlays { words.push(overlay.start) }
+  for overlay in @overlays { words.push(overlay.end) }
+  for overlay in @overlays { words.push(overlay.speck_end) }
+  for label in @inks { words.push(u16(label)) }
 
   // A bit for each cell says if it's ever a speck, so that most timelines needn't search them.
   var speckled = [u16(0); speckled_size]
-  for speck in contents.specks {
+  for speck in @specks {
     speckled[cell_of(speck) / 16] |= u16(1) << (cell_of(speck) % 16)
   }
 
   words.extend(speckled)
-  words.extend(contents.specks)
+  words.extend(@specks)
   era
 }
 

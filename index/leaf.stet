@@ -1,7 +1,7 @@
 // One leaf's history while maps are still being added: the eras that have ended, and an open one.
 
 import ./block { Block }
-import ./era { Date, Era, MapNumber, last_date }
+import ./era { Contents, Date, Era, MapNumber, last_date }
 import ./legend { Label }
 import ./mosaic { Mosaic }
 import ./overlays { Stray }
@@ -80,20 +80,26 @@ pub fn Leaf.hide(edit self, label: Label) {
 }
 
 fn Leaf.end_era(edit self) {
-  if @open.pack(@first_map, edit @words) is some(packed) { @ended.push(packed) }
+  contents = @open.contents() else return
+  @ended.push(contents.pack(@first_map, edit @words))
+}
+
+// Counts the words that `pack` would add.
+pub fn Leaf.word_count(self) -> Int {
+  @words.size + (@open.contents().map(contents => contents.word_count()) else 0)
 }
 
 // Adds all of the leaf's eras to a tree's lists.
 pub fn Leaf.pack(self, edit eras: List<Era>, edit words: List<u16>) {
   for ended in @ended { eras.push(ended.shifted(words.size)) }
   words.extend(@words)
-  if @open.pack(@first_map, edit words) is some(packed) { eras.push(packed) }
+  if @open.contents() is some(contents) { eras.push(contents.pack(@first_map, edit words)) }
 }
 
-fn Open.pack(self, first_map: MapNumber, edit words: List<u16>) -> Era? {
+fn Open.contents(self) -> Contents? {
   match self {
     :blank(_) => none
-    :zoning(open) => open.pack(first_map, edit words)
-    :mosaic(open) => open.pack(first_map, edit words)
+    :zoning(open) => open.contents()
+    :mosaic(open) => open.contents()
   }
 }

@@ -47,6 +47,7 @@ fn packed(versions: Versions) -> (List<Era>, List<u16>) {
   }
 
   leaf.pack(edit eras, edit words)
+  expect words.size == era.preamble.size + leaf.word_count()
   words.grow_by(era.padding, 0)
   (eras, words)
 }

@@ -2,7 +2,7 @@
 
 import masks
 import ./block { Block, side }
-import ./era { Contents, Date, Era, MapNumber, Move }
+import ./era { Contents, Date, Move }
 
 // The moves then take a little more room than the cells, so a new era at most doubles the cost.
 const max_moves = 256
@@ -33,7 +33,4 @@ pub simd fn Mosaic.update(edit self, date: Date, cells: Block) -> Bool {
   true
 }
 
-pub fn Mosaic.pack(self, first_map: MapNumber, edit words: List<u16>) -> Era {
-  grid = @latest.labels.map(label => u16(label))
-  era.pack(first_map, Contents { grid, moves: @moves }, edit words)
-}
+pub fn Mosaic.contents(self) -> Contents { Contents { labels: @latest.labels, moves: @moves } }

@@ -5,7 +5,7 @@
 // worth a zone go in overlays. If one of those lasts, its cell is moved to a zone that suits it.
 
 import ./block { Block, Cell, Mask, side }
-import ./era { Contents, Date, Era, MapNumber, Move }
+import ./era { Contents, Date, Move }
 import ./legend { Label }
 import ./overlays { Overlays, Stray, max_strays }
 import ./zones { Palette, Zone, Zones, max_zones }
@@ -172,17 +172,15 @@ fn Zoning.record_palette(edit self, date: Date) {
   @palettes.push(@palette)
 }
 
-pub fn Zoning.pack(self, first_map: MapNumber, edit words: List<u16>) -> Era {
-  contents = Contents {
+pub fn Zoning.contents(self) -> Contents {
+  Contents {
     zone_count: @zone_count,
     dates: @dates,
     palettes: @palettes,
-    grid: @zones,
+    zones: @zones,
     moves: @moves,
     overlays: @overlays.all,
     inks: @overlays.inks,
     specks: @overlays.specks,
   }
-
-  era.pack(first_map, contents, edit words)
 }
