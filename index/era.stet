@@ -94,8 +94,9 @@ pub fn Contents.pack(self, first_map: MapNumber, edit words: List<u16>) -> Era {
 
   if @zone_count > 1 { words.extend(@zones) }
   for label in @labels { words.push(u16(label)) }
+  for move in @moves { words.push(move.y) }
   for move in @moves {
-    words.extend([move.date, move.y, u16(move.cells & 0xffff), u16(move.cells >> 16), move.was])
+    words.extend([move.date, u16(move.cells & 0xffff), u16(move.cells >> 16), move.was])
   }
 
   if @overlays.is_empty() { return era }
@@ -135,9 +136,11 @@ inline fn Era.inks(self) -> Int { @speck_ends() + @overlay_count }
 inline fn Era.speckled(self) -> Int { @inks() + @ink_count }
 inline fn Era.specks(self) -> Int { @speckled() + speckled_size }
 
+// The moves' rows come first, by themselves, so that a timeline can search them.
 inline fn Era.move(self, words: [u16], number: Int) -> Move {
-  part = words[@moves() + number * move_size..][..move_size]
-  Move { date: part[0], y: part[1], cells: u32(part[2]) | (u32(part[3]) << 16), was: part[4] }
+  rest = words[@moves() + @move_count + number * (move_size - 1)..][..move_size - 1]
+  cells = u32(rest[1]) | (u32(rest[2]) << 16)
+  Move { y: words[@moves() + number], date: rest[0], cells, was: rest[3] }
 }
 
 // Calls `undo` with each move after a date, latest first.
@@ -347,30 +350,49 @@ inline fn Era.label_in(self, words: [u16], palette: Int, zone: u16) -> Label {
 
 // Calls `visit` with the start, the end and the label of each of a cell's specks, in order.
 inline fn Era.each_speck_of(self, words: [u16], cell: Cell, visit: fn(Date, Date, Label)) {
-  for first in 0..Int(@speck_count) by 2 * lanes {
-    specks = words[@specks() + first..][..2 * lanes]
-    var found = masks.bitmask_x64(at => cell_of(specks[at]) == u16(cell))
+  specks = words[@specks()..]
+  each_match(
+    specks,
+    @speck_count,
+    speck => cell_of(speck) == u16(cell),
+    number => {
+      overlay = count_up_to(words[@speck_ends()..], @overlay_count, u16(number))
+      (start, end) = (words[@overlay_starts() + overlay], words[@overlay_ends() + overlay])
+      visit(start, end, @ink(words, specks[number]))
+    },
+  )
+}
+
+simd fn Era.follow_moves(self, words: [u16], years: [Year], cell: Cell, edit marks: List<Mark>) {
+  var year = years[0]
+  each_match(
+    words[@moves()..],
+    @move_count,
+    y => y == u16(cell / side),
+    number => {
+      move = @move(words, number)
+      if move.has(cell) {
+        marks.push(Mark { year, label: Label(move.was) })
+        year = years[move.date]
+      }
+    },
+  )
+
+  marks.push(Mark { year, label: Label(words[@grid() + cell]) })
+}
+
+// Calls `visit` with the position of each of the first `count` words that passes a test.
+inline fn each_match(words: [u16], count: Int, passes: fn(u16) -> Bool, visit: fn(Int)) {
+  for first in 0..count by padding {
+    batch = words[first..][..padding]
+    var found = masks.bitmask_x64(at => passes(batch[at]))
     while found != 0 {
       decreases found
 
       number = first + found.trailing_zeros()
+      if number >= count { return }
+      visit(number)
       found &= found - 1
-      if number >= @speck_count { return }
-      overlay = count_up_to(words[@speck_ends()..], @overlay_count, u16(number))
-      (start, end) = (words[@overlay_starts() + overlay], words[@overlay_ends() + overlay])
-      visit(start, end, @ink(words, words[@specks() + number]))
     }
   }
-}
-
-fn Era.follow_moves(self, words: [u16], years: [Year], cell: Cell, edit marks: List<Mark>) {
-  var year = years[0]
-  for number in 0..Int(@move_count) {
-    move = @move(words, number)
-    if not move.has(cell) { continue }
-    marks.push(Mark { year, label: Label(move.was) })
-    year = years[move.date]
-  }
-
-  marks.push(Mark { year, label: Label(words[@grid() + cell]) })
 }
