@@ -231,8 +231,10 @@ pub inline fn Era.version(self, words: [u16], map: MapNumber) -> Version {
   }
 }
 
-// Asks for what `draw` reads, apart from the palette.
+// Asks for what `draw` reads.
 pub inline fn Version.prefetch(self, words: [u16]) {
+  words.prefetch(@palette_start)
+  if @era.last_move > @date { words.prefetch(@era.overlay_starts() - lanes) }
   for line in 0..=zones.word_count / lanes { words.prefetch(@zones() + line * lanes) }
   if @specks_end > 0 {
     words.prefetch(@specks_start)

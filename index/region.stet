@@ -49,16 +49,37 @@ pub simd fn compare(
   pairs.reserve(1 << (2 * square.level))
   list_pairs(packed, square, before, after, window, edit pairs)
 
+  // The pairs that may differ are picked out first, so that their words can be asked for early.
+  var unlike = List<(Version?, Version?, Int)>()
+  unlike.reserve(pairs.size)
+  for number, pair in pairs {
+    (before_leaf, after_leaf) =
+      (pair.before.version(packed.words), pair.after.version(packed.words))
+    is_same = match (before_leaf, after_leaf) {
+      (some(earlier), some(later)) => earlier.is_same_as(later)
+      (none, none) => pair.before.ground() == pair.after.ground()
+      else => false
+    }
+
+    if not is_same { unlike.push((before_leaf, after_leaf, number)) }
+  }
+
   var was = Block.filled(0), now = Block.filled(0)
-  for pair in pairs {
+  found.pieces.reserve(8 * unlike.size)
+  found.codes.reserve(96 * unlike.size)
+  for at, (before_leaf, after_leaf, number) in unlike {
+    if unlike.get(at + 2) is some(soon) {
+      if soon.0 is some(leaf) { leaf.prefetch(packed.words) }
+      if soon.1 is some(leaf) { leaf.prefetch(packed.words) }
+    }
+
+    pair = pairs[number]
     visible = window.overlap(pair.place) else panic("list_pairs left out the others")
-    versions = (pair.before.version(packed.words), pair.after.version(packed.words))
-    grounds = (pair.before.ground(), pair.after.ground())
-    if versions is (none, none) {
-      if grounds.0 != grounds.1 { found.add_whole(grounds.0, grounds.1, visible) }
-    } else if not (versions is (some(earlier), some(later)) and earlier.is_same_as(later)) {
-      draw(versions.0, grounds.0, packed.words, edit was)
-      draw(versions.1, grounds.1, packed.words, edit now)
+    if before_leaf is none and after_leaf is none {
+      found.add_whole(pair.before.ground(), pair.after.ground(), visible)
+    } else {
+      draw(before_leaf, pair.before.ground(), packed.words, edit was)
+      draw(after_leaf, pair.after.ground(), packed.words, edit now)
       found.add_leaf(was, now, pair.place, visible)
     }
   }
