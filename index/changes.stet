@@ -6,7 +6,7 @@ import ./era { MapNumber }
 import ./geometry { Rect, Square }
 import ./legend { Label }
 import ./region { Code, Piece }
-import ./tree { Tree, View }
+import ./tree { Tree, View, logged_level }
 
 // The rectangles don't overlap, and `area` counts their cells.
 pub data Transfer { before: Label, after: Label, area: Int = 0, land: List<Rect> = [] }
@@ -16,6 +16,9 @@ data Job { square: Square, before: View, after: View }
 
 // The pairs of holders are dealt into this many shares.
 const share_count = 16
+
+// Fewer pieces than this are quicker to gather on one core.
+const min_shared_pieces = 128
 
 // What a job found. Share n has the pieces from `starts[n]` until `starts[n + 1]`.
 data Report {
@@ -33,7 +36,6 @@ pub fn between(
   end: MapNumber,
   window: Rect,
 ) -> List<Transfer> {
-  if start == end { return [] }
   var jobs = List<Job>()
   list_jobs(
     packed,
@@ -44,8 +46,12 @@ pub fn between(
   reports = parallel.map(jobs, job => report_on(packed, job, window))
 
   var transfers = List<Transfer>()
-  for share in take parallel.filled_by(share_count, share => gather(reports, share)) {
-    transfers.append(share)
+  if reports.sum(report => report.pieces.size) < min_shared_pieces {
+    transfers = gather(reports, 0, share_count)
+  } else {
+    for share in take parallel.filled_by(share_count, share => gather(reports, share, share + 1)) {
+      transfers.append(share)
+    }
   }
 
   transfers.sort_by(transfer => (-transfer.area, transfer.before, transfer.after))
@@ -57,12 +63,9 @@ fn list_jobs(packed: Tree, job: Job, window: Rect, edit jobs: List<Job>) {
 
   if window.overlap(job.square.rect()) is none { return }
   (before, after) = (job.before, job.after)
-  if not before.entry.is_divided and not after.entry.is_divided {
-    if before.entry.label != after.entry.label { jobs.push(job) }
-    return
-  }
-
-  if job.square.level <= region.level { return jobs.push(job) }
+  if job.square.level >= logged_level and packed.is_unchanged(before, after) { return }
+  is_divided = before.entry.is_divided or after.entry.is_divided
+  if job.square.level <= region.level or not is_divided { return jobs.push(job) }
   for quadrant in 0..4 {
     views = (packed.child_view(before, quadrant), packed.child_view(after, quadrant))
     list_jobs(
@@ -99,16 +102,18 @@ fn report_on(packed: Tree, job: Job, window: Rect) -> Report {
 
 inline fn share_of(piece: Piece) -> Int { (Int(piece.before) * 7 + Int(piece.after)) % share_count }
 
-inline fn Report.share(self, share: Int) -> [Piece] { @pieces[@starts[share]..@starts[share + 1]] }
+inline fn Report.shares(self, first: Int, end: Int) -> [Piece] {
+  @pieces[@starts[first]..@starts[end]]
+}
 
-// Returns the transfers for one share of the pairs.
-simd fn gather(reports: [Report], share: Int) -> List<Transfer> {
+// Returns the transfers for the shares first..end of the pairs.
+simd fn gather(reports: [Report], first: Int, end: Int) -> List<Transfer> {
   var numbers = Map<u32, Int>(), transfers = List<Transfer>(), sizes = List<Int>()
 
   // Each piece's transfer, in the order that they're visited.
   var owners = List<Int>()
   for report in reports {
-    for piece in report.share(share) {
+    for piece in report.shares(first, end) {
       pair = (u32(piece.before) << 16) | u32(piece.after)
       number = numbers.get_or_insert(pair, transfers.size)
       if number == transfers.size {
@@ -125,7 +130,7 @@ simd fn gather(reports: [Report], share: Int) -> List<Transfer> {
   var visited = 0
   for report in reports {
     corner = report.square.rect()
-    for piece in report.share(share) {
+    for piece in report.shares(first, end) {
       edit transfer = transfers[owners[visited]]
       visited += 1
       if report.square.level > region.level {

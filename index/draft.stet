@@ -8,7 +8,7 @@ import ./geometry { Rect, Square }
 import ./leaf { Leaf }
 import ./legend { Label }
 import ./survey { Survey }
-import ./tree { Entry, Node, Tree, applying_entry, backdrop }
+import ./tree { Entry, Node, Tree, applying_entry, backdrop, logged_level }
 
 pub type Draft {
   bounds: Rect,
@@ -28,6 +28,7 @@ type Slot {
   sole_label: Label? = backdrop.label,
   is_marked: Bool = false,
   entries: List<Entry> = [],
+  log: List<MapNumber> = [],
 }
 
 pub fn Draft.new(bounds: Rect) -> Draft {
@@ -57,6 +58,9 @@ pub fn Draft.add(edit self, map: MapNumber, grid: [Label], surveys: [Survey]) {
   }
 
   @record(@root, backdrop, map)
+  for row, found in surveys {
+    for change in found.changes { @log_change(change.column, row, map) }
+  }
 
   var version_counts = List.filled(surveys.size, 0)
   edit leaves = @leaves[..]
@@ -162,6 +166,14 @@ fn Draft.record(edit self, square: Square, above: Entry, map: MapNumber) {
   }
 }
 
+fn Draft.log_change(edit self, column: Size, row: Size, map: MapNumber) {
+  for level in logged_level..=@root.level {
+    edit slot = @slot(Square { level, column: column >> level, row: row >> level })
+    if slot.log.last() == map { return }
+    if slot.sole_label is none { slot.log.push(map) }
+  }
+}
+
 // Lays the tree out in flat lists, or returns none if one is too long for 32-bit positions.
 pub fn Draft.pack(self) -> Tree? {
   var packed = Tree { nodes: [Node {}], words: era.preamble.list(), version_count: @version_count }
@@ -172,6 +184,7 @@ pub fn Draft.pack(self) -> Tree? {
   packed.nodes.shrink_to_fit()
   packed.entries.shrink_to_fit()
   packed.eras.shrink_to_fit()
+  packed.log.shrink_to_fit()
   packed
 }
 
@@ -192,6 +205,8 @@ fn Draft.pack_square(self, square: Square, edit packed: Tree) -> Node? {
   if entries.any(entry => entry.is_divided) {
     node.first_child = try u32.of(packed.nodes.size)
     packed.nodes.grow_by(4, Node {})
+    packed.log.extend(@slot(square).log)
+    packed.log_starts.push(packed.log.size)
     for quadrant in 0..4 {
       child = try @pack_square(square.child(quadrant), edit packed)
       packed.nodes[Int(node.first_child) + quadrant] = child

@@ -44,9 +44,17 @@ pub data Tree {
   // What's in the eras.
   words: List<u16> = [],
 
+  // For squares of `logged_level` and up, the maps that changed one and left it divided. The nth
+  // group of four children has its parent's from `log_starts[n]` until `log_starts[n + 1]`.
+  log: List<MapNumber> = [],
+  log_starts: List<Size> = [0],
+
   // How many times a leaf has recorded a map.
   version_count: Int,
 }
+
+// Below this level, a log would take more room than the looking that it saves is worth.
+pub const logged_level = 3
 
 // Below a square that was never divided, the nodes have no history.
 pub inline fn Tree.child(self, parent: Node, quadrant: Quadrant) -> Node {
@@ -61,6 +69,15 @@ pub fn Tree.root_view(self, map: MapNumber) -> View { @view(@nodes[0], map, back
 pub inline fn Tree.child_view(self, parent: View, quadrant: Quadrant) -> View {
   if not parent.entry.is_divided { return parent }
   @view(@child(parent.node, quadrant), parent.map, parent.entry)
+}
+
+// Returns true only if a square of `logged_level` or above is the same on two maps.
+pub fn Tree.is_unchanged(self, before: View, after: View) -> Bool {
+  if before.entry.is_divided != after.entry.is_divided { return false }
+  if not before.entry.is_divided { return before.entry.label == after.entry.label }
+  group = before.node.first_child / 4
+  log = @log[@log_starts[group]..@log_starts[group + 1]]
+  log.partition_point(map => map <= before.map) == log.partition_point(map => map <= after.map)
 }
 
 inline fn Tree.view(self, node: Node, map: MapNumber, above: Entry) -> View {

@@ -1,6 +1,7 @@
 // Pins down how `changes` cuts land into rectangles, and the order of its answer.
 
 import borders { Label, Rect, Transfer, Year }
+import random
 import ./model { Model, each_history }
 
 data Question { start: Year, end: Year, window: Rect }
@@ -83,4 +84,21 @@ test "that holds across regions, and for a square that's larger than one" {
   window = each(Rect { x: 0, y: 0, width, height }, Rect { x: 3, y: 200, width: 800, height: 317 })
   ask = Question { start: 800, end: 900, window }
   expect plain.atlas().changes(800, 900, window) == plain_transfers(plain, ask)
+}
+
+test "a region that's passed over as unchanged really is" (seed: u64) {
+  var rng = random.new(seed), plain = Model { width: 600, height: 3, maps: [] }
+  var grid = List.filled(600 * 3, Label(0))
+  for year in 0..12 {
+    (start, label) = (rng.below(3) * 256 + rng.below(2) * 40, Label(u16(rng.below(3))))
+    end = min(600, start + [1, 256, 600][rng.below(3)])
+    for y in 0..3 { grid.chunk(y, 600)[start..end].fill(label) }
+    plain.maps.push((Year(year), grid))
+  }
+
+  atlas = plain.atlas()
+  for _ in 0..20 {
+    ask = Question { start: Year(rng.below(12)), end: Year(rng.below(12)), window: atlas.bounds }
+    expect atlas.changes(ask.start, ask.end, ask.window) == plain_transfers(plain, ask)
+  }
 }
