@@ -31,7 +31,7 @@ const speckled_size = cell_count / 16
 pub data Contents {
   zone_count: Int = 0,
   dates: [Date] = [],
-  palettes: [Palette] = [],
+  palettes: [Label] = [],
 
   // The grid is one or the other.
   zones: [u16] = [],
@@ -72,7 +72,7 @@ fn Era.of(first_map: MapNumber, contents: Contents, start: Size) -> Era {
     first_map,
     zone_count: u8(contents.zone_count),
     ink_count: u8(contents.inks.size),
-    palette_count: u16(contents.palettes.size),
+    palette_count: u16(contents.dates.size),
     move_count: u16(contents.moves.size),
     last_move: contents.moves.last()?.date else 0,
     overlay_count: u16(contents.overlays.size),
@@ -88,10 +88,7 @@ pub fn Contents.word_count(self) -> Int {
 pub fn Contents.pack(self, first_map: MapNumber, edit words: List<u16>) -> Era {
   era = Era.of(first_map, self, words.size)
   words.extend(@dates)
-  for palette in @palettes {
-    for label in palette[..@zone_count] { words.push(u16(label)) }
-  }
-
+  for label in @palettes { words.push(u16(label)) }
   if @zone_count > 1 { words.extend(@zones) }
   for label in @labels { words.push(u16(label)) }
   for move in @moves { words.push(move.y) }

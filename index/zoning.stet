@@ -28,7 +28,10 @@ pub type Zoning {
   is_hidden: Bool = false,
 
   dates: List<Date> = [],
-  palettes: List<Palette> = [],
+
+  // Each has just `zone_count` labels.
+  palettes: List<Label> = [],
+
   pub readonly overlays: Overlays = Overlays.new(),
   moves: List<Move> = [],
   lasting_count: Int = 0,
@@ -158,18 +161,25 @@ inline fn Zoning.refit(edit self, zone: Zone, cells: Block, unlike: Mask) -> Boo
 }
 
 inline fn Zoning.split(edit self, parent: Zone, cells: Mask, label: Label) {
+  var widened = List<Label>()
+  widened.reserve(@palettes.size + @dates.size)
+  for palette in @palettes.chunks(@zone_count) {
+    widened.extend(palette)
+    widened.push(palette[parent])
+  }
+
   zone = Zone(@zone_count)
-  @zone_count += 1
+  (@palettes, @zone_count) = (widened, @zone_count + 1)
   zones.assign(edit @zones, cells, zone)
-  for edit palette in @palettes { palette[zone] = palette[parent] }
   @palette[zone] = label
 }
 
 fn Zoning.record_palette(edit self, date: Date) {
-  if not @is_hidden and @palettes.last() == @palette { return }
+  labels = @palette[..@zone_count]
+  if not @is_hidden and @palettes.ends_with(labels) { return }
   @is_hidden = false
   @dates.push(date)
-  @palettes.push(@palette)
+  @palettes.extend(labels)
 }
 
 pub fn Zoning.contents(self) -> Contents {
