@@ -17,6 +17,8 @@ pub simd fn Mosaic.update(edit self, date: Date, cells: Block) -> Bool {
   for y in 0..side {
     var left = changed.rows[y]
     while left != 0 {
+      decreases left
+
       was = @latest.labels[y * side + left.trailing_zeros()]
       moved = left & masks.bitmask_x32(x => @latest.labels[y * side + x] == was)
       @moves.push(Move { cells: moved, date, y: u16(y), was: u16(was) })

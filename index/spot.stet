@@ -20,7 +20,7 @@ pub fn label_at(packed: Tree, root: Square, map: MapNumber, x: Size, y: Size) ->
 // Returns each label that the cell was given, oldest first, without repeats.
 pub simd fn marks_at(packed: Tree, root: Square, years: [Year], x: Size, y: Size) -> List<Mark> {
   require years.size > 0
-  tested claim result.first()?.year == years[0]
+  claim result.first()?.year == years[0]
 
   // The marks from the larger squares, which most cells have none of.
   var above = List<Mark>(), node = packed.nodes[0]
