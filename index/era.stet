@@ -1,9 +1,11 @@
-// A stretch of one leaf's history, packed into 16-bit words, and how to read it.
+// A stretch of one leaf's history, packed into 16-bit words.
 //
 // An era keeps a grid of the leaf's cells as they were at its end. The grid has each cell's zone,
 // and dated palettes give the zones their labels. In a leaf with too many labels for that, it has
 // the labels themselves. An earlier map is drawn by undoing the dated moves that came after it, and
 // then painting the specks of the overlay that covers its date, if one does.
+
+part following, version
 
 import masks
 import ./block { Block, Cell, cell_count, paint_row, side }
@@ -197,201 +199,4 @@ inline fn count_up_to(dates: [Date], count: Int, date: Date) -> Int {
 pub inline fn Era.prefetch_dates(self, words: [u16]) {
   for line in 0..2 { words.prefetch(@start + line * lanes) }
   for line in 0..3 { words.prefetch(@overlay_starts() + line * lanes) }
-}
-
-// A leaf as it was on one map.
-pub type Version {
-  era: Era,
-  date: Date,
-
-  // These are positions in the words.
-  palette_start: Size = 0,
-  specks_start: Size = 0,
-  specks_end: Size = 0,
-
-  // The latest map on which all of the leaf was given labels.
-  pub readonly since: MapNumber,
-}
-
-pub inline fn Era.version(self, words: [u16], map: MapNumber) -> Version {
-  date = Date(min(map - @first_map, last_date))
-  if not @has_zones() { return Version { era: self, date, since: @first_map } }
-  number = count_up_to(words[@start..], @palette_count, date) - 1
-  (specks_start, specks_end) = @specks_at(words, date)
-  Version {
-    era: self,
-    date,
-    palette_start: @palettes() + number * @zone_count,
-    specks_start,
-    specks_end,
-    since: @first_map + words[@start + number],
-  }
-}
-
-// Asks for what `draw` reads.
-pub inline fn Version.prefetch(self, words: [u16]) {
-  words.prefetch(@palette_start)
-  if @era.last_move > @date { words.prefetch(@era.overlay_starts() - lanes) }
-  for line in 0..=zones.word_count / lanes { words.prefetch(@zones() + line * lanes) }
-  if @specks_end > 0 {
-    words.prefetch(@specks_start)
-    words.prefetch(@era.inks())
-  }
-}
-
-// Returns true only if two versions of one leaf have the same cells.
-pub inline fn Version.is_same_as(self, other: Version) -> Bool {
-  @era.start == other.era.start
-    and (@palette_start, @specks_end) == (other.palette_start, other.specks_end)
-    and (@era.last_move <= min(@date, other.date) or @date == other.date)
-}
-
-inline fn Version.label_of(self, words: [u16], value: u16) -> Label {
-  Label(if @era.has_zones() { words[@palette_start + value] } else { value })
-}
-
-pub inline fn Version.has_zones(self) -> Bool { @era.has_zones() }
-
-// Past the era's own zones, it has whatever words follow.
-pub inline fn Version.palette(self, words: [u16]) -> Palette {
-  labels = words[@palette_start..][..max_zones]
-  var palette = [Label(0); max_zones]
-  for zone in 0..max_zones { palette[zone] = Label(labels[zone]) }
-  palette
-}
-
-// Returns where the leaf's zones are in the words.
-pub inline fn Version.zones(self) -> Size {
-  if @era.zone_count > 1 { @era.grid() } else { one_zone }
-}
-
-// Calls `paint` with the cells that the zones and the palette get wrong. A later call overrides.
-pub inline fn Version.each_stray(self, words: [u16], paint: fn(Cell, Label)) {
-  require @has_zones()
-
-  // With zones, a move has just one cell.
-  @era.rewind(words, @date, move => {
-    paint(move.y * side + move.cells.trailing_zeros(), @label_of(words, move.was))
-  })
-
-  inks = words[@era.inks()..]
-  for speck in words[@specks_start..@specks_end] {
-    paint(cell_of(speck), Label(inks[ink_of(speck)]))
-  }
-}
-
-pub inline fn Version.draw(self, words: [u16], edit cells: Block) {
-  if @has_zones() {
-    zones.draw(words[@zones()..][..zones.word_count], @palette(words), edit cells)
-    return @each_stray(words, (cell, label) => { cells.labels[cell] = label })
-  }
-
-  labels = words[@era.grid()..][..cell_count]
-  for cell in 0..cell_count { cells.labels[cell] = Label(labels[cell]) }
-  @era.rewind(words, @date, move => {
-    paint_row(edit cells.labels.chunk(move.y, side), move.cells, Label(move.was))
-  })
-}
-
-pub fn Version.label_at(self, words: [u16], cell: Cell) -> Label {
-  for speck in words[@specks_start..@specks_end] {
-    if cell_of(speck) == cell { return @era.ink(words, speck) }
-  }
-
-  @label_of(words, @era.value_at(words, @date, cell))
-}
-
-// Adds the cell's label on the era's first map, and on each later one that may have changed it.
-pub inline fn Era.follow(
-  self,
-  words: [u16],
-  all_years: [Year],
-  cell: Cell,
-  edit marks: List<Mark>,
-) {
-  years = all_years[@first_map..]
-  if not @has_zones() { return @follow_moves(words, years, cell, edit marks) }
-
-  for line in 0..5 { words.prefetch(@start + line * lanes) }
-  dates = words[@start..][..@palette_count]
-  var zone = @value_at(words, last_date, cell), next = 0
-
-  // A cell that was never a speck has never moved either.
-  if @overlay_count > 0 and ((words[@speckled() + cell / 16] >> (cell % 16)) & 1) != 0 {
-    for at in @moves()..@specks() + min(@speck_count, 1024) by lanes { words.prefetch(at) }
-    zone = @value_at(words, 0, cell)
-    @each_speck_of(words, cell, (start, end, label) => {
-      while next < dates.size and dates[next] < start {
-        marks.push(Mark { year: years[dates[next]], label: @label_in(words, next, zone) })
-        next += 1
-      }
-
-      // If the overlay before this one had the cell too, it never went back to its zone's label.
-      if marks.last()?.year == years[start] { _ = marks.pop() }
-      marks.push(Mark { year: years[start], label })
-      while next < dates.size and dates[next] <= end { next += 1 }
-      if end != no_date {
-        // A cell only moves to another zone when a speck of it ends.
-        zone = @value_at(words, end, cell)
-        marks.push(Mark { year: years[end], label: @label_in(words, next - 1, zone) })
-      }
-    })
-  }
-
-  for number in next..dates.size {
-    marks.push(Mark { year: years[dates[number]], label: @label_in(words, number, zone) })
-  }
-}
-
-inline fn Era.label_in(self, words: [u16], palette: Int, zone: u16) -> Label {
-  Label(words[@palettes() + palette * @zone_count + zone])
-}
-
-// Calls `visit` with the start, the end and the label of each of a cell's specks, in order.
-inline fn Era.each_speck_of(self, words: [u16], cell: Cell, visit: fn(Date, Date, Label)) {
-  specks = words[@specks()..]
-  each_match(
-    specks,
-    @speck_count,
-    speck => cell_of(speck) == u16(cell),
-    number => {
-      overlay = count_up_to(words[@speck_ends()..], @overlay_count, u16(number))
-      (start, end) = (words[@overlay_starts() + overlay], words[@overlay_ends() + overlay])
-      visit(start, end, @ink(words, specks[number]))
-    },
-  )
-}
-
-simd fn Era.follow_moves(self, words: [u16], years: [Year], cell: Cell, edit marks: List<Mark>) {
-  var year = years[0]
-  each_match(
-    words[@moves()..],
-    @move_count,
-    y => y == u16(cell / side),
-    number => {
-      move = @move(words, number)
-      if move.has(cell) {
-        marks.push(Mark { year, label: Label(move.was) })
-        year = years[move.date]
-      }
-    },
-  )
-
-  marks.push(Mark { year, label: Label(words[@grid() + cell]) })
-}
-
-// Calls `visit` with the position of each of the first `count` words that passes a test.
-inline fn each_match(words: [u16], count: Int, passes: fn(u16) -> Bool, visit: fn(Int)) {
-  for first in 0..count by padding {
-    batch = words[first..][..padding]
-    var found = masks.bitmask_x64(at => passes(batch[at]))
-    while found != 0 {
-      decreases found
-
-      number = first + found.trailing_zeros()
-      if number >= count { return }
-      visit(number)
-      found &= found - 1
-    }
-  }
 }

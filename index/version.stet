@@ -1,0 +1,105 @@
+// Reads an era on one map.
+
+part of era
+
+// A leaf as it was on one map.
+pub type Version {
+  era: Era,
+  date: Date,
+
+  // These are positions in the words.
+  palette_start: Size = 0,
+  specks_start: Size = 0,
+  specks_end: Size = 0,
+
+  // The latest map on which all of the leaf was given labels.
+  pub readonly since: MapNumber,
+}
+
+pub inline fn Era.version(self, words: [u16], map: MapNumber) -> Version {
+  date = Date(min(map - @first_map, last_date))
+  if not @has_zones() { return Version { era: self, date, since: @first_map } }
+  number = count_up_to(words[@start..], @palette_count, date) - 1
+  (specks_start, specks_end) = @specks_at(words, date)
+  Version {
+    era: self,
+    date,
+    palette_start: @palettes() + number * @zone_count,
+    specks_start,
+    specks_end,
+    since: @first_map + words[@start + number],
+  }
+}
+
+// Asks for what `draw` reads.
+pub inline fn Version.prefetch(self, words: [u16]) {
+  words.prefetch(@palette_start)
+  if @era.last_move > @date { words.prefetch(@era.overlay_starts() - lanes) }
+  for line in 0..=zones.word_count / lanes { words.prefetch(@zones() + line * lanes) }
+  if @specks_end > 0 {
+    words.prefetch(@specks_start)
+    words.prefetch(@era.inks())
+  }
+}
+
+// Returns true only if two versions of one leaf have the same cells.
+pub inline fn Version.is_same_as(self, other: Version) -> Bool {
+  @era.start == other.era.start
+    and (@palette_start, @specks_end) == (other.palette_start, other.specks_end)
+    and (@era.last_move <= min(@date, other.date) or @date == other.date)
+}
+
+inline fn Version.label_of(self, words: [u16], value: u16) -> Label {
+  Label(if @era.has_zones() { words[@palette_start + value] } else { value })
+}
+
+pub inline fn Version.has_zones(self) -> Bool { @era.has_zones() }
+
+// Past the era's own zones, it has whatever words follow.
+pub inline fn Version.palette(self, words: [u16]) -> Palette {
+  labels = words[@palette_start..][..max_zones]
+  var palette = [Label(0); max_zones]
+  for zone in 0..max_zones { palette[zone] = Label(labels[zone]) }
+  palette
+}
+
+// Returns where the leaf's zones are in the words.
+pub inline fn Version.zones(self) -> Size {
+  if @era.zone_count > 1 { @era.grid() } else { one_zone }
+}
+
+// Calls `paint` with the cells that the zones and the palette get wrong. A later call overrides.
+pub inline fn Version.each_stray(self, words: [u16], paint: fn(Cell, Label)) {
+  require @has_zones()
+
+  // With zones, a move has just one cell.
+  @era.rewind(words, @date, move => {
+    paint(move.y * side + move.cells.trailing_zeros(), @label_of(words, move.was))
+  })
+
+  inks = words[@era.inks()..]
+  for speck in words[@specks_start..@specks_end] {
+    paint(cell_of(speck), Label(inks[ink_of(speck)]))
+  }
+}
+
+pub inline fn Version.draw(self, words: [u16], edit cells: Block) {
+  if @has_zones() {
+    zones.draw(words[@zones()..][..zones.word_count], @palette(words), edit cells)
+    return @each_stray(words, (cell, label) => { cells.labels[cell] = label })
+  }
+
+  labels = words[@era.grid()..][..cell_count]
+  for cell in 0..cell_count { cells.labels[cell] = Label(labels[cell]) }
+  @era.rewind(words, @date, move => {
+    paint_row(edit cells.labels.chunk(move.y, side), move.cells, Label(move.was))
+  })
+}
+
+pub fn Version.label_at(self, words: [u16], cell: Cell) -> Label {
+  for speck in words[@specks_start..@specks_end] {
+    if cell_of(speck) == cell { return @era.ink(words, speck) }
+  }
+
+  @label_of(words, @era.value_at(words, @date, cell))
+}
