@@ -1,12 +1,16 @@
-// Checks an atlas of the benchmark's 500 large maps against those maps.
+// Checks atlases of the benchmark's 500 large maps against those maps.
 
 import borders { Atlas, Label, Rect, Year }
-import ../bench/world
+import ../bench/world { History }
 
 data Mismatch { what: Text, year: Year }
 
 fn main() {
-  history = world.History.provinces
+  // The speckle is left out, since it takes gigabytes.
+  for history in [History.provinces, History.retraced, History.conquests] { check(history) }
+}
+
+fn check(history: History) {
   var builder = world.new_builder()
   history.play((year, cells) => builder.add(year, cells))
   atlas = builder.build()
@@ -24,7 +28,7 @@ fn main() {
     check_timelines(atlas, year, cells)
   })
 
-  Console.print("{atlas.years.size} maps match, in {atlas.entry_count()} entries")
+  Console.print("{history.name}: {atlas.years.size} maps match, in {atlas.entry_count()} entries")
 }
 
 fn apply_changes(atlas: Atlas, start: Year, end: Year, edit frame: [Label]) {

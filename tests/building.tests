@@ -25,6 +25,18 @@ test "a map that's refused leaves no trace" {
   expect atlas.label_at(1200, 1, 0) == avar and atlas.label_at(1200, 1, 1) == bren
 }
 
+test "an unknown label is found in a whole leaf, whether it's on one cell or on many" {
+  var builder = Builder.new(64, 32)
+  var grid = List.filled(64 * 32, builder.label(:state("Avar")))
+  grid[..100].fill(builder.label(:state("Bren")))
+  builder.add(1000, grid)
+  before = builder.build().entry_count()
+
+  grid[5 * 64 + 40..][..each(1, 70, 1000)].fill(2)
+  expect builder.add(1100, grid) fails :unknown_label(40, 5)
+  expect builder.build().entry_count() == before
+}
+
 test "even label 0 has to stand for a holder" {
   var builder = Builder.new(1, 1)
   expect builder.add(1000, [Label(0)]) fails :unknown_label(0, 0)

@@ -35,3 +35,23 @@ test "a window has to fit the map and its buffer" {
   expect atlas.draw(800, atlas.bounds, edit cells) fails :wrong_cell_count(2)
   expect cells == [9, 9, 9]
 }
+
+test "a map that's too wide to survey at once comes back, as do windows cut from it" {
+  (width, height) = (4200, 33)
+  maps = List.filled_by(3, map => {
+    (
+      i32(map),
+      List.filled_by(
+        width * height,
+        at => Label(u16((at % width / 45 + map * (at % 97 / 96)) % 5)),
+      ),
+    )
+  })
+
+  plain = Model { width, height, maps }
+  atlas = plain.atlas()
+  place = each(atlas.bounds, Rect { x: 4061, y: 1, width: 139, height: 32 })
+  for (year, _) in maps {
+    expect atlas.window(year, place) == plain.window(year, place)
+  }
+}
