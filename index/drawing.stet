@@ -120,18 +120,11 @@ inline fn Band.draw_column(
 ) {
   if x >= @width { return }
   if @height == side and x + side <= @width {
-    var start = x
+    var start: Int = x
     if ending.is_solid() and starting.is_solid() and ending.palette[0] == starting.palette[0] {
-      row = [ending.palette[0]; side]
-      for _ in 0..side {
-        out[start..start + side].copy_from(row)
-        start += @width
-      }
+      for _ in 0..side { @put_row([ending.palette[0]; side], edit start, edit out) }
     } else {
-      blend(words, ending, starting, @left % side, row => {
-        out[start..start + side].copy_from(row)
-        start += @width
-      })
+      blend(words, ending, starting, @left % side, row => @put_row(row, edit start, edit out))
     }
   } else {
     var start = x - @top % side * @width
@@ -147,6 +140,14 @@ inline fn Band.draw_column(
       start += @width
     })
   }
+}
+
+// Writes part of a row, and moves `start` down to the next.
+inline fn Band.put_row(self, row: [Label; side], edit start: Int, edit out: [Label]) {
+  // The processor doesn't follow 32 rows at once by itself.
+  out.prefetch(start + side)
+  out[start..start + side].copy_from(row)
+  start += @width
 }
 
 // Calls `put` with each row of a square that begins `skipped` cells into one stamp.
