@@ -130,6 +130,13 @@ test "an era ends before its specks outnumber its 16-bit positions" {
   expect_versions(versions, eras, words, 5)
 }
 
+test "the shortcut is refused once an era's dates have run out" {
+  var leaf = Leaf.new(0)
+  leaf.update(5, traced(0))
+  expect leaf.update_strays(5 + 65_534, [Stray { cell: 3, label: 2 }])
+  expect not leaf.update_strays(5 + 65_535, [])
+}
+
 test "following a cell finds each label that it had, in order" (seed: u64) {
   var rng = random.new(seed)
   versions = random_versions(edit rng)
