@@ -23,5 +23,5 @@
 - A window with no width or no height is allowed, and has no cells.
 - `changes` may go backward in time: `before` is always the holder in `start`.
 - Transfers of the same area are ordered by their labels. Their rectangles follow the tree's
-  squares, and aren't the fewest possible.
+  squares, halved down to 8 by 8 cells, and aren't the fewest possible.
 - A builder can take more maps after `build`, which doesn't affect the atlas that it returned.

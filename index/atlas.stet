@@ -79,7 +79,7 @@ pub fn Atlas.timeline(self, x: Int, y: Int) -> List<Span> fails QueryError {
 
   @check_place(Rect { x, y, width: 1, height: 1 })
 
-  // allow(slow-guard): checking that no year has two marks costs less than sorting them did.
+  // allow(slow-guard): checking that no year has two marks costs less than finding them did.
   spans_of(spot.marks_at(@tree, @root, @years, x, y))
 }
 
