@@ -2,8 +2,10 @@
 //
 // An era keeps a grid of the leaf's cells as they were at its end. The grid has each cell's zone,
 // and dated palettes give the zones their labels. In a leaf with too many labels for that, it has
-// the labels themselves. An earlier map is drawn by undoing the dated moves that came after it, and
-// then painting the specks of the overlay that covers its date, if one does.
+// the labels themselves, and its palettes are empty. An earlier map is drawn by undoing the dated
+// moves that came after it, and then painting the specks of the overlay that covers its date, if
+// one does. A leaf that shows again after a larger square hid it always gets a palette for that
+// date.
 
 part following, version
 

@@ -64,7 +64,8 @@ inline fn Era.each_speck_of(self, words: [u16], cell: Cell, visit: fn(Date, Date
 }
 
 simd fn Era.follow_moves(self, words: [u16], years: [Year], cell: Cell, edit marks: List<Mark>) {
-  var year = years[0]
+  dates = words[@start..][..@palette_count]
+  var start: Date = 0, next = 0
   each_match(
     words[@moves()..],
     @move_count,
@@ -72,13 +73,30 @@ simd fn Era.follow_moves(self, words: [u16], years: [Year], cell: Cell, edit mar
     number => {
       move = @move(words, number)
       if move.has(cell) {
-        marks.push(Mark { year, label: Label(move.was) })
-        year = years[move.date]
+        mark_stretch(dates, edit next, years, start, move.date, Label(move.was), edit marks)
+        start = move.date
       }
     },
   )
 
-  marks.push(Mark { year, label: Label(words[@grid() + cell]) })
+  mark_stretch(dates, edit next, years, start, no_date, Label(words[@grid() + cell]), edit marks)
+}
+
+// Marks a label on `start`, and again on each later one of the dates from `next` on, until `end`.
+inline fn mark_stretch(
+  dates: [Date],
+  edit next: Int,
+  years: [Year],
+  start: Date,
+  end: Date,
+  label: Label,
+  edit marks: List<Mark>,
+) {
+  marks.push(Mark { year: years[start], label })
+  while next < dates.size and dates[next] < end {
+    if dates[next] > start { marks.push(Mark { year: years[dates[next]], label }) }
+    next += 1
+  }
 }
 
 // Calls `visit` with the position of each of the first `count` words that passes a test.

@@ -8,7 +8,7 @@ import ./overlays { Stray }
 import ./zones { Palette, max_zones }
 import ./zoning { Zoning }
 
-// A blank leaf has no open era, and shows the label of a larger square.
+// A blank leaf has never had an era, and shows the label of a larger square.
 type Open = blank(Label) | zoning(Box<Zoning>) | mosaic(Box<Mosaic>)
 
 pub type Leaf { open: Open, first_map: MapNumber = 0, ended: List<Era> = [], words: List<u16> = [] }
@@ -20,20 +20,21 @@ pub inline fn Leaf.shows(self, cells: Block) -> Bool {
   match @open {
     :blank(label) => cells.sole_label() == label
     :zoning(open) => open.shows(cells)
+    :mosaic(open) if open.cover is some(label) => cells.sole_label() == label
     :mosaic(open) => cells.cells_unlike(open.latest).used_rows() == 0
   }
 }
 
-pub inline fn Leaf.is_mosaic(self) -> Bool { @open is :mosaic(_) }
+pub inline fn Leaf.shows_mosaic(self) -> Bool { @open is :mosaic(open) and open.cover is none }
 
-// The latest map, apart from its strays. It means nothing for a mosaic.
+// The latest map, apart from its strays. It means nothing for a mosaic that shows.
 pub data Picture { palette: Palette, zones: [u16] }
 
 pub inline fn Leaf.picture(self) -> Picture {
   match @open {
     :zoning(open) => Picture { palette: open.palette, zones: open.zones }
     :blank(label) => Picture { palette: [label; max_zones], zones: zones.one_zone }
-    :mosaic(_) => Picture { palette: [0; max_zones], zones: zones.one_zone }
+    :mosaic(open) => Picture { palette: [open.cover else 0; max_zones], zones: zones.one_zone }
   }
 }
 
@@ -73,9 +74,10 @@ fn Leaf.date_of(self, map: MapNumber) -> Date? {
 
 // Notes that a larger square has been given one label. That square's entry says so for the leaf.
 pub fn Leaf.hide(edit self, label: Label) {
-  // The zones are kept, since the same borders often come back.
+  // The era stays open. The same borders often come back, and a new era for a few cells that come
+  // and go would store the whole leaf each time.
   if edit @open is :zoning(open) { return open.hide(label) }
-  @end_era()
+  if edit @open is :mosaic(open) { return open.hide(label) }
   @open = :blank(label)
 }
 

@@ -3,13 +3,26 @@
 import masks
 import ./block { Block, side }
 import ./era { Contents, Date, Move }
+import ./legend { Label }
 
 // The moves then take a little more room than the cells, so a new era at most doubles the cost.
 const max_moves = 256
 
-pub type Mosaic { pub readonly latest: Block, moves: List<Move> = [] }
+pub type Mosaic {
+  // The cells as they were last recorded.
+  pub readonly latest: Block,
+
+  // The label of a larger square, if one has hidden the leaf since then.
+  pub readonly cover: Label? = none,
+
+  // The era's first date, and each one on which the leaf showed again.
+  dates: List<Date> = [0],
+  moves: List<Move> = [],
+}
 
 pub fn Mosaic.new(cells: Block) -> Mosaic { Mosaic { latest: cells } }
+
+pub fn Mosaic.hide(edit self, label: Label) { @cover = label }
 
 // Records a later map's cells. Returns false, and records nothing, if a new era would be better.
 pub simd fn Mosaic.update(edit self, date: Date, cells: Block) -> Bool {
@@ -31,8 +44,11 @@ pub simd fn Mosaic.update(edit self, date: Date, cells: Block) -> Bool {
     }
   }
 
-  @latest = cells
+  if @cover is not none { @dates.push(date) }
+  (@latest, @cover) = (cells, none)
   true
 }
 
-pub fn Mosaic.contents(self) -> Contents { Contents { labels: @latest.labels, moves: @moves } }
+pub fn Mosaic.contents(self) -> Contents {
+  Contents { dates: @dates, labels: @latest.labels, moves: @moves }
+}

@@ -38,7 +38,7 @@ pub simd fn of_row(leaves: [Leaf], row: Size, grid: [Label], bounds: Rect) -> Su
     compare(batch, corner, bounds.width, edit unlike)
     for leaf in batch { leaf.prefetch_strays() }
     for at, leaf in batch {
-      if leaf.is_mosaic() {
+      if leaf.shows_mosaic() {
         cells.load(Square { level: 0, column: first + at, row }.rect(), grid, bounds)
         survey.add_block(first + at, leaf, cells)
       } else {

@@ -8,9 +8,9 @@ pub type Version {
   date: Date,
 
   // These are positions in the words.
-  palette_start: Size = 0,
-  specks_start: Size = 0,
-  specks_end: Size = 0,
+  palette_start: Size,
+  specks_start: Size,
+  specks_end: Size,
 
   // The latest map on which all of the leaf was given labels.
   pub readonly since: MapNumber,
@@ -18,7 +18,6 @@ pub type Version {
 
 pub inline fn Era.version(self, words: [u16], map: MapNumber) -> Version {
   date = Date(min(map - @first_map, last_date))
-  if not @has_zones() { return Version { era: self, date, since: @first_map } }
   number = count_up_to(words[@start..], @palette_count, date) - 1
   (specks_start, specks_end) = @specks_at(words, date)
   Version {

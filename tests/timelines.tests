@@ -39,6 +39,18 @@ test "a lone disputed cell isn't swallowed by the claimant that surrounds it" {
   ]
 }
 
+test "a leaf with too many labels for zones can be hidden, and show again" {
+  motley = List.filled_by(64 * 32, at => Label(u16(if at < 20 { at } else { 0 })))
+  var moved = motley
+  moved[3] = 4
+  (hidden, conquered) = (List.filled(64 * 32, Label(0)), List.filled(64 * 32, Label(7)))
+  grids = [motley, hidden, motley, conquered, hidden, moved, motley, conquered]
+  plain = Model { width: 64, height: 32, maps: List.filled_by(8, at => (i32(at), grids[at])) }
+  atlas = plain.atlas()
+  for (year, grid) in plain.maps { expect atlas.window(year, atlas.bounds) == grid }
+  for x in 0..64 { expect atlas.timeline(x, 0) == plain_timeline(plain, x, 0) }
+}
+
 test "a spot off the map has no timeline" {
   atlas = Model { width: 2, height: 1, maps: [(800, [0, 1])] }.atlas()
   expect atlas.timeline(each(-1, 2), 0) fails :outside_map
