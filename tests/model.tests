@@ -16,7 +16,7 @@ pub const holders: List<Holder> = [
 ]
 
 // The rest are states, so that a leaf can have more labels than it has zones or inks for.
-const label_count = 100
+pub const label_count = 100
 
 pub fn Model.label_at(self, year: Year, x: Int, y: Int) -> Label {
   latest = @maps.last_where(map => map.0 <= year) else panic("there's no map yet")
@@ -32,12 +32,14 @@ pub fn Model.window(self, year: Year, place: Rect) -> List<Label> {
   cells
 }
 
-pub fn Model.atlas(self) -> Atlas {
+pub fn Model.atlas(self) -> Atlas { @builder().build() }
+
+pub fn Model.builder(self) -> Builder {
   var builder = Builder.new(@width, @height)
   for holder in holders { _ = builder.label(holder) }
   for n in holders.size..label_count { _ = builder.label(:state("{n}")) }
   for map in @maps { builder.add(map.0, map.1) }
-  builder.build()
+  builder
 }
 
 // Every year from the first map's until just after the last one's.

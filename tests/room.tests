@@ -1,0 +1,125 @@
+// Checks the bytes that the index takes against what changed, by the limits in README.md.
+
+import borders { Label, Year }
+import bytes
+import random
+import ./model { Model, each_history, label_count }
+import ./restless { restless_model }
+
+// For each cell that a map changed, and each square of the tree above one.
+const change_bytes = 40
+
+// Once, for each leaf that any map changed.
+const leaf_bytes = 4096
+
+fn size_of<T: Owned>(value: T) -> Int { bytes.memory_size(value) else panic("it can be measured") }
+
+// The first map is a change to a grid of label 0. A cell at the map's edge counts once for each
+// place past the edge where its leaf repeats it.
+fn allowance(plain: Model) -> Int {
+  var leaves = Set<(Int, Int)>(), changes = 0
+  blank = List.filled(plain.width * plain.height, Label(0))
+  for number, (_, grid) in plain.maps {
+    before = if number == 0 { blank[..] } else { plain.maps[number - 1].1[..] }
+    var squares = Set<(Int, Int, Int)>()
+    for at, label in grid {
+      if label == before[at] { continue }
+      (x, y) = (at % plain.width, at / plain.width)
+      changes += copies(x, plain.width) * copies(y, plain.height)
+      if squares.has((32, x / 32, y / 32)) { continue }
+      leaves.add((x / 32, y / 32))
+      for side in sides(plain) { squares.add((side, x / side, y / side)) }
+    }
+
+    changes += squares.size
+  }
+
+  changes * change_bytes + leaves.size * leaf_bytes
+}
+
+fn copies(place: Int, size: Int) -> Int {
+  if place == size - 1 { size.round_up(32) - place } else { 1 }
+}
+
+fn sides(plain: Model) -> List<Int> {
+  var found: List<Int> = [32, 64]
+  while found[found.size - 1] < max(plain.width, plain.height) { found.push(32 << found.size) }
+  found
+}
+
+// What the maps add to an atlas and to a builder, beyond the same years' maps with only label 0.
+fn growth(plain: Model) -> (Int, Int) {
+  blank = List.filled(plain.width * plain.height, Label(0))
+  (least, builder) =
+    (Model { ..plain, maps: plain.maps.map(map => (map.0, blank)) }.builder(), plain.builder())
+  (size_of(builder.build()) - size_of(least.build()), size_of(builder) - size_of(least))
+}
+
+fn expect_room(plain: Model) {
+  (in_atlas, in_builder) = growth(plain)
+  allowed = allowance(plain)
+  expect in_atlas <= allowed and in_builder <= allowed
+}
+
+test "a history takes no more room than its changes allow" (seed: u64) {
+  each_history(seed, (plain, _, edit _) => expect_room(plain))
+}
+
+test "nor does one whose changes come round again and again" (seed: u64) {
+  var rng = random.new(seed)
+  for _ in 0..4 { expect_room(restless_model(100, edit rng)) }
+}
+
+// Makes a history of a square of 64 by 64, in which `draw` gets each map in turn to change.
+fn history(map_count: Int, draw: fn(Int, edit [Label])) -> Model {
+  var model = Model { width: 64, height: 64, maps: [] }, grid = List.filled(64 * 64, Label(0))
+  for map in 0..map_count {
+    draw(map, edit grid)
+    model.maps.push((Year(map), grid))
+  }
+
+  model
+}
+
+test "lone cells that come and go cost the same, however many labels they have" {
+  (count, drift) = (each(1, 11, 12, 13, 16, 65, 129), each(0, 1))
+  expect_room(history(100, (map, edit grid) => {
+    grid.fill(0)
+    for n in 0..count * (map % 2) {
+      grid[n / 16 * 128 + n % 16 * 2] = Label(u16(1 + (n + drift * map) % (label_count - 1)))
+    }
+  }))
+}
+
+// This is the dearest history that we know. Fifteen changed cells end an era, again and again.
+test "a leaf's zones can be used up by lone cells that stay" {
+  plain = history(500, (map, edit grid) => {
+    for corner in [0, 32, 32 * 64, 32 * 64 + 32] {
+      edit leaf = grid[corner..]
+      for x in 0..12 { leaf[x] = Label(u16(x)) }
+      for n in 0..4 {
+        leaf[2 * 64 + 2 * n] = Label(u16(if map % 5 == 0 { 0 } else { 20 + n }))
+      }
+
+      if map % 5 > 1 {
+        leaf[4 * 64] = if leaf[4 * 64] == 0 { 1 } else { 0 }
+      }
+
+      if map % 5 > 0 { continue }
+      (x, y) = (map / 5 % 10 * 3, 6 + map / 50 * 2)
+      for row in y..y + 2 { leaf[row * 64 + x..][..2].fill(1) }
+    }
+  })
+
+  expect_room(plain)
+}
+
+test "a map that changes nothing takes only its year's room" (seed: u64) {
+  each_history(seed, (plain, atlas, edit _) => {
+    var builder = plain.builder()
+    (year, grid) = plain.maps[plain.maps.size - 1]
+    for later in 1..=3 { builder.add(year + Year(later), grid) }
+    longer = builder.build()
+    expect size_of(longer) - size_of(longer.years) == size_of(atlas) - size_of(atlas.years)
+  })
+}
