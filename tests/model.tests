@@ -3,6 +3,7 @@
 
 import borders { Atlas, Builder, Holder, Label, Rect, Year }
 import random { Rng }
+import ./restless { restless_model }
 
 pub data Model { width: Int, height: Int, maps: List<(Year, List<Label>)> }
 
@@ -139,8 +140,13 @@ fn scatter(edit grid: [Label], count: Int, labels: Int, edit rng: Rng) {
 // Calls `check` with several histories, since one seed's may be a dull one.
 pub fn each_history<E>(seed: u64, check: fn(Model, Atlas, edit Rng) fails E) {
   var rng = random.new(seed)
-  for turn in 0..4 {
-    model = if turn < 3 { random_model(edit rng) } else { traced_model(edit rng) }
+  for turn in 0..5 {
+    model = match turn {
+      3 => traced_model(edit rng)
+      4 => restless_model(12, edit rng)
+      else => random_model(edit rng)
+    }
+
     check(model, model.atlas(), edit rng)
   }
 }

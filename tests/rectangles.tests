@@ -4,10 +4,10 @@ import borders { Label, Rect, Transfer, Year }
 import random
 import ./model { Model, each_history }
 
-data Question { start: Year, end: Year, window: Rect }
+pub data Question { start: Year, end: Year, window: Rect }
 type Transfers = Map<(Label, Label), Transfer>
 
-fn plain_transfers(plain: Model, ask: Question) -> List<Transfer> {
+pub fn plain_transfers(plain: Model, ask: Question) -> List<Transfer> {
   var side = 16, found: Transfers = Map()
   while side < max(plain.width, plain.height) { side *= 2 }
   cut_square(plain, ask, Rect { x: 0, y: 0, width: side, height: side }, edit found)

@@ -1,7 +1,7 @@
 import borders { Builder, Label, Span }
 import ./model { Model, each_history }
 
-fn plain_timeline(plain: Model, x: Int, y: Int) -> List<Span> {
+pub fn plain_timeline(plain: Model, x: Int, y: Int) -> List<Span> {
   var starts = plain.maps.map(map => (map.0, map.1[y * plain.width + x]))
   starts.dedup_by(start => start.1)
   List.filled_by(starts.size, at => {
