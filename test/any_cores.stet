@@ -1,0 +1,167 @@
+// Checks made-up histories that span many regions against their maps, on several numbers of cores.
+// The runs also have to agree on a digest of their answers, which has the rectangles in order.
+
+import borders { Atlas, Builder, Label, Rect, Span, Year }
+import cores
+import exec
+import random { Rng }
+
+const map_count = 120
+const label_count = 300
+
+// A region is 256 cells wide and high.
+const sizes = [(768, 512), (1030, 270), (290, 1100), (555, 555)]
+
+data Mismatch { what: Text, width: Int, year: Int }
+data Disagreement { core_count: Text }
+
+fn main() {
+  if not Env.args().is_empty() { return Console.print("{cores.count()} {check_all()}") }
+
+  digest = check_all()
+  counts: List<Setting> = ["1", "2", "3", "7"]
+  for count in counts {
+    options = exec.Start { settings: [exec.EnvVar { name: "STET_CORES", value: count }] }
+    if exec.output("/proc/self/exe once", options) != "{count} {digest}\n" {
+      fail Disagreement { core_count: "{count}" }
+    }
+  }
+
+  Console.print("every number of cores gives the maps back, with the digest {digest}")
+}
+
+data History { bounds: Rect, maps: List<List<Label>> = [] }
+
+fn check_all() -> Text {
+  var digest: u64 = 0
+  for seed, (width, height) in sizes {
+    var rng = random.new(u64(seed)), builder = Builder.new(width, height)
+    for n in 0..label_count { _ = builder.label(:state("{n}")) }
+    history = History.random(Rect { x: 0, y: 0, width, height }, edit rng)
+    for year, grid in history.maps { builder.add(Year(year), grid) }
+    atlas = builder.build()
+    mix(edit digest, atlas.entry_count())
+    for year in 0..map_count {
+      history.check_windows(atlas, year, edit rng)
+      history.check_changes(atlas, year, edit rng, edit digest)
+    }
+
+    history.check_timelines(atlas, edit rng)
+  }
+
+  digest.hex(16)
+}
+
+fn mix(edit digest: u64, number: Int) {
+  digest = (digest.rotate_left(5) ^ u64.wrap(number)) *% 0x517c_c1b7_2722_0a95
+}
+
+// Provinces change hands, whole squares are conquered and won back, and cells stray for one map or
+// for good, in some places thickly enough to use up a leaf's zones.
+fn History.random(bounds: Rect, edit rng: Rng) -> History {
+  var history = History { bounds }, grid = List.filled(bounds.width * bounds.height, Label(0))
+  provinces = List.filled_by(300, _ => history.random_place(100, edit rng))
+  for _ in 0..map_count {
+    for _ in 0..rng.below(30) {
+      history.fill(edit grid, provinces[rng.below(provinces.size)], random_label(edit rng))
+    }
+
+    if rng.chance(0.3) {
+      history.fill(edit grid, history.random_square(edit rng), random_label(edit rng))
+    }
+
+    if rng.chance(0.3) and history.maps.get(history.maps.size - 1 - rng.below(4)) is some(earlier) {
+      for at in history.positions(history.random_square(edit rng)) { grid[at] = earlier[at] }
+    }
+
+    history.scatter(edit grid, edit rng)
+    var traced = grid
+    history.scatter(edit traced, edit rng)
+    history.maps.push(traced)
+  }
+
+  history
+}
+
+fn random_label(edit rng: Rng) -> Label {
+  Label(u16(rng.below(if rng.chance(0.5) { 4 } else { label_count })))
+}
+
+fn History.random_place(self, reach: Int, edit rng: Rng) -> Rect {
+  (x, y) = (rng.below(@bounds.width), rng.below(@bounds.height))
+  width = 1 + rng.below(min(reach, @bounds.width - x))
+  Rect { x, y, width, height: 1 + rng.below(min(reach, @bounds.height - y)) }
+}
+
+fn History.random_square(self, edit rng: Rng) -> Rect {
+  (side, corner) = (32 << rng.below(7), @random_place(1, edit rng))
+  (x, y) = (corner.x / side * side, corner.y / side * side)
+  @bounds.overlap(Rect { x, y, width: side, height: side }) else panic("it has that corner")
+}
+
+// Lists where a place's cells are in a grid, row by row.
+fn History.positions(self, place: Rect) -> List<Int> {
+  List.filled_by(place.width * place.height, at => {
+    (place.y + at / place.width) * @bounds.width + place.x + at % place.width
+  })
+}
+
+fn History.fill(self, edit grid: [Label], place: Rect, label: Label) {
+  for at in @positions(place) { grid[at] = label }
+}
+
+fn History.scatter(self, edit grid: [Label], edit rng: Rng) {
+  for _ in 0..rng.below(4) {
+    cells = @positions(@random_place([40, 200, 2000][rng.below(3)], edit rng))
+    for _ in 0..[3, 14, 300][rng.below(3)] {
+      grid[cells[rng.below(cells.size)]] = random_label(edit rng)
+    }
+  }
+}
+
+fn History.check_windows(self, atlas: Atlas, year: Int, edit rng: Rng) {
+  (grid, place) = (@maps[year], @random_place(2000, edit rng))
+  if atlas.window(Year(year), @bounds) != grid
+      or atlas.window(Year(year), place) != @positions(place).map(at => grid[at]) {
+    fail Mismatch { what: "window", width: @bounds.width, year }
+  }
+}
+
+// Applying the changes to one map has to give the other, and can't pass over a cell twice.
+fn History.check_changes(self, atlas: Atlas, year: Int, edit rng: Rng, edit digest: u64) {
+  start = if rng.chance(0.5) { max(0, year - 1) } else { rng.below(map_count) }
+  window = if rng.chance(0.5) { @bounds } else { @random_place(2000, edit rng) }
+  mismatch = Mismatch { what: "changes", width: @bounds.width, year }
+  var grid = @maps[start], expected = @maps[start]
+  for at in @positions(window) { expected[at] = @maps[year][at] }
+  for transfer in atlas.changes(Year(start), Year(year), window) {
+    area = transfer.land.sum(place => place.width * place.height)
+    if transfer.before == transfer.after or transfer.area != area { fail mismatch }
+    for place in transfer.land {
+      mix(edit digest, (place.x << 48) + (place.y << 32) + (place.width << 16) + place.height)
+      for at in @positions(place) {
+        if grid[at] != transfer.before { fail mismatch }
+        grid[at] = transfer.after
+      }
+    }
+  }
+
+  if grid != expected { fail mismatch }
+}
+
+fn History.check_timelines(self, atlas: Atlas, edit rng: Rng) {
+  for _ in 0..50_000 {
+    spot = @random_place(1, edit rng)
+    var spans = List<Span>()
+    for year, grid in @maps {
+      label = grid[spot.y * @bounds.width + spot.x]
+      if spans.last()?.label == label { continue }
+      if edit spans.last() is some(last) { last.end = Year(year) }
+      spans.push(Span { label, start: Year(year), end: none })
+    }
+
+    if atlas.timeline(spot.x, spot.y) != spans {
+      fail Mismatch { what: "timeline", width: @bounds.width, year: 0 }
+    }
+  }
+}
