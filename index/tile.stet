@@ -1,5 +1,7 @@
 // Changed land is cut into rectangles within tiles of 8 by 8 cells, whose sets are machine words.
 
+part proofs/tile
+
 import masks
 import ./block { Mask }
 
@@ -50,16 +52,48 @@ pub inline fn Tiles.full(self) -> u16 { masks.bitmask_x16(tile => @cells[tile] =
 // as the set allows.
 pub inline fn first_block(cells: Cells) -> Cells {
   require cells != 0
-  tested claim (result & ~cells) == 0
-  tested claim result.trailing_zeros() == cells.trailing_zeros()
+  claim (result & ~cells) == 0
+  claim result.trailing_zeros() == cells.trailing_zeros()
+  claim is_block(result)
+
+  run = first_run(cells)
+  below = run *% first_column
+  kept = rows_above(below & ~cells)
+  spec (first, end) = (run.trailing_zeros(), 63 - run.leading_zeros())
+  proof run_is_above_gap(first, end, cells)
+  proof rows_make_block(first, end, (below & ~cells).trailing_zeros() / 8 * 8 - 1)
+  proof gaps_are_left_out(below, cells, kept)
+  below & kept
+}
+
+// Returns the first cell, and those that follow it in its row with no gap.
+inline fn first_run(cells: Cells) -> Cells {
+  require cells != 0
+  claim (result & ~cells) == 0 by bits
+  claim result != 0 and result.trailing_zeros() == cells.trailing_zeros() by bits
+  claim is_run(result) by bits
 
   // Adding the first cell carries along its run, and the last column stops that at the row's end.
   inner = cells & ~last_column
-  run = ((inner +% (cells & (0 -% cells))) ^ inner) & cells
-  below = run *% first_column
+  ((inner +% (cells & (0 -% cells))) ^ inner) & cells
+}
 
-  // Bit 7 of each row that lacks one of the run's cells.
-  lacking = below & ~cells
-  broken = (((lacking & ~last_column) +% ~last_column) | lacking) & last_column
-  below & (((broken & (0 -% broken)) >> 7) -% 1)
+// Returns the whole of each row that's above all of these cells.
+inline fn rows_above(cells: Cells) -> Cells {
+  spec end = cells.trailing_zeros() / 8 * 8
+
+  claim (result & cells) == 0 by bits
+  claim if end > 0 { result == from_to(0, end - 1) } by bits
+
+  // Bit 7 of each row that has a cell.
+  used = (((cells & ~last_column) +% ~last_column) | cells) & last_column
+  ((used & (0 -% used)) >> 7) -% 1
+}
+
+// The cells are just those of the rectangle that has their first and their last for corners.
+pub spec fn is_block(cells: Cells) -> Bool {
+  (first, last) = (cells.trailing_zeros(), 63 - cells.leading_zeros())
+  cells != 0 and every at in 0..64 {
+    has_bit(cells, at) == (first % 8 <= at % 8 <= last % 8 and first / 8 <= at / 8 <= last / 8)
+  }
 }
