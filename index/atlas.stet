@@ -48,6 +48,8 @@ pub fn Atlas.holder(self, label: Label) -> read Holder {
 
 // Returns a cell's label on the latest map that's no later than `year`.
 pub fn Atlas.label_at(self, year: Year, x: Int, y: Int) -> Label fails QueryError {
+  claim terminates
+
   map = @map_in(year)
   @check_place(Rect { x, y, width: 1, height: 1 })
   spot.label_at(@tree, @root, map, x, y)
@@ -74,6 +76,7 @@ pub fn Atlas.draw(self, year: Year, place: Rect, edit cells: [Label]) fails Quer
 
 // Returns everyone who has held a cell, in order, from the first map on.
 pub fn Atlas.timeline(self, x: Int, y: Int) -> List<Span> fails QueryError {
+  claim terminates
   claim succeeds == @bounds.covers(x, y)
   claim if succeeds { is_timeline(result) and result.first()?.start == @years[0] }
 

@@ -14,6 +14,8 @@ pub type Cell = Int where 0 <= it < cell_count
 // Bit x of row y stands for the cell at (x, y).
 pub data Mask { rows: [u32; side] }
 
+pub spec fn Mask.has(self, cell: Cell) -> Bool { has_bit32(@rows[cell / side], cell % side) }
+
 pub inline fn Mask.of(row: fn(Int) -> u32) -> Mask {
   var rows = [u32(0); side]
   for y in 0..side { rows[y] = row(y) }
@@ -21,6 +23,8 @@ pub inline fn Mask.of(row: fn(Int) -> u32) -> Mask {
 }
 
 pub inline fn Mask.of_cell(cell: Cell) -> Mask {
+  claim every other in 0..cell_count { result.has(other) == (other == cell) }
+
   Mask.of(y => if y == cell / side { u32(1) << (cell % side) } else { 0 })
 }
 
@@ -31,17 +35,36 @@ pub inline fn Mask.count(self) -> Int {
 }
 
 // Returns a bit for each row that has a cell.
-pub inline fn Mask.used_rows(self) -> u32 { masks.bitmask_x32(y => @rows[y] != 0) }
+pub inline fn Mask.used_rows(self) -> u32 {
+  claim every y in 0..side { has_bit32(result, y) == (@rows[y] != 0) }
+  claim if result == 0 {
+    every cell in 0..cell_count { not @has(cell) }
+  }
+
+  masks.bitmask_x32(y => @rows[y] != 0)
+}
 
 pub inline fn Mask.first(self) -> Cell? {
+  claim if result is some(first) { @has(first) }
+  claim every cell in 0..(result else cell_count) { not @has(cell) }
+
   used = @used_rows()
   if used == 0 { return none }
   y = used.trailing_zeros()
   y * side + @rows[y].trailing_zeros()
 }
 
-pub inline fn Mask.within(self, other: Mask) -> Mask { Mask.of(y => @rows[y] & other.rows[y]) }
-pub inline fn Mask.without(self, other: Mask) -> Mask { Mask.of(y => @rows[y] & ~other.rows[y]) }
+pub inline fn Mask.within(self, other: Mask) -> Mask {
+  claim every cell in 0..cell_count { result.has(cell) == (@has(cell) and other.has(cell)) }
+
+  Mask.of(y => @rows[y] & other.rows[y])
+}
+
+pub inline fn Mask.without(self, other: Mask) -> Mask {
+  claim every cell in 0..cell_count { result.has(cell) == (@has(cell) and not other.has(cell)) }
+
+  Mask.of(y => @rows[y] & ~other.rows[y])
+}
 
 // Returns whether the cells include a square of two by two.
 pub inline fn Mask.has_area(self) -> Bool {
@@ -75,15 +98,23 @@ pub inline fn Block.load(edit self, place: Rect, grid: [Label], bounds: Rect) {
 }
 
 pub inline fn Block.cells_with(self, label: Label) -> Mask {
+  claim every cell in 0..cell_count { result.has(cell) == (@labels[cell] == label) }
+
   Mask.of(y => masks.bitmask_x32(x => @labels[y * side + x] == label))
 }
 
 pub inline fn Block.cells_unlike(self, other: Block) -> Mask {
+  claim every cell in 0..cell_count { result.has(cell) == (@labels[cell] != other.labels[cell]) }
+
   Mask.of(y => masks.bitmask_x32(x => @labels[y * side + x] != other.labels[y * side + x]))
 }
 
 // Returns the cells that have the label `before` in this block, and `after` in a later one.
 pub inline fn Block.cells_that_pass(self, before: Label, later: Block, after: Label) -> Mask {
+  claim every cell in 0..cell_count {
+    result.has(cell) == (@labels[cell] == before and later.labels[cell] == after)
+  }
+
   Mask.of(y => masks.bitmask_x32(x => {
     ((@labels[y * side + x] ^ before) | (later.labels[y * side + x] ^ after)) == 0
   }))

@@ -65,6 +65,8 @@ pub fn Builder.add(edit self, year: Year, cells: [Label]) fails BuildError {
 
 // Returns an atlas of the maps so far. More can be added afterward, for another atlas.
 pub fn Builder.build(self) -> Atlas fails BuildError {
+  claim terminates
+
   if @years.is_empty() { fail :no_maps }
   packed = @draft.pack() else fail :too_large
   atlas.assemble(@bounds, @years, @legend.holders, packed)

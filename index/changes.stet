@@ -78,6 +78,8 @@ fn list_jobs(packed: Tree, job: Job, window: Rect, edit jobs: List<Job>) {
 }
 
 fn report_on(packed: Tree, job: Job, window: Rect) -> Report {
+  claim terminates
+
   visible = window.overlap(job.square.rect()) else panic("list_jobs left out the others")
   var found = if job.square.level <= region.level {
     region.compare(packed, job.square, job.before, job.after, window)
@@ -108,6 +110,8 @@ inline fn Report.shares(self, first: Int, end: Int) -> [Piece] {
 
 // Returns the transfers for the shares first..end of the pairs.
 simd fn gather(reports: [Report], first: Int, end: Int) -> List<Transfer> {
+  claim terminates
+
   var numbers = Map<u32, Int>(), transfers = List<Transfer>(), sizes = List<Int>()
 
   // Each piece's transfer, in the order that they're visited.

@@ -78,6 +78,8 @@ data Step { map: MapNumber, grid: [Label], bounds: Rect, row: Size }
 
 // Records the leaves that changed, unless a larger square says it all, and returns how many.
 simd fn update_row(edit leaves: [Leaf], parents: [Slot], found: Survey, step: Step) -> Int {
+  claim terminates
+
   var cells = Block.filled(0), count = 0
   for change in found.changes {
     if parents[change.column / 2].sole_label is not none { continue }

@@ -45,6 +45,8 @@ simd fn draw_band(
   top: Size,
   edit out: [Label],
 ) {
+  claim terminates
+
   if out.is_empty() { return }
   band = Band { left: window.x, width: window.width, top, height: out.size / window.width }
   var leaves = List<LeafView>(), stamps = List<Stamp>()

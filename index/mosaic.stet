@@ -26,6 +26,8 @@ pub fn Mosaic.hide(edit self, label: Label) { @cover = label }
 
 // Records a later map's cells. Returns false, and records nothing, if a new era would be better.
 pub simd fn Mosaic.update(edit self, date: Date, cells: Block) -> Bool {
+  claim terminates
+
   (changed, earlier_count) = (cells.cells_unlike(@latest), @moves.size)
   for y in 0..side {
     var left = changed.rows[y]

@@ -1,7 +1,7 @@
 // Finds what changed hands in one square of the tree that's small enough for a rectangle in it to
 // fit four bytes. It goes down the tree on two maps at once.
 
-import ./block { Block, Mask, side }
+import ./block { Block, Mask, cell_count, side }
 import ./era { Version }
 import ./geometry { Rect, Square }
 import ./legend { Label }
@@ -130,11 +130,15 @@ fn Found.add_whole(edit self, before: Label, after: Label, place: Rect) {
 }
 
 inline fn Found.add_leaf(edit self, was: Block, now: Block, place: Rect, visible: Rect) {
+  claim terminates
+
   columns = (u32.max_value() >> (side - visible.width)) << (visible.x - place.x)
   (top, height) = (i32(visible.y - place.y), i32(visible.height))
   in_window = Mask.of(y => if top <= i32(y) and i32(y) < top + height { columns } else { 0 })
   var left = was.cells_unlike(now).within(in_window)
   while left.first() is some(cell) {
+    decreases cell_count - (left.first() else cell_count)
+
     (before, after) = (was.labels[cell], now.labels[cell])
     passed = was.cells_that_pass(before, now, after)
     shown = passed.within(in_window)
@@ -149,6 +153,8 @@ inline fn Found.add_leaf(edit self, was: Block, now: Block, place: Rect, visible
 // Adds the rectangles for the cells that a window shows. `full` has the tiles that passed whole,
 // whether it shows all of them or not.
 inline fn Found.cut(edit self, shown: Tiles, full: u16, place: Rect, visible: Rect) {
+  claim terminates
+
   if full == 0xffff { return @codes.push(encode(visible)) }
   corner = encode(Rect { ..place, width: 1, height: 1 })
   var left = shown.used()

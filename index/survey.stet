@@ -29,6 +29,8 @@ pub data Survey { changes: List<Change> = [], strays: List<Stray> = [], highest:
 const batch_size = 128
 
 pub simd fn of_row(leaves: [Leaf], row: Size, grid: [Label], bounds: Rect) -> Survey {
+  claim terminates
+
   var survey = Survey {}, cells = Block.filled(0)
   var unlike = List.filled(min(batch_size, leaves.size), Mask { rows: [0; side] })
   whole_count = if (row + 1) * side <= bounds.height { bounds.width / side } else { 0 }

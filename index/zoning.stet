@@ -4,7 +4,7 @@
 // the zones as they are at the era's end serve all of its maps. Changes that are too thin to be
 // worth a zone go in overlays. If one of those lasts, its cell is moved to a zone that suits it.
 
-import ./block { Block, Cell, Mask, side }
+import ./block { Block, Cell, Mask, cell_count, side }
 import ./era { Contents, Date, Move }
 import ./legend { Label }
 import ./overlays { Overlays, Stray, max_strays }
@@ -141,9 +141,13 @@ fn Zoning.zone_for(self, cell: Cell, label: Label) -> Zone? {
 
 // Gives a zone the label that most of its cells now have, and splits off the other large groups.
 inline fn Zoning.refit(edit self, zone: Zone, cells: Block, unlike: Mask) -> Bool {
+  claim terminates
+
   members = zones.cells_in(@zones, zone)
   var kept = members.without(unlike), left = members.within(unlike)
   while left.first() is some(cell) {
+    decreases cell_count - (left.first() else cell_count)
+
     var label = cells.labels[cell]
     var group = left.within(cells.cells_with(label))
     left = left.without(group)
