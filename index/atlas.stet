@@ -6,7 +6,7 @@ import ./era { MapNumber }
 import ./geometry { Rect, Square }
 import ./legend { Holder, Label }
 import ./spot
-import ./timeline { Span, Year, is_timeline, spans_of }
+import ./timeline { Span, Year, is_rising, is_timeline, spans_of }
 import ./tree { Tree }
 
 pub type QueryError = before_first_map(Year) | outside_map | wrong_cell_count(Int)
@@ -34,8 +34,12 @@ pub type Atlas {
   root: Square,
   tree: Tree,
 } where years.size > 0
+  claim is_rising(@years)
 
 pub fn assemble(bounds: Rect, years: [Year], holders: [Holder], take packed: Tree) -> Atlas {
+  proved require is_rising(years)
+  claim result.bounds == bounds and result.years == years and result.holders == holders
+
   Atlas { bounds, years, holders, root: Square.root(bounds.width, bounds.height), tree: packed }
 }
 
@@ -48,6 +52,11 @@ pub fn Atlas.holder(self, label: Label) -> read Holder {
 
 // Returns a cell's label on the latest map that's no later than `year`.
 pub fn Atlas.label_at(self, year: Year, x: Int, y: Int) -> Label fails QueryError {
+  claim succeeds == (year >= @years[0] and @bounds.covers(x, y))
+  claim if fails problem {
+    @is_excuse(problem, year, Rect { x, y, width: 1, height: 1 })
+  }
+
   claim terminates
 
   map = @map_in(year)
@@ -58,6 +67,9 @@ pub fn Atlas.label_at(self, year: Year, x: Int, y: Int) -> Label fails QueryErro
 // Returns a window's cells, row by row, from the latest map that's no later than `year`. The window
 // has to be within the map, and `bounds.overlap(place)` gives the part of one that is.
 pub fn Atlas.window(self, year: Year, place: Rect) -> List<Label> fails QueryError {
+  claim succeeds == (year >= @years[0] and @has_window(place))
+  claim if fails problem { @is_excuse(problem, year, place) }
+
   _ = @map_in(year)
   @check_place(place)
   var cells = List.filled(place.width * place.height, Label(0))
@@ -67,6 +79,10 @@ pub fn Atlas.window(self, year: Year, place: Rect) -> List<Label> fails QueryErr
 
 // Like `window`, but writes into the caller's buffer, so that a frame allocates nothing.
 pub fn Atlas.draw(self, year: Year, place: Rect, edit cells: [Label]) fails QueryError {
+  claim succeeds
+    == (year >= @years[0] and @has_window(place) and cells.size == place.width * place.height)
+  claim if fails { cells == old cells }
+
   map = @map_in(year)
   @check_place(place)
   area = place.width * place.height
@@ -89,6 +105,9 @@ pub fn Atlas.timeline(self, x: Int, y: Int) -> List<Span> fails QueryError {
 // Returns the land in a window whose holder in `end` isn't the one that it had in `start`. There's
 // one Transfer for each pair of holders, with the largest first. Either year may be the earlier.
 pub fn Atlas.changes(self, start: Year, end: Year, place: Rect) -> List<Transfer> fails QueryError {
+  claim succeeds == (min(start, end) >= @years[0] and @has_window(place))
+  claim if fails problem { @is_excuse(problem, min(start, end), place) }
+
   (before, after) = (@map_in(start), @map_in(end))
   @check_place(place)
   changes.between(@tree, @root, before, after, place)
@@ -99,10 +118,34 @@ pub fn Atlas.entry_count(self) -> Int { @tree.entries.size + @tree.version_count
 
 // Returns the latest map that's no later than `year`.
 fn Atlas.map_in(self, year: Year) -> MapNumber fails QueryError {
+  claim succeeds == (year >= @years[0])
+  claim if succeeds { @shows(year, result) }
+
   if year < @years[0] { fail :before_first_map(@years[0]) }
   MapNumber(@years.partition_point(supplied => supplied <= year) - 1)
 }
 
 fn Atlas.check_place(self, place: Rect) fails QueryError {
   if not @bounds.contains(place) { fail :outside_map }
+}
+
+// The map is no later than the year, and no other map is between them.
+pub spec fn Atlas.shows(self, year: Year, map: Int) -> Bool {
+  0 <= map < @years.size
+    and @years[map] <= year
+    and every supplied in @years { supplied <= @years[map] or supplied > year }
+}
+
+pub spec fn Atlas.has_window(self, place: Rect) -> Bool {
+  @bounds.x <= place.x <= place.x + place.width <= @bounds.x + @bounds.width
+    and @bounds.y <= place.y <= place.y + place.height <= @bounds.y + @bounds.height
+}
+
+// What the error says is true.
+pub spec fn Atlas.is_excuse(self, problem: QueryError, year: Year, place: Rect) -> Bool {
+  match problem {
+    :before_first_map(first) => year < first and first == @years[0]
+    :outside_map => not @has_window(place)
+    :wrong_cell_count(_) => false
+  }
 }

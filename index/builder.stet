@@ -5,7 +5,7 @@ import ./draft { Draft }
 import ./era { MapNumber }
 import ./geometry { Rect }
 import ./legend { Holder, Label, Legend }
-import ./timeline { Year }
+import ./timeline { Year, is_rising }
 
 pub type BuildError =
   | bad_size
@@ -32,9 +32,15 @@ pub BuildError is Shown {
 
 // It keeps no copy of a map, since the tree has the latest one.
 pub type Builder { bounds: Rect, legend: Legend, years: List<Year>, draft: Draft }
+  claim is_rising(@years)
 
 // Starts an atlas whose maps all have this many columns and rows.
 pub fn Builder.new(width: Int, height: Int) -> Builder fails BuildError {
+  claim succeeds == (width > 0 and height > 0 and width * height <= 1 << 56)
+  claim if succeeds {
+    result.bounds == Rect { x: 0, y: 0, width, height } and result.years.is_empty()
+  }
+
   if width < 1 or height < 1 or Size.of(i128(width) * height) is none { fail :bad_size }
   bounds = Rect { x: 0, y: 0, width, height }
   Builder { bounds, legend: Legend.new(), years: [], draft: Draft.new(bounds) }
@@ -49,6 +55,9 @@ pub fn Builder.label(edit self, holder: Holder) -> Label fails BuildError {
 // Adds a map that's later than all those before it. Its cells go row by row, from the top left.
 pub fn Builder.add(edit self, year: Year, cells: [Label]) fails BuildError {
   claim if fails { identical(self, old self) }
+  claim if succeeds { @years == old @years + [year] }
+  claim (fails :out_of_order(_)) == any earlier in old @years { year <= earlier }
+  claim if succeeds { cells.size == @bounds.width * @bounds.height }
 
   if @years.last() is some(last) and year <= last { fail :out_of_order(last) }
   area = @bounds.width * @bounds.height
@@ -65,6 +74,11 @@ pub fn Builder.add(edit self, year: Year, cells: [Label]) fails BuildError {
 
 // Returns an atlas of the maps so far. More can be added afterward, for another atlas.
 pub fn Builder.build(self) -> Atlas fails BuildError {
+  claim (fails :no_maps) == @years.is_empty()
+  claim if succeeds {
+    result.bounds == @bounds and result.years == @years and result.holders == @legend.holders
+  }
+
   claim terminates
 
   if @years.is_empty() { fail :no_maps }

@@ -58,3 +58,9 @@ pub proof fn no_year_has_two_spans(spans: [Span], earlier: Size, later: Size, ye
   require is_timeline(spans), earlier < later < spans.size
   claim not (spans[earlier].covers(year) and spans[later].covers(year))
 }
+
+pub spec fn is_rising(years: [Year]) -> Bool {
+  every later in 0..years.size {
+    every earlier in 0..later { years[earlier] < years[later] }
+  }
+}
