@@ -84,8 +84,17 @@ pub inline fn Block.filled(label: Label) -> Block { Block { labels: [label; cell
 // Copies the square `place` out of a grid. Where it overhangs the grid, it repeats the cells at the
 // edge, so that the overhang has no label, and no change, that the real cells don't have.
 pub inline fn Block.load(edit self, place: Rect, grid: [Label], bounds: Rect) {
+  proved require 0 <= place.x < bounds.width, 0 <= place.y < bounds.height
+  claim every cell in 0..cell_count {
+    @labels[cell] == map_label(grid, bounds, place.x + cell % side, place.y + cell / side)
+  }
+
   width = min(side, bounds.width - place.x)
   for y in 0..side {
+    invariant every cell in 0..y * side {
+      @labels[cell] == map_label(grid, bounds, place.x + cell % side, place.y + cell / side)
+    }
+
     start = min(place.y + y, bounds.height - 1) * bounds.width + place.x
     edit row = @labels[y * side..][..side]
     if width == side {
@@ -120,10 +129,20 @@ pub inline fn Block.cells_that_pass(self, before: Label, later: Block, after: La
   }))
 }
 
-pub inline fn Block.sole_label(self) -> Label? { sole_label(@labels, side) }
+pub inline fn Block.sole_label(self) -> Label? {
+  claim if result is some(label) {
+    every cell in 0..cell_count { @labels[cell] == label }
+  }
+
+  sole_label(@labels, side)
+}
 
 // Returns the label that every cell has, if there is one, for rows that begin every `stride` cells.
 pub inline fn sole_label(grid: [Label], stride: Size) -> Label? {
+  claim if result is some(label) {
+    every cell in 0..cell_count { label_in(grid, stride, cell) == label }
+  }
+
   label = grid[0]
 
   // Opposite corners settle most leaves that a border crosses.
@@ -144,4 +163,14 @@ pub inline fn paint_row(edit row: [Label], cells: u32, label: Label) {
   for x in 0..side {
     row[x] = if ((cells >> x) & 1) != 0 { label } else { row[x] }
   }
+}
+
+// A cell of the block that begins a grid, whose rows begin every `stride` cells.
+pub spec fn label_in(grid: [Label], stride: Int, cell: Cell) -> Label {
+  grid.get(cell / side * stride + cell % side) else 0
+}
+
+// A map's cell, or for a place past its right or its bottom edge, the nearest one.
+pub spec fn map_label(grid: [Label], bounds: Rect, x: Int, y: Int) -> Label {
+  grid.get(min(y, bounds.height - 1) * bounds.width + min(x, bounds.width - 1)) else 0
 }

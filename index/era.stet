@@ -7,14 +7,14 @@
 // one does. A leaf that shows again after a larger square hid it always gets a palette for that
 // date.
 
-part following, version
+part following, version, proofs/contents, proofs/layout
 
 import masks
 import ./block { Block, Cell, cell_count, paint_row, side }
 import ./legend { Label }
-import ./overlays { Overlay, cell_of, ink_of }
+import ./overlays { Overlay, Stray, cell_of, has_edge, ink_of, label_among, strays_on }
 import ./timeline { Mark, Year }
-import ./zones { Palette, max_zones }
+import ./zones { Palette, max_zones, zone_at }
 
 // Counts the supplied maps from 0. Each has its own Year, so the count fits.
 pub type MapNumber = u32
@@ -58,6 +58,9 @@ pub type Era {
   last_move: Date,
   overlay_count: u16,
   speck_count: u16,
+
+  // What it was packed from.
+  pub readonly source: ProofOnly<Contents>,
 }
 
 // The words in one vector.
@@ -81,6 +84,7 @@ fn Era.of(first_map: MapNumber, contents: Contents, start: Size) -> Era {
     last_move: contents.moves.last()?.date else 0,
     overlay_count: u16(contents.overlays.size),
     speck_count: u16(contents.specks.size),
+    source: proof_only(contents),
   }
 }
 
@@ -90,31 +94,62 @@ pub fn Contents.word_count(self) -> Int {
 }
 
 pub fn Contents.pack(self, first_map: MapNumber, edit words: List<u16>) -> Era {
+  proved require @is_valid()
+  claim result.first_map == first_map and result.source == self and result.is_in(words)
+  claim words.starts_with(old words) and result.offset() == old words.size
+
   era = Era.of(first_map, self, words.size)
   words.extend(@dates)
-  for label in @palettes { words.push(u16(label)) }
+  push_labels(@palettes, edit words)
   if @zone_count > 1 { words.extend(@zones) }
-  for label in @labels { words.push(u16(label)) }
-  for move in @moves { words.push(move.y) }
-  for move in @moves {
+  push_labels(@labels, edit words)
+  push_moves(@moves, edit words)
+  if @overlays.is_empty() { return era }
+  push_overlays(@overlays, edit words)
+  push_labels(@inks, edit words)
+  words.extend(speckled_cells(@specks))
+  words.extend(@specks)
+  era
+}
+
+inline fn push_labels(labels: [Label], edit words: List<u16>) {
+  claim words.starts_with(old words) and words.size == old words.size + labels.size
+  claim has_labels(words, old words.size, labels)
+
+  for label in labels { words.push(u16(label)) }
+}
+
+inline fn push_moves(moves: [Move], edit words: List<u16>) {
+  claim words.starts_with(old words) and words.size == old words.size + moves.size * move_size
+  claim has_moves(words, old words.size, moves)
+
+  for move in moves { words.push(move.y) }
+  for move in moves {
     words.extend([move.date, u16(move.cells & 0xffff), u16(move.cells >> 16), move.was])
   }
+}
 
-  if @overlays.is_empty() { return era }
-  for overlay in @overlays { words.push(overlay.start) }
-  for overlay in @overlays { words.push(overlay.end) }
-  for overlay in @overlays { words.push(overlay.speck_end) }
-  for label in @inks { words.push(u16(label)) }
+inline fn push_overlays(all: [Overlay], edit words: List<u16>) {
+  claim words.starts_with(old words) and words.size == old words.size + all.size * 3
+  claim has_overlays(words, old words.size, all)
 
-  // A bit for each cell says if it's ever a speck, so that most timelines needn't search them.
+  for overlay in all { words.push(overlay.start) }
+  for overlay in all { words.push(overlay.end) }
+  for overlay in all { words.push(overlay.speck_end) }
+}
+
+// A bit for each cell says if it's ever a speck, so that most timelines needn't search them.
+inline fn speckled_cells(specks: [u16]) -> [u16; speckled_size] {
+  claim has_speckled(result, 0, specks)
+
   var speckled = [u16(0); speckled_size]
-  for speck in @specks {
+  for at, speck in specks {
+    invariant has_speckled(speckled, 0, specks[..at])
+
     speckled[cell_of(speck) / 16] |= u16(1) << (cell_of(speck) % 16)
   }
 
-  words.extend(speckled)
-  words.extend(@specks)
-  era
+  speckled
 }
 
 // Returns the era as it is once its words have been copied to after `count` others.
@@ -139,31 +174,42 @@ inline fn Era.specks(self) -> Int { @speckled() + speckled_size }
 
 // The moves' rows come first, by themselves, so that a timeline can search them.
 inline fn Era.move(self, words: [u16], number: Int) -> Move {
+  proved require @is_in(words), 0 <= number < @move_count
+  claim result == @source.moves[number]
+
   rest = words[@moves() + @move_count + number * (move_size - 1)..][..move_size - 1]
   cells = u32(rest[1]) | (u32(rest[2]) << 16)
   Move { y: words[@moves() + number], date: rest[0], cells, was: rest[3] }
 }
 
 // Calls `undo` with each move after a date, latest first.
-inline fn Era.rewind(self, words: [u16], date: Date, undo: fn(Move)) {
+inline fn Era.rewind(self, words: [u16], date: Date, undo: fn(Int, Move)) {
+  proof earlier_moves_are_done(@source.moves, date)
   if @last_move <= date { return }
   for number in reverse 0..Int(@move_count) {
     move = @move(words, number)
     if move.date <= date { break }
-    undo(move)
+    undo(number, move)
   }
 }
 
 inline fn Move.has(self, cell: Cell) -> Bool {
+  claim result == @covers(cell)
+
   (Int(@y) == cell / side) & (((@cells >> (cell % side)) & 1) != 0)
 }
 
 // Returns the cell's zone on a date, or its label if there are no zones.
 inline fn Era.value_at(self, words: [u16], date: Date, cell: Cell) -> u16 {
+  proved require @is_in(words)
+  claim result == @source.value(date, cell)
+
   if @zone_count == 1 { return 0 }
   grid = words[@grid()..]
   var value = if @has_zones() { u16(zones.zone_of(grid, cell)) } else { grid[cell] }
-  @rewind(words, date, move => {
+  @rewind(words, date, (number, move) => {
+    invariant value == (undone(@source.moves, number + 1, date, cell) else @source.last_value(cell))
+
     if move.has(cell) { value = move.was }
   })
 
@@ -172,8 +218,16 @@ inline fn Era.value_at(self, words: [u16], date: Date, cell: Cell) -> u16 {
 
 // Returns the range of the words that has the specks for a date.
 inline fn Era.specks_at(self, words: [u16], date: Date) -> (Int, Int) {
+  proved require @is_in(words), date <= last_date
+  claim @has_strays(words, result.0, result.1, date)
+
   number = count_up_to(words[@overlay_starts()..], @overlay_count, date) - 1
-  if number < 0 or words[@overlay_ends() + number] <= date { return (0, 0) }
+  if number < 0 or words[@overlay_ends() + number] <= date {
+    proof overlays.strays_on_gap(@source.overlays, @source.all_strays(), date)
+    return (0, 0)
+  }
+
+  proof overlays.strays_on_overlay(@source.overlays, @source.all_strays(), number, date)
   start = if number == 0 { 0 } else { words[@speck_ends() + number - 1] }
   (@specks() + start, @specks() + words[@speck_ends() + number])
 }
@@ -182,13 +236,22 @@ inline fn Era.ink(self, words: [u16], speck: u16) -> Label { Label(words[@inks()
 
 // Counts how many of the first `count` dates, which are in order, are no later than `date`.
 inline fn count_up_to(dates: [Date], count: Int, date: Date) -> Int {
+  proved require 0 <= count <= dates.size, are_rising(dates[..count])
+  claim 0 <= result <= count and every at in 0..count { (at < result) == (dates[at] <= date) }
+
   var low = 0, high = count
   while high - low > 4 * lanes {
+    invariant 0 <= low <= high <= count
+    invariant (every at in 0..low { dates[at] <= date })
+      and every at in high..count { dates[at] > date }
+
     middle = (low + high) / 2
     if dates[middle] <= date { low = middle } else { high = middle }
   }
 
   while low < high {
+    invariant low >= 0 and every at in 0..min(low, high) { dates[at] <= date }
+
     some_dates = dates[low..][..lanes]
     later = masks.bitmask_x32(at => some_dates[at] > date)
     if later != 0 { return min(high, low + later.trailing_zeros()) }

@@ -1,11 +1,13 @@
 // One leaf's history while maps are still being added: the eras that have ended, and an open one.
 
-import ./block { Block }
-import ./era { Contents, Date, Era, MapNumber, last_date }
+part proofs/leaf
+
+import ./block { Block, Cell, cell_count }
+import ./era { Contents, Date, Day, Era, MapNumber, last_date }
 import ./legend { Label }
 import ./mosaic { Mosaic }
-import ./overlays { Stray }
-import ./zones { Palette, max_zones }
+import ./overlays { Stray, are_in_order, label_among }
+import ./zones { Palette, max_zones, zone_at }
 import ./zoning { Zoning }
 
 // A blank leaf has never had an era, and shows the label of a larger square.
@@ -13,10 +15,18 @@ type Open = blank(Label) | zoning(Box<Zoning>) | mosaic(Box<Mosaic>)
 
 pub type Leaf { open: Open, first_map: MapNumber = 0, ended: List<Era> = [], words: List<u16> = [] }
 
-pub fn Leaf.new(label: Label) -> Leaf { Leaf { open: :blank(label) } }
+pub fn Leaf.new(label: Label) -> Leaf {
+  claim result.is_valid() and result.chapters().is_empty() and result.is_hidden()
+  claim every cell in 0..cell_count { result.latest(cell) == label }
+
+  Leaf { open: :blank(label) }
+}
 
 // Returns whether the latest map had these cells.
 pub inline fn Leaf.shows(self, cells: Block) -> Bool {
+  proved require @is_valid()
+  claim if result { @has_cells(cells.labels) }
+
   match @open {
     :blank(label) => cells.sole_label() == label
     :zoning(open) => open.shows(cells)
@@ -31,6 +41,11 @@ pub inline fn Leaf.shows_mosaic(self) -> Bool { @open is :mosaic(open) and open.
 pub data Picture { palette: Palette, zones: [u16] }
 
 pub inline fn Leaf.picture(self) -> Picture {
+  claim result.zones.size == zones.word_count
+  claim if not @shows_mosaic() {
+    every cell in 0..cell_count { result.label(cell) == @ground(cell) }
+  }
+
   match @open {
     :zoning(open) => Picture { palette: open.palette, zones: open.zones }
     :blank(label) => Picture { palette: [label; max_zones], zones: zones.one_zone }
@@ -40,6 +55,11 @@ pub inline fn Leaf.picture(self) -> Picture {
 
 // Returns whether the latest map differed from the picture in just these cells.
 pub inline fn Leaf.shows_strays(self, strays: [Stray]) -> Bool {
+  proved require @is_valid()
+  claim if result and not @shows_mosaic() {
+    every cell in 0..cell_count { @latest(cell) == @with_strays(strays, cell) }
+  }
+
   if @open is :zoning(open) { open.overlays.are_showing(strays) } else { strays.is_empty() }
 }
 
@@ -50,22 +70,71 @@ pub inline fn Leaf.prefetch_strays(self) {
 // A shortcut for `update`, given how a map differs from the picture. Returns false if it can't be
 // taken, and the cells are needed after all.
 pub inline fn Leaf.update_strays(edit self, map: MapNumber, strays: [Stray]) -> Bool {
+  proved require @is_valid(), are_before(@chapters(), map), are_in_order(strays)
+  claim @is_valid() and @is_hidden() == (not result and (old self).is_hidden())
+  claim if result {
+    @has_recorded(old self, map)
+  } else {
+    are_before(@chapters(), map) and agree_before(@chapters(), (old self).chapters(), map)
+  }
+
+  claim if result {
+    every cell in 0..cell_count { @latest(cell) == (old self).with_strays(strays, cell) }
+  }
+
   date = @date_of(map) else return false
-  edit @open is :zoning(open) and open.record(date, strays)
+  is_taken = edit @open is :zoning(open) and open.record(date, strays)
+  proof era_goes_on(self, old self, map)
+  is_taken
 }
 
 pub fn Leaf.update(edit self, map: MapNumber, cells: Block) {
-  if @date_of(map) is some(date) {
-    if edit @open is :zoning(open) and open.update(date, cells) { return }
-    if edit @open is :mosaic(open) and open.update(date, cells) { return }
+  proved require @is_valid(), are_before(@chapters(), map)
+  claim @is_valid() and @has_recorded(old self, map) and @has_cells(cells.labels)
+
+  if not @continue_era(map, cells) { @start_era(map, cells) }
+}
+
+// Returns false if the open era can't take the map.
+inline fn Leaf.continue_era(edit self, map: MapNumber, cells: Block) -> Bool {
+  proved require @is_valid(), are_before(@chapters(), map)
+  claim @can_end() and agree_before(@chapters(), (old self).chapters(), map)
+  claim if result {
+    @is_valid() and @has_recorded(old self, map) and @has_cells(cells.labels)
+  } else {
+    are_before(@chapters(), map)
   }
 
-  @end_era()
+  date = @date_of(map) else return false
+  is_taken = match edit @open {
+    :blank(_) => false
+    :zoning(open) => open.update(date, cells)
+    :mosaic(open) => open.update(date, cells)
+  }
+
+  proof era_goes_on(self, old self, map)
+  is_taken
+}
+
+inline fn Leaf.start_era(edit self, map: MapNumber, cells: Block) {
+  proved require @can_end(), are_before(@chapters(), map)
+  claim @is_valid()
+    and @has_recorded(old self, map)
+    and @has_cells(cells.labels)
+    and day_on(@chapters(), map).is_fresh
+
+  if @open.contents() is some(contents) { @ended.push(contents.pack(@first_map, edit @words)) }
+  prove every earlier in old @ended { earlier.is_in(@words) } by {
+    era.growth_keeps_era(earlier, old @words, @words)
+  }
+
   @first_map = map
   @open = match Zoning.of(cells) {
     some(zoning) => :zoning(Box.of(zoning))
     none => :mosaic(Box.of(Mosaic.new(cells)))
   }
+
+  proof era_starts(self, old self, map)
 }
 
 fn Leaf.date_of(self, map: MapNumber) -> Date? {
@@ -74,16 +143,15 @@ fn Leaf.date_of(self, map: MapNumber) -> Date? {
 
 // Notes that a larger square has been given one label. That square's entry says so for the leaf.
 pub fn Leaf.hide(edit self, label: Label) {
+  proved require @is_valid()
+  claim @is_valid() and @is_hidden() and @chapters() == (old self).chapters()
+  claim every cell in 0..cell_count { @latest(cell) == label }
+
   // The era stays open. The same borders often come back, and a new era for a few cells that come
   // and go would store the whole leaf each time.
   if edit @open is :zoning(open) { return open.hide(label) }
   if edit @open is :mosaic(open) { return open.hide(label) }
   @open = :blank(label)
-}
-
-fn Leaf.end_era(edit self) {
-  contents = @open.contents() else return
-  @ended.push(contents.pack(@first_map, edit @words))
 }
 
 // Counts the words that `pack` would add.
@@ -93,9 +161,19 @@ pub fn Leaf.word_count(self) -> Int {
 
 // Adds all of the leaf's eras to a tree's lists.
 pub fn Leaf.pack(self, edit eras: List<Era>, edit words: List<u16>) {
+  spec start = old eras.size
+
+  proved require @is_valid()
+  claim (old eras).is_prefix_of(eras) and words.starts_with(old words)
+  claim tell(eras[start..], words, @chapters())
+  claim every added in eras[start..] { added.offset() >= old words.size }
+
   for ended in @ended { eras.push(ended.shifted(words.size)) }
   words.extend(@words)
   if @open.contents() is some(contents) { eras.push(contents.pack(@first_map, edit words)) }
+  prove every at in 0..@ended.size { eras[start + at].is_in(words) } by {
+    era.copy_keeps_era(@ended[at], @words, old words.size, words)
+  }
 }
 
 fn Open.contents(self) -> Contents? {

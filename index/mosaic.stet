@@ -1,8 +1,10 @@
 // An era that's still being written, and that keeps a label for each cell.
 
+part proofs/mosaic
+
 import masks
-import ./block { Block, side }
-import ./era { Contents, Date, Move }
+import ./block { Block, Mask, cell_count, side }
+import ./era { Contents, Date, Move, last_date, undone }
 import ./legend { Label }
 
 // The moves then take a little more room than the cells, so a new era at most doubles the cost.
@@ -20,23 +22,47 @@ pub type Mosaic {
   moves: List<Move> = [],
 }
 
-pub fn Mosaic.new(cells: Block) -> Mosaic { Mosaic { latest: cells } }
+pub fn Mosaic.new(cells: Block) -> Mosaic {
+  claim result.contents().is_valid() and result.contents().is_before(1)
+  claim result.latest == cells and result.cover is none
 
-pub fn Mosaic.hide(edit self, label: Label) { @cover = label }
+  Mosaic { latest: cells }
+}
+
+pub fn Mosaic.hide(edit self, label: Label) {
+  claim @contents() == (old self).contents() and @latest == old @latest and @cover == label
+
+  @cover = label
+}
 
 // Records a later map's cells. Returns false, and records nothing, if a new era would be better.
 pub simd fn Mosaic.update(edit self, date: Date, cells: Block) -> Bool {
+  spec earlier = (old self).contents()
+
+  proved require earlier.is_valid(), earlier.is_before(date), date <= last_date
   claim terminates
+  claim if not result { identical(self, old self) }
+  claim if result { @latest == cells and @cover is none }
+  claim @contents().is_valid() and @contents().is_before(date + 1)
+  claim @contents().agrees_before(earlier, date)
+  claim if result and old @cover is not none { @contents().day(date).is_fresh }
+  claim @contents().dates.starts_with(earlier.dates)
 
   (changed, earlier_count) = (cells.cells_unlike(@latest), @moves.size)
   for y in 0..side {
+    invariant has_moves(@moves, earlier.moves, @latest, date, changed, y, u32.max_value())
+
     var left = changed.rows[y]
     while left != 0 {
+      invariant has_moves(@moves, earlier.moves, @latest, date, changed, y, left)
+        and (left & ~changed.rows[y]) == 0
       decreases left
 
       was = @latest.labels[y * side + left.trailing_zeros()]
       moved = left & masks.bitmask_x32(x => @latest.labels[y * side + x] == was)
-      @moves.push(Move { cells: moved, date, y: u16(y), was: u16(was) })
+      move = Move { cells: moved, date, y: u16(y), was: u16(was) }
+      proof add_move(@moves, earlier.moves, @latest, changed, left, move)
+      @moves.push(move)
       left &= ~moved
     }
 

@@ -3,8 +3,10 @@
 // Each is kept as a speck of one word, which has the cell and the number of an ink. The specks that
 // a map has in one leaf are an overlay, which lasts until they change.
 
-import ./block { Mask, side }
-import ./era { Date, no_date }
+part proofs/overlays
+
+import ./block { Cell, Mask, cell_count, side }
+import ./era { Date, last_date, no_date }
 import ./legend { Label }
 
 // A leaf with more strays than this gets new zones, or a new era.
@@ -31,13 +33,20 @@ pub type Overlays {
   streak: u16 = 0,
 }
 
-pub fn Overlays.new() -> Overlays { Overlays {} }
+pub fn Overlays.new() -> Overlays {
+  claim result.is_valid() and result.all.is_empty() and result.showing == 0
+
+  Overlays {}
+}
 
 // A stray that has been in this many overlays in a row is taken to be there to stay.
 const lasting_streak = 3
 
 // Returns whether the latest map has just these strays, which are in reading order.
 pub inline fn Overlays.are_showing(self, strays: [Stray]) -> Bool {
+  proved require @is_valid()
+  claim result == (strays == @latest())
+
   if strays.size != @showing { return false }
   for at, speck in @specks.last_items(strays.size) {
     if (Stray { cell: cell_of(speck), label: @inks[ink_of(speck)] }) != strays[at] { return false }
@@ -55,7 +64,13 @@ pub inline fn Overlays.prefetch(self) {
 
 // Returns whether an overlay of these strays fits, and adds the inks that it would need.
 pub inline fn Overlays.make_room(edit self, strays: [Stray]) -> Bool {
+  proved require @is_valid()
+  claim @is_valid() and @strays() == (old self).strays()
+  claim @all == old @all and @showing == old @showing
+
   for stray in strays {
+    invariant @inks.size <= max_inks and @inks.starts_with(old @inks)
+
     if @inks.has(stray.label) { continue }
     if @inks.size == max_inks { return false }
     @inks.push(stray.label)
@@ -65,11 +80,19 @@ pub inline fn Overlays.make_room(edit self, strays: [Stray]) -> Bool {
 }
 
 inline fn Overlays.speck_for(self, stray: Stray) -> u16 {
+  proved require @inks.size <= max_inks
+  claim ink_of(result) < @inks.size and stray_of(result, @inks) == stray
+
   ink = @inks.find(stray.label) else panic("make_room added it")
   stray.cell * max_inks + u16(ink)
 }
 
 pub inline fn Overlays.has_lasted(self, stray: Stray) -> Bool {
+  proved require @is_valid()
+  claim if result {
+    @is_open() and strays_on(@all, @strays(), last_date).has(stray)
+  }
+
   if @streak < lasting_streak { return false }
   speck = @speck_for(stray)
   for number in reverse @all.size - lasting_streak..@all.size {
@@ -82,32 +105,75 @@ pub inline fn Overlays.has_lasted(self, stray: Stray) -> Bool {
 
 // Ends the latest overlay, and starts one for these strays if there are any.
 pub inline fn Overlays.record(edit self, date: Date, strays: [Stray]) {
+  spec all = old @all
+  spec earlier = (old self).strays()
+
+  proved require @is_valid(), are_before(@all, date), date <= last_date, are_in_order(strays)
+  claim @is_valid() and are_before(@all, date + 1) and @latest() == strays
+  claim every day in 0..date {
+    strays_on(@all, @strays(), day) == strays_on(all, earlier, day)
+  }
+
+  claim every day in 0..date { has_edge(@all, day) == has_edge(all, day) }
+  claim every day in Int(date)..=last_date { strays_on(@all, @strays(), day) == strays }
+  claim strays.is_empty() or has_edge(@all, date)
+
   if edit @all.last() is some(last) and last.end == no_date { last.end = date }
   @showing = u16(strays.size)
   @streak = if strays.is_empty() { 0 } else { min(@streak + 1, lasting_streak) }
   if strays.is_empty() { return }
-  for stray in strays { @specks.push(@speck_for(stray)) }
+  for at, stray in strays {
+    invariant @strays() == earlier + strays[..at]
+    invariant every speck in @specks { ink_of(speck) < @inks.size }
+
+    @specks.push(@speck_for(stray))
+  }
+
   @all.push(Overlay { start: date, end: no_date, speck_end: u16(@specks.size) })
 }
 
 // The latest overlay stays open until the leaf shows again, since a larger square covers it.
-pub fn Overlays.hide(edit self) { (@showing, @streak) = (0, 0) }
+pub fn Overlays.hide(edit self) {
+  proved require @is_valid()
+  claim @is_valid() and @showing == 0 and @all == old @all and @strays() == (old self).strays()
+
+  (@showing, @streak) = (0, 0)
+}
 
 // Adds a mask's cells, with their labels in rows that begin every `stride` cells.
 pub inline fn collect(cells: Mask, grid: [Label], stride: Size, edit strays: List<Stray>) {
+  spec start = old strays.size
+
+  claim strays.starts_with(old strays)
+  claim lists(strays[start..], cells, grid, stride, cell_count)
+
   var rows = cells.used_rows()
+  spec var next_row = 0
   while rows != 0 {
+    invariant strays.starts_with(old strays) and 0 <= next_row <= side
+    invariant every y in 0..side { has_bit32(rows, y) == (y >= next_row and cells.rows[y] != 0) }
+    invariant lists(strays[start..], cells, grid, stride, next_row * side)
     decreases rows
 
     y = rows.trailing_zeros()
     rows &= rows - 1
     var left = cells.rows[y]
+    spec var next = 0
     while left != 0 {
+      invariant strays.starts_with(old strays) and 0 <= next <= side
+      invariant every x in 0..side {
+        has_bit32(left, x) == (x >= next and has_bit32(cells.rows[y], x))
+      }
+
+      invariant lists(strays[start..], cells, grid, stride, y * side + next)
       decreases left
 
       x = left.trailing_zeros()
       left &= left - 1
       strays.push(Stray { cell: u16(y * side + x), label: grid[y * stride + x] })
+      spec next = x + 1
     }
+
+    spec next_row = y + 1
   }
 }

@@ -3,13 +3,15 @@
 // This is the only pass over a whole map. The latest one isn't kept, but drawn from each leaf's
 // zones as it's needed, which is far less to read.
 
+part proofs/survey
+
 import masks
-import ./block { Block, Mask, side }
+import ./block { Block, Cell, Mask, cell_count, label_in, map_label, side }
 import ./geometry { Rect, Square }
-import ./leaf { Leaf }
+import ./leaf { Leaf, Picture }
 import ./legend { Label }
-import ./overlays { Stray, max_strays }
-import ./zones { Palette, strip_height, zone_in }
+import ./overlays { Stray, are_in_order, max_strays }
+import ./zones { Palette, strip_height, zone_at, zone_in }
 import ./zoning
 
 pub data Change {
@@ -22,37 +24,54 @@ pub data Change {
   strays: (u32, u32)?,
 }
 
-// `highest` is the highest of the labels in the row that weren't there before.
+// No leaf that changed has a label above `highest`.
 pub data Survey { changes: List<Change> = [], strays: List<Stray> = [], highest: Label = 0 }
 
 // A row is compared this many leaves at a time, so that their cells are still cached afterward.
 const batch_size = 128
 
 pub simd fn of_row(leaves: [Leaf], row: Size, grid: [Label], bounds: Rect) -> Survey {
+  spec line = Row { leaves, row, grid, bounds }
+
+  proved require line.is_valid()
+  claim result.covers(line, leaves.size)
   claim terminates
 
   var survey = Survey {}, cells = Block.filled(0)
   var unlike = List.filled(min(batch_size, leaves.size), Mask { rows: [0; side] })
   whole_count = if (row + 1) * side <= bounds.height { bounds.width / side } else { 0 }
   for first in 0..whole_count by batch_size {
+    invariant survey.covers(line, min(first, whole_count))
+    invariant unlike.size == min(batch_size, leaves.size)
+
     batch = leaves[first..min(first + batch_size, whole_count)]
     corner = grid[row * side * bounds.width + first * side..]
     compare(batch, corner, bounds.width, edit unlike)
     for leaf in batch { leaf.prefetch_strays() }
     for at, leaf in batch {
+      invariant survey.covers(line, first + at)
+
+      spec earlier = survey
       if leaf.shows_mosaic() {
         cells.load(Square { level: 0, column: first + at, row }.rect(), grid, bounds)
         survey.add_block(first + at, leaf, cells)
       } else {
+        proof corner_has_block(line, first, at)
         survey.add_leaf(first + at, leaf, unlike[at], corner[at * side..], bounds.width)
       }
+
+      proof leaf_is_covered(survey, earlier, line, first + at)
     }
   }
 
   // These overhang the map.
   for column in whole_count..leaves.size {
+    invariant survey.covers(line, column)
+
+    spec earlier = survey
     cells.load(Square { level: 0, column, row }.rect(), grid, bounds)
     survey.add_block(column, leaves[column], cells)
+    proof leaf_is_covered(survey, earlier, line, column)
   }
 
   survey
@@ -61,21 +80,62 @@ pub simd fn of_row(leaves: [Leaf], row: Size, grid: [Label], bounds: Rect) -> Su
 // Finds the cells that don't have their zone's label. It takes a strip of all the leaves at a time,
 // so as to go straight through the map's memory.
 inline fn compare(leaves: [Leaf], grid: [Label], stride: Size, edit unlike: [Mask]) {
+  claim unlike.size == old unlike.size
+  claim every at, leaf in leaves {
+    leaf.shows_mosaic()
+      or at < unlike.size and every cell in 0..cell_count {
+        unlike[at].has(cell) == (label_at(grid, stride, at, cell) != leaf.ground(cell))
+      }
+  }
+
   pictures = leaves.map(leaf => leaf.picture())
   for picture in pictures { picture.zones.prefetch(0) }
   for number in 0..side / strip_height {
-    rows = grid[number * strip_height * stride..]
+    invariant are_compared(pictures, grid, stride, unlike, number, 0)
+
     for at, picture in pictures {
-      (words, palette) = (zones.strip(picture.zones, number), picture.palette)
-      picture.zones.prefetch((number + 1) * side)
-      edit found = unlike[at].rows
-      for y in 0..strip_height {
-        row = rows[y * stride + at * side..][..side]
-        var expected = [Label(0); side]
-        for x in 0..side { expected[x] = palette[zone_in(words[x], y)] }
-        found[number * strip_height + y] = masks.bitmask_x32(x => row[x] != expected[x])
-      }
+      invariant are_compared(pictures, grid, stride, unlike, number, at)
+
+      compare_strip(picture, number, grid, stride, at, edit unlike[at])
     }
+  }
+}
+
+inline fn compare_strip(
+  picture: Picture,
+  number: Int,
+  grid: [Label],
+  stride: Size,
+  at: Size,
+  edit unlike: Mask,
+) {
+  require 0 <= number < side / strip_height
+  claim every cell in 0..cell_count {
+    unlike.has(cell)
+      == if cell / side / strip_height == number {
+        label_at(grid, stride, at, cell) != picture.label(cell)
+      } else {
+        (old unlike).has(cell)
+      }
+  }
+
+  rows = grid[number * strip_height * stride..]
+  (words, palette) = (zones.strip(picture.zones, number), picture.palette)
+  picture.zones.prefetch((number + 1) * side)
+  for y in 0..strip_height {
+    invariant every cell in 0..cell_count {
+      unlike.has(cell)
+        == if 0 <= cell / side - number * strip_height < y {
+          label_at(grid, stride, at, cell) != picture.label(cell)
+        } else {
+          (old unlike).has(cell)
+        }
+    }
+
+    row = rows[y * stride + at * side..][..side]
+    var expected = [Label(0); side]
+    for x in 0..side { expected[x] = palette[zone_in(words[x], y)] }
+    unlike.rows[number * strip_height + y] = masks.bitmask_x32(x => row[x] != expected[x])
   }
 }
 
@@ -88,17 +148,36 @@ inline fn Survey.add_leaf(
   grid: [Label],
   stride: Size,
 ) {
+  proved require leaf.is_valid(), not leaf.shows_mosaic()
+  proved require every cell in 0..cell_count {
+    unlike.has(cell) == (label_in(grid, stride, cell) != leaf.ground(cell))
+  }
+
+  claim @has_added(old self, column, leaf, block_in(grid, stride))
+
   if unlike.used_rows() == 0 and leaf.shows_strays([]) { return }
   var range: (u32, u32)? = none
   if unlike.count() <= max_strays {
     start = @strays.size
     overlays.collect(unlike, grid, stride, edit @strays)
     if leaf.shows_strays(@strays[start..]) { return @strays.truncate(start) }
-    for stray in @strays[start..] { @highest = max(@highest, stray.label) }
+    for at, stray in @strays[start..] {
+      invariant @highest >= old @highest and every earlier in @strays[start..][..at] { earlier.label <= @highest }
+
+      @highest = max(@highest, stray.label)
+    }
+
+    @note_labels(leaf.picture().palette)
+    prove describe(@strays[start..], leaf, block_in(grid, stride))
+    prove every cell in 0..cell_count { leaf.ground(cell) <= @highest }
+    prove every cell in 0..cell_count { leaf.with_strays(@strays[start..], cell) <= @highest }
     if not zoning.deserves_zone(unlike) { range = (u32(start), u32(@strays.size)) }
   } else {
     for y in 0..side {
-      for label in grid[y * stride..][..side] { @highest = max(@highest, label) }
+      invariant @highest >= old @highest
+        and every cell in 0..y * side { label_in(grid, stride, cell) <= @highest }
+
+      @note_labels(grid[y * stride..][..side])
     }
   }
 
@@ -106,7 +185,16 @@ inline fn Survey.add_leaf(
 }
 
 inline fn Survey.add_block(edit self, column: Size, leaf: Leaf, cells: Block) {
+  proved require leaf.is_valid()
+  claim @has_added(old self, column, leaf, cells.labels)
+
   if leaf.shows(cells) { return }
-  for label in cells.labels { @highest = max(@highest, label) }
+  @note_labels(cells.labels)
   @changes.push(Change { column, sole_label: cells.sole_label(), strays: none })
+}
+
+inline fn Survey.note_labels(edit self, labels: [Label]) {
+  claim @highest >= old @highest and every label in labels { label <= @highest }
+
+  for label in labels { @highest = max(@highest, label) }
 }

@@ -17,6 +17,14 @@ pub type Version {
 }
 
 pub inline fn Era.version(self, words: [u16], map: MapNumber) -> Version {
+  spec elapsed = map - @first_map
+
+  proved require @is_in(words), map >= @first_map
+  claim result.is_in(words) and result.since == @first_map + @source.day(elapsed).since
+  claim every cell in 0..cell_count {
+    result.label(cell) == @source.label(min(elapsed, last_date), cell)
+  }
+
   date = Date(min(map - @first_map, last_date))
   number = count_up_to(words[@start..], @palette_count, date) - 1
   (specks_start, specks_end) = @specks_at(words, date)
@@ -72,7 +80,7 @@ pub inline fn Version.each_stray(self, words: [u16], paint: fn(Cell, Label)) {
   require @has_zones()
 
   // With zones, a move has just one cell.
-  @era.rewind(words, @date, move => {
+  @era.rewind(words, @date, (_, move) => {
     paint(move.y * side + move.cells.trailing_zeros(), @label_of(words, move.was))
   })
 
@@ -90,13 +98,18 @@ pub inline fn Version.draw(self, words: [u16], edit cells: Block) {
 
   labels = words[@era.grid()..][..cell_count]
   for cell in 0..cell_count { cells.labels[cell] = Label(labels[cell]) }
-  @era.rewind(words, @date, move => {
+  @era.rewind(words, @date, (_, move) => {
     paint_row(edit cells.labels.chunk(move.y, side), move.cells, Label(move.was))
   })
 }
 
 pub fn Version.label_at(self, words: [u16], cell: Cell) -> Label {
-  for speck in words[@specks_start..@specks_end] {
+  proved require @is_in(words)
+  claim result == @label(cell)
+
+  for at, speck in words[@specks_start..@specks_end] {
+    invariant every earlier in 0..at { @era.source.strays(@date)[earlier].cell != cell }
+
     if cell_of(speck) == cell { return @era.ink(words, speck) }
   }
 

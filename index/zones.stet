@@ -2,7 +2,7 @@
 // changes hands, only the palette changes.
 
 import masks
-import ./block { Block, Cell, Mask, side }
+import ./block { Block, Cell, Mask, cell_count, side }
 import ./legend { Label }
 
 pub const max_zones = 16
@@ -32,12 +32,22 @@ pub inline fn zone_in(word: u16, y: Int) -> Zone {
 }
 
 pub inline fn zone_of(zones: [u16], cell: Cell) -> Zone {
+  claim result == zone_at(zones, cell)
+
   zone_in(zones[word_of(cell)], cell / side % strip_height)
+}
+
+// What `zone_of` returns.
+pub spec fn zone_at(zones: [u16], cell: Cell) -> Zone {
+  word = zones.get(cell / side / strip_height * side + cell % side) else 0
+  Int((word >> (4 * (cell / side % strip_height))) & 15)
 }
 
 inline fn word_of(cell: Cell) -> Int { cell / side / strip_height * side + cell % side }
 
 pub inline fn draw(zones: [u16], palette: Palette, edit cells: Block) {
+  claim every cell in 0..cell_count { cells.labels[cell] == palette[zone_at(zones, cell)] }
+
   for number in 0..side / strip_height {
     words = strip(zones, number)
     for y in 0..strip_height {
@@ -48,6 +58,8 @@ pub inline fn draw(zones: [u16], palette: Palette, edit cells: Block) {
 }
 
 pub inline fn cells_in(zones: Zones, zone: Zone) -> Mask {
+  claim every cell in 0..cell_count { result.has(cell) == (zone_at(zones, cell) == zone) }
+
   var rows = [u32(0); side]
   for number in 0..side / strip_height {
     words = strip(zones, number)
@@ -61,16 +73,49 @@ pub inline fn cells_in(zones: Zones, zone: Zone) -> Mask {
 }
 
 pub inline fn assign(edit zones: Zones, cells: Mask, zone: Zone) {
+  claim every cell in 0..cell_count {
+    zone_at(zones, cell) == if cells.has(cell) { zone } else { zone_at(old zones, cell) }
+  }
+
   for number in 0..side / strip_height {
+    invariant every cell in 0..cell_count {
+      zone_at(zones, cell)
+        == if cell / side / strip_height < number and cells.has(cell) {
+          zone
+        } else {
+          zone_at(old zones, cell)
+        }
+    }
+
     var words = strip(zones, number)
+    spec earlier = words
     for y in 0..strip_height {
+      invariant every x in 0..side {
+        every down in 0..strip_height {
+          zone_in(words[x], down)
+            == if down < y and has_bit32(cells.rows[number * strip_height + down], x) {
+              zone
+            } else {
+              zone_in(earlier[x], down)
+            }
+        }
+      }
+
       row = cells.rows[number * strip_height + y]
-      (kept, added) = (~(u16(15) << (4 * y)), u16(zone) << (4 * y))
       for x in 0..side {
-        words[x] = if ((row >> x) & 1) != 0 { (words[x] & kept) | added } else { words[x] }
+        words[x] = if ((row >> x) & 1) != 0 { with_zone(words[x], y, zone) } else { words[x] }
       }
     }
 
     zones[number * side..][..side].copy_from(words)
   }
+}
+
+inline fn with_zone(word: u16, y: Int, zone: Zone) -> u16 {
+  require 0 <= y < strip_height
+  claim every down in 0..4 {
+    zone_in(result, down) == if down == y { zone } else { zone_in(word, down) }
+  } by bits
+
+  (word & ~(u16(15) << (4 * y))) | (u16(zone) << (4 * y))
 }

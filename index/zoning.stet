@@ -4,11 +4,13 @@
 // the zones as they are at the era's end serve all of its maps. Changes that are too thin to be
 // worth a zone go in overlays. If one of those lasts, its cell is moved to a zone that suits it.
 
+part proofs/zoning
+
 import ./block { Block, Cell, Mask, cell_count, side }
-import ./era { Contents, Date, Move }
+import ./era { Contents, Date, Move, last_date, palette_label, undone }
 import ./legend { Label }
-import ./overlays { Overlays, Stray, max_strays }
-import ./zones { Palette, Zone, Zones, max_zones }
+import ./overlays { Overlays, Stray, are_in_order, label_among, max_strays, strays_on }
+import ./zones { Palette, Zone, Zones, max_zones, zone_at }
 
 // An era that began with nearly all its zones in use would end too soon to be worth its room.
 const max_first_zones = 12
@@ -25,7 +27,7 @@ pub type Zoning {
 
   // The latest map's, which is only recorded if a larger square doesn't hide the leaf.
   pub readonly palette: Palette,
-  is_hidden: Bool = false,
+  pub readonly is_hidden: Bool = false,
 
   dates: List<Date> = [],
 
@@ -39,9 +41,22 @@ pub type Zoning {
 
 // Starts an era with a zone for each label, or returns none if there are too many.
 pub simd fn Zoning.of(cells: Block) -> Zoning? {
+  claim if result is some(zoning) {
+    zoning.is_valid() and zoning.is_settled() and zoning.contents().is_before(1)
+  }
+
+  claim if result is some(zoning) { not zoning.is_hidden and zoning.matches(cells) }
+
   var zoning = Zoning { palette: [cells.labels[0]; max_zones] }
   var left = Mask.of(_ => u32.max_value()).without(cells.cells_with(cells.labels[0]))
   while left.first() is some(cell) {
+    invariant zoning.contents().has_valid_zones() and not zoning.is_hidden
+    invariant zoning.dates.is_empty() and zoning.palettes.is_empty() and zoning.moves.is_empty()
+    invariant zoning.overlays == Overlays.new()
+    invariant every done in 0..cell_count {
+      left.has(done) or zoning.picture(done) == cells.labels[done]
+    }
+
     group = cells.cells_with(cells.labels[cell])
     if zoning.zone_count == max_first_zones { return none }
     zoning.split(0, group, cells.labels[cell])
@@ -53,12 +68,19 @@ pub simd fn Zoning.of(cells: Block) -> Zoning? {
 }
 
 inline fn Zoning.cells_unlike(self, cells: Block) -> Mask {
+  claim every cell in 0..cell_count { result.has(cell) == (@picture(cell) != cells.labels[cell]) }
+
   var drawn = Block.filled(0)
   zones.draw(@zones, @palette, edit drawn)
   drawn.cells_unlike(cells)
 }
 
 inline fn Zoning.strays(self, cells: Block) -> List<Stray>? {
+  claim if result is some(strays) { are_in_order(strays) }
+  claim if result is some(strays) {
+    every cell in 0..cell_count { @with_strays(strays, cell) == cells.labels[cell] }
+  }
+
   unlike = @cells_unlike(cells)
   if unlike.count() > max_strays { return none }
   var strays = List<Stray>()
@@ -67,19 +89,38 @@ inline fn Zoning.strays(self, cells: Block) -> List<Stray>? {
 }
 
 pub simd fn Zoning.shows(self, cells: Block) -> Bool {
+  proved require @is_valid()
+  claim if result { @matches(cells) }
+
   @strays(cells) is some(strays) and @overlays.are_showing(strays)
 }
 
 pub fn Zoning.hide(edit self, label: Label) {
+  proved require @is_valid()
+  claim @is_valid() and @is_hidden and @contents() == (old self).contents()
+  claim every cell in 0..cell_count { @latest(cell) == label }
+
   (@palette, @is_hidden) = ([label; max_zones], true)
   @overlays.hide()
 }
 
 // Records a later map's cells. Returns false if they don't fit, and the era then has to end.
 pub simd fn Zoning.update(edit self, date: Date, cells: Block) -> Bool {
+  spec earlier = (old self).contents()
+
+  proved require @is_valid(), earlier.is_before(date), date <= last_date
+  claim @is_valid()
+    and @contents().agrees_before(earlier, date)
+    and @dates.starts_with(earlier.dates)
+  claim @contents().is_before(if result { date + 1 } else { date })
+  claim if result { @is_settled() and not @is_hidden and @matches(cells) }
+  claim if result and old @is_hidden { @contents().day(date).is_fresh }
+
   unlike = @cells_unlike(cells)
   if deserves_zone(unlike) {
     for zone in 0..@zone_count {
+      invariant @is_valid() and @is_rezoned(old self, date) and @moves == old @moves
+
       if not @refit(zone, cells, unlike) { return false }
     }
   }
@@ -92,18 +133,29 @@ pub simd fn Zoning.update(edit self, date: Date, cells: Block) -> Bool {
 
 // Like `update`, for a map that differs from the palette in just these cells.
 pub simd fn Zoning.record(edit self, date: Date, strays: [Stray]) -> Bool {
+  spec earlier = (old self).contents()
+
+  proved require @is_valid(), earlier.is_before(date), date <= last_date, are_in_order(strays)
+  claim @is_valid()
+    and @contents().agrees_before(earlier, date)
+    and @dates.starts_with(earlier.dates)
+  claim @contents().is_before(if result { date + 1 } else { date })
+  claim @is_hidden == (old @is_hidden and not result)
+  claim @is_settled() or (not (old self).is_settled() and @dates == old @dates)
+  claim if result {
+    every cell in 0..cell_count { @latest(cell) == (old self).with_strays(strays, cell) }
+  }
+
+  claim if result and old @is_hidden { @contents().day(date).is_fresh }
+
   if @is_hidden or not @overlays.are_showing(strays) {
     if @lasting_count >= max_lasting or not @overlays.make_room(strays) { return false }
     if strays.any(stray => @overlays.has_lasted(stray)) {
-      var left = List<Stray>()
-      for stray in strays {
-        if not (@overlays.has_lasted(stray) and @settle(date, stray)) { left.push(stray) }
-      }
-
-      @overlays.record(date, left)
+      left = @settle_lasting(date, strays)
+      @record_overlay(date, left)
       @record_palette(date)
     } else {
-      @overlays.record(date, strays)
+      @record_overlay(date, strays)
     }
   }
 
@@ -111,14 +163,75 @@ pub simd fn Zoning.record(edit self, date: Date, strays: [Stray]) -> Bool {
   true
 }
 
+inline fn Zoning.record_overlay(edit self, date: Date, strays: [Stray]) {
+  proved require @is_valid(), overlays.are_before(@overlays.all, date), are_in_order(strays)
+  proved require 0 < date <= last_date, @contents().is_before(date + 1)
+  claim identical(self, Zoning { ..old self, overlays: @overlays })
+  claim @is_valid() and @contents().is_before(date + 1)
+  claim @contents().agrees_before((old self).contents(), date)
+  claim @overlays.latest() == strays and @contents().strays(last_date) == strays
+  claim overlays.has_edge(@overlays.all, date) or @contents().strays(date).is_empty()
+
+  @overlays.record(date, strays)
+}
+
+// Settles the strays that are there to stay, and returns the rest.
+inline fn Zoning.settle_lasting(edit self, date: Date, strays: [Stray]) -> List<Stray> {
+  spec earlier = (old self).contents()
+
+  proved require @is_valid(), earlier.is_before(date), date <= last_date, are_in_order(strays)
+  claim @is_valid() and @is_rezoned(old self, date) and @contents().is_before(date + 1)
+  claim @contents().agrees_before(earlier, date) and are_in_order(result)
+  claim every cell in 0..cell_count {
+    @with_strays(result, cell) == (old self).with_strays(strays, cell)
+  }
+
+  proof overlays.strays_stay(@overlays.all, @overlays.strays(), date - 1)
+  var left = List<Stray>()
+  for at, stray in strays {
+    invariant @is_valid() and @is_rezoned(old self, date)
+    invariant every move in @moves { move.date <= date }
+    invariant are_in_order(left)
+    invariant every kept in left {
+      every later in at..strays.size { kept.cell < strays[later].cell }
+    }
+
+    invariant every cell in 0..cell_count {
+      @with_strays(left, cell) == (old self).with_strays(strays[..at], cell)
+    }
+
+    if not (@overlays.has_lasted(stray) and @settle(date, stray)) { left.push(stray) }
+  }
+
+  proof rezoning_agrees(self, old self, date)
+  left
+}
+
 // Puts a stray in a zone that has its label, and returns false if there's no room for one.
 fn Zoning.settle(edit self, date: Date, stray: Stray) -> Bool {
+  proved require @is_valid(), 0 < date <= last_date, every move in @moves { move.date <= date }
+  proved require label_among(@contents().strays(date - 1), stray.cell) is not none
+  claim @is_valid() and @is_rezoned(old self, date) and every move in @moves { move.date <= date }
+  claim every cell in 0..cell_count {
+    @picture(cell)
+      == if result and cell == stray.cell { stray.label } else { (old self).picture(cell) }
+  }
+
   @lasting_count += 1
   cell = Cell(stray.cell)
   was = zones.zone_of(@zones, cell)
   if @zone_for(cell, stray.label) is some(zone) {
     zones.assign(edit @zones, Mask.of_cell(cell), zone)
-    @moves.push(Move { cells: u32(1) << (cell % side), date, y: u16(cell / side), was: u16(was) })
+    move = Move { cells: u32(1) << (cell % side), date, y: u16(cell / side), was: u16(was) }
+    @moves.push(move)
+    prove every other in 0..cell_count { move.covers(other) == (other == cell) }
+    prove every day in 0..date {
+      every other in 0..cell_count {
+        @contents().value(day, other) == (old self).contents().value(day, other)
+      }
+    } by {
+      era.undone_after_push(old @moves, move, 0, day, other)
+    }
   } else {
     if @zone_count == max_zones { return false }
     @split(was, Mask.of_cell(cell), stray.label)
@@ -129,6 +242,9 @@ fn Zoning.settle(edit self, date: Date, stray: Stray) -> Bool {
 
 // It prefers a neighbor's zone, which is likely to be the province that the cell belongs to.
 fn Zoning.zone_for(self, cell: Cell, label: Label) -> Zone? {
+  proved require @contents().has_valid_zones()
+  claim if result is some(zone) { zone < @zone_count and @palette[zone] == label }
+
   for (right, down) in [(-1, 0), (1, 0), (0, -1), (0, 1)] {
     (x, y) = (cell % side + right, cell / side + down)
     if not (0 <= x < side and 0 <= y < side) { continue }
@@ -141,12 +257,20 @@ fn Zoning.zone_for(self, cell: Cell, label: Label) -> Zone? {
 
 // Gives a zone the label that most of its cells now have, and splits off the other large groups.
 inline fn Zoning.refit(edit self, zone: Zone, cells: Block, unlike: Mask) -> Bool {
+  proved require @is_valid(), zone < @zone_count
+  claim @is_valid() and @is_rezoned(old self, last_date + 1) and @moves == old @moves
   claim terminates
 
   members = zones.cells_in(@zones, zone)
   var kept = members.without(unlike), left = members.within(unlike)
   while left.first() is some(cell) {
     decreases cell_count - (left.first() else cell_count)
+    invariant @is_valid() and @is_rezoned(old self, last_date + 1) and @moves == old @moves
+    invariant every member in 0..cell_count {
+      if kept.has(member) or left.has(member) {
+        zone_at(@zones, member) == zone and kept.has(member) != left.has(member)
+      }
+    }
 
     var label = cells.labels[cell]
     var group = left.within(cells.cells_with(label))
@@ -165,9 +289,38 @@ inline fn Zoning.refit(edit self, zone: Zone, cells: Block, unlike: Mask) -> Boo
 }
 
 inline fn Zoning.split(edit self, parent: Zone, cells: Mask, label: Label) {
+  spec added = old @zone_count
+
+  proved require @contents().has_valid_zones(),
+    @palettes.size == @dates.size * @zone_count,
+    parent < @zone_count
+  claim @contents().has_valid_zones() and @palettes.size == @dates.size * @zone_count
+  claim @zone_count == added + 1 and @palette == (old @palette).with_item_at(added, label)
+  claim identical(self, Zoning {
+    ..old self,
+    zones: @zones,
+    zone_count: @zone_count,
+    palette: @palette,
+    palettes: @palettes,
+  })
+
+  claim every cell in 0..cell_count {
+    zone_at(@zones, cell) == if cells.has(cell) { added } else { zone_at(old @zones, cell) }
+  }
+
+  claim if every cell in 0..cell_count {
+    not cells.has(cell) or zone_at(old @zones, cell) == parent
+  } {
+    @is_rezoned(old self, last_date + 1)
+  }
+
   var widened = List<Label>()
   widened.reserve(@palettes.size + @dates.size)
-  for palette in @palettes.chunks(@zone_count) {
+  for number in 0..@dates.size {
+    invariant widened.size == number * (@zone_count + 1)
+    invariant is_widened(widened, @palettes, @zone_count, parent, number)
+
+    palette = @palettes.chunk(number, @zone_count)
     widened.extend(palette)
     widened.push(palette[parent])
   }
@@ -179,6 +332,20 @@ inline fn Zoning.split(edit self, parent: Zone, cells: Mask, label: Label) {
 }
 
 fn Zoning.record_palette(edit self, date: Date) {
+  claim if (old self).can_record_palette(date) {
+    @is_valid()
+      and @contents().is_before(date + 1)
+      and @contents().agrees_before((old self).contents(), date)
+  }
+
+  claim identical(self, Zoning { ..old self, is_hidden: false, dates: @dates, palettes: @palettes })
+  claim @is_settled()
+  claim if not old @is_hidden and (old self).is_settled() {
+    @dates == old @dates and @palettes == old @palettes
+  } else {
+    @dates == old @dates + [date] and @palettes == old @palettes + @palette[..@zone_count]
+  }
+
   labels = @palette[..@zone_count]
   if not @is_hidden and @palettes.ends_with(labels) { return }
   @is_hidden = false
