@@ -174,3 +174,5 @@ pub spec fn label_in(grid: [Label], stride: Int, cell: Cell) -> Label {
 pub spec fn map_label(grid: [Label], bounds: Rect, x: Int, y: Int) -> Label {
   grid.get(min(y, bounds.height - 1) * bounds.width + min(x, bounds.width - 1)) else 0
 }
+
+pub fn cell_at(x: Size, y: Size) -> Cell { y % side * side + x % side }

@@ -1,10 +1,12 @@
 // Takes maps one at a time, checks them, and adds them to the tree.
 
 import ./atlas { Atlas }
+import ./block { cell_count }
 import ./draft { Draft }
 import ./era { MapNumber }
-import ./geometry { Rect }
+import ./geometry { Rect, Square }
 import ./legend { Holder, Label, Legend }
+import ./survey { Survey }
 import ./timeline { Year, is_rising }
 
 pub type BuildError =
@@ -31,8 +33,23 @@ pub BuildError is Shown {
 }
 
 // It keeps no copy of a map, since the tree has the latest one.
-pub type Builder { bounds: Rect, legend: Legend, years: List<Year>, draft: Draft }
-  claim is_rising(@years)
+pub type Builder {
+  bounds: Rect,
+  legend: Legend,
+  years: List<Year>,
+  draft: Draft,
+
+  // The maps that were supplied, for the claims to compare with.
+  maps: ProofOnly<List<List<Label>>> = proof_only([]),
+}
+  claim is_rising(@years) and @maps.size == @years.size
+  claim @draft.bounds == @bounds and @draft.is_ready(@years.size)
+  claim every map, grid in @maps {
+    grid.size == @bounds.width * @bounds.height and @draft.shows(map, grid)
+  }
+  claim every grid in @maps {
+    every label in grid { @legend.has(label) }
+  }
 
 // Starts an atlas whose maps all have this many columns and rows.
 pub fn Builder.new(width: Int, height: Int) -> Builder fails BuildError {
@@ -55,21 +72,29 @@ pub fn Builder.label(edit self, holder: Holder) -> Label fails BuildError {
 // Adds a map that's later than all those before it. Its cells go row by row, from the top left.
 pub fn Builder.add(edit self, year: Year, cells: [Label]) fails BuildError {
   claim if fails { identical(self, old self) }
-  claim if succeeds { @years == old @years + [year] }
-  claim (fails :out_of_order(_)) == any earlier in old @years { year <= earlier }
-  claim if succeeds { cells.size == @bounds.width * @bounds.height }
+  claim if succeeds {
+    @years == old @years + [year] and @maps == old @maps + [cells]
+  }
+
+  claim identical(@legend, old @legend) and @bounds == old @bounds
+  claim succeeds
+    == ((every earlier in old @years { earlier < year })
+      and cells.size == @bounds.width * @bounds.height
+      and every label in cells { Int(label) < @legend.holders.size })
 
   if @years.last() is some(last) and year <= last { fail :out_of_order(last) }
   area = @bounds.width * @bounds.height
   if cells.size != area { fail :wrong_cell_count(area) }
   surveys = @draft.survey(cells)
-  if surveys.any(survey => not @legend.has(survey.highest)) {
-    at = cells.find_where(label => not @legend.has(label)) else panic("a cell has that label")
+  if surveys.any(survey => not @legend.has(survey.highest))
+      and cells.find_where(label => not @legend.has(label)) is some(at) {
     fail :unknown_label(at % @bounds.width, at / @bounds.width)
   }
 
+  proof labels_are_known(self, cells, surveys)
   @draft.add(MapNumber(@years.size), cells, surveys)
   @years.push(year)
+  @maps = proof_only(@maps + [cells])
 }
 
 // Returns an atlas of the maps so far. More can be added afterward, for another atlas.
@@ -84,4 +109,32 @@ pub fn Builder.build(self) -> Atlas fails BuildError {
   if @years.is_empty() { fail :no_maps }
   packed = @draft.pack() else fail :too_large
   atlas.assemble(@bounds, @years, @legend.holders, packed)
+}
+
+// A leaf that the surveys pass over has only labels that the map before had.
+proof fn labels_are_known(builder: Builder, cells: [Label], surveys: [Survey]) {
+  spec tree = builder.draft
+  spec limit = builder.legend.holders.size
+
+  require tree.is_surveyed(cells, surveys)
+
+  claim if every survey in surveys { Int(survey.highest) < limit } {
+    every label in cells { Int(label) < limit }
+  } by {
+    prove every square: Square {
+      if tree.has_leaf(square) {
+        every cell in 0..cell_count {
+          Int(tree.label(square, builder.years.size - 1, cell)) < limit
+        }
+      }
+    } by {
+      draft.parent_is_covered(tree, square)
+      draft.first_is_backdrop(tree, square.parent())
+      prove tree.is_leaf_ready(square, builder.years.size) and Int(surveys[0].highest) < limit
+    }
+
+    prove every at in 0..cells.size { Int(cells[at]) < limit } by {
+      draft.label_is_known(tree, builder.years.size, cells, surveys, limit, at)
+    }
+  }
 }

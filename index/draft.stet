@@ -1,24 +1,31 @@
 // The quadtree while maps are still being added. It has every square, each with a history of its
 // own that can grow, and `pack` keeps just those that were used.
 
+part proofs/draft, proofs/recording
+
 import parallel
-import ./block { Block }
+import ./block { Block, Cell, cell_at, cell_count, side }
 import ./era { MapNumber }
-import ./geometry { Rect, Square }
-import ./leaf { Leaf }
+import ./geometry { Level, Rect, Square, leaf_at }
+import ./leaf { Chapter, Leaf, agree_before, are_before, day_on, label_on }
 import ./legend { Label }
-import ./survey { Survey }
+import ./survey { Change, Row, Survey, block_at }
 import ./tree { Entry, Node, Tree, applying_entry, backdrop, logged_level }
 
 pub type Draft {
-  bounds: Rect,
-  root: Square,
+  pub readonly bounds: Rect,
+  pub readonly root: Square,
   layers: List<Layer>,
 
   // In the same order as the first layer's slots.
   leaves: List<Leaf>,
   version_count: Int = 0,
 }
+  claim is_root_of(@root, @bounds) and @layers.size == @root.level + 1
+  claim every level, layer in @layers {
+    layer.has_size(span(@bounds.width, level), span(@bounds.height, level))
+  }
+  claim @leaves.size == @layers[0].slots.size
 
 // The squares of one level that touch the map, in reading order.
 type Layer { columns: Size, rows: Size, slots: List<Slot> }
@@ -32,73 +39,214 @@ type Slot {
 }
 
 pub fn Draft.new(bounds: Rect) -> Draft {
+  proved require bounds.x == 0, bounds.y == 0
+  claim result.bounds == bounds and result.is_ready(0)
+
   root = Square.root(bounds.width, bounds.height)
+  prove every level in 0..=root.level {
+    span(bounds.width, level) == (((bounds.width - 1) / side) >> level) + 1
+  } by {
+    span_is_shifted(bounds.width, level)
+  }
+
+  prove every level in 0..=root.level {
+    span(bounds.height, level) == (((bounds.height - 1) / side) >> level) + 1
+  } by {
+    span_is_shifted(bounds.height, level)
+  }
+
   layers = List.filled_by(root.level + 1, level => {
-    side = Square { ..root, level }.rect().width
-    (columns, rows) = (bounds.width.ceil_div(side), bounds.height.ceil_div(side))
+    (columns, rows) =
+      ((((bounds.width - 1) / side) >> level) + 1, (((bounds.height - 1) / side) >> level) + 1)
     Layer { columns, rows, slots: List.filled(columns * rows, Slot {}) }
   })
 
   leaves = List.filled(layers[0].slots.size, Leaf.new(backdrop.label))
-  Draft { bounds, root, layers, leaves }
+  empty = Draft { bounds, root, layers, leaves }
+  prove every square: Square {
+    if empty.covers(square) { empty.is_blank(square) }
+  } by {
+    position_is_unique(empty, square, square)
+  }
+
+  prove every square: Square {
+    if empty.covers(square) { empty.is_ready_at(square, 0) }
+  } by {
+    blank_is_ready(empty, square)
+  }
+
+  empty
 }
 
 // Returns how a map differs from the latest, in each row of leaves.
 pub fn Draft.survey(self, grid: [Label]) -> List<Survey> {
-  (columns, rows) = (@layers[0].columns, @layers[0].rows)
-  parallel.filled_by(rows, row => survey.of_row(@leaves.chunk(row, columns), row, grid, @bounds))
+  proved require @has_valid_leaves(), grid.size == @bounds.width * @bounds.height
+  claim @is_surveyed(grid, result)
+
+  parallel.filled_by(@layers[0].rows, row => @survey_row(grid, row))
+}
+
+fn Draft.survey_row(self, grid: [Label], row: Size) -> Survey {
+  proved require @has_valid_leaves(),
+    grid.size == @bounds.width * @bounds.height,
+    row < @layers[0].rows
+  claim result.covers(@row(grid, row), @layers[0].columns)
+
+  proof row_has_leaf(self, grid, Square { level: 0, column: 0, row })
+  prove every column, own in @row(grid, row).leaves { own.is_valid() } by {
+    row_has_leaf(self, grid, Square { level: 0, column, row })
+  }
+
+  survey.of_row(@leaves.chunk(row, @layers[0].columns), row, grid, @bounds)
 }
 
 // Adds a map, given what `survey` has just returned for it.
 pub fn Draft.add(edit self, map: MapNumber, grid: [Label], surveys: [Survey]) {
+  proved require @is_ready(map), @is_surveyed(grid, surveys)
+  claim @bounds == old @bounds and @root == old @root and @is_ready(map + 1)
+  claim @agrees_before(old self, map) and @shows(map, grid)
+
+  @set_sole_labels(surveys)
+  spec marked = self
+  proof marks_are_right(marked, old self, map, grid, surveys)
+  @record(@root, backdrop, map, proof_only(marked))
+  @log_changes(surveys, map)
+  spec recorded = self
+  proof leaves_can_be_updated(recorded, marked, old self, map, grid, surveys)
+  @update_leaves(map, grid, surveys)
+  proof leaves_are_updated(self, recorded, marked, map, grid)
+  proof map_is_added(self, marked, old self, map, grid)
+}
+
+fn Draft.set_sole_labels(edit self, surveys: [Survey]) {
+  proved require @is_marked_from(self), @has_columns_for(surveys)
+  claim @is_marked_from(old self) and @has_sole_labels(old self, surveys, surveys.size, 0)
+
   for row, found in surveys {
-    for change in found.changes {
+    invariant @is_marked_from(old self) and @has_sole_labels(old self, surveys, row, 0)
+
+    for at, change in found.changes {
+      invariant @is_marked_from(old self) and @has_sole_labels(old self, surveys, row, at)
+
       @set_sole_label(Square { level: 0, column: change.column, row }, change.sole_label)
     }
   }
+}
 
-  @record(@root, backdrop, map)
+fn Draft.log_changes(edit self, surveys: [Survey], map: MapNumber) {
+  proved require @has_columns_for(surveys)
+  claim @has_only_logged(old self)
+
   for row, found in surveys {
-    for change in found.changes { @log_change(change.column, row, map) }
+    invariant @has_only_logged(old self)
+
+    for change in found.changes {
+      invariant @has_only_logged(old self)
+
+      @log_change(change.column, row, map)
+    }
+  }
+}
+
+fn Draft.update_leaves(edit self, map: MapNumber, grid: [Label], surveys: [Survey]) {
+  spec earlier = old self
+
+  proved require surveys.size == @layers[0].rows
+  proved require every row in 0..surveys.size {
+    can_update(@row(grid, row), @parents(row), surveys[row], map)
   }
 
+  claim @bounds == earlier.bounds and @root == earlier.root and identical(@layers, earlier.layers)
+  claim every row in 0..surveys.size {
+    are_updated(@row(grid, row).leaves, earlier.row(grid, row), earlier.parents(row), map)
+  }
+
+  unchanged: ProofOnly<Draft> = proof_only(self)
   var version_counts = List.filled(surveys.size, 0)
   edit leaves = @leaves[..]
   (columns, parents, bounds) = (@layers[0].columns, @layers[1], @bounds)
   parallel.each_index(surveys.size, row => {
+    invariant leaves.size == earlier.leaves.size
+    invariant every at in row * columns..leaves.size { identical(leaves[at], earlier.leaves[at]) }
+    invariant every done in 0..row {
+      are_updated(
+        row_of(leaves, done, columns),
+        earlier.row(grid, done),
+        earlier.parents(done),
+        map,
+      )
+    }
+
     above = parents.slots.chunk(row / 2, parents.columns)
-    step = Step { map, grid, bounds, row }
+    step = Step { map, grid, bounds, row, draft: unchanged }
     version_counts[row] = update_row(edit leaves.chunk(row, columns), above, surveys[row], step)
   })
 
   @version_count += version_counts.sum()
 }
 
-data Step { map: MapNumber, grid: [Label], bounds: Rect, row: Size }
+// `draft` is as it was before any row was updated.
+data Step { map: MapNumber, grid: [Label], bounds: Rect, row: Size, draft: ProofOnly<Draft> }
 
 // Records the leaves that changed, unless a larger square says it all, and returns how many.
 simd fn update_row(edit leaves: [Leaf], parents: [Slot], found: Survey, step: Step) -> Int {
+  spec line = step.draft.row(step.grid, step.row)
+  spec above = step.draft.parents(step.row)
+
+  proved require step.bounds == step.draft.bounds, can_update(line, above, found, step.map)
+  proved require identical(leaves, line.leaves), identical(parents, above)
   claim terminates
+  claim are_updated(leaves, line, above, step.map)
 
   var cells = Block.filled(0), count = 0
-  for change in found.changes {
-    if parents[change.column / 2].sole_label is not none { continue }
-    count += 1
-    edit leaf = leaves[change.column]
-    if change.strays is some((start, end))
-        and leaf.update_strays(step.map, found.strays[start..end]) {
-      continue
+  for at, change in found.changes {
+    invariant leaves.size == line.leaves.size
+    invariant every column in 0..leaves.size {
+      if any later in at..found.changes.size { found.changes[later].column == column } {
+        identical(leaves[column], line.leaves[column])
+      } else {
+        is_updated(leaves[column], line, column, parents, step.map)
+      }
     }
 
-    square = Square { level: 0, column: change.column, row: step.row }
-    cells.load(square.rect(), step.grid, step.bounds)
-    leaf.update(step.map, cells)
+    if parents[change.column / 2].sole_label is not none { continue }
+    count += 1
+    update_leaf(edit leaves[change.column], change, found, step, edit cells)
   }
 
   count
 }
 
+inline fn update_leaf(
+  edit changed: Leaf,
+  change: Change,
+  found: Survey,
+  step: Step,
+  edit cells: Block,
+) {
+  spec expected = block_at(step.grid, step.bounds, change.column, step.row)
+
+  proved require changed.is_valid(),
+    are_before(changed.chapters(), step.map),
+    found.is_right(change, changed, expected)
+  proved require change.column * side < step.bounds.width, step.row * side < step.bounds.height
+  claim changed.is_valid()
+    and changed.has_recorded(old changed, step.map)
+    and changed.has_cells(expected)
+
+  if change.strays is some((start, end))
+      and changed.update_strays(step.map, found.strays[start..end]) {
+    return
+  }
+
+  square = Square { level: 0, column: change.column, row: step.row }
+  cells.load(square.rect(), step.grid, step.bounds)
+  changed.update(step.map, cells)
+}
+
 fn Draft.has(self, square: Square) -> Bool {
+  claim result == @covers(square)
+
   layer = @layers[square.level]
   square.column < layer.columns and square.row < layer.rows
 }
@@ -114,14 +262,43 @@ fn Draft.slot(self, square: Square) -> edit Slot {
 
 // Brings the sole labels of a leaf and the squares above it up to date, and marks that path.
 fn Draft.set_sole_label(edit self, leaf: Square, leaf_label: Label?) {
+  proved require @has_leaf(leaf), @is_marked_from(self)
+  claim @is_marked_from(old self)
+  claim every other: Square {
+    if @has_leaf(other) {
+      @sole(other) == if other == leaf { leaf_label } else { (old self).sole(other) }
+    }
+  }
+
   if @slot(leaf).sole_label == leaf_label { return }
   var square = leaf, sole_label = leaf_label
   loop {
     decreases 51 - square.level
+    invariant @covers(square) and @keeps_history(old self)
+    invariant every child: Square {
+      if @has_parent(child) {
+        if child.parent() == square {
+          sole_label is none or @sole(child) == sole_label
+        } else {
+          @suits_parent(child)
+        }
+      }
+    }
 
+    invariant square.level > 0 or (square == leaf and sole_label == leaf_label)
+    invariant every other: Square {
+      if @has_leaf(other) {
+        @sole(other)
+          == if other == leaf and square != leaf { leaf_label } else { (old self).sole(other) }
+      }
+    }
+
+    spec earlier = self
     edit slot = @slot(square)
     if slot.is_marked and slot.sole_label == sole_label { return }
     (slot.is_marked, slot.sole_label) = (true, sole_label)
+    proof one_slot_changes(self, earlier, square)
+    proof parent_is_covered(self, square)
     if square == @root { return }
     square = square.parent()
     if sole_label is not none and not @children_all_have(square, sole_label) { sole_label = none }
@@ -129,7 +306,17 @@ fn Draft.set_sole_label(edit self, leaf: Square, leaf_label: Label?) {
 }
 
 fn Draft.children_all_have(self, square: Square, sole_label: Label?) -> Bool {
+  claim if result {
+    every child: Square {
+      if @has_parent(child) and child.parent() == square { @sole(child) == sole_label }
+    }
+  }
+
   for quadrant in 0..4 {
+    invariant every earlier in 0..quadrant {
+      not @covers(square.child(earlier)) or @sole(square.child(earlier)) == sole_label
+    }
+
     child = square.child(quadrant)
     if @has(child) and @slot(child).sole_label != sole_label { return false }
   }
@@ -138,18 +325,48 @@ fn Draft.children_all_have(self, square: Square, sole_label: Label?) -> Bool {
 }
 
 // Clears the marks, and gives each marked square an entry if the one that applies is now wrong.
-fn Draft.record(edit self, square: Square, above: Entry, map: MapNumber) {
+fn Draft.record(edit self, square: Square, above: Entry, map: MapNumber, marked: ProofOnly<Draft>) {
   decreases square.level
+  proved require marked.can_record(map),
+    @bounds == marked.bounds,
+    @root == marked.root,
+    @covers(square)
+  proved require above == marked.planned_above(square, map)
+  proved require square == @root or marked.slot_of(square.parent()).is_marked
+  proved require every inner: Square {
+    if @covers(inner) and is_within(inner, square) { @is_same_at(marked, inner) }
+  }
+
+  claim @bounds == old @bounds and @root == old @root
+  claim every other: Square {
+    if @covers(other) {
+      if is_within(other, square) {
+        @is_recorded_at(marked, other, map)
+      } else {
+        @is_same_at(old self, other)
+      }
+    }
+  }
 
   if square.level == 0 {
     @slot(square).is_marked = false
     at = @position(square)
     if not above.is_divided { @leaves[at].hide(above.label) }
+    proof one_slot_changes(self, old self, square)
     return
   }
 
   edit slot = @slot(square)
-  if not slot.is_marked { return }
+  if not slot.is_marked {
+    prove every inner: Square {
+      if @covers(inner) and is_within(inner, square) { marked.is_passed_over(inner, square) }
+    } by {
+      marks_lead_up(marked, inner, square, map)
+    }
+
+    return
+  }
+
   slot.is_marked = false
   applying = applying_entry(slot.entries, above)
   entry = if slot.sole_label is some(label) {
@@ -162,17 +379,49 @@ fn Draft.record(edit self, square: Square, above: Entry, map: MapNumber) {
     slot.entries.push(entry)
   }
 
+  proof one_slot_changes(self, old self, square)
+  prove entry == marked.planned(square, map) and @is_recorded_at(marked, square, map) by {
+    parent_is_covered(marked, square)
+  }
+
   for quadrant in 0..4 {
+    invariant @bounds == old @bounds and @root == old @root
+    invariant every other: Square {
+      if @covers(other) {
+        if other == square or is_in_first(other, square, quadrant) {
+          @is_recorded_at(marked, other, map)
+        } else {
+          @is_same_at(old self, other)
+        }
+      }
+    }
+
     child = square.child(quadrant)
-    if @has(child) { @record(child, entry, map) }
+    prove every inner: Square {
+      if @covers(inner) and is_within(inner, child) { @covers(child) }
+    } by {
+      ancestor_is_covered(self, inner, child.level)
+    }
+
+    if @has(child) { @record(child, entry, map, marked) }
   }
 }
 
 fn Draft.log_change(edit self, column: Size, row: Size, map: MapNumber) {
+  proved require @has_leaf(Square { level: 0, column, row })
+  claim @has_only_logged(old self)
+
   for level in logged_level..=@root.level {
-    edit slot = @slot(Square { level, column: column >> level, row: row >> level })
+    invariant @has_only_logged(old self)
+
+    spec earlier = self
+    square = Square { level, column: column >> level, row: row >> level }
+    proof ancestor_is_shifted(Square { level: 0, column, row }, level)
+    proof ancestor_is_covered(self, Square { level: 0, column, row }, level)
+    edit slot = @slot(square)
     if slot.log.last() == map { return }
     if slot.sole_label is none { slot.log.push(map) }
+    proof one_slot_changes(self, earlier, square)
   }
 }
 

@@ -78,3 +78,7 @@ pub fn Square.child(self, quadrant: Quadrant) -> Square {
 pub fn Square.parent(self) -> Square {
   Square { level: @level + 1, column: @column / 2, row: @row / 2 }
 }
+
+pub spec fn leaf_at(x: Size, y: Size) -> Square {
+  Square { level: 0, column: x / leaf_side, row: y / leaf_side }
+}

@@ -1,6 +1,6 @@
 // Questions about one cell, each answered along the one path from the root down to it.
 
-import ./block { Cell, side }
+import ./block { cell_at, side }
 import ./era { MapNumber }
 import ./geometry { Square, quadrant_at }
 import ./legend { Label }
@@ -81,5 +81,3 @@ inline fn drop_repeats(edit marks: List<Mark>) {
 
   marks.truncate(count)
 }
-
-fn cell_at(x: Size, y: Size) -> Cell { y % side * side + x % side }

@@ -162,7 +162,8 @@ inline fn Survey.add_leaf(
     overlays.collect(unlike, grid, stride, edit @strays)
     if leaf.shows_strays(@strays[start..]) { return @strays.truncate(start) }
     for at, stray in @strays[start..] {
-      invariant @highest >= old @highest and every earlier in @strays[start..][..at] { earlier.label <= @highest }
+      invariant @highest >= old @highest
+        and every earlier in @strays[start..][..at] { earlier.label <= @highest }
 
       @highest = max(@highest, stray.label)
     }
