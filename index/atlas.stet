@@ -1,6 +1,7 @@
 // The finished index, and the questions that an exhibit asks of it.
 
 import ./changes { Transfer }
+import ./draft
 import ./drawing
 import ./era { MapNumber }
 import ./geometry { Rect, Square }
@@ -33,14 +34,35 @@ pub type Atlas {
 
   root: Square,
   tree: Tree,
+
+  // The maps that were supplied, for the claims to compare with.
+  pub readonly maps: ProofOnly<List<List<Label>>>,
 } where years.size > 0
   claim is_rising(@years)
+    and @root == @tree.source.root
+    and is_index(@tree, @bounds, @years.size, @maps)
 
-pub fn assemble(bounds: Rect, years: [Year], holders: [Holder], take packed: Tree) -> Atlas {
-  proved require is_rising(years)
-  claim result.bounds == bounds and result.years == years and result.holders == holders
+pub fn assemble(
+  bounds: Rect,
+  years: [Year],
+  holders: [Holder],
+  take packed: Tree,
+  maps: ProofOnly<List<List<Label>>>,
+) -> Atlas {
+  proved require is_rising(years), is_index(packed, bounds, years.size, maps)
+  claim result.bounds == bounds
+    and result.years == years
+    and result.holders == holders
+    and result.maps == maps
 
-  Atlas { bounds, years, holders, root: Square.root(bounds.width, bounds.height), tree: packed }
+  Atlas {
+    bounds,
+    years,
+    holders,
+    root: Square.root(bounds.width, bounds.height),
+    tree: packed,
+    maps,
+  }
 }
 
 // Returns who a label stands for. The label has to be one of this atlas's.
@@ -53,6 +75,7 @@ pub fn Atlas.holder(self, label: Label) -> read Holder {
 // Returns a cell's label on the latest map that's no later than `year`.
 pub fn Atlas.label_at(self, year: Year, x: Int, y: Int) -> Label fails QueryError {
   claim succeeds == (year >= @years[0] and @bounds.covers(x, y))
+  claim if succeeds { result == @supplied(year, x, y) }
   claim if fails problem {
     @is_excuse(problem, year, Rect { x, y, width: 1, height: 1 })
   }
@@ -61,6 +84,7 @@ pub fn Atlas.label_at(self, year: Year, x: Int, y: Int) -> Label fails QueryErro
 
   map = @map_in(year)
   @check_place(Rect { x, y, width: 1, height: 1 })
+  proof tree_has_cell(self, map, x, y)
   spot.label_at(@tree, @root, map, x, y)
 }
 
@@ -119,7 +143,7 @@ pub fn Atlas.entry_count(self) -> Int { @tree.entries.size + @tree.version_count
 // Returns the latest map that's no later than `year`.
 fn Atlas.map_in(self, year: Year) -> MapNumber fails QueryError {
   claim succeeds == (year >= @years[0])
-  claim if succeeds { @shows(year, result) }
+  claim if succeeds { result == @map_of(year) }
 
   if year < @years[0] { fail :before_first_map(@years[0]) }
   MapNumber(@years.partition_point(supplied => supplied <= year) - 1)
@@ -129,11 +153,33 @@ fn Atlas.check_place(self, place: Rect) fails QueryError {
   if not @bounds.contains(place) { fail :outside_map }
 }
 
-// The map is no later than the year, and no other map is between them.
-pub spec fn Atlas.shows(self, year: Year, map: Int) -> Bool {
-  0 <= map < @years.size
-    and @years[map] <= year
-    and every supplied in @years { supplied <= @years[map] or supplied > year }
+// A cell of the latest supplied map that's no later than the year.
+pub spec fn Atlas.supplied(self, year: Int, x: Int, y: Int) -> Label {
+  grid = @maps.get(@map_of(year)) else return 0
+  grid.get(y * @bounds.width + x) else 0
+}
+
+pub spec fn Atlas.map_of(self, year: Int) -> Int {
+  @years.find_last_where(supplied => supplied <= year) else -1
+}
+
+pub spec fn is_index(packed: Tree, bounds: Rect, count: Int, maps: [List<Label>]) -> Bool {
+  packed.is_valid()
+    and era.preamble.is_prefix_of(packed.words)
+    and packed.source.bounds == bounds
+    and packed.source.is_ready(count)
+    and maps.size == count
+    and every map, grid in maps {
+      grid.size == bounds.width * bounds.height and packed.source.shows(map, grid)
+    }
+}
+
+proof fn tree_has_cell(index: Atlas, map: Size, x: Size, y: Size) {
+  require map < index.years.size, index.bounds.covers(x, y)
+  claim index.tree.source.has_leaf(geometry.leaf_at(x, y))
+  claim index.maps[map].get(y * index.bounds.width + x) == index.tree.source.label_at(map, x, y)
+
+  draft.block_has_cell(index.tree.source, index.maps[map], x, y)
 }
 
 pub spec fn Atlas.has_window(self, place: Rect) -> Bool {

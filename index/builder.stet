@@ -101,14 +101,17 @@ pub fn Builder.add(edit self, year: Year, cells: [Label]) fails BuildError {
 pub fn Builder.build(self) -> Atlas fails BuildError {
   claim (fails :no_maps) == @years.is_empty()
   claim if succeeds {
-    result.bounds == @bounds and result.years == @years and result.holders == @legend.holders
+    result.bounds == @bounds
+      and result.years == @years
+      and result.maps == @maps
+      and result.holders == @legend.holders
   }
 
   claim terminates
 
   if @years.is_empty() { fail :no_maps }
   packed = @draft.pack() else fail :too_large
-  atlas.assemble(@bounds, @years, @legend.holders, packed)
+  atlas.assemble(@bounds, @years, @legend.holders, packed, @maps)
 }
 
 // A leaf that the surveys pass over has only labels that the map before had.

@@ -21,7 +21,9 @@ pub type Draft {
   leaves: List<Leaf>,
   version_count: Int = 0,
 }
-  claim is_root_of(@root, @bounds) and @layers.size == @root.level + 1
+  claim is_root_of(@root, @bounds)
+    and @root == Square.root(@bounds.width, @bounds.height)
+    and @layers.size == @root.level + 1
   claim every level, layer in @layers {
     layer.has_size(span(@bounds.width, level), span(@bounds.height, level))
   }
@@ -427,28 +429,58 @@ fn Draft.log_change(edit self, column: Size, row: Size, map: MapNumber) {
 
 // Lays the tree out in flat lists, or returns none if one is too long for 32-bit positions.
 pub fn Draft.pack(self) -> Tree? {
-  var packed = Tree { nodes: [Node {}], words: era.preamble.list(), version_count: @version_count }
+  proved require @can_pack()
+  claim if result is some(packed) {
+    packed.is_valid() and identical(packed.source, self) and era.preamble.is_prefix_of(packed.words)
+  }
+
+  var packed = Tree {
+    nodes: [Node {}],
+    words: era.preamble.list(),
+    version_count: @version_count,
+    source: proof_only(self),
+    squares: proof_only([@root]),
+  }
+
   packed.words.reserve_exact(@leaves.sum(leaf => leaf.word_count()) + era.padding)
   root = try @pack_square(@root, edit packed)
+  spec filled = packed
   packed.nodes[0] = root
   packed.words.grow_by(era.padding, 0)
   packed.nodes.shrink_to_fit()
   packed.entries.shrink_to_fit()
   packed.eras.shrink_to_fit()
   packed.log.shrink_to_fit()
+  prove every at, node in packed.nodes { packed.fits(node, packed.squares[at]) } by {
+    tree.growth_keeps_node(packed, filled, node, packed.squares[at])
+  }
+
   packed
 }
 
 fn Draft.pack_square(self, square: Square, edit packed: Tree) -> Node? {
   decreases square.level
+  proved require @can_pack(), identical(packed.source, self), packed.words.size >= era.preamble.size
+  proved require packed.nodes.size > 0, packed.nodes.size == packed.squares.size
+  claim if result is some(node) {
+    packed.extends(old packed)
+      and (old packed.nodes).is_prefix_of(packed.nodes)
+      and packed.nodes.size == packed.squares.size
+      and packed.fits(node, square)
+      and every at in old packed.nodes.size..packed.nodes.size {
+        packed.fits(packed.nodes[at], packed.squares[at])
+      }
+  }
 
   if not @has(square) { return Node {} }
   if square.level == 0 {
+    proof position_is_unique(self, square, square)
     start = try u32.of(packed.eras.size)
     @leaves[@position(square)].pack(edit packed.eras, edit packed.words)
     return Node { start, end: try u32.of(packed.eras.size) }
   }
 
+  proof position_is_unique(self, square, square)
   entries = @slot(square).entries
   start = try u32.of(packed.entries.size)
   packed.entries.extend(entries)
@@ -456,12 +488,38 @@ fn Draft.pack_square(self, square: Square, edit packed: Tree) -> Node? {
   if entries.any(entry => entry.is_divided) {
     node.first_child = try u32.of(packed.nodes.size)
     packed.nodes.grow_by(4, Node {})
+    packed.squares = proof_only(
+      packed.squares + [square.child(0), square.child(1), square.child(2), square.child(3)]
+    )
     packed.log.extend(@slot(square).log)
     packed.log_starts.push(packed.log.size)
+    spec divided = packed
     for quadrant in 0..4 {
+      invariant packed.extends(divided)
+        and (old packed.nodes).is_prefix_of(packed.nodes)
+        and packed.nodes.size == packed.squares.size
+      invariant every at in old packed.nodes.size..packed.nodes.size {
+        node.first_child + quadrant <= at < node.first_child + 4
+          or packed.fits(packed.nodes[at], packed.squares[at])
+      }
+
+      spec earlier = packed
       child = try @pack_square(square.child(quadrant), edit packed)
+      spec deeper = packed
       packed.nodes[Int(node.first_child) + quadrant] = child
+      prove every at in old packed.nodes.size..packed.nodes.size {
+        node.first_child + quadrant < at < node.first_child + 4
+          or packed.fits(packed.nodes[at], packed.squares[at])
+      } by {
+        if at >= earlier.nodes.size or at == node.first_child + quadrant {
+          tree.growth_keeps_node(packed, deeper, packed.nodes[at], packed.squares[at])
+        } else if not (node.first_child + quadrant < at < node.first_child + 4) {
+          tree.growth_keeps_node(packed, earlier, packed.nodes[at], packed.squares[at])
+        }
+      }
     }
+
+    proof tree.growth_keeps_node(packed, divided, node, square)
   }
 
   node

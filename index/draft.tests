@@ -1,3 +1,11 @@
+import ./era { Version }
+import ./geometry { Quadrant }
+import ./tree { View }
+
+fn Tree.leaf(self, parent: View, quadrant: Quadrant) -> Version? {
+  @leaf_view(parent, quadrant).version(@words)
+}
+
 // Builds a tree from maps of 128 by 128 cells.
 fn tree_of(maps: [List<Label>]) -> Tree {
   var draft = Draft.new(Rect { x: 0, y: 0, width: 128, height: 128 })

@@ -1,19 +1,30 @@
 // Questions about one cell, each answered along the one path from the root down to it.
 
 import ./block { cell_at, side }
+import ./draft { ancestor, path_leads_down }
 import ./era { MapNumber }
-import ./geometry { Square, quadrant_at }
+import ./geometry { Square, leaf_at, quadrant_at }
 import ./legend { Label }
 import ./timeline { Mark, Year }
 import ./tree { Tree, backdrop }
 
 pub fn label_at(packed: Tree, root: Square, map: MapNumber, x: Size, y: Size) -> Label {
+  spec square = leaf_at(x, y)
+
+  proved require packed.is_valid(), root == packed.source.root, packed.source.has_leaf(square)
+  claim result == packed.source.label_at(map, x, y)
+
+  proof path_leads_down(packed.source, square, 0)
   var view = packed.root_view(map)
   for level in reverse 1..root.level {
+    invariant packed.has_view(view, ancestor(square, level), map)
+
+    proof path_leads_down(packed.source, square, level)
     view = packed.child_view(view, quadrant_at(level, x / side, y / side))
   }
 
-  leaf = packed.leaf(view, quadrant_at(0, x / side, y / side)) else return view.entry.label
+  found = packed.leaf_view(view, quadrant_at(0, x / side, y / side))
+  leaf = found.version(packed.words) else return found.ground()
   leaf.label_at(packed.words, cell_at(x, y))
 }
 

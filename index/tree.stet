@@ -5,8 +5,13 @@
 // So when a village leaves an empire, the squares on the way down to it get an entry each, and the
 // rest of the empire still shows through. A leaf has eras in place of entries (era.stet).
 
+part proofs/tree
+
+import ./block { Cell, cell_count }
+import ./draft { Draft, is_within }
 import ./era { Era, MapNumber, Version }
-import ./geometry { Quadrant }
+import ./geometry { Quadrant, Square }
+import ./leaf { Chapter, chapter_of, chapter_on }
 import ./legend { Label }
 
 // Applies from `map` until the square's next entry, or until a larger square is painted over it.
@@ -51,6 +56,10 @@ pub data Tree {
 
   // How many times a leaf has recorded a map.
   version_count: Int,
+
+  // What it was packed from, and each node's square.
+  source: ProofOnly<Draft>,
+  squares: ProofOnly<List<Square>>,
 }
 
 // Below this level, a log would take more room than the looking that it saves is worth.
@@ -58,15 +67,37 @@ pub const logged_level = 3
 
 // Below a square that was never divided, the nodes have no history.
 pub inline fn Tree.child(self, parent: Node, quadrant: Quadrant) -> Node {
+  claim every square: Square {
+    if @is_valid() and @has_entries(parent, square) and parent.first_child > 0 {
+      @fits(result, square.child(quadrant))
+    }
+  }
+
+  claim parent.first_child > 0 or result == Node {}
+
   if parent.first_child == 0 { Node {} } else { @nodes[Int(parent.first_child) + quadrant] }
 }
 
 // A square above the leaves, as it was on one map.
 pub type View { map: MapNumber, node: Node, pub readonly entry: Entry }
 
-pub fn Tree.root_view(self, map: MapNumber) -> View { @view(@nodes[0], map, backdrop) }
+pub fn Tree.root_view(self, map: MapNumber) -> View {
+  proved require @is_valid()
+  claim @has_view(result, @source.root, map)
+
+  @view(@nodes[0], map, backdrop)
+}
 
 pub inline fn Tree.child_view(self, parent: View, quadrant: Quadrant) -> View {
+  proved require @is_valid()
+  claim every square: Square {
+    if @has_view(parent, square, parent.map_number())
+        and square.level > 1
+        and @source.covers(square.child(quadrant)) {
+      @has_view(result, square.child(quadrant), parent.map_number())
+    }
+  }
+
   if not parent.entry.is_divided { return parent }
   @view(@child(parent.node, quadrant), parent.map, parent.entry)
 }
@@ -81,6 +112,17 @@ pub fn Tree.is_unchanged(self, before: View, after: View) -> Bool {
 }
 
 inline fn Tree.view(self, node: Node, map: MapNumber, above: Entry) -> View {
+  claim result.map == map and result.node == node
+  claim every square: Square {
+    if @fits(node, square)
+        and @source.covers(square)
+        and square.level > 0
+        and above.is_divided
+        and above == @source.entry_above(square, map) {
+      result.entry == @source.entry_on(square, map)
+    }
+  }
+
   history = @entries[node.start..node.end]
   past = history[..history.partition_point(entry => entry.map <= map)]
   View { map, node, entry: applying_entry(past, above) }
@@ -90,11 +132,24 @@ inline fn Tree.view(self, node: Node, map: MapNumber, above: Entry) -> View {
 pub type LeafView { map: MapNumber, above: Entry, era: Era? }
 
 // Returns any of the leaves in a square that isn't divided.
-pub inline fn View.solid_leaf(self) -> LeafView { LeafView { map: @map, above: @entry, era: none } }
+pub inline fn View.solid_leaf(self) -> LeafView {
+  claim result.is_solid(@entry.label)
+
+  LeafView { map: @map, above: @entry, era: none }
+}
 
 // This also asks for the era's dates, so a caller that finds many leaves before it reads any of
 // them waits for memory only once.
 pub inline fn Tree.leaf_view(self, parent: View, quadrant: Quadrant) -> LeafView {
+  proved require @is_valid()
+  claim every square: Square {
+    if @has_view(parent, square, parent.map_number())
+        and square.level == 1
+        and @source.covers(square.child(quadrant)) {
+      @has_leaf_view(result, square.child(quadrant), parent.map_number())
+    }
+  }
+
   if not parent.entry.is_divided { return parent.solid_leaf() }
   node = @child(parent.node, quadrant)
   history = @eras[node.start..node.end]
@@ -108,10 +163,12 @@ pub inline fn Tree.leaf_view(self, parent: View, quadrant: Quadrant) -> LeafView
 pub inline fn LeafView.ground(self) -> Label { @above.label }
 
 pub inline fn LeafView.version(self, words: [u16]) -> Version? {
+  proved require @is_in(words)
+  claim if result is some(found) { found.is_in(words) }
+  claim every cell in 0..cell_count {
+    @label(cell) == if result is some(found) { found.label(cell) } else { @ground() }
+  }
+
   version = (try @era).version(words, @map)
   if version.since >= @above.since { version } else { none }
-}
-
-pub inline fn Tree.leaf(self, parent: View, quadrant: Quadrant) -> Version? {
-  @leaf_view(parent, quadrant).version(@words)
 }

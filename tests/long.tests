@@ -15,7 +15,13 @@ fn yearly_atlas(plain: Model) -> Atlas {
   var tree = Draft.new(bounds)
   for (year, grid) in plain.maps { tree.add(u32(year), grid, tree.survey(grid)) }
   years = List.filled_by(plain.maps[plain.maps.size - 1].0 + 1, year => Year(year))
-  atlas.assemble(bounds, years, holders, tree.pack() else panic("a small tree fits"))
+  atlas.assemble(
+    bounds,
+    years,
+    holders,
+    tree.pack() else panic("a small tree fits"),
+    proof_only([]),
+  )
 }
 
 // Puts up to two long waits between the maps, so that the eras run out a few maps later.

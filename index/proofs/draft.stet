@@ -301,3 +301,43 @@ proof fn blank_is_ready(tree: Draft, square: Square) {
   parent_is_covered(tree, square)
   if square != tree.root { blank_is_ready(tree, square.parent()) }
 }
+
+pub spec fn Draft.can_pack(self) -> Bool {
+  @has_valid_leaves() and every square: Square {
+    if @covers(square) and square.level > 0 { are_in_order(@entries(square)) }
+  }
+}
+
+pub spec fn Draft.label_at(self, map: Int, x: Size, y: Size) -> Label {
+  @label(leaf_at(x, y), map, cell_at(x, y))
+}
+
+// A square that isn't divided gives its label to everything in it.
+pub proof fn solid_covers(source: Draft, inner: Square, outer: Square, map: Int) {
+  require is_within(inner, outer),
+    source.covers(inner),
+    source.covers(outer),
+    not source.entry_on(outer, map).is_divided
+  decreases 51 - inner.level
+  claim source.entry_on(inner, map) == source.entry_on(outer, map)
+  claim inner == outer or source.entry_above(inner, map) == source.entry_on(outer, map)
+
+  if inner.level < outer.level {
+    parent_has_ancestor(inner, outer.level)
+    parent_is_covered(source, inner)
+    solid_covers(source, inner.parent(), outer, map)
+  }
+}
+
+// Each step down toward a leaf.
+pub proof fn path_leads_down(source: Draft, square: Square, level: Level) {
+  require source.has_leaf(square), level < source.root.level
+  claim ancestor(square, level + 1).child(geometry.quadrant_at(level, square.column, square.row))
+    == ancestor(square, level)
+  claim source.covers(ancestor(square, level))
+    and ancestor(square, source.root.level) == source.root
+
+  ancestor_is_shifted(square, level)
+  ancestor_is_covered(source, square, level)
+  ancestor_is_covered(source, square, source.root.level)
+}

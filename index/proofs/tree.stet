@@ -1,0 +1,87 @@
+// What it means for a tree to be a draft, packed, and for a view to show one of its squares.
+
+part of tree
+
+pub spec fn Tree.is_valid(self) -> Bool {
+  @squares.first() == @source.root
+    and @nodes.size == @squares.size
+    and every at, node in @nodes { @fits(node, @squares[at]) }
+}
+
+// The node has the square's history, and leads to its children.
+pub spec fn Tree.fits(self, node: Node, square: Square) -> Bool {
+  not @source.covers(square)
+    or if square.level == 0 { @has_eras(node, square) } else { @has_entries(node, square) }
+}
+
+pub spec fn Tree.has_eras(self, node: Node, square: Square) -> Bool {
+  node.start <= node.end <= @eras.size
+    and leaf.follow_each_other(@source.chapters(square))
+    and leaf.tell(@eras[node.start..node.end], @words, @source.chapters(square))
+    and every own in @eras[node.start..node.end] { own.offset() >= era.preamble.size }
+}
+
+pub spec fn Tree.has_entries(self, node: Node, square: Square) -> Bool {
+  square.level > 0
+    and node.start <= node.end <= @entries.size
+    and @entries[node.start..node.end] == @source.entries(square)
+    and draft.are_in_order(@source.entries(square))
+    and if node.first_child == 0 {
+      every entry in @source.entries(square) { not entry.is_divided }
+    } else {
+      every quadrant in 0..4 {
+        @squares.get(node.first_child + quadrant) == square.child(quadrant)
+      }
+    }
+}
+
+// Only the nodes may have changed, and the other lists have only grown.
+pub spec fn Tree.extends(self, earlier: Tree) -> Bool {
+  identical(@source, earlier.source)
+    and earlier.squares.is_prefix_of(@squares)
+    and earlier.entries.is_prefix_of(@entries)
+    and earlier.eras.is_prefix_of(@eras)
+    and earlier.words.is_prefix_of(@words)
+}
+
+pub proof fn growth_keeps_node(later: Tree, earlier: Tree, node: Node, square: Square) {
+  require later.extends(earlier), earlier.fits(node, square)
+  claim later.fits(node, square)
+
+  if earlier.source.covers(square) and square.level == 0 {
+    prove identical(later.eras[node.start..node.end], earlier.eras[node.start..node.end])
+    prove every own in earlier.eras[node.start..node.end] { own.is_in(later.words) } by {
+      era.growth_keeps_era(own, earlier.words, later.words)
+    }
+  }
+}
+
+pub spec fn View.map_number(self) -> MapNumber { @map }
+
+pub spec fn Tree.has_view(self, view: View, square: Square, map: Int) -> Bool {
+  square.level > 0
+    and @source.covers(square)
+    and view.map == map
+    and view.entry == @source.entry_on(square, map)
+    and (not view.entry.is_divided or @fits(view.node, square))
+}
+
+pub spec fn LeafView.is_in(self, words: [u16]) -> Bool {
+  if @era is some(own) {
+    own.is_in(words) and own.first_map <= @map and own.offset() >= era.preamble.size
+  }
+}
+
+pub spec fn LeafView.label(self, cell: Cell) -> Label {
+  own = @era else return @above.label
+  date = @map - own.first_map
+  if own.first_map + own.source.day(date).since < @above.since { return @above.label }
+  own.source.label(min(date, era.last_date), cell)
+}
+
+pub spec fn LeafView.is_solid(self, label: Label) -> Bool { @era is none and @above.label == label }
+
+pub spec fn Tree.has_leaf_view(self, view: LeafView, square: Square, map: Int) -> Bool {
+  view.is_in(@words)
+    and every cell in 0..cell_count { view.label(cell) == @source.label(square, map, cell) }
+}
