@@ -119,10 +119,25 @@ pub fn Atlas.timeline(self, x: Int, y: Int) -> List<Span> fails QueryError {
   claim terminates
   claim succeeds == @bounds.covers(x, y)
   claim if succeeds { is_timeline(result) and result.first()?.start == @years[0] }
+  claim if succeeds {
+    every year: Year {
+      every span in result {
+        if span.covers(year) { span.label == @supplied(year, x, y) }
+      }
+    }
+  }
 
   @check_place(Rect { x, y, width: 1, height: 1 })
+  prove every map in 0..@years.size {
+    @maps[map].get(y * @bounds.width + x) == @tree.source.label_at(map, x, y)
+  } by {
+    tree_has_cell(self, map, x, y)
+  }
 
-  // allow(slow-guard): checking that no year has two marks costs less than finding them did.
+  prove every year: Year {
+    if year >= @years[0] { spot.is_latest(@years, @map_of(year), year) }
+  }
+
   spans_of(spot.marks_at(@tree, @root, @years, x, y))
 }
 

@@ -7,13 +7,15 @@
 // one does. A leaf that shows again after a larger square hid it always gets a palette for that
 // date.
 
-part following, version, proofs/contents, proofs/layout
+part following, version, proofs/contents, proofs/layout, proofs/following
 
 import masks
 import ./block { Block, Cell, cell_count, paint_row, side }
 import ./legend { Label }
-import ./overlays { Overlay, Stray, cell_of, has_edge, ink_of, label_among, strays_on }
-import ./timeline { Mark, Year }
+import ./overlays {
+  Overlay, Stray, cell_of, first_speck, has_edge, ink_bits, ink_of, label_among, strays_on,
+}
+import ./timeline { Mark, Year, is_rising }
 import ./zones { Palette, max_zones, zone_at }
 
 // Counts the supplied maps from 0. Each has its own Year, so the count fits.

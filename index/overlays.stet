@@ -11,7 +11,8 @@ import ./legend { Label }
 
 // A leaf with more strays than this gets new zones, or a new era.
 pub const max_strays = 128
-const max_inks = 64
+pub const ink_bits = 6
+const max_inks = 1 << ink_bits
 
 pub data Stray { cell: u16, label: Label }
 

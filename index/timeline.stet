@@ -12,11 +12,14 @@ pub data Span { label: Label, start: Year, end: Year? }
 
 // A mark that repeats the label before it only continues that span.
 pub fn spans_of(marks: [Mark]) -> List<Span> {
-  require every i in 1..marks.size { marks[i - 1].year < marks[i].year }
+  proved require every i in 1..marks.size { marks[i - 1].year < marks[i].year }
   claim is_timeline(result)
   claim result.first()?.start == marks.first()?.year
   claim every mark in marks { agrees_with(result, mark) }
   claim every span in result { marks.has(Mark { year: span.start, label: span.label }) }
+  claim every year: Year {
+    every span in result { not span.covers(year) or span.label == label_by(marks, year) }
+  }
 
   var spans = List<Span>()
   spans.reserve(marks.size)
@@ -24,6 +27,11 @@ pub fn spans_of(marks: [Mark]) -> List<Span> {
     invariant every span in spans { span.start <= marks[at - 1].year }
     invariant is_timeline(spans)
     invariant every done in marks[..at] { agrees_with(spans, done) }
+    invariant every year: Year {
+      every span in spans {
+        not span.covers(year) or span.label == label_by(marks[..at], year)
+      }
+    }
 
     if edit spans.last() is some(current) {
       if current.label == mark.label { continue }
@@ -49,7 +57,7 @@ spec fn agrees_with(spans: [Span], mark: Mark) -> Bool {
   every span in spans { not span.covers(mark.year) or span.label == mark.label }
 }
 
-spec fn Span.covers(self, year: Year) -> Bool {
+pub spec fn Span.covers(self, year: Year) -> Bool {
   @start <= year and if @end is some(end) { year < end } else { true }
 }
 
@@ -63,4 +71,16 @@ pub spec fn is_rising(years: [Year]) -> Bool {
   every later in 0..years.size {
     every earlier in 0..later { years[earlier] < years[later] }
   }
+}
+
+pub spec fn are_sorted(marks: [Mark]) -> Bool {
+  every later in 0..marks.size {
+    every earlier in 0..later { marks[earlier].year <= marks[later].year }
+  }
+}
+
+// The label of the last mark that's no later than a year.
+pub spec fn label_by(marks: [Mark], year: Int) -> Label? {
+  last = marks.last() else return none
+  if last.year <= year { last.label } else { label_by(marks[..marks.size - 1], year) }
 }

@@ -67,13 +67,7 @@ pub const logged_level = 3
 
 // Below a square that was never divided, the nodes have no history.
 pub inline fn Tree.child(self, parent: Node, quadrant: Quadrant) -> Node {
-  claim every square: Square {
-    if @is_valid() and @has_entries(parent, square) and parent.first_child > 0 {
-      @fits(result, square.child(quadrant))
-    }
-  }
-
-  claim parent.first_child > 0 or result == Node {}
+  claim @is_child(result, parent, quadrant)
 
   if parent.first_child == 0 { Node {} } else { @nodes[Int(parent.first_child) + quadrant] }
 }

@@ -14,9 +14,15 @@ pub spec fn Contents.strays(self, date: Int) -> [Stray] {
 
 // The label that a cell has unless it's a stray.
 pub spec fn Contents.ground(self, date: Int, cell: Cell) -> Label {
-  value = @value(date, cell)
-  if @zone_count == 0 { return Label(value) }
-  palette_label(@palettes, @zone_count, palette_on(@dates, date), value)
+  @label_of(palette_on(@dates, date), @value(date, cell))
+}
+
+pub spec fn Contents.label_of(self, palette: Int, value: u16) -> Label {
+  if @zone_count == 0 {
+    Label(value)
+  } else {
+    palette_label(@palettes, @zone_count, palette, value)
+  }
 }
 
 // A cell's zone, or its label if there are no zones.

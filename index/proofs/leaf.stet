@@ -172,3 +172,12 @@ pub proof fn nothing_is_new(chapters: [Chapter], map: Int) {
     and day_on(chapters, map).since < map
   claim not day_on(chapters, map).is_recorded
 }
+
+pub proof fn first_day_is_fresh(contents: Contents) {
+  require contents.is_valid()
+  claim contents.day(0).is_fresh
+
+  if not overlays.has_edge(contents.overlays, 0) {
+    overlays.strays_on_gap(contents.overlays, contents.all_strays(), 0)
+  }
+}

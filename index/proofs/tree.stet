@@ -35,6 +35,14 @@ pub spec fn Tree.has_entries(self, node: Node, square: Square) -> Bool {
     }
 }
 
+pub spec fn Tree.is_child(self, node: Node, parent: Node, quadrant: Quadrant) -> Bool {
+  if parent.first_child == 0 {
+    node == Node {}
+  } else {
+    @nodes.get(parent.first_child + quadrant) == node
+  }
+}
+
 // Only the nodes may have changed, and the other lists have only grown.
 pub spec fn Tree.extends(self, earlier: Tree) -> Bool {
   identical(@source, earlier.source)
