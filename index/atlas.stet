@@ -93,6 +93,7 @@ pub fn Atlas.label_at(self, year: Year, x: Int, y: Int) -> Label fails QueryErro
 pub fn Atlas.window(self, year: Year, place: Rect) -> List<Label> fails QueryError {
   claim succeeds == (year >= @years[0] and @has_window(place))
   claim if fails problem { @is_excuse(problem, year, place) }
+  claim if succeeds { @is_window(result, year, place) }
 
   _ = @map_in(year)
   @check_place(place)
@@ -106,12 +107,14 @@ pub fn Atlas.draw(self, year: Year, place: Rect, edit cells: [Label]) fails Quer
   claim succeeds
     == (year >= @years[0] and @has_window(place) and cells.size == place.width * place.height)
   claim if fails { cells == old cells }
+  claim if succeeds { @is_window(cells, year, place) }
 
   map = @map_in(year)
   @check_place(place)
   area = place.width * place.height
   if cells.size != area { fail :wrong_cell_count(area) }
   drawing.draw(@tree, @root, map, place, edit cells)
+  prove @is_window(cells, year, place) by { window_is_supplied(self, cells, year, place) }
 }
 
 // Returns everyone who has held a cell, in order, from the first map on.
@@ -174,6 +177,15 @@ pub spec fn Atlas.supplied(self, year: Int, x: Int, y: Int) -> Label {
   grid.get(y * @bounds.width + x) else 0
 }
 
+// The cells are those of the latest supplied map, row by row.
+pub spec fn Atlas.is_window(self, cells: [Label], year: Int, place: Rect) -> Bool {
+  cells.size == place.width * place.height and every column in 0..place.width {
+    every row in 0..place.height {
+      cells.get(row * place.width + column) == @supplied(year, place.x + column, place.y + row)
+    }
+  }
+}
+
 pub spec fn Atlas.map_of(self, year: Int) -> Int {
   @years.find_last_where(supplied => supplied <= year) else -1
 }
@@ -208,5 +220,17 @@ pub spec fn Atlas.is_excuse(self, problem: QueryError, year: Year, place: Rect) 
     :before_first_map(first) => year < first and first == @years[0]
     :outside_map => not @has_window(place)
     :wrong_cell_count(_) => false
+  }
+}
+
+proof fn window_is_supplied(index: Atlas, cells: [Label], year: Year, place: Rect) {
+  require year >= index.years[0], index.has_window(place), cells.size == place.width * place.height
+  require drawing.shows(cells, index.tree.source, index.map_of(year), place)
+  claim every column in 0..place.width {
+    every row in 0..place.height {
+      cells.get(row * place.width + column) == index.supplied(year, place.x + column, place.y + row)
+    }
+  } by {
+    tree_has_cell(index, index.map_of(year), place.x + column, place.y + row)
   }
 }

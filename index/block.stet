@@ -159,6 +159,9 @@ pub inline fn sole_label(grid: [Label], stride: Size) -> Label? {
 // Gives a label to those of a row's cells whose bits are set.
 pub inline fn paint_row(edit row: [Label], cells: u32, label: Label) {
   require row.size == side
+  claim every x in 0..side {
+    row[x] == if has_bit32(cells, x) { label } else { (old row)[x] }
+  }
 
   for x in 0..side {
     row[x] = if ((cells >> x) & 1) != 0 { label } else { row[x] }
@@ -176,3 +179,31 @@ pub spec fn map_label(grid: [Label], bounds: Rect, x: Int, y: Int) -> Label {
 }
 
 pub fn cell_at(x: Size, y: Size) -> Cell { y % side * side + x % side }
+
+// A grid that a block is drawn on. The block's corner is at (x, y), which may be outside it.
+pub data Canvas { width: Size, height: Size, x: Int = 0, y: Int = 0 }
+
+pub inline fn Canvas.paint(self, cell: Cell, label: Label, edit grid: [Label]) {
+  claim every column in 0..@width {
+    every row in 0..@height {
+      pixel(grid, @width, column, row)
+        == if @cell(column, row) == cell { label } else { pixel(old grid, @width, column, row) }
+    }
+  }
+
+  (column, row) = (@x + cell % side, @y + cell / side)
+  if 0 <= column < @width and 0 <= row < @height { grid[row * @width + column] = label }
+}
+
+// Which of the block's cells is at a place in the grid, if any is.
+pub spec fn Canvas.cell(self, column: Int, row: Int) -> Cell? {
+  if 0 <= column - @x < side and 0 <= row - @y < side {
+    (row - @y) * side + column - @x
+  } else {
+    none
+  }
+}
+
+pub spec fn pixel(grid: [Label], width: Int, column: Int, row: Int) -> Label {
+  grid.get(row * width + column) else 0
+}

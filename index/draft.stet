@@ -460,7 +460,7 @@ pub fn Draft.pack(self) -> Tree? {
 
 fn Draft.pack_square(self, square: Square, edit packed: Tree) -> Node? {
   decreases square.level
-  proved require @can_pack(), identical(packed.source, self), packed.words.size >= era.preamble.size
+  proved require @can_pack(), identical(packed.source, self)
   proved require packed.nodes.size > 0, packed.nodes.size == packed.squares.size
   claim if result is some(node) {
     packed.extends(old packed)

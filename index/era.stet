@@ -10,7 +10,7 @@
 part following, version, proofs/contents, proofs/layout, proofs/following
 
 import masks
-import ./block { Block, Cell, cell_count, paint_row, side }
+import ./block { Block, Canvas, Cell, cell_count, paint_row, pixel, side }
 import ./legend { Label }
 import ./overlays {
   Overlay, Stray, cell_of, first_speck, has_edge, ink_bits, ink_of, label_among, strays_on,
@@ -98,7 +98,7 @@ pub fn Contents.word_count(self) -> Int {
 pub fn Contents.pack(self, first_map: MapNumber, edit words: List<u16>) -> Era {
   proved require @is_valid()
   claim result.first_map == first_map and result.source == self and result.is_in(words)
-  claim words.starts_with(old words) and result.offset() == old words.size
+  claim words.starts_with(old words)
 
   era = Era.of(first_map, self, words.size)
   words.extend(@dates)

@@ -166,7 +166,6 @@ pub fn Leaf.pack(self, edit eras: List<Era>, edit words: List<u16>) {
   proved require @is_valid()
   claim (old eras).is_prefix_of(eras) and words.starts_with(old words)
   claim tell(eras[start..], words, @chapters())
-  claim every added in eras[start..] { added.offset() >= old words.size }
 
   for ended in @ended { eras.push(ended.shifted(words.size)) }
   words.extend(@words)

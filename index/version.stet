@@ -57,6 +57,9 @@ pub inline fn Version.is_same_as(self, other: Version) -> Bool {
 }
 
 inline fn Version.label_of(self, words: [u16], value: u16) -> Label {
+  proved require @is_in(words), not @has_zones() or value < @era.zone_count
+  claim result == @value_label(value)
+
   Label(if @era.has_zones() { words[@palette_start + value] } else { value })
 }
 
@@ -64,6 +67,11 @@ pub inline fn Version.has_zones(self) -> Bool { @era.has_zones() }
 
 // Past the era's own zones, it has whatever words follow.
 pub inline fn Version.palette(self, words: [u16]) -> Palette {
+  proved require @is_in(words)
+  claim if @has_zones() {
+    every cell in 0..cell_count { result[zone_at(@era.source.zones, cell)] == @picture(cell) }
+  }
+
   labels = words[@palette_start..][..max_zones]
   var palette = [Label(0); max_zones]
   for zone in 0..max_zones { palette[zone] = Label(labels[zone]) }
@@ -72,33 +80,67 @@ pub inline fn Version.palette(self, words: [u16]) -> Palette {
 
 // Returns where the leaf's zones are in the words.
 pub inline fn Version.zones(self) -> Size {
+  claim every words: List<u16> {
+    if @is_in(words) and @has_zones() and preamble.is_prefix_of(words) {
+      result + zones.word_count <= words.size and every cell in 0..cell_count {
+        zone_at(words[result..], cell) == zone_at(@era.source.zones, cell)
+      }
+    }
+  }
+
   if @era.zone_count > 1 { @era.grid() } else { one_zone }
 }
 
-// Calls `paint` with the cells that the zones and the palette get wrong. A later call overrides.
-pub inline fn Version.each_stray(self, words: [u16], paint: fn(Cell, Label)) {
+// Paints the cells that the zones and the palette get wrong.
+pub inline fn Version.paint_strays(self, words: [u16], canvas: Canvas, edit grid: [Label]) {
   require @has_zones()
+  spec strays = @era.source.strays(@date)
+
+  proved require @is_in(words)
+  claim @has_painted(canvas, grid, old grid, 0, strays)
 
   // With zones, a move has just one cell.
-  @era.rewind(words, @date, (_, move) => {
-    paint(move.y * side + move.cells.trailing_zeros(), @label_of(words, move.was))
+  @era.rewind(words, @date, (number, move) => {
+    invariant @has_painted(canvas, grid, old grid, number + 1, [])
+
+    cell = move.y * side + move.cells.trailing_zeros()
+    proof move_has_one_cell(move)
+    canvas.paint(cell, @label_of(words, move.was), edit grid)
   })
 
   inks = words[@era.inks()..]
-  for speck in words[@specks_start..@specks_end] {
-    paint(cell_of(speck), Label(inks[ink_of(speck)]))
+  for at, speck in words[@specks_start..@specks_end] {
+    invariant @has_painted(canvas, grid, old grid, 0, strays[..at])
+
+    canvas.paint(cell_of(speck), Label(inks[ink_of(speck)]), edit grid)
   }
 }
 
 pub inline fn Version.draw(self, words: [u16], edit cells: Block) {
+  proved require @is_in(words), preamble.is_prefix_of(words)
+  claim every cell in 0..cell_count { cells.labels[cell] == @label(cell) }
+
   if @has_zones() {
     zones.draw(words[@zones()..][..zones.word_count], @palette(words), edit cells)
-    return @each_stray(words, (cell, label) => { cells.labels[cell] = label })
+    spec drawn = cells.labels
+    prove every cell in 0..cell_count { drawn[cell] == @picture(cell) }
+    @paint_strays(words, Canvas { width: side, height: side }, edit cells.labels)
+    prove every cell in 0..cell_count { cells.labels[cell] == @label(cell) } by {
+      prove cells.labels[cell] == pixel(cells.labels, side, cell % side, cell / side)
+    }
+
+    return
   }
 
+  proof overlays.strays_on_gap(@era.source.overlays, @era.source.all_strays(), @date)
   labels = words[@era.grid()..][..cell_count]
   for cell in 0..cell_count { cells.labels[cell] = Label(labels[cell]) }
-  @era.rewind(words, @date, (_, move) => {
+  @era.rewind(words, @date, (number, move) => {
+    invariant every cell in 0..cell_count {
+      u16(cells.labels[cell])
+        == (undone(@era.source.moves, number + 1, @date, cell) else @era.source.last_value(cell))
+    }
+
     paint_row(edit cells.labels.chunk(move.y, side), move.cells, Label(move.was))
   })
 }

@@ -2,8 +2,6 @@
 
 part of era
 
-pub spec fn Era.offset(self) -> Int { @start }
-
 pub spec fn Era.is_in(self, words: [u16]) -> Bool {
   @has_counts()
     and @source.is_valid()
@@ -99,4 +97,49 @@ pub spec fn Version.is_in(self, words: [u16]) -> Bool {
     and @date <= last_date
     and @palette_start == @era.palettes() + palette_on(@era.source.dates, @date) * @era.zone_count
     and @era.has_strays(words, @specks_start, @specks_end, @date)
+}
+
+spec fn Version.value_label(self, value: u16) -> Label {
+  @era.source.label_of(palette_on(@era.source.dates, @date), value)
+}
+
+// The label that the zones and the palette give a cell.
+pub spec fn Version.picture(self, cell: Cell) -> Label {
+  @value_label(@era.source.last_value(cell))
+}
+
+// The moves from the number `first` on have been undone, and then these strays painted.
+pub spec fn Version.has_painted(
+  self,
+  canvas: Canvas,
+  grid: [Label],
+  earlier: [Label],
+  first: Int,
+  strays: [Stray],
+) -> Bool {
+  every column in 0..canvas.width {
+    every row in 0..canvas.height {
+      was = pixel(earlier, canvas.width, column, row)
+      pixel(grid, canvas.width, column, row)
+        == if canvas.cell(column, row) is some(cell) {
+          @painted(cell, first, strays) else was
+        } else {
+          was
+        }
+    }
+  }
+}
+
+pub spec fn Version.painted(self, cell: Cell, first: Int, strays: [Stray]) -> Label? {
+  if label_among(strays, cell) is some(label) { return label }
+  @value_label(try undone(@era.source.moves, first, @date, cell))
+}
+
+proof fn move_has_one_cell(move: Move) {
+  require move.cells.count_ones() == 1
+  claim every x in 0..32 {
+    has_bit32(move.cells, x) == (x == move.cells.trailing_zeros())
+  } by bits
+
+  claim move.cells.trailing_zeros() < 32 by bits
 }

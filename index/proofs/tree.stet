@@ -18,7 +18,6 @@ pub spec fn Tree.has_eras(self, node: Node, square: Square) -> Bool {
   node.start <= node.end <= @eras.size
     and leaf.follow_each_other(@source.chapters(square))
     and leaf.tell(@eras[node.start..node.end], @words, @source.chapters(square))
-    and every own in @eras[node.start..node.end] { own.offset() >= era.preamble.size }
 }
 
 pub spec fn Tree.has_entries(self, node: Node, square: Square) -> Bool {
@@ -75,9 +74,7 @@ pub spec fn Tree.has_view(self, view: View, square: Square, map: Int) -> Bool {
 }
 
 pub spec fn LeafView.is_in(self, words: [u16]) -> Bool {
-  if @era is some(own) {
-    own.is_in(words) and own.first_map <= @map and own.offset() >= era.preamble.size
-  }
+  if @era is some(own) { own.is_in(words) and own.first_map <= @map }
 }
 
 pub spec fn LeafView.label(self, cell: Cell) -> Label {
