@@ -195,6 +195,7 @@ pub spec fn is_index(packed: Tree, bounds: Rect, count: Int, maps: [List<Label>]
     and era.preamble.is_prefix_of(packed.words)
     and packed.source.bounds == bounds
     and packed.source.is_ready(count)
+    and packed.source.has_logs(count)
     and maps.size == count
     and every map, grid in maps {
       grid.size == bounds.width * bounds.height and packed.source.shows(map, grid)

@@ -43,7 +43,7 @@ pub type Builder {
   maps: ProofOnly<List<List<Label>>> = proof_only([]),
 }
   claim is_rising(@years) and @maps.size == @years.size
-  claim @draft.bounds == @bounds and @draft.is_ready(@years.size)
+  claim @draft.bounds == @bounds and @draft.is_ready(@years.size) and @draft.has_logs(@years.size)
   claim every map, grid in @maps {
     grid.size == @bounds.width * @bounds.height and @draft.shows(map, grid)
   }

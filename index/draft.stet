@@ -1,7 +1,7 @@
 // The quadtree while maps are still being added. It has every square, each with a history of its
 // own that can grow, and `pack` keeps just those that were used.
 
-part proofs/draft, proofs/recording
+part proofs/draft, proofs/recording, proofs/logs
 
 import parallel
 import ./block { Block, Cell, cell_at, cell_count, side }
@@ -42,7 +42,7 @@ type Slot {
 
 pub fn Draft.new(bounds: Rect) -> Draft {
   proved require bounds.x == 0, bounds.y == 0
-  claim result.bounds == bounds and result.is_ready(0)
+  claim result.bounds == bounds and result.is_ready(0) and result.has_logs(0)
 
   root = Square.root(bounds.width, bounds.height)
   prove every level in 0..=root.level {
@@ -104,8 +104,8 @@ fn Draft.survey_row(self, grid: [Label], row: Size) -> Survey {
 
 // Adds a map, given what `survey` has just returned for it.
 pub fn Draft.add(edit self, map: MapNumber, grid: [Label], surveys: [Survey]) {
-  proved require @is_ready(map), @is_surveyed(grid, surveys)
-  claim @bounds == old @bounds and @root == old @root and @is_ready(map + 1)
+  proved require @is_ready(map), @has_logs(map), @is_surveyed(grid, surveys)
+  claim @bounds == old @bounds and @root == old @root and @is_ready(map + 1) and @has_logs(map + 1)
   claim @agrees_before(old self, map) and @shows(map, grid)
 
   @set_sole_labels(surveys)
@@ -118,32 +118,41 @@ pub fn Draft.add(edit self, map: MapNumber, grid: [Label], surveys: [Survey]) {
   @update_leaves(map, grid, surveys)
   proof leaves_are_updated(self, recorded, marked, map, grid)
   proof map_is_added(self, marked, old self, map, grid)
+  proof logs_are_right(self, recorded, marked, old self, map, grid, surveys)
 }
 
 fn Draft.set_sole_labels(edit self, surveys: [Survey]) {
   proved require @is_marked_from(self), @has_columns_for(surveys)
   claim @is_marked_from(old self) and @has_sole_labels(old self, surveys, surveys.size, 0)
+  claim @keeps_quiet_squares(old self, surveys)
 
   for row, found in surveys {
     invariant @is_marked_from(old self) and @has_sole_labels(old self, surveys, row, 0)
+    invariant @keeps_quiet_squares(old self, surveys)
 
     for at, change in found.changes {
       invariant @is_marked_from(old self) and @has_sole_labels(old self, surveys, row, at)
+      invariant @keeps_quiet_squares(old self, surveys)
 
+      prove is_listed(surveys, Square { level: 0, column: change.column, row })
       @set_sole_label(Square { level: 0, column: change.column, row }, change.sole_label)
     }
   }
 }
 
 fn Draft.log_changes(edit self, surveys: [Survey], map: MapNumber) {
-  proved require @has_columns_for(surveys)
-  claim @has_only_logged(old self)
+  proved require @has_columns_for(surveys), @can_log(map)
+  claim @has_only_logged(old self, map) and @has_logged(surveys, map, surveys.size, 0)
 
   for row, found in surveys {
-    invariant @has_only_logged(old self)
+    invariant @has_only_logged(old self, map)
+      and @can_log(map)
+      and @has_logged(surveys, map, row, 0)
 
-    for change in found.changes {
-      invariant @has_only_logged(old self)
+    for at, change in found.changes {
+      invariant @has_only_logged(old self, map)
+        and @can_log(map)
+        and @has_logged(surveys, map, row, at)
 
       @log_change(change.column, row, map)
     }
@@ -265,6 +274,7 @@ fn Draft.slot(self, square: Square) -> edit Slot {
 // Brings the sole labels of a leaf and the squares above it up to date, and marks that path.
 fn Draft.set_sole_label(edit self, leaf: Square, leaf_label: Label?) {
   proved require @has_leaf(leaf), @is_marked_from(self)
+  claim @keeps_off_path(old self, leaf)
   claim @is_marked_from(old self)
   claim every other: Square {
     if @has_leaf(other) {
@@ -277,6 +287,7 @@ fn Draft.set_sole_label(edit self, leaf: Square, leaf_label: Label?) {
   loop {
     decreases 51 - square.level
     invariant @covers(square) and @keeps_history(old self)
+    invariant is_within(leaf, square) and @keeps_off_path(old self, leaf)
     invariant every child: Square {
       if @has_parent(child) {
         if child.parent() == square {
@@ -410,18 +421,32 @@ fn Draft.record(edit self, square: Square, above: Entry, map: MapNumber, marked:
 }
 
 fn Draft.log_change(edit self, column: Size, row: Size, map: MapNumber) {
-  proved require @has_leaf(Square { level: 0, column, row })
-  claim @has_only_logged(old self)
+  spec changed = Square { level: 0, column, row }
 
-  for level in logged_level..=@root.level {
-    invariant @has_only_logged(old self)
+  proved require @has_leaf(changed), @can_log(map)
+  claim @has_only_logged(old self, map)
+    and @can_log(map)
+    and @has_logged_path(changed, map, @root.level + 1)
+
+  for level in logged_level..@root.level + 1 {
+    invariant @has_only_logged(old self, map) and @has_logged_path(changed, map, level)
+    invariant every other: Square {
+      if @covers(other) {
+        @can_log_at(other, map, other == ancestor(changed, level - 1))
+      }
+    }
 
     spec earlier = self
     square = Square { level, column: column >> level, row: row >> level }
-    proof ancestor_is_shifted(Square { level: 0, column, row }, level)
-    proof ancestor_is_covered(self, Square { level: 0, column, row }, level)
+    proof ancestor_is_shifted(changed, level)
+    proof ancestor_is_covered(self, changed, level)
     edit slot = @slot(square)
-    if slot.log.last() == map { return }
+    proof position_is_unique(earlier, square, square)
+    if slot.log.last() == map {
+      proof logs_lead_up(earlier, changed, map, level, earlier.root.level)
+      return
+    }
+
     if slot.sole_label is none { slot.log.push(map) }
     proof one_slot_changes(self, earlier, square)
   }
@@ -461,11 +486,11 @@ pub fn Draft.pack(self) -> Tree? {
 fn Draft.pack_square(self, square: Square, edit packed: Tree) -> Node? {
   decreases square.level
   proved require @can_pack(), identical(packed.source, self)
-  proved require packed.nodes.size > 0, packed.nodes.size == packed.squares.size
+  proved require packed.is_aligned()
   claim if result is some(node) {
     packed.extends(old packed)
       and (old packed.nodes).is_prefix_of(packed.nodes)
-      and packed.nodes.size == packed.squares.size
+      and packed.is_aligned()
       and packed.fits(node, square)
       and every at in old packed.nodes.size..packed.nodes.size {
         packed.fits(packed.nodes[at], packed.squares[at])
@@ -497,7 +522,7 @@ fn Draft.pack_square(self, square: Square, edit packed: Tree) -> Node? {
     for quadrant in 0..4 {
       invariant packed.extends(divided)
         and (old packed.nodes).is_prefix_of(packed.nodes)
-        and packed.nodes.size == packed.squares.size
+        and packed.is_aligned()
       invariant every at in old packed.nodes.size..packed.nodes.size {
         node.first_child + quadrant <= at < node.first_child + 4
           or packed.fits(packed.nodes[at], packed.squares[at])

@@ -98,6 +98,16 @@ pub inline fn Tree.child_view(self, parent: View, quadrant: Quadrant) -> View {
 
 // Returns true only if a square of `logged_level` or above is the same on two maps.
 pub fn Tree.is_unchanged(self, before: View, after: View) -> Bool {
+  claim every square: Square {
+    every count: Size {
+      if result and @has_views(before, after, square, count) {
+        @source.is_same_on(square, before.map, after.map)
+      }
+    }
+  } by {
+    views_are_same(self, before, after, square, count)
+  }
+
   if before.entry.is_divided != after.entry.is_divided { return false }
   if not before.entry.is_divided { return before.entry.label == after.entry.label }
   group = before.node.first_child / 4

@@ -86,20 +86,6 @@ spec fn Draft.has_sole_labels(self, earlier: Draft, surveys: [Survey], row: Int,
   }
 }
 
-spec fn Draft.has_only_logged(self, earlier: Draft) -> Bool {
-  @bounds == earlier.bounds
-    and @root == earlier.root
-    and identical(@leaves, earlier.leaves)
-    and every square: Square {
-      if @covers(square) {
-        (now, was) = (@slot_of(square), earlier.slot_of(square))
-        now.entries == was.entries
-          and now.is_marked == was.is_marked
-          and now.sole_label == was.sole_label
-      }
-    }
-}
-
 // The entry that `record` works out for a marked square.
 spec fn Draft.planned(self, square: Square, map: MapNumber) -> Entry {
   if @sole(square) is some(label) { return Entry { map, since: map, label, is_divided: false } }

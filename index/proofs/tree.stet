@@ -28,10 +28,23 @@ pub spec fn Tree.has_entries(self, node: Node, square: Square) -> Bool {
     and if node.first_child == 0 {
       every entry in @source.entries(square) { not entry.is_divided }
     } else {
-      every quadrant in 0..4 {
+      @has_log(node, square) and every quadrant in 0..4 {
         @squares.get(node.first_child + quadrant) == square.child(quadrant)
       }
     }
+}
+
+spec fn Tree.has_log(self, node: Node, square: Square) -> Bool {
+  group = node.first_child / 4
+  group + 1 < @log_starts.size
+    and @log.slice(@log_starts[group], @log_starts[group + 1]) == @source.log(square)
+}
+
+// The lists are ready for the next group of children to be added at their ends.
+pub spec fn Tree.is_aligned(self) -> Bool {
+  @nodes.size == @squares.size
+    and @nodes.size == 4 * @log_starts.size - 3
+    and @log_starts.last() == @log.size
 }
 
 pub spec fn Tree.is_child(self, node: Node, parent: Node, quadrant: Quadrant) -> Bool {
@@ -49,6 +62,8 @@ pub spec fn Tree.extends(self, earlier: Tree) -> Bool {
     and earlier.entries.is_prefix_of(@entries)
     and earlier.eras.is_prefix_of(@eras)
     and earlier.words.is_prefix_of(@words)
+    and earlier.log.is_prefix_of(@log)
+    and earlier.log_starts.is_prefix_of(@log_starts)
 }
 
 pub proof fn growth_keeps_node(later: Tree, earlier: Tree, node: Node, square: Square) {
@@ -89,4 +104,43 @@ pub spec fn LeafView.is_solid(self, label: Label) -> Bool { @era is none and @ab
 pub spec fn Tree.has_leaf_view(self, view: LeafView, square: Square, map: Int) -> Bool {
   view.is_in(@words)
     and every cell in 0..cell_count { view.label(cell) == @source.label(square, map, cell) }
+}
+
+// They show one square that has a log, on two of `count` maps.
+pub spec fn Tree.has_views(self, before: View, after: View, square: Square, count: Int) -> Bool {
+  @has_view(before, square, before.map)
+    and @has_view(after, square, after.map)
+    and square.level >= logged_level
+    and @source.has_log(square, count)
+    and max(before.map, after.map) < count
+}
+
+proof fn views_are_same(packed: Tree, before: View, after: View, square: Square, count: Size) {
+  spec source = packed.source
+  spec first = min(before.map, after.map)
+  spec last = max(before.map, after.map)
+
+  require packed.has_views(before, after, square, count),
+    before.entry.is_divided == after.entry.is_divided
+  require if before.entry.is_divided {
+    every map in source.log(square) { not (first < map <= last) }
+  } else {
+    before.entry.label == after.entry.label
+  }
+
+  claim source.is_same_on(square, before.map, after.map)
+
+  if before.entry.is_divided {
+    draft.quiet_between(source, count, square, first, last)
+  } else {
+    prove every inner: Square {
+      if source.has_leaf(inner) and is_within(inner, square) {
+        source.entry_above(inner, before.map) == before.entry
+          and source.entry_above(inner, after.map) == after.entry
+      }
+    } by {
+      draft.solid_covers(source, inner, square, before.map)
+      draft.solid_covers(source, inner, square, after.map)
+    }
+  }
 }
