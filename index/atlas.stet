@@ -6,6 +6,7 @@ import ./drawing
 import ./era { MapNumber }
 import ./geometry { Rect, Square }
 import ./legend { Holder, Label }
+import ./region { Probe, Query }
 import ./spot
 import ./timeline { Span, Year, is_rising, is_timeline, spans_of }
 import ./tree { Tree }
@@ -149,10 +150,25 @@ pub fn Atlas.timeline(self, x: Int, y: Int) -> List<Span> fails QueryError {
 pub fn Atlas.changes(self, start: Year, end: Year, place: Rect) -> List<Transfer> fails QueryError {
   claim succeeds == (min(start, end) >= @years[0] and @has_window(place))
   claim if fails problem { @is_excuse(problem, min(start, end), place) }
+  claim if succeeds {
+    every probe: Probe {
+      changes.count_of(result, probe) == Int(@has_passed(probe, start, end, place))
+    }
+  }
 
   (before, after) = (@map_in(start), @map_in(end))
   @check_place(place)
-  changes.between(@tree, @root, before, after, place)
+  prove every probe: Probe {
+    Query { source: @tree.source, start: before, end: after, window: place }.has(probe)
+      == @has_passed(probe, start, end, place)
+  } by {
+    if place.covers(probe.x, probe.y) {
+      tree_has_cell(self, before, probe.x, probe.y)
+      tree_has_cell(self, after, probe.x, probe.y)
+    }
+  }
+
+  changes.between(@tree, @root, before, after, place, proof_only(@years.size))
 }
 
 // Counts the dated records in the tree: the larger squares' entries, and the leaves' versions.
@@ -184,6 +200,14 @@ pub spec fn Atlas.is_window(self, cells: [Label], year: Int, place: Rect) -> Boo
       cells.get(row * place.width + column) == @supplied(year, place.x + column, place.y + row)
     }
   }
+}
+
+// The probe's cell is in the window, and went from the first of its holders to the other.
+spec fn Atlas.has_passed(self, probe: Probe, start: Int, end: Int, place: Rect) -> Bool {
+  place.covers(probe.x, probe.y)
+    and probe.before == @supplied(start, probe.x, probe.y)
+    and probe.after == @supplied(end, probe.x, probe.y)
+    and probe.before != probe.after
 }
 
 pub spec fn Atlas.map_of(self, year: Int) -> Int {

@@ -186,7 +186,6 @@ inline fn Era.move(self, words: [u16], number: Int) -> Move {
 
 // Calls `undo` with each move after a date, latest first.
 inline fn Era.rewind(self, words: [u16], date: Date, undo: fn(Int, Move)) {
-  proof earlier_moves_are_done(@source.moves, date)
   if @last_move <= date { return }
   for number in reverse 0..Int(@move_count) {
     move = @move(words, number)
@@ -209,6 +208,7 @@ inline fn Era.value_at(self, words: [u16], date: Date, cell: Cell) -> u16 {
   if @zone_count == 1 { return 0 }
   grid = words[@grid()..]
   var value = if @has_zones() { u16(zones.zone_of(grid, cell)) } else { grid[cell] }
+  proof earlier_moves_are_done(@source.moves, date)
   @rewind(words, date, (number, move) => {
     invariant value == (undone(@source.moves, number + 1, date, cell) else @source.last_value(cell))
 

@@ -57,6 +57,9 @@ pub fn Square.root(width: Size, height: Size) -> Square {
 }
 
 pub fn Square.rect(self) -> Rect {
+  claim result.width == leaf_side << @level and result.height == result.width
+  claim result.x == @column * result.width and result.y == @row * result.width
+
   side = leaf_side << @level
   Rect { x: @column * side, y: @row * side, width: side, height: side }
 }
@@ -81,4 +84,19 @@ pub fn Square.parent(self) -> Square {
 
 pub spec fn leaf_at(x: Size, y: Size) -> Square {
   Square { level: 0, column: x / leaf_side, row: y / leaf_side }
+}
+
+pub spec fn Square.covers(self, x: Int, y: Int) -> Bool {
+  side = leaf_side << @level
+  @column * side <= x < (@column + 1) * side and @row * side <= y < (@row + 1) * side
+}
+
+// Each of a square's cells is in just one of its children.
+pub proof fn children_share_cells(square: Square, x: Int, y: Int) {
+  require square.level > 0, square.column < 1 << 55, square.row < 1 << 55
+  claim Int(square.covers(x, y))
+    == Int(square.child(0).covers(x, y))
+      + Int(square.child(1).covers(x, y))
+      + Int(square.child(2).covers(x, y))
+      + Int(square.child(3).covers(x, y))
 }

@@ -3,7 +3,7 @@
 part proofs/tile
 
 import masks
-import ./block { Mask }
+import ./block { Mask, side }
 
 pub const tile_side = 8
 
@@ -16,6 +16,18 @@ const last_column: Cells = first_column << 7
 
 // A leaf's tiles in the tree's order, which is by quadrant and then by quadrant again.
 pub data Tiles { cells: [Cells; 16] }
+
+// Whether it has the leaf's cell at (x, y).
+pub spec fn Tiles.has(self, x: Int, y: Int) -> Bool {
+  0 <= x < side and 0 <= y < side and has_bit(@cells[tile_at(x, y)], y % 8 * 8 + x % 8)
+}
+
+pub spec fn tile_at(x: Int, y: Int) -> Int {
+  claim 0 <= result < 16
+
+  (column, row) = (x.floor_mod(side) / 8, y.floor_mod(side) / 8)
+  row / 2 * 8 + column / 2 * 4 + row % 2 * 2 + column % 2
+}
 
 pub inline fn column_of(tile: Int) -> Int { (tile & 1) | ((tile >> 1) & 2) }
 pub inline fn row_of(tile: Int) -> Int { ((tile >> 1) & 1) | ((tile >> 2) & 2) }
@@ -33,20 +45,54 @@ fn source_bytes() -> [u8; 64] {
 }
 
 pub inline fn Tiles.of(mask: Mask) -> Tiles {
+  claim every x in 0..side {
+    every y in 0..side { result.has(x, y) == mask.has(y * side + x) }
+  }
+
   var cells = [Cells(0); 16]
   for half in 0..2 {
+    invariant every tile in 0..8 * half { is_tile_of(cells[tile], mask, tile) }
+
     var rows = [u8(0); 64], shuffled = [u8(0); 64]
-    for y in 0..16 { rows.store_le32(4 * y, mask.rows[16 * half + y]) }
+    for y in 0..16 {
+      invariant every at in 0..4 * y { rows[at] == byte_of(mask.rows[16 * half + at / 4], at % 4) }
+
+      rows.store_le32(4 * y, mask.rows[16 * half + y])
+    }
+
     for at in 0..64 { shuffled[at] = rows[Int(sources[at] & 63)] }
-    for tile in 0..8 { cells[8 * half + tile] = shuffled.load_le64(8 * tile) }
+    proof sources_are_right()
+    for tile in 0..8 {
+      invariant every done in 0..8 * half + tile { is_tile_of(cells[done], mask, done) }
+
+      cells[8 * half + tile] = shuffled.load_le64(8 * tile)
+      prove every y in 0..8 { byte_of(cells[8 * half + tile], y) == shuffled[8 * tile + y] } by {
+        load_has_bytes(shuffled, 8 * tile)
+      }
+    }
+  }
+
+  prove every x in 0..side {
+    every y in 0..side { Tiles { cells }.has(x, y) == mask.has(y * side + x) }
+  } by {
+    tile_has_cell(cells[tile_at(x, y)], mask, x, y)
   }
 
   Tiles { cells }
 }
 
 // These return a bit for each tile.
-pub inline fn Tiles.used(self) -> u16 { masks.bitmask_x16(tile => @cells[tile] != 0) }
-pub inline fn Tiles.full(self) -> u16 { masks.bitmask_x16(tile => @cells[tile] == all_cells) }
+pub inline fn Tiles.used(self) -> u16 {
+  claim every tile in 0..16 { has_bit(result, tile) == (@cells[tile] != 0) }
+
+  masks.bitmask_x16(tile => @cells[tile] != 0)
+}
+
+pub inline fn Tiles.full(self) -> u16 {
+  claim every tile in 0..16 { has_bit(result, tile) == (@cells[tile] == all_cells) }
+
+  masks.bitmask_x16(tile => @cells[tile] == all_cells)
+}
 
 // Returns the rectangle that starts at the first cell, and goes as far right, and then as far down,
 // as the set allows.

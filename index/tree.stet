@@ -168,10 +168,7 @@ pub inline fn LeafView.ground(self) -> Label { @above.label }
 
 pub inline fn LeafView.version(self, words: [u16]) -> Version? {
   proved require @is_in(words)
-  claim if result is some(found) { found.is_in(words) }
-  claim every cell in 0..cell_count {
-    @label(cell) == if result is some(found) { found.label(cell) } else { @ground() }
-  }
+  claim @has_version(result, words) and (@era is not none or result is none)
 
   version = (try @era).version(words, @map)
   if version.since >= @above.since { version } else { none }

@@ -4,7 +4,7 @@ part of era
 
 // A leaf as it was on one map.
 pub type Version {
-  era: Era,
+  pub readonly era: Era,
   date: Date,
 
   // These are positions in the words.
@@ -20,7 +20,9 @@ pub inline fn Era.version(self, words: [u16], map: MapNumber) -> Version {
   spec elapsed = map - @first_map
 
   proved require @is_in(words), map >= @first_map
-  claim result.is_in(words) and result.since == @first_map + @source.day(elapsed).since
+  claim result.is_in(words)
+    and identical(result.era, self)
+    and result.since == @first_map + @source.day(elapsed).since
   claim every cell in 0..cell_count {
     result.label(cell) == @source.label(min(elapsed, last_date), cell)
   }
@@ -51,8 +53,17 @@ pub inline fn Version.prefetch(self, words: [u16]) {
 
 // Returns true only if two versions of one leaf have the same cells.
 pub inline fn Version.is_same_as(self, other: Version) -> Bool {
-  @era.start == other.era.start
-    and (@palette_start, @specks_end) == (other.palette_start, other.specks_end)
+  claim every words: List<u16> {
+    if result and @is_in(words) and other.is_in(words) and @era.is_kin(other.era) {
+      every cell in 0..cell_count { @label(cell) == other.label(cell) }
+    }
+  } by {
+    versions_are_same(self, other, words)
+  }
+
+  (@era.start, @era.first_map) == (other.era.start, other.era.first_map)
+    and (@palette_start, @specks_start, @specks_end)
+      == (other.palette_start, other.specks_start, other.specks_end)
     and (@era.last_move <= min(@date, other.date) or @date == other.date)
 }
 
@@ -100,6 +111,7 @@ pub inline fn Version.paint_strays(self, words: [u16], canvas: Canvas, edit grid
   claim @has_painted(canvas, grid, old grid, 0, strays)
 
   // With zones, a move has just one cell.
+  proof earlier_moves_are_done(@era.source.moves, @date)
   @era.rewind(words, @date, (number, move) => {
     invariant @has_painted(canvas, grid, old grid, number + 1, [])
 
@@ -135,6 +147,7 @@ pub inline fn Version.draw(self, words: [u16], edit cells: Block) {
   proof overlays.strays_on_gap(@era.source.overlays, @era.source.all_strays(), @date)
   labels = words[@era.grid()..][..cell_count]
   for cell in 0..cell_count { cells.labels[cell] = Label(labels[cell]) }
+  proof earlier_moves_are_done(@era.source.moves, @date)
   @era.rewind(words, @date, (number, move) => {
     invariant every cell in 0..cell_count {
       u16(cells.labels[cell])

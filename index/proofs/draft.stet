@@ -341,3 +341,21 @@ pub proof fn path_leads_down(source: Draft, square: Square, level: Level) {
   ancestor_is_covered(source, square, level)
   ancestor_is_covered(source, square, source.root.level)
 }
+
+pub proof fn cell_is_within(source: Draft, square: Square, x: Size, y: Size) {
+  require square.covers(x, y), source.bounds.covers(x, y), square.level <= source.root.level
+  claim source.has_leaf(leaf_at(x, y))
+    and is_within(leaf_at(x, y), square)
+    and source.covers(square)
+
+  ancestor_is_shifted(leaf_at(x, y), square.level)
+  ancestor_is_covered(source, leaf_at(x, y), square.level)
+}
+
+pub proof fn square_is_small(source: Draft, square: Square) {
+  require source.covers(square)
+  claim square.column < 1 << 55 and square.row < 1 << 55
+
+  span_is_shifted(source.bounds.width, square.level)
+  span_is_shifted(source.bounds.height, square.level)
+}

@@ -32,3 +32,45 @@ proof fn gaps_are_left_out(below: Cells, cells: Cells, kept: Cells) {
   require (kept & (below & ~cells)) == 0
   claim ((below & kept) & ~cells) == 0 by bits
 }
+
+spec fn byte_of(word: u64, at: Int) -> u8 { u8((word >> (8 * at.floor_mod(8))) & 0xff) }
+
+// Each of a tile's bytes is part of one of a mask's rows.
+spec fn is_tile_of(cells: Cells, mask: Mask, tile: Int) -> Bool {
+  0 <= tile < 16 and every y in 0..8 {
+    byte_of(cells, y) == byte_of(mask.rows[row_of(tile) * 8 + y], column_of(tile))
+  }
+}
+
+proof fn sources_are_right() {
+  claim every at in 0..64 {
+    sources[at] == (row_of(at / 8) * tile_side + at % 8) * 4 + column_of(at / 8)
+      and sources[at] < 64
+  }
+}
+
+proof fn load_has_bytes(bytes: [u8; 64], start: Int) {
+  require 0 <= start <= 56
+  claim every at in 0..8 { byte_of(bytes.load_le64(start), at) == bytes[start + at] }
+}
+
+proof fn tile_has_cell(cells: Cells, mask: Mask, x: Int, y: Int) {
+  require 0 <= x < side, 0 <= y < side, is_tile_of(cells, mask, tile_at(x, y))
+  claim has_bit(cells, y % 8 * 8 + x % 8) == has_bit32(mask.rows[y], x)
+
+  tile_is_at(tile_at(x, y), x, y)
+  byte_has_bit(cells, y % 8, x % 8)
+  byte_has_bit(mask.rows[y], x / 8, x % 8)
+}
+
+pub proof fn tile_is_at(tile: Int, x: Int, y: Int) {
+  require 0 <= tile < 16, 0 <= x < side, 0 <= y < side
+  claim (tile == tile_at(x, y)) == (column_of(tile) == x / 8 and row_of(tile) == y / 8) by {
+    cases tile
+  }
+}
+
+proof fn byte_has_bit(word: u64, byte: Int, bit: Int) {
+  require 0 <= byte < 8, 0 <= bit < 8
+  claim has_bit(word, byte * 8 + bit) == has_bit(byte_of(word, byte), bit) by bits
+}

@@ -103,7 +103,37 @@ pub spec fn LeafView.is_solid(self, label: Label) -> Bool { @era is none and @ab
 
 pub spec fn Tree.has_leaf_view(self, view: LeafView, square: Square, map: Int) -> Bool {
   view.is_in(@words)
+    and (if view.era is some(own) {
+      leaf.follow_each_other(@source.chapters(square))
+        and any chapter in @source.chapters(square) { identical(chapter, chapter_of(own)) }
+    })
     and every cell in 0..cell_count { view.label(cell) == @source.label(square, map, cell) }
+}
+
+pub spec fn LeafView.is_kin(self, other: LeafView) -> Bool {
+  if @era is some(own) and other.era is some(its) { own.is_kin(its) }
+}
+
+pub proof fn views_are_kin(
+  packed: Tree,
+  square: Square,
+  one: LeafView,
+  map: Int,
+  other: LeafView,
+  other_map: Int,
+) {
+  require packed.has_leaf_view(one, square, map), packed.has_leaf_view(other, square, other_map)
+  claim one.is_kin(other)
+}
+
+// It's what `version` returns for the view.
+pub spec fn LeafView.has_version(self, version: Version?, words: [u16]) -> Bool {
+  (if version is some(found) {
+    found.is_in(words) and @era is some(own) and identical(own, found.era)
+  })
+    and every cell in 0..cell_count {
+      @label(cell) == if version is some(found) { found.label(cell) } else { @ground() }
+    }
 }
 
 // They show one square that has a log, on two of `count` maps.
