@@ -1,5 +1,7 @@
 // Takes maps one at a time, checks them, and adds them to the tree.
 
+part proofs/builder
+
 import ./atlas { Atlas }
 import ./block { cell_count }
 import ./draft { Draft }
@@ -66,6 +68,11 @@ pub fn Builder.new(width: Int, height: Int) -> Builder fails BuildError {
 // Returns the label that stands for a holder in this builder's maps. Labels count up from 0, and a
 // holder always gets the same one, whatever order a dispute's claimants are in.
 pub fn Builder.label(edit self, holder: Holder) -> Label fails BuildError {
+  claim if succeeds { legend.is_same_holder(@legend.holders[Int(result)], holder) }
+  claim if fails { @legend.holders.size >= 65_536 }
+  claim @legend.holders.starts_with(old @legend.holders)
+  claim @bounds == old @bounds and @years == old @years and @maps == old @maps
+
   @legend.label(holder) else fail :too_many_holders
 }
 
@@ -76,6 +83,7 @@ pub fn Builder.add(edit self, year: Year, cells: [Label]) fails BuildError {
     @years == old @years + [year] and @maps == old @maps + [cells]
   }
 
+  claim if fails problem { @is_excuse(problem, year, cells) }
   claim identical(@legend, old @legend) and @bounds == old @bounds
   claim succeeds
     == ((every earlier in old @years { earlier < year })
@@ -114,30 +122,14 @@ pub fn Builder.build(self) -> Atlas fails BuildError {
   atlas.assemble(@bounds, @years, @legend.holders, packed, @maps)
 }
 
-// A leaf that the surveys pass over has only labels that the map before had.
-proof fn labels_are_known(builder: Builder, cells: [Label], surveys: [Survey]) {
-  spec tree = builder.draft
-  spec limit = builder.legend.holders.size
-
-  require tree.is_surveyed(cells, surveys)
-
-  claim if every survey in surveys { Int(survey.highest) < limit } {
-    every label in cells { Int(label) < limit }
-  } by {
-    prove every square: Square {
-      if tree.has_leaf(square) {
-        every cell in 0..cell_count {
-          Int(tree.label(square, builder.years.size - 1, cell)) < limit
-        }
-      }
-    } by {
-      draft.parent_is_covered(tree, square)
-      draft.first_is_backdrop(tree, square.parent())
-      prove tree.is_leaf_ready(square, builder.years.size) and Int(surveys[0].highest) < limit
-    }
-
-    prove every at in 0..cells.size { Int(cells[at]) < limit } by {
-      draft.label_is_known(tree, builder.years.size, cells, surveys, limit, at)
-    }
+// What the error says is true.
+spec fn Builder.is_excuse(self, problem: BuildError, year: Year, cells: [Label]) -> Bool {
+  match problem {
+    :out_of_order(latest) => @years.last() == latest and year <= latest
+    :wrong_cell_count(area) => area == @bounds.width * @bounds.height and cells.size != area
+    :unknown_label(x, y) => @bounds.covers(x, y)
+      and cells.get(y * @bounds.width + x) is some(label)
+      and Int(label) >= @legend.holders.size
+    else => false
   }
 }

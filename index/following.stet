@@ -92,6 +92,7 @@ inline fn Trail.follow_specks(edit self, edit marks: List<Mark>) {
   spec source = old @era.source
 
   proved require @has_led_to(marks), @date == 0, @era.has_zones(), @era.overlay_count > 0
+  claim terminates
   claim (old self).has_marks(marks, no_date)
 
   (packed, words) = (@era, @words)
@@ -141,6 +142,7 @@ simd fn follow_moves(start: Trail, edit marks: List<Mark>) {
   spec source = start.era.source
 
   proved require start.has_led_to(marks), start.date == 0, not start.era.has_zones()
+  claim terminates
   claim start.has_marks(marks, no_date)
 
   var trail = start

@@ -73,12 +73,16 @@ pub inline fn quadrant_at(level: Level, column: Size, row: Size) -> Quadrant {
 }
 
 pub fn Square.child(self, quadrant: Quadrant) -> Square {
-  require @level > 0
+  require @level > 0, @column < 1 << 55, @row < 1 << 55
+  claim never panics
 
   Square { level: @level - 1, column: 2 * @column + quadrant % 2, row: 2 * @row + quadrant / 2 }
 }
 
 pub fn Square.parent(self) -> Square {
+  require @level < 51
+  claim never panics
+
   Square { level: @level + 1, column: @column / 2, row: @row / 2 }
 }
 

@@ -53,7 +53,7 @@ fn normalized(holder: Holder) -> Holder {
   :disputed(names)
 }
 
-spec fn is_same_holder(a: Holder, b: Holder) -> Bool {
+pub spec fn is_same_holder(a: Holder, b: Holder) -> Bool {
   if a is :disputed(ours) and b is :disputed(theirs) {
     (every name in ours { theirs.has(name) }) and every name in theirs { ours.has(name) }
   } else {

@@ -191,7 +191,6 @@ fn list_pairs(
     child = square.child(quadrant)
     if window.overlap(child.rect()) is none { continue }
     proof shown_is_covered(packed.source, child, window)
-    proof draft.square_is_small(packed.source, square)
     proof child_is_in(square, quadrant, region)
     if child.level > 0 {
       views = (packed.child_view(before, quadrant), packed.child_view(after, quadrant))

@@ -73,7 +73,7 @@ pub spec fn Draft.block(self, grid: [Label], square: Square) -> [Label] {
 
 // Counts the squares of a level along a side of this many cells.
 pub spec fn span(size: Int, level: Int) -> Int {
-  claim result >= 1
+  claim 1 <= result <= max(1, (size + side - 1) / side)
 
   if level <= 0 { max(1, (size + side - 1) / side) } else { (span(size, level - 1) + 1) / 2 }
 }
@@ -90,6 +90,7 @@ pub spec fn is_root_of(root: Square, bounds: Rect) -> Bool {
     and bounds.y == 0
     and bounds.width > 0
     and bounds.height > 0
+    and max(bounds.width, bounds.height) <= 1 << 56
     and root.level > 0
     and root.column == 0
     and root.row == 0
@@ -350,12 +351,4 @@ pub proof fn cell_is_within(source: Draft, square: Square, x: Size, y: Size) {
 
   ancestor_is_shifted(leaf_at(x, y), square.level)
   ancestor_is_covered(source, leaf_at(x, y), square.level)
-}
-
-pub proof fn square_is_small(source: Draft, square: Square) {
-  require source.covers(square)
-  claim square.column < 1 << 55 and square.row < 1 << 55
-
-  span_is_shifted(source.bounds.width, square.level)
-  span_is_shifted(source.bounds.height, square.level)
 }

@@ -50,7 +50,7 @@ spec fn Query.count_all(self, pairs: [LeafPair], probe: Probe) -> Int {
 
 // The count in a square's first few children.
 pub spec fn Query.count_in_first(self, square: Square, end: Int, probe: Probe) -> Int {
-  if square.level == 0 or end <= 0 or end > 4 { return 0 }
+  if not @source.covers(square) or square.level == 0 or end <= 0 or end > 4 { return 0 }
   @count_in_first(square, end - 1, probe) + @count_in(square.child(end - 1), probe)
 }
 
@@ -60,7 +60,6 @@ pub proof fn children_add_up(query: Query, square: Square, probe: Probe) {
     unfold query.count_in_first(square, 4, probe) 5
   }
 
-  draft.square_is_small(query.source, square)
   geometry.children_share_cells(square, probe.x, probe.y)
 }
 

@@ -22,6 +22,7 @@ pub spec fn Tree.has_eras(self, node: Node, square: Square) -> Bool {
 
 pub spec fn Tree.has_entries(self, node: Node, square: Square) -> Bool {
   square.level > 0
+    and @source.covers(square)
     and node.start <= node.end <= @entries.size
     and @entries[node.start..node.end] == @source.entries(square)
     and draft.are_in_order(@source.entries(square))
