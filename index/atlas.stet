@@ -75,6 +75,7 @@ pub fn Atlas.holder(self, label: Label) -> read Holder {
 
 // Returns a cell's label on the latest map that's no later than `year`.
 pub fn Atlas.label_at(self, year: Year, x: Int, y: Int) -> Label fails QueryError {
+  claim never panics
   claim succeeds == (year >= @years[0] and @bounds.covers(x, y))
   claim if succeeds { result == @supplied(year, x, y) }
   claim if fails problem {
@@ -120,6 +121,7 @@ pub fn Atlas.draw(self, year: Year, place: Rect, edit cells: [Label]) fails Quer
 
 // Returns everyone who has held a cell, in order, from the first map on.
 pub fn Atlas.timeline(self, x: Int, y: Int) -> List<Span> fails QueryError {
+  claim never panics
   claim terminates
   claim succeeds == @bounds.covers(x, y)
   claim if succeeds { is_timeline(result) and result.first()?.start == @years[0] }
@@ -221,6 +223,7 @@ pub spec fn is_index(packed: Tree, bounds: Rect, count: Int, maps: [List<Label>]
     and packed.source.is_ready(count)
     and packed.source.has_logs(count)
     and maps.size == count
+    and count <= 1 << 32
     and every map, grid in maps {
       grid.size == bounds.width * bounds.height and packed.source.shows(map, grid)
     }

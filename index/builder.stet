@@ -44,7 +44,7 @@ pub type Builder {
   // The maps that were supplied, for the claims to compare with.
   maps: ProofOnly<List<List<Label>>> = proof_only([]),
 }
-  claim is_rising(@years) and @maps.size == @years.size
+  claim is_rising(@years) and @maps.size == @years.size and @years.size <= 1 << 32
   claim @draft.bounds == @bounds and @draft.is_ready(@years.size) and @draft.has_logs(@years.size)
   claim every map, grid in @maps {
     grid.size == @bounds.width * @bounds.height and @draft.shows(map, grid)

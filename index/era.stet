@@ -220,7 +220,7 @@ inline fn Era.value_at(self, words: [u16], date: Date, cell: Cell) -> u16 {
 
 // Returns the range of the words that has the specks for a date.
 inline fn Era.specks_at(self, words: [u16], date: Date) -> (Int, Int) {
-  proved require @is_in(words), date <= last_date
+  proved require @can_be_read(words), date <= last_date
   claim @has_strays(words, result.0, result.1, date)
 
   number = count_up_to(words[@overlay_starts()..], @overlay_count, date) - 1
@@ -238,7 +238,7 @@ inline fn Era.ink(self, words: [u16], speck: u16) -> Label { Label(words[@inks()
 
 // Counts how many of the first `count` dates, which are in order, are no later than `date`.
 inline fn count_up_to(dates: [Date], count: Int, date: Date) -> Int {
-  proved require 0 <= count <= dates.size, are_rising(dates[..count])
+  proved require 0 <= count <= dates.size - lanes, are_rising(dates[..count])
   claim 0 <= result <= count and every at in 0..count { (at < result) == (dates[at] <= date) }
 
   var low = 0, high = count

@@ -10,7 +10,10 @@ pub inline fn Era.follow(
   cell: Cell,
   edit marks: List<Mark>,
 ) {
-  proved require @is_in(words), is_rising(all_years)
+  proved require @can_be_read(words),
+    is_rising(all_years),
+    @source.is_before(all_years.size - @first_map)
+  claim never panics
   claim @first_map <= all_years.size and marks.starts_with(old marks)
   claim @source.has_marks(marks[old marks.size..], all_years[@first_map..], cell, no_date)
 

@@ -37,6 +37,7 @@ pub simd fn marks_at(packed: Tree, root: Square, years: [Year], x: Size, y: Size
   spec spot = Spot { source: packed.source, years, square: leaf_at(x, y), cell: cell_at(x, y) }
 
   proved require packed.is_valid(), root == packed.source.root, spot.is_valid()
+  claim never panics
   claim result.first()?.year == years[0]
   claim every at in 1..result.size { result[at - 1].year < result[at].year }
   claim every year: Year {
@@ -54,11 +55,14 @@ pub simd fn marks_at(packed: Tree, root: Square, years: [Year], x: Size, y: Size
       and spot.has_painted(above, level)
 
     spec (higher, parent) = (above, node)
+    proof draft.ancestor_is_covered(packed.source, spot.square, level + 1)
+    prove packed.source.is_square_ready(ancestor(spot.square, level + 1), years.size)
     add_marks(packed.entries[node.start..node.end], years, edit above)
     node = packed.child(node, quadrant_at(level, x / side, y / side))
     proof square_is_marked(spot, packed, parent, node, level, higher, above)
   }
 
+  prove packed.source.is_leaf_ready(spot.square, years.size)
   var marks = List<Mark>()
   marks.reserve(64)
   spec chapters = if packed.fits(node, spot.square) {
@@ -71,6 +75,7 @@ pub simd fn marks_at(packed: Tree, root: Square, years: [Year], x: Size, y: Size
     invariant spot.has_followed(marks, chapters, at)
 
     spec earlier = marks
+    proof leaf.chapter_is_before(chapters, at, years.size)
     era.follow(packed.words, years, cell_at(x, y), edit marks)
     proof era_is_followed(spot, chapters, at, earlier, marks)
   }
@@ -102,6 +107,7 @@ pub simd fn marks_at(packed: Tree, root: Square, years: [Year], x: Size, y: Size
 
 // Adds a mark for each entry that gave the whole of its square one label.
 inline fn add_marks(entries: [Entry], years: [Year], edit marks: List<Mark>) {
+  proved require every entry in entries { entry.map < years.size }
   claim are_added(marks, old marks, entries, years)
 
   for at, entry in entries {

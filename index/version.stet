@@ -19,7 +19,7 @@ pub type Version {
 pub inline fn Era.version(self, words: [u16], map: MapNumber) -> Version {
   spec elapsed = map - @first_map
 
-  proved require @is_in(words), map >= @first_map
+  proved require @can_be_read(words), map >= @first_map
   claim result.is_in(words)
     and identical(result.era, self)
     and result.since == @first_map + @source.day(elapsed).since

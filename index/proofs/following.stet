@@ -46,7 +46,8 @@ spec fn Trail.has_marks(self, marks: [Mark], end: Int) -> Bool {
 }
 
 spec fn Trail.has_led_to(self, marks: [Mark]) -> Bool {
-  @era.is_in(@words)
+  @era.can_be_read(@words)
+    and @era.source.is_before(@years.size)
     and is_rising(@years)
     and @has_marks(marks, @date)
     and 0 <= @next <= @era.source.dates.size
@@ -199,7 +200,7 @@ spec fn Search.is_valid(self) -> Bool {
   0 <= @position <= min(@count, @first + padding)
     and @first >= -padding
     and (@first >= 0 or (@first == -padding and @found == 0))
-    and @count <= @words.size
+    and @count + padding <= @words.size
     and (every at in @position..@first { not @is_match(at) })
     and every bit in 0..padding {
       @first + bit >= @count

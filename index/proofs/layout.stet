@@ -13,6 +13,15 @@ pub spec fn Era.is_in(self, words: [u16]) -> Bool {
     and (@overlay_count == 0 or @has_specks(words))
 }
 
+pub spec fn Era.end(self) -> Int {
+  if @overlay_count == 0 { @overlay_starts() } else { @specks() + @speck_count }
+}
+
+// Reading goes by whole vectors, which may run past the era's end.
+pub spec fn Era.can_be_read(self, words: [u16]) -> Bool {
+  @is_in(words) and @end() + padding <= words.size
+}
+
 spec fn Era.has_counts(self) -> Bool {
   @zone_count == @source.zone_count
     and @ink_count == @source.inks.size

@@ -181,3 +181,12 @@ pub proof fn first_day_is_fresh(contents: Contents) {
     overlays.strays_on_gap(contents.overlays, contents.all_strays(), 0)
   }
 }
+
+pub proof fn chapter_is_before(chapters: [Chapter], at: Int, map: Int) {
+  require follow_each_other(chapters), are_before(chapters, map), 0 <= at < chapters.size
+  claim chapters[at].contents.is_before(map - chapters[at].first_map)
+
+  if at + 1 < chapters.size {
+    prove chapters[at].contents.is_before(chapters[at + 1].first_map - chapters[at].first_map)
+  }
+}

@@ -4,8 +4,14 @@ part of tree
 
 pub spec fn Tree.is_valid(self) -> Bool {
   @squares.first() == @source.root
+    and @has_room(era.padding)
     and @nodes.size == @squares.size
     and every at, node in @nodes { @fits(node, @squares[at]) }
+}
+
+// Each era is followed by at least this many words.
+pub spec fn Tree.has_room(self, count: Int) -> Bool {
+  every own in @eras { own.end() + count <= @words.size }
 }
 
 // The node has the square's history, and leads to its children.
@@ -43,7 +49,8 @@ spec fn Tree.has_log(self, node: Node, square: Square) -> Bool {
 
 // The lists are ready for the next group of children to be added at their ends.
 pub spec fn Tree.is_aligned(self) -> Bool {
-  @nodes.size == @squares.size
+  @has_room(0)
+    and @nodes.size == @squares.size
     and @nodes.size == 4 * @log_starts.size - 3
     and @log_starts.last() == @log.size
 }
@@ -90,7 +97,7 @@ pub spec fn Tree.has_view(self, view: View, square: Square, map: Int) -> Bool {
 }
 
 pub spec fn LeafView.is_in(self, words: [u16]) -> Bool {
-  if @era is some(own) { own.is_in(words) and own.first_map <= @map }
+  if @era is some(own) { own.can_be_read(words) and own.first_map <= @map }
 }
 
 pub spec fn LeafView.label(self, cell: Cell) -> Label {
