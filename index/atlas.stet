@@ -93,6 +93,7 @@ pub fn Atlas.label_at(self, year: Year, x: Int, y: Int) -> Label fails QueryErro
 // Returns a window's cells, row by row, from the latest map that's no later than `year`. The window
 // has to be within the map, and `bounds.overlap(place)` gives the part of one that is.
 pub fn Atlas.window(self, year: Year, place: Rect) -> List<Label> fails QueryError {
+  claim never panics except ["deep recursion"]
   claim succeeds == (year >= @years[0] and @has_window(place))
   claim if fails problem { @is_excuse(problem, year, place) }
   claim if succeeds { @is_window(result, year, place) }
@@ -106,6 +107,7 @@ pub fn Atlas.window(self, year: Year, place: Rect) -> List<Label> fails QueryErr
 
 // Like `window`, but writes into the caller's buffer, so that a frame allocates nothing.
 pub fn Atlas.draw(self, year: Year, place: Rect, edit cells: [Label]) fails QueryError {
+  claim never panics except ["deep recursion"]
   claim succeeds
     == (year >= @years[0] and @has_window(place) and cells.size == place.width * place.height)
   claim if fails { cells == old cells }
@@ -224,6 +226,7 @@ pub spec fn is_index(packed: Tree, bounds: Rect, count: Int, maps: [List<Label>]
     and packed.source.has_logs(count)
     and maps.size == count
     and count <= 1 << 32
+    and bounds.width * bounds.height <= Size.max_items()
     and every map, grid in maps {
       grid.size == bounds.width * bounds.height and packed.source.shows(map, grid)
     }

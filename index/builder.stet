@@ -45,6 +45,7 @@ pub type Builder {
   maps: ProofOnly<List<List<Label>>> = proof_only([]),
 }
   claim is_rising(@years) and @maps.size == @years.size and @years.size <= 1 << 32
+  claim @years.is_empty() or @bounds.width * @bounds.height <= Size.max_items()
   claim @draft.bounds == @bounds and @draft.is_ready(@years.size) and @draft.has_logs(@years.size)
   claim every map, grid in @maps {
     grid.size == @bounds.width * @bounds.height and @draft.shows(map, grid)

@@ -66,6 +66,8 @@ inline fn Stamp.is_solid(self) -> Bool { @zones == era.one_zone }
 
 // It makes three passes, so that each one's reads from memory overlap.
 simd fn draw_band(packed: Tree, root: Square, view: View, place: Rect, edit out: [Label]) {
+  claim never panics except ["deep recursion"]
+
   spec map = view.map_number()
 
   proved require can_draw(packed, root, place), packed.has_view(view, root, map)
@@ -94,6 +96,8 @@ simd fn draw_band(packed: Tree, root: Square, view: View, place: Rect, edit out:
 }
 
 inline fn stamps_for(leaves: [LeafView], words: [u16]) -> List<Stamp> {
+  claim every stamp in result { stamp.has_room(words) }
+
   proved require era.preamble.is_prefix_of(words), every found in leaves { found.is_in(words) }
   claim result.size == leaves.size + 1
     and every at, found in leaves { result[at].suits(found, words) }
@@ -101,6 +105,7 @@ inline fn stamps_for(leaves: [LeafView], words: [u16]) -> List<Stamp> {
   var stamps = List<Stamp>()
   stamps.reserve(leaves.size + 1)
   for at, found in leaves {
+    invariant every stamp in stamps { stamp.has_room(words) }
     invariant stamps.size == at and every done in 0..at { stamps[done].suits(leaves[done], words) }
 
     stamps.push(Stamp.of(found, words))
@@ -113,7 +118,7 @@ inline fn stamps_for(leaves: [LeafView], words: [u16]) -> List<Stamp> {
 
 inline fn Stamp.of(found: LeafView, words: [u16]) -> Stamp {
   proved require era.preamble.is_prefix_of(words), found.is_in(words)
-  claim result.suits(found, words)
+  claim result.suits(found, words) and result.has_room(words)
 
   leaf = found.version(words) else return Stamp { palette: [found.ground(); max_zones] }
   Stamp { palette: leaf.palette(words), zones: leaf.zones(), leaf }
@@ -131,6 +136,7 @@ inline fn Band.draw_stamps(
     leaves.size == @leaf_count(),
     stamps.size == leaves.size + 1
   proved require every at, found in leaves { stamps[at].suits(found, words) }
+  proved require every stamp in stamps { stamp.has_room(words) }
   claim @has_stamps(out, words, stamps, leaves, leaves.size)
 
   for number in 0..stamps.size - 1 {
@@ -204,6 +210,7 @@ inline fn Band.draw_column(
   edit out: [Label],
 ) {
   proved require @fits(out), era.preamble.is_prefix_of(words)
+  proved require ending.has_room(words), starting.has_room(words)
   claim @has_column(out, old out, x, @height, Pair { words, ending, starting })
 
   if x >= @width { return }
@@ -274,6 +281,7 @@ inline fn Band.blend(
   spec pair = Pair { words, ending, starting }
 
   proved require @fits(out), x < @width, not is_whole or (x + side <= @width and @height == side)
+  proved require ending.has_room(words), starting.has_room(words)
   claim @has_column(out, old out, x, @height, pair)
 
   skipped = @left % side

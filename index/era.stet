@@ -99,6 +99,7 @@ pub fn Contents.pack(self, first_map: MapNumber, edit words: List<u16>) -> Era {
   proved require @is_valid()
   claim result.first_map == first_map and result.source == self and result.is_in(words)
   claim words.starts_with(old words)
+  claim old words.size < preamble.size or result.has_room(words, 0)
 
   era = Era.of(first_map, self, words.size)
   words.extend(@dates)

@@ -166,6 +166,8 @@ pub fn Leaf.pack(self, edit eras: List<Era>, edit words: List<u16>) {
   proved require @is_valid()
   claim (old eras).is_prefix_of(eras) and words.starts_with(old words)
   claim tell(eras[start..], words, @chapters())
+  claim old words.size < era.preamble.size
+    or every added in eras[start..] { added.has_room(words, 0) }
 
   for ended in @ended { eras.push(ended.shifted(words.size)) }
   words.extend(@words)

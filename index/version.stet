@@ -92,9 +92,9 @@ pub inline fn Version.palette(self, words: [u16]) -> Palette {
 // Returns where the leaf's zones are in the words.
 pub inline fn Version.zones(self) -> Size {
   claim every words: List<u16> {
-    if @is_in(words) and @has_zones() and preamble.is_prefix_of(words) {
-      result + zones.word_count <= words.size and every cell in 0..cell_count {
-        zone_at(words[result..], cell) == zone_at(@era.source.zones, cell)
+    if @is_in(words) and preamble.is_prefix_of(words) {
+      lanes <= result <= words.size - zones.word_count - lanes and every cell in 0..cell_count {
+        not @has_zones() or zone_at(words[result..], cell) == zone_at(@era.source.zones, cell)
       }
     }
   }

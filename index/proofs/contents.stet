@@ -160,7 +160,9 @@ pub spec fn are_rising(dates: [Date]) -> Bool {
 
 pub spec fn are_in_order(moves: [Move]) -> Bool {
   every later in 0..moves.size {
-    moves[later].date > 0 and every earlier in 0..later { moves[earlier].date <= moves[later].date }
+    moves[later].date > 0
+      and moves[later].y < side
+      and every earlier in 0..later { moves[earlier].date <= moves[later].date }
   }
 }
 
@@ -183,9 +185,7 @@ pub spec fn Contents.has_valid_zones(self) -> Bool {
     and @labels.is_empty()
     and @zones.size == zones.word_count
     and (every cell in 0..cell_count { zone_at(@zones, cell) < @zone_count })
-    and every move in @moves {
-      move.was < @zone_count and move.y < side and move.cells.count_ones() == 1
-    }
+    and every move in @moves { move.was < @zone_count and move.cells.count_ones() == 1 }
 }
 
 // A cell only moves to another zone if it was a stray on the date before.

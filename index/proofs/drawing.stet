@@ -129,6 +129,11 @@ spec fn Stamp.label(self, words: [u16], x: Int, y: Int) -> Label {
   @palette[zones.zone_in(@word(words, x, y / strip_height), y.floor_mod(strip_height))]
 }
 
+// A vector can be read on either side of its zones.
+spec fn Stamp.has_room(self, words: [u16]) -> Bool {
+  side <= @zones <= words.size - word_count - side
+}
+
 // The stamp gives the leaf's labels, once it has been touched up.
 spec fn Stamp.suits(self, found: LeafView, words: [u16]) -> Bool {
   if @leaf is some(leaf) {

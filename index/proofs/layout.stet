@@ -13,13 +13,15 @@ pub spec fn Era.is_in(self, words: [u16]) -> Bool {
     and (@overlay_count == 0 or @has_specks(words))
 }
 
-pub spec fn Era.end(self) -> Int {
-  if @overlay_count == 0 { @overlay_starts() } else { @specks() + @speck_count }
+// It comes after the preamble, and at least this many words come after it.
+pub spec fn Era.has_room(self, words: [u16], count: Int) -> Bool {
+  end = if @overlay_count == 0 { @overlay_starts() } else { @specks() + @speck_count }
+  @start >= preamble.size and end + count <= words.size
 }
 
-// Reading goes by whole vectors, which may run past the era's end.
+// Reading goes by whole vectors, which may run past the era's ends.
 pub spec fn Era.can_be_read(self, words: [u16]) -> Bool {
-  @is_in(words) and @end() + padding <= words.size
+  @is_in(words) and @has_room(words, padding)
 }
 
 spec fn Era.has_counts(self) -> Bool {
@@ -102,7 +104,7 @@ spec fn Era.has_strays(self, words: [u16], start: Int, end: Int, date: Int) -> B
 pub spec fn Version.label(self, cell: Cell) -> Label { @era.source.label(@date, cell) }
 
 pub spec fn Version.is_in(self, words: [u16]) -> Bool {
-  @era.is_in(words)
+  @era.can_be_read(words)
     and @date <= last_date
     and @palette_start == @era.palettes() + palette_on(@era.source.dates, @date) * @era.zone_count
     and @era.has_strays(words, @specks_start, @specks_end, @date)

@@ -16,6 +16,7 @@ spec fn has_moves(
     and era.move_once_a_day(moves)
     and (every at in earlier.size..moves.size {
       moves[at].date == date
+        and moves[at].y < side
         and (moves[at].y < y or (moves[at].y == y and (moves[at].cells & left) == 0))
     })
     and every day in 0..date {

@@ -11,7 +11,7 @@ pub spec fn Tree.is_valid(self) -> Bool {
 
 // Each era is followed by at least this many words.
 pub spec fn Tree.has_room(self, count: Int) -> Bool {
-  every own in @eras { own.end() + count <= @words.size }
+  every own in @eras { own.has_room(@words, count) }
 }
 
 // The node has the square's history, and leads to its children.
@@ -50,6 +50,7 @@ spec fn Tree.has_log(self, node: Node, square: Square) -> Bool {
 // The lists are ready for the next group of children to be added at their ends.
 pub spec fn Tree.is_aligned(self) -> Bool {
   @has_room(0)
+    and @words.size >= era.preamble.size
     and @nodes.size == @squares.size
     and @nodes.size == 4 * @log_starts.size - 3
     and @log_starts.last() == @log.size
