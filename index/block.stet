@@ -91,10 +91,6 @@ pub inline fn Block.load(edit self, place: Rect, grid: [Label], bounds: Rect) {
 
   width = min(side, bounds.width - place.x)
   for y in 0..side {
-    invariant every cell in 0..y * side {
-      @labels[cell] == map_label(grid, bounds, place.x + cell % side, place.y + cell / side)
-    }
-
     start = min(place.y + y, bounds.height - 1) * bounds.width + place.x
     edit row = @labels[y * side..][..side]
     if width == side {

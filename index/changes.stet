@@ -180,7 +180,6 @@ inline fn deal(pieces: [Piece]) -> ([u32; share_count + 1], List<Piece>) {
   proof starts_rise(starts)
   var dealt = copy pieces, next = copy starts
   for at, piece in pieces {
-    invariant dealt.size == pieces.size
     invariant every share in 0..share_count {
       has_share(dealt, starts[share], next[share], in_share(pieces[..at], share))
     }
@@ -222,15 +221,10 @@ simd fn gather(reports: [Report], first: Int, end: Int) -> List<Transfer> {
   for done, report in reports {
     invariant visited == visits(reports[..done], first, end).size
       and have_pairs(transfers, owners, visits(reports, first, end))
-    invariant every probe: Probe {
-      count_of(transfers, probe) == count_in(reports[..done], first, end, probe)
-    }
 
     pieces = report.shares(first, end)
     proof report_is_visited(reports, done, first, end)
     for at, piece in pieces {
-      invariant visited == visits(reports[..done], first, end).size + at
-        and have_pairs(transfers, owners, visits(reports, first, end))
       invariant every probe: Probe {
         count_of(transfers, probe)
           == count_in(reports[..done], first, end, probe) + report.count(pieces[..at], probe)
@@ -254,11 +248,7 @@ inline fn start_transfers(reports: [Report], first: Int, end: Int) -> (List<Tran
   var sizes = List<Int>()
   var owners = List<Int>()
   for done, report in reports {
-    invariant are_numbered(transfers, numbers)
-      and have_pairs(transfers, owners, visits(reports[..done], first, end))
-
     pieces = report.shares(first, end)
-    proof report_is_visited(reports, done, first, end)
     for at, piece in pieces {
       invariant are_numbered(transfers, numbers)
         and have_pairs(transfers, owners, visits(reports[..done], first, end) + pieces[..at])

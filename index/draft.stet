@@ -94,7 +94,6 @@ fn Draft.survey_row(self, grid: [Label], row: Size) -> Survey {
     row < @layers[0].rows
   claim result.covers(@row(grid, row), @layers[0].columns)
 
-  proof row_has_leaf(self, grid, Square { level: 0, column: 0, row })
   prove every column, own in @row(grid, row).leaves { own.is_valid() } by {
     row_has_leaf(self, grid, Square { level: 0, column, row })
   }
@@ -132,7 +131,6 @@ fn Draft.set_sole_labels(edit self, surveys: [Survey]) {
 
     for at, change in found.changes {
       invariant @is_marked_from(old self) and @has_sole_labels(old self, surveys, row, at)
-      invariant @keeps_quiet_squares(old self, surveys)
 
       prove is_listed(surveys, Square { level: 0, column: change.column, row })
       @set_sole_label(Square { level: 0, column: change.column, row }, change.sole_label)
@@ -145,10 +143,6 @@ fn Draft.log_changes(edit self, surveys: [Survey], map: MapNumber) {
   claim @has_only_logged(old self, map) and @has_logged(surveys, map, surveys.size, 0)
 
   for row, found in surveys {
-    invariant @has_only_logged(old self, map)
-      and @can_log(map)
-      and @has_logged(surveys, map, row, 0)
-
     for at, change in found.changes {
       invariant @has_only_logged(old self, map)
         and @can_log(map)
@@ -177,8 +171,6 @@ fn Draft.update_leaves(edit self, map: MapNumber, grid: [Label], surveys: [Surve
   edit leaves = @leaves[..]
   (columns, parents, bounds) = (@layers[0].columns, @layers[1], @bounds)
   parallel.each_index(surveys.size, row => {
-    invariant leaves.size == earlier.leaves.size
-    invariant every at in row * columns..leaves.size { identical(leaves[at], earlier.leaves[at]) }
     invariant every done in 0..row {
       are_updated(
         row_of(leaves, done, columns),
@@ -211,7 +203,6 @@ simd fn update_row(edit leaves: [Leaf], parents: [Slot], found: Survey, step: St
 
   var cells = Block.filled(0), count = 0
   for at, change in found.changes {
-    invariant leaves.size == line.leaves.size
     invariant every column in 0..leaves.size {
       if any later in at..found.changes.size { found.changes[later].column == column } {
         identical(leaves[column], line.leaves[column])
@@ -398,7 +389,6 @@ fn Draft.record(edit self, square: Square, above: Entry, map: MapNumber, marked:
   }
 
   for quadrant in 0..4 {
-    invariant @bounds == old @bounds and @root == old @root
     invariant every other: Square {
       if @covers(other) {
         if other == square or is_in_first(other, square, quadrant) {
@@ -499,13 +489,11 @@ fn Draft.pack_square(self, square: Square, edit packed: Tree) -> Node? {
 
   if not @has(square) { return Node {} }
   if square.level == 0 {
-    proof position_is_unique(self, square, square)
     start = try u32.of(packed.eras.size)
     @leaves[@position(square)].pack(edit packed.eras, edit packed.words)
     return Node { start, end: try u32.of(packed.eras.size) }
   }
 
-  proof position_is_unique(self, square, square)
   entries = @slot(square).entries
   start = try u32.of(packed.entries.size)
   packed.entries.extend(entries)

@@ -300,15 +300,11 @@ inline fn Band.blend(
       and @has_column(out, old out, x, pen.y, pair)
 
     strip = joined(zones.strip(ending_zones, number), zones.strip(starting_zones, number), second)
-    prove every at in 0..side { strip[at] == pair.word(skipped + at, number) }
     for y in 0..strip_height {
       invariant @has_pen(pen, x, number * strip_height + y - @top % side)
         and @has_column(out, old out, x, pen.y, pair)
 
       row = painted(strip, y, palettes, second)
-      prove every at in 0..side {
-        row[at] == pair.label(skipped + at, number * strip_height + y)
-      }
 
       @put_row(row, is_whole, edit pen, edit out)
     }

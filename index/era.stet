@@ -146,9 +146,7 @@ inline fn speckled_cells(specks: [u16]) -> [u16; speckled_size] {
   claim has_speckled(result, 0, specks)
 
   var speckled = [u16(0); speckled_size]
-  for at, speck in specks {
-    invariant has_speckled(speckled, 0, specks[..at])
-
+  for speck in specks {
     speckled[cell_of(speck) / 16] |= u16(1) << (cell_of(speck) % 16)
   }
 
@@ -230,7 +228,6 @@ inline fn Era.specks_at(self, words: [u16], date: Date) -> (Int, Int) {
     return (0, 0)
   }
 
-  proof overlays.strays_on_overlay(@source.overlays, @source.all_strays(), number, date)
   start = if number == 0 { 0 } else { words[@speck_ends() + number - 1] }
   (@specks() + start, @specks() + words[@speck_ends() + number])
 }

@@ -60,6 +60,8 @@ inline fn Trail.mark_until(edit self, end: Date, value: u16, edit marks: List<Ma
   loop {
     decreases dates.size - next
     invariant date < end and 0 < next <= dates.size and palette_on(source.dates, date) == next - 1
+
+    // The marks so far tell the cell's story up to `date`.
     invariant date >= @date and source.day(date).is_recorded and @has_marks(marks, date)
 
     spec until = if next < dates.size { min(dates[next], end) } else { end }

@@ -70,8 +70,6 @@ pub inline fn Overlays.make_room(edit self, strays: [Stray]) -> Bool {
   claim @all == old @all and @showing == old @showing
 
   for stray in strays {
-    invariant @inks.size <= max_inks and @inks.starts_with(old @inks)
-
     if @inks.has(stray.label) { continue }
     if @inks.size == max_inks { return false }
     @inks.push(stray.label)
@@ -151,7 +149,6 @@ pub inline fn collect(cells: Mask, grid: [Label], stride: Size, edit strays: Lis
   var rows = cells.used_rows()
   spec var next_row = 0
   while rows != 0 {
-    invariant strays.starts_with(old strays) and 0 <= next_row <= side
     invariant every y in 0..side { has_bit32(rows, y) == (y >= next_row and cells.rows[y] != 0) }
     invariant lists(strays[start..], cells, grid, stride, next_row * side)
     decreases rows

@@ -294,6 +294,8 @@ inline fn Found.cut(edit self, shown: Tiles, full: u16, place: Rect, visible: Re
   var left = shown.used()
   while left != 0 {
     decreases left
+
+    // A full quadrant is taken all at once, or not at all.
     invariant @pieces == old @pieces
       and (old @codes).is_prefix_of(@codes)
       and has_whole_quadrants(left, shown.used(), full)
@@ -313,7 +315,6 @@ inline fn Found.cut(edit self, shown: Tiles, full: u16, place: Rect, visible: Re
       left &= left - 1
     }
 
-    prove left < was_left
     prove every probe: Probe {
       (x, y) = (probe.x - place.x, probe.y - place.y)
       count(@codes[earlier.size..], place, probe) == Int(
@@ -322,7 +323,6 @@ inline fn Found.cut(edit self, shown: Tiles, full: u16, place: Rect, visible: Re
     }
 
     prove every other in 0..16 { has_bit(was_left, other) or not has_bit(left, other) }
-    prove @codes[old @codes.size..] == earlier[old @codes.size..] + @codes[earlier.size..]
   }
 }
 

@@ -110,9 +110,7 @@ inline fn add_marks(entries: [Entry], years: [Year], edit marks: List<Mark>) {
   proved require every entry in entries { entry.map < years.size }
   claim are_added(marks, old marks, entries, years)
 
-  for at, entry in entries {
-    invariant are_added(marks, old marks, entries[..at], years)
-
+  for entry in entries {
     if not entry.is_divided {
       marks.push(Mark { year: years[entry.map], label: entry.label })
     }
@@ -130,7 +128,6 @@ fn merge(take added: List<Mark>, edit marks: List<Mark>) {
   marks.extend(left)
   while left.last() is some(mark) {
     decreases kept + left.size
-    invariant marks.size == old marks.size + sorted.size and left.is_prefix_of(sorted)
     invariant 0 <= kept <= old marks.size and marks[..kept] == (old marks)[..kept]
     invariant is_merged(marks, kept + left.size, old marks, kept, sorted, left.size)
 
@@ -158,7 +155,6 @@ inline fn drop_repeats(edit marks: List<Mark>) {
     invariant previous == marks[count - 1].label and is_thinned(marks[..count], all[..at])
 
     mark = marks[at]
-    proof mark_is_thinned(marks[..count], all[..at], mark)
     marks[count] = mark
     count += Int(mark.label != previous)
     previous = mark.label

@@ -41,9 +41,6 @@ pub simd fn of_row(leaves: [Leaf], row: Size, grid: [Label], bounds: Rect) -> Su
   var unlike = List.filled(min(batch_size, leaves.size), Mask { rows: [0; side] })
   whole_count = if (row + 1) * side <= bounds.height { bounds.width / side } else { 0 }
   for first in 0..whole_count by batch_size {
-    invariant survey.covers(line, min(first, whole_count))
-    invariant unlike.size == min(batch_size, leaves.size)
-
     batch = leaves[first..min(first + batch_size, whole_count)]
     corner = grid[row * side * bounds.width + first * side..]
     compare(batch, corner, bounds.width, edit unlike)
@@ -68,10 +65,8 @@ pub simd fn of_row(leaves: [Leaf], row: Size, grid: [Label], bounds: Rect) -> Su
   for column in whole_count..leaves.size {
     invariant survey.covers(line, column)
 
-    spec earlier = survey
     cells.load(Square { level: 0, column, row }.rect(), grid, bounds)
     survey.add_block(column, leaves[column], cells)
-    proof leaf_is_covered(survey, earlier, line, column)
   }
 
   survey
@@ -91,8 +86,6 @@ inline fn compare(leaves: [Leaf], grid: [Label], stride: Size, edit unlike: [Mas
   pictures = leaves.map(leaf => leaf.picture())
   for picture in pictures { picture.zones.prefetch(0) }
   for number in 0..side / strip_height {
-    invariant are_compared(pictures, grid, stride, unlike, number, 0)
-
     for at, picture in pictures {
       invariant are_compared(pictures, grid, stride, unlike, number, at)
 
@@ -171,7 +164,6 @@ inline fn Survey.add_leaf(
     @note_labels(leaf.picture().palette)
     prove describe(@strays[start..], leaf, block_in(grid, stride))
     prove every cell in 0..cell_count { leaf.ground(cell) <= @highest }
-    prove every cell in 0..cell_count { leaf.with_strays(@strays[start..], cell) <= @highest }
     if not zoning.deserves_zone(unlike) { range = (u32(start), u32(@strays.size)) }
   } else {
     for y in 0..side {

@@ -54,22 +54,10 @@ pub inline fn Tiles.of(mask: Mask) -> Tiles {
     invariant every tile in 0..8 * half { is_tile_of(cells[tile], mask, tile) }
 
     var rows = [u8(0); 64], shuffled = [u8(0); 64]
-    for y in 0..16 {
-      invariant every at in 0..4 * y { rows[at] == byte_of(mask.rows[16 * half + at / 4], at % 4) }
-
-      rows.store_le32(4 * y, mask.rows[16 * half + y])
-    }
+    for y in 0..16 { rows.store_le32(4 * y, mask.rows[16 * half + y]) }
 
     for at in 0..64 { shuffled[at] = rows[Int(sources[at] & 63)] }
-    proof sources_are_right()
-    for tile in 0..8 {
-      invariant every done in 0..8 * half + tile { is_tile_of(cells[done], mask, done) }
-
-      cells[8 * half + tile] = shuffled.load_le64(8 * tile)
-      prove every y in 0..8 { byte_of(cells[8 * half + tile], y) == shuffled[8 * tile + y] } by {
-        load_has_bytes(shuffled, 8 * tile)
-      }
-    }
+    for tile in 0..8 { cells[8 * half + tile] = shuffled.load_le64(8 * tile) }
   }
 
   prove every x in 0..side {

@@ -57,8 +57,6 @@ pub inline fn Version.is_same_as(self, other: Version) -> Bool {
     if result and @is_in(words) and other.is_in(words) and @era.is_kin(other.era) {
       every cell in 0..cell_count { @label(cell) == other.label(cell) }
     }
-  } by {
-    versions_are_same(self, other, words)
   }
 
   (@era.start, @era.first_map) == (other.era.start, other.era.first_map)
@@ -162,9 +160,7 @@ pub fn Version.label_at(self, words: [u16], cell: Cell) -> Label {
   proved require @is_in(words)
   claim result == @label(cell)
 
-  for at, speck in words[@specks_start..@specks_end] {
-    invariant every earlier in 0..at { @era.source.strays(@date)[earlier].cell != cell }
-
+  for speck in words[@specks_start..@specks_end] {
     if cell_of(speck) == cell { return @era.ink(words, speck) }
   }
 

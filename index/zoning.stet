@@ -50,9 +50,6 @@ pub simd fn Zoning.of(cells: Block) -> Zoning? {
   var zoning = Zoning { palette: [cells.labels[0]; max_zones] }
   var left = Mask.of(_ => u32.max_value()).without(cells.cells_with(cells.labels[0]))
   while left.first() is some(cell) {
-    invariant zoning.contents().has_valid_zones() and not zoning.is_hidden
-    invariant zoning.dates.is_empty() and zoning.palettes.is_empty() and zoning.moves.is_empty()
-    invariant zoning.overlays == Overlays.new()
     invariant every done in 0..cell_count {
       left.has(done) or zoning.picture(done) == cells.labels[done]
     }
@@ -189,6 +186,7 @@ inline fn Zoning.settle_lasting(edit self, date: Date, strays: [Stray]) -> List<
   proof overlays.strays_stay(@overlays.all, @overlays.strays(), date - 1)
   var left = List<Stray>()
   for at, stray in strays {
+    // Settling a stray changes no earlier date, and keeps the moves and the strays in order.
     invariant @is_valid() and @is_rezoned(old self, date)
     invariant every move in @moves { move.date <= date }
     invariant are_in_order(left)
@@ -203,7 +201,6 @@ inline fn Zoning.settle_lasting(edit self, date: Date, strays: [Stray]) -> List<
     if not (@overlays.has_lasted(stray) and @settle(date, stray)) { left.push(stray) }
   }
 
-  proof rezoning_agrees(self, old self, date)
   left
 }
 
@@ -265,7 +262,6 @@ inline fn Zoning.refit(edit self, zone: Zone, cells: Block, unlike: Mask) -> Boo
   var kept = members.without(unlike), left = members.within(unlike)
   while left.first() is some(cell) {
     decreases cell_count - (left.first() else cell_count)
-    invariant @is_valid() and @is_rezoned(old self, last_date + 1) and @moves == old @moves
     invariant every member in 0..cell_count {
       if kept.has(member) or left.has(member) {
         zone_at(@zones, member) == zone and kept.has(member) != left.has(member)

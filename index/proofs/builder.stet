@@ -27,7 +27,6 @@ pub fn dispute_is_kept(
   cells.fill(builder.label(:state(claimants[0])))
   builder.add(next, cells)
   index = builder.build()
-  prove index.map_of(asked) == index.years.size - 2 and index.supplied(asked, x, y) == dispute
 
   shown = index.window(asked, Rect { x, y, width: 1, height: 1 })
   spans = index.timeline(x, y)
@@ -57,7 +56,6 @@ proof fn labels_are_known(builder: Builder, cells: [Label], surveys: [Survey]) {
         }
       }
     } by {
-      draft.parent_is_covered(tree, square)
       draft.first_is_backdrop(tree, square.parent())
       prove tree.is_leaf_ready(square, builder.years.size) and Int(surveys[0].highest) < limit
     }

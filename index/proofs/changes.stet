@@ -39,15 +39,6 @@ proof fn same_square_has_none(query: Query, square: Square) {
   }
 }
 
-proof fn root_has_all(query: Query, probe: Probe) {
-  require query.has(probe)
-  claim query.source.root.covers(probe.x, probe.y)
-
-  square = geometry.leaf_at(probe.x, probe.y)
-  draft.ancestor_is_covered(query.source, square, query.source.root.level)
-  draft.ancestor_is_shifted(square, query.source.root.level)
-}
-
 spec fn Report.is_placed(self) -> Bool {
   @is_large() or (@place.x % region.region_side == 0 and @place.y % region.region_side == 0)
 }
@@ -110,8 +101,6 @@ proof fn share_has_room(pieces: [Piece], at: Int, share: Int) {
   claim in_share(pieces[..at], share).size
       + Int(share == share_of(pieces[at].before, pieces[at].after))
     <= in_share(pieces, share).size
-
-  prove pieces == pieces[..at] + [pieces[at]] + pieces[at + 1..]
 }
 
 proof fn share_has_pair(report: Report, pieces: [Piece], share: Int, probe: Probe) {
@@ -125,8 +114,6 @@ proof fn run_has_pair(report: Report, pieces: [Piece], first: Int, end: Int, pro
   claim report.starts[first] <= report.starts[end] <= report.pieces.size
   claim report.count(report.dealt(first, end), probe)
     == if is_among(probe, first, end) { report.count(pieces, probe) } else { 0 }
-
-  prove every share in 0..=share_count { report.starts[share] <= report.pieces.size }
 
   if first < end {
     run_has_pair(report, pieces, first, end - 1, probe)
@@ -189,7 +176,6 @@ proof fn reports_add_up(query: Query, jobs: [Job], reports: [Report]) {
     }
   } by {
     some_reports_add_up(query, jobs, reports, first, end, probe)
-    if query.has(probe) { root_has_all(query, probe) }
   }
 }
 
@@ -203,8 +189,6 @@ proof fn report_is_visited(reports: [Report], done: Int, first: Int, end: Int) {
   claim visits(reports[..done + 1], first, end)
     == visits(reports[..done], first, end) + reports[done].dealt(first, end)
   claim visits(reports[..done + 1], first, end).is_prefix_of(visits(reports, first, end))
-
-  prove reports == reports[..done + 1] + reports[done + 1..]
 }
 
 // Each piece's owner is a transfer between the same two holders.

@@ -124,16 +124,6 @@ pub spec fn Contents.agrees_before(self, other: Contents, end: Int) -> Bool {
   }
 }
 
-// Once nothing more is recorded, each date is like the last one.
-pub proof fn contents_stay(contents: Contents, date: Int) {
-  require contents.is_valid(), contents.is_before(date + 1), date <= last_date
-  claim palette_on(contents.dates, date) == contents.dates.size - 1
-  claim contents.strays(date) == contents.strays(last_date)
-  claim every cell in 0..cell_count { contents.value(date, cell) == contents.last_value(cell) }
-
-  overlays.strays_stay(contents.overlays, contents.all_strays(), date)
-}
-
 // Nothing is recorded for this date, or a later one.
 pub spec fn Contents.is_before(self, date: Int) -> Bool {
   (every earlier in @dates { earlier < date })

@@ -140,8 +140,6 @@ proof fn position_is_unique(tree: Draft, square: Square, other: Square) {
   claim if square.level == other.level and tree.position_of(square) == tree.position_of(other) {
     square == other
   }
-
-  unfold tree.slot_of(square)
 }
 
 proof fn one_slot_changes(later: Draft, earlier: Draft, square: Square) {
@@ -162,7 +160,6 @@ proof fn one_slot_changes(later: Draft, earlier: Draft, square: Square) {
     if later.covers(other) and other != square { later.is_same_at(earlier, other) }
   } by {
     position_is_unique(later, other, square)
-    position_is_unique(earlier, other, square)
   }
 }
 
@@ -299,7 +296,6 @@ proof fn blank_is_ready(tree: Draft, square: Square) {
   claim tree.is_ready_at(square, 0)
   claim tree.entry_on(square, 0) == Entry { ..backdrop, is_divided: false }
 
-  parent_is_covered(tree, square)
   if square != tree.root { blank_is_ready(tree, square.parent()) }
 }
 
@@ -325,7 +321,6 @@ pub proof fn solid_covers(source: Draft, inner: Square, outer: Square, map: Int)
 
   if inner.level < outer.level {
     parent_has_ancestor(inner, outer.level)
-    parent_is_covered(source, inner)
     solid_covers(source, inner.parent(), outer, map)
   }
 }
@@ -340,7 +335,6 @@ pub proof fn path_leads_down(source: Draft, square: Square, level: Level) {
 
   ancestor_is_shifted(square, level)
   ancestor_is_covered(source, square, level)
-  ancestor_is_covered(source, square, source.root.level)
 }
 
 pub proof fn cell_is_within(source: Draft, square: Square, x: Size, y: Size) {

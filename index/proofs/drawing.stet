@@ -35,18 +35,6 @@ proof fn rows_are_joined(out: [Label], source: Draft, map: Int, window: Rect, co
       pixel(out, window.width, column, row)
         == source.label_at(map, window.x + column, window.y + row)
     }
-  } by {
-    if row < count {
-      prove pixel(out, window.width, column, row)
-        == pixel(out[..count * window.width], window.width, column, row)
-    } else {
-      prove pixel(out, window.width, column, row) == pixel(
-        out[count * window.width..window.height * window.width],
-        window.width,
-        column,
-        row - count,
-      )
-    }
   }
 }
 
@@ -78,7 +66,6 @@ proof fn band_is_in_root(band: Band, source: Draft) {
   claim band.last() < 1 << source.root.level and (band.top / side) >> source.root.level == 0
 
   last = Square { level: 0, column: band.last(), row: band.top / side }
-  draft.ancestor_is_covered(source, last, source.root.level)
   draft.ancestor_is_shifted(last, source.root.level)
 }
 
@@ -114,10 +101,7 @@ proof fn half_is_child(band: Band, source: Draft, square: Square, right: Int) {
     and (start >> level) << level == start
 
   first = Square { level: 0, column: start, row: band.top / side }
-  prove start == (2 * square.column + right) << level
-  prove start >> level == 2 * square.column + right
   draft.ancestor_is_covered(source, first, level)
-  draft.ancestor_is_shifted(first, level)
   draft.ancestor_is_shifted(first, square.level)
 }
 
@@ -148,10 +132,6 @@ spec fn Stamp.suits(self, found: LeafView, words: [u16]) -> Bool {
 
 // Two stamps, side by side.
 spec data Pair { words: [u16], ending: Stamp, starting: Stamp }
-
-spec fn Pair.word(self, x: Int, strip: Int) -> u16 {
-  if x < side { @ending.word(@words, x, strip) } else { @starting.word(@words, x - side, strip) }
-}
 
 spec fn Pair.label(self, x: Int, y: Int) -> Label {
   if x < side { @ending.label(@words, x, y) } else { @starting.label(@words, x - side, y) }

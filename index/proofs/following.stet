@@ -71,18 +71,6 @@ proof fn palette_lasts(source: Contents, cell: Cell, start: Int, end: Int, value
   claim source.label(start, cell) == source.label_of(number, value)
     and (source.zone_count == 0 or value < source.zone_count)
   claim every date in start + 1..end { not source.needs_mark(date, cell) }
-
-  prove every date in start..end { palette_on(source.dates, date) == number }
-}
-
-// Moves that don't have the cell, or that are no later than the date, make no difference.
-proof fn other_moves_are_skipped(moves: [Move], first: Int, end: Int, date: Int, cell: Cell) {
-  require 0 <= first <= end <= moves.size
-  require every at in first..end { moves[at].date <= date or not moves[at].covers(cell) }
-  decreases end - first
-  claim undone(moves, first, date, cell) == undone(moves, end, date, cell)
-
-  if first < end { other_moves_are_skipped(moves, first + 1, end, date, cell) }
 }
 
 proof fn no_move_between(moves: [Move], first: Int, start: Int, date: Int, cell: Cell) {
@@ -130,9 +118,6 @@ proof fn value_lasts_until_move(
 
   prove every date in start..end {
     source.strays(date).is_empty() and source.value(date, cell) == value
-  } by {
-    overlays.strays_on_gap(source.overlays, source.all_strays(), date)
-    other_moves_are_skipped(source.moves, 0, number, date, cell)
   }
 }
 
@@ -159,7 +144,6 @@ proof fn gap_has_no_stray(source: Contents, cell: Cell, first: Int, end: Int) {
   } by {
     if all.find_where(overlay => overlay.start <= date < overlay.end) is some(number) {
       overlays.strays_on_overlay(all, source.all_strays(), number, date)
-      prove first <= number < end
     } else {
       overlays.strays_on_gap(all, source.all_strays(), date)
     }
@@ -180,16 +164,8 @@ proof fn speck_lasts(source: Contents, cell: Cell, overlay: Int, number: Int) {
   claim source.has_passed(cell, overlay + 1, number + 1, all[overlay].end)
 
   own = source.all_strays()[first_speck(all, overlay)..all[overlay].speck_end]
-  prove overlays.are_in_order(own)
-    and own[number - first_speck(all, overlay)] == source.all_strays()[number]
   prove label_among(own, cell) == source.all_strays()[number].label
-  prove every date in Int(all[overlay].start)..all[overlay].end { source.strays(date) == own } by {
-    overlays.strays_on_overlay(all, source.all_strays(), overlay, date)
-  }
-
-  prove every at in number + 1..all[overlay].speck_end { cell_of(source.specks[at]) != cell } by {
-    prove own[at - first_speck(all, overlay)].cell > cell
-  }
+  prove every date in Int(all[overlay].start)..all[overlay].end { source.strays(date) == own }
 }
 
 spec fn Search.is_match(self, at: Int) -> Bool {

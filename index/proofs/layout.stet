@@ -159,25 +159,3 @@ proof fn move_has_one_cell(move: Move) {
 pub spec fn Era.is_kin(self, other: Era) -> Bool {
   @first_map != other.first_map or identical(@source, other.source)
 }
-
-proof fn versions_are_same(one: Version, other: Version, words: [u16]) {
-  spec source = one.era.source
-
-  require one.is_in(words),
-    other.is_in(words),
-    identical(source, other.era.source),
-    one.era.start == other.era.start
-  require one.palette_start == other.palette_start,
-    one.specks_start == other.specks_start,
-    one.specks_end == other.specks_end
-  require one.era.last_move <= min(one.date, other.date) or one.date == other.date
-
-  claim every cell in 0..cell_count { one.label(cell) == other.label(cell) }
-
-  prove source.strays(one.date) == source.strays(other.date)
-  prove source.zone_count == 0
-    or palette_on(source.dates, one.date) == palette_on(source.dates, other.date)
-  prove every cell in 0..cell_count {
-    source.value(one.date, cell) == source.value(other.date, cell)
-  }
-}

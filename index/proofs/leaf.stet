@@ -136,10 +136,6 @@ proof fn era_goes_on(later: Leaf, earlier: Leaf, map: Int) {
   }
 
   claim later.can_end() and agree_before(later.chapters(), earlier.chapters(), map)
-
-  prove every number in 0..map {
-    chapter_on(later.chapters(), number) == chapter_on(earlier.chapters(), number)
-  }
 }
 
 proof fn era_starts(later: Leaf, earlier: Leaf, map: Int) {
@@ -149,10 +145,6 @@ proof fn era_starts(later: Leaf, earlier: Leaf, map: Int) {
   claim follow_each_other(later.chapters())
     and agree_before(later.chapters(), earlier.chapters(), map)
   claim day_on(later.chapters(), map).since == map and day_on(later.chapters(), map).is_fresh
-
-  prove every number in 0..map {
-    chapter_on(later.chapters(), number) == chapter_on(earlier.chapters(), number)
-  }
 }
 
 // A leaf that isn't hidden has its latest labels on record.
@@ -162,7 +154,6 @@ pub proof fn latest_shows(shown: Leaf, map: Int, cell: Cell) {
 
   date = min(map - shown.first_map, last_date)
   if shown.open is :zoning(open) { zoning.latest_is_recorded(open, date, cell) }
-  if shown.open is :mosaic(open) { era.contents_stay(open.contents(), date) }
 }
 
 // A map that the leaf didn't record is like the one before.
@@ -173,20 +164,7 @@ pub proof fn nothing_is_new(chapters: [Chapter], map: Int) {
   claim not day_on(chapters, map).is_recorded
 }
 
-pub proof fn first_day_is_fresh(contents: Contents) {
-  require contents.is_valid()
-  claim contents.day(0).is_fresh
-
-  if not overlays.has_edge(contents.overlays, 0) {
-    overlays.strays_on_gap(contents.overlays, contents.all_strays(), 0)
-  }
-}
-
 pub proof fn chapter_is_before(chapters: [Chapter], at: Int, map: Int) {
   require follow_each_other(chapters), are_before(chapters, map), 0 <= at < chapters.size
   claim chapters[at].contents.is_before(map - chapters[at].first_map)
-
-  if at + 1 < chapters.size {
-    prove chapters[at].contents.is_before(chapters[at + 1].first_map - chapters[at].first_map)
-  }
 }

@@ -177,10 +177,7 @@ proof fn logs_are_right(
   prove every square: Square {
     if later.covers(square) { later.has_log(square, map + 1) }
   } by {
-    unfold later.slot_of(square)
     unfold recorded.slot_of(square)
-    prove identical(later.slot_of(square), recorded.slot_of(square))
-      and earlier.has_log(square, map)
     if square.level >= logged_level {
       prove every past in -1..map {
         later.entry_on(square, past) == earlier.entry_on(square, past)
@@ -196,7 +193,6 @@ proof fn logs_are_right(
         later.is_quiet(square, map)
       } by {
         new_entry_applies(later, marked, earlier, map, grid, square)
-        prove earlier.is_unlisted(surveys, square)
         unlisted_is_quiet(later, marked, earlier, map, grid, surveys, square)
       }
     }

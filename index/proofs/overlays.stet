@@ -74,15 +74,11 @@ pub proof fn strays_on_overlay(all: [Overlay], strays: [Stray], number: Int, dat
     0 <= number < all.size,
     all[number].start <= date < all[number].end
   claim strays_on(all, strays, date) == strays[first_speck(all, number)..all[number].speck_end]
-
-  unfold strays_on(all, strays, date)
 }
 
 pub proof fn strays_on_gap(all: [Overlay], strays: [Stray], date: Int) {
   require every overlay in all { not (overlay.start <= date < overlay.end) }
   claim strays_on(all, strays, date) == []
-
-  unfold strays_on(all, strays, date)
 }
 
 // The label of the last stray that's at a cell.
@@ -113,12 +109,4 @@ pub spec fn lists(strays: [Stray], cells: Mask, grid: [Label], stride: Int, end:
 pub proof fn strays_stay(all: [Overlay], strays: [Stray], date: Int) {
   require are_valid(all, strays), are_before(all, date + 1), date <= last_date
   claim strays_on(all, strays, date) == strays_on(all, strays, last_date)
-
-  if all.last()?.end == no_date {
-    strays_on_overlay(all, strays, all.size - 1, date)
-    strays_on_overlay(all, strays, all.size - 1, last_date)
-  } else {
-    strays_on_gap(all, strays, date)
-    strays_on_gap(all, strays, last_date)
-  }
 }

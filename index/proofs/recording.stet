@@ -23,9 +23,6 @@ proof fn row_has_leaf(tree: Draft, grid: [Label], square: Square) {
   claim identical(tree.row(grid, square.row).leaves[square.column], tree.leaf_of(square))
   claim tree.parents(square.row).size == span(tree.bounds.width, 1)
   claim identical(tree.parents(square.row)[square.column / 2], tree.slot_of(square.parent()))
-
-  position_is_unique(tree, square, square)
-  position_is_unique(tree, square.parent(), square)
 }
 
 pub spec fn Draft.has_valid_leaves(self) -> Bool {
@@ -158,7 +155,6 @@ proof fn marks_lead_up(marked: Draft, inner: Square, outer: Square, map: MapNumb
   claim marked.is_passed_over(inner, outer)
 
   if inner.level < outer.level {
-    parent_is_covered(marked, inner)
     parent_has_ancestor(inner, outer.level)
     marks_lead_up(marked, inner.parent(), outer, map)
   }
@@ -261,7 +257,6 @@ proof fn same_entries_apply(one: Draft, map: Int, other: Draft, other_map: Int, 
   claim one.entry_on(square, map) == other.entry_on(square, other_map)
   claim if map == other_map { one.is_painted(square, map) == other.is_painted(square, map) }
 
-  parent_is_covered(one, square)
   if square != one.root {
     same_entries_apply(one, map, other, other_map, square.parent())
   }
@@ -286,7 +281,6 @@ proof fn marks_are_right(
   prove every square: Square {
     if marked.covers(square) and square.level > 0 { marked.is_older(square, map) }
   } by {
-    parent_is_covered(marked, square)
     if square != marked.root {
       same_entries_apply(marked, map, earlier, map, square.parent())
     }
@@ -330,7 +324,6 @@ proof fn leaves_can_be_updated(
     can_update(recorded.row(grid, row), recorded.parents(row), surveys[row], map)
   } by {
     row_has_leaf(recorded, grid, Square { level: 0, column: 0, row })
-    row_has_leaf(earlier, grid, Square { level: 0, column: 0, row })
     prove every column, own in recorded.row(grid, row).leaves {
       own.is_valid()
         and are_before(own.chapters(), map)
@@ -364,7 +357,6 @@ proof fn leaves_are_updated(
   claim later.follows(marked, map, grid)
 
   prove every square: Square { identical(later.slot_of(square), recorded.slot_of(square)) } by {
-    unfold later.slot_of(square)
     unfold recorded.slot_of(square)
   }
 
@@ -504,11 +496,7 @@ proof fn leaf_past_stays(
 
   claim every past in 0..map { later.is_explained(square, past) }
 
-  parent_is_covered(later, square)
-  prove earlier.is_leaf_ready(square, map) and later.has_leaf_from(marked, square, map, grid)
   prove agree_before(later.chapters(square), earlier.chapters(square), map)
-  prove day_on(later.chapters(square), -1) == day_on(earlier.chapters(square), -1)
-    and not later.is_visible(square, -1)
   prove every past in -1..map {
     later.entry_on(square.parent(), past) == earlier.entry_on(square.parent(), past)
       and later.is_painted(square.parent(), past) == earlier.is_painted(square.parent(), past)
@@ -580,7 +568,6 @@ proof fn map_is_added(later: Draft, marked: Draft, earlier: Draft, map: MapNumbe
     }
   } by {
     leaf_past_stays(later, marked, earlier, map, grid, square)
-    leaf_is_ready(later, marked, earlier, map, grid, square)
   }
 }
 
@@ -590,7 +577,6 @@ pub proof fn first_is_backdrop(tree: Draft, square: Square) {
   decreases 51 - square.level
   claim tree.entry_on(square, -1) == Entry { ..backdrop, is_divided: false }
 
-  parent_is_covered(tree, square)
   if square != tree.root { first_is_backdrop(tree, square.parent()) }
 }
 
@@ -601,7 +587,6 @@ proof fn latest_is_shown(tree: Draft, count: Size, square: Square, cell: Cell) {
 
   own = tree.leaf_of(square)
   prove tree.is_leaf_ready(square, count)
-  parent_is_covered(tree, square)
   no_entry_is_new(tree, count, square.parent())
   leaf.nothing_is_new(own.chapters(), count)
   if not own.is_hidden() { leaf.latest_shows(own, count - 1, cell) }

@@ -83,7 +83,6 @@ pub proof fn shown_is_covered(source: Draft, square: Square, window: Rect) {
   claim if window.overlap(square.rect()) is not none { source.covers(square) }
 
   if window.overlap(square.rect()) is some(part) {
-    prove part.covers(part.x, part.y)
     draft.cell_is_within(source, square, part.x, part.y)
   }
 }
@@ -133,8 +132,6 @@ proof fn child_is_in(square: Square, quadrant: geometry.Quadrant, region: Rect) 
   claim is_in(square.child(quadrant), region)
 
   (outer, inner) = (square.rect(), square.child(quadrant).rect())
-  prove inner.width * 2 == outer.width
-  prove inner.x == outer.x + quadrant % 2 * inner.width
   prove inner.y == outer.y + quadrant / 2 * inner.width
 }
 
@@ -251,13 +248,6 @@ proof fn piece_is_added(later: Found, earlier: Found, near: Rect) {
         } else {
           0
         }
-  } by {
-    prove every each in earlier.pieces {
-      later.codes[each.start..each.end] == earlier.codes[each.start..each.end]
-    }
-
-    prove earlier.pieces.sum(each => each.count(later.codes, near, probe))
-      == earlier.count(near, probe)
   }
 }
 
@@ -345,8 +335,6 @@ proof fn quadrant_has_cells(tile: Int) {
     every y in 0..side {
       (tile_at(x, y) / 4 == tile / 4) == (left <= x < left + 16 and top <= y < top + 16)
     }
-  } by {
-    cases tile
   }
 }
 
@@ -370,9 +358,6 @@ proof fn tile_has_corner(number: Int, corner: Code, place: Rect) {
   claim code < 0x1_0000
     and is_corner(code)
     and is_at(code, place, place.x + column_of(number) * 8, place.y + row_of(number) * 8)
-
-  prove tile_corners[number] == (column_of(number) + row_of(number) * 256) * 8 by { cases number }
-  prove 0 <= column_of(number) < 4 and 0 <= row_of(number) < 4
 }
 
 spec fn is_at(code: Code, near: Rect, x: Int, y: Int) -> Bool {
@@ -388,7 +373,6 @@ proof fn tile_has_cells(shown: Tiles, number: Int, code: Code, place: Rect) {
     tile_has(shown.cells[number], code, place, probe)
       == (shown.has(x, y) and tile_at(x, y) == number)
   } by {
-    prove 0 <= column_of(number) < 4 and 0 <= row_of(number) < 4
     if 0 <= probe.x - place.x < side and 0 <= probe.y - place.y < side {
       tile.tile_is_at(number, probe.x - place.x, probe.y - place.y)
     }
@@ -403,10 +387,6 @@ proof fn code_has_block(code: Code, block: Cells, corner: Code, near: Rect, prob
 
   claim covers(code, near, probe) == tile_has(block, corner, near, probe)
 
-  (start, place) = (
-    place_of(corner, origin(near.x), origin(near.y)),
-    place_of(code, origin(near.x), origin(near.y)),
-  )
   bytes_are_apart(
     code,
     corner % 256 + first % 8,
@@ -414,10 +394,6 @@ proof fn code_has_block(code: Code, block: Cells, corner: Code, near: Rect, prob
     last % 8 - first % 8,
     last / 8 - first / 8,
   )
-  prove place.x == start.x + first % 8 and place.y == start.y + first / 8
-  prove place.width == last % 8 - first % 8 + 1 and place.height == last / 8 - first / 8 + 1
-  (x, y) = (probe.x - start.x, probe.y - start.y)
-  if 0 <= x < 8 and 0 <= y < 8 { prove (y * 8 + x) % 8 == x and (y * 8 + x) / 8 == y }
 }
 
 proof fn bytes_are_apart(code: Code, a: Int, b: Int, c: Int, d: Int) {

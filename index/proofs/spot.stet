@@ -136,9 +136,6 @@ proof fn era_is_followed(spot: Spot, chapters: [Chapter], at: Int, earlier: [Mar
   (years, added) = (spot.years[first..], marks[earlier.size..])
   end = min(spot.years.size, chapters.get(at + 1)?.first_map else spot.years.size)
   prove every map in first..end { chapter_on(chapters, map) == at }
-  prove every date in 0..years.size {
-    if contents.day(date).is_recorded { first + date < end }
-  }
 
   prove every mark in added {
     any map in first..end {
@@ -153,16 +150,9 @@ proof fn era_is_followed(spot: Spot, chapters: [Chapter], at: Int, earlier: [Mar
     }
   }
 
-  prove contents.day(0).is_fresh by { leaf.first_day_is_fresh(contents) }
   prove every map in first..end {
     not spot.needs_mark(chapters, map) or added.has(spot.own_mark(chapters, map))
-  } by {
-    prove map - first < era.no_date and contents.needs_mark(map - first, spot.cell)
-    prove spot.own_mark(chapters, map) == contents.mark(years, map - first, spot.cell)
   }
-
-  prove at > 0 or every map in 0..first { not spot.needs_mark(chapters, map) }
-  prove marks == earlier + added
 }
 
 spec fn are_both(marks: [Mark], some_marks: [Mark], others: [Mark]) -> Bool {
@@ -213,14 +203,10 @@ proof fn every_change_is_marked(
   require spot.has_followed(own, chapters, chapters.size), are_both(marks, own, above)
   claim spot.are_true(marks) and spot.has_changes(marks) and spot.label(-1) == backdrop.label
 
-  draft.parent_is_covered(spot.source, spot.square)
   draft.first_is_backdrop(spot.source, spot.square.parent())
   prove every map in 0..spot.years.size { spot.source.is_explained(spot.square, map) }
-  prove spot.are_true(own)
   prove every map in 0..spot.years.size {
     spot.label(map) == spot.label(map - 1) or own.has(spot.mark(map)) or above.has(spot.mark(map))
-  } by {
-    cases spot.source.is_visible(spot.square, map), spot.source.is_visible(spot.square, map - 1)
   }
 }
 
@@ -232,14 +218,6 @@ spec fn is_thinned(marks: [Mark], all: [Mark]) -> Bool {
     and (every mark in marks { all.has(mark) })
     and (every at in 1..marks.size { marks[at - 1].label != marks[at].label })
     and every year: Year { label_by(marks, year) == label_by(all, year) }
-}
-
-proof fn mark_is_thinned(marks: [Mark], all: [Mark], mark: Mark) {
-  require is_thinned(marks, all), all.size > 0, every earlier in all { earlier.year <= mark.year }
-  claim is_thinned(
-    if marks.last()?.label == mark.label { marks } else { marks + [mark] },
-    all + [mark],
-  )
 }
 
 // The latest mark has a cell's label until the next, since there's one for each change.

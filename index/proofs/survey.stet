@@ -85,12 +85,6 @@ proof fn leaf_is_covered(found: Survey, earlier: Survey, line: Row, column: Int)
   require earlier.covers(line, column), column < line.leaves.size
   require found.has_added(earlier, column, line.leaves[column], line.block(column))
   claim found.covers(line, column + 1)
-
-  prove every change in earlier.changes {
-    if change.strays is some((start, end)) {
-      found.strays[start..end] == earlier.strays[start..end]
-    }
-  }
 }
 
 // A cell of the block that's `at` blocks along from where a grid begins.

@@ -42,18 +42,6 @@ spec fn is_tile_of(cells: Cells, mask: Mask, tile: Int) -> Bool {
   }
 }
 
-proof fn sources_are_right() {
-  claim every at in 0..64 {
-    sources[at] == (row_of(at / 8) * tile_side + at % 8) * 4 + column_of(at / 8)
-      and sources[at] < 64
-  }
-}
-
-proof fn load_has_bytes(bytes: [u8; 64], start: Int) {
-  require 0 <= start <= 56
-  claim every at in 0..8 { byte_of(bytes.load_le64(start), at) == bytes[start + at] }
-}
-
 proof fn tile_has_cell(cells: Cells, mask: Mask, x: Int, y: Int) {
   require 0 <= x < side, 0 <= y < side, is_tile_of(cells, mask, tile_at(x, y))
   claim has_bit(cells, y % 8 * 8 + x % 8) == has_bit32(mask.rows[y], x)
@@ -65,9 +53,7 @@ proof fn tile_has_cell(cells: Cells, mask: Mask, x: Int, y: Int) {
 
 pub proof fn tile_is_at(tile: Int, x: Int, y: Int) {
   require 0 <= tile < 16, 0 <= x < side, 0 <= y < side
-  claim (tile == tile_at(x, y)) == (column_of(tile) == x / 8 and row_of(tile) == y / 8) by {
-    cases tile
-  }
+  claim (tile == tile_at(x, y)) == (column_of(tile) == x / 8 and row_of(tile) == y / 8)
 }
 
 proof fn byte_has_bit(word: u64, byte: Int, bit: Int) {

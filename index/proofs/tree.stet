@@ -81,9 +81,6 @@ pub proof fn growth_keeps_node(later: Tree, earlier: Tree, node: Node, square: S
 
   if earlier.source.covers(square) and square.level == 0 {
     prove identical(later.eras[node.start..node.end], earlier.eras[node.start..node.end])
-    prove every own in earlier.eras[node.start..node.end] { own.is_in(later.words) } by {
-      era.growth_keeps_era(own, earlier.words, later.words)
-    }
   }
 }
 

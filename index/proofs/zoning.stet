@@ -57,11 +57,6 @@ spec fn is_widened(
   }
 }
 
-proof fn rezoning_agrees(zoning: Zoning, earlier: Zoning, end: Int) {
-  require zoning.is_rezoned(earlier, end)
-  claim zoning.contents().agrees_before(earlier.contents(), end)
-}
-
 spec fn Zoning.can_record_palette(self, date: Int) -> Bool {
   @is_valid()
     and date <= last_date
@@ -74,6 +69,4 @@ pub proof fn latest_is_recorded(zoning: Zoning, date: Int, cell: Cell) {
   require zoning.is_valid(), zoning.is_settled(), not zoning.is_hidden
   require zoning.contents().is_before(date + 1), date <= last_date
   claim zoning.contents().label(date, cell) == zoning.latest(cell)
-
-  era.contents_stay(zoning.contents(), date)
 }
