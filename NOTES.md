@@ -13,7 +13,8 @@
 3. A spot's timeline agrees with the maps, and has no overlaps, gaps or repeated neighbors.
 4. Land that I marked as disputed is never shown as one claimant's.
 5. The changes between two dates cover each cell whose holder differs, once, and no other cell.
-6. The index grows only with what changed. Land that stays as it was costs nothing more.
+6. The index grows only with what changed, in bytes as well as in entries. Land that stays as it was
+   costs nothing more.
 7. A map that's refused leaves no trace.
 
 ## Other rules

@@ -34,7 +34,7 @@ pub BuildError is Shown {
   }
 }
 
-// It keeps no copy of a map, since the tree has the latest one.
+// At run time it keeps no copy of a map, since the tree has the latest one.
 pub type Builder {
   bounds: Rect,
   legend: Legend,

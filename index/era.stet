@@ -183,7 +183,7 @@ inline fn Era.move(self, words: [u16], number: Int) -> Move {
   Move { y: words[@moves() + number], date: rest[0], cells, was: rest[3] }
 }
 
-// Calls `undo` with each move after a date, latest first.
+// Calls `undo` with each move after a date, and its number, latest first.
 inline fn Era.rewind(self, words: [u16], date: Date, undo: fn(Int, Move)) {
   if @last_move <= date { return }
   for number in reverse 0..Int(@move_count) {
