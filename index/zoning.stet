@@ -229,6 +229,9 @@ fn Zoning.settle(edit self, date: Date, stray: Stray) -> Bool {
     } by {
       era.undone_after_push(old @moves, move, 0, day, other)
     }
+
+    // The new move is a stray's, like those before it.
+    proof stray_can_move((old self).contents(), @contents(), move, cell)
   } else {
     if @zone_count == max_zones { return false }
     @split(was, Mask.of_cell(cell), stray.label)

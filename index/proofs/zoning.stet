@@ -70,3 +70,13 @@ pub proof fn latest_is_recorded(zoning: Zoning, date: Int, cell: Cell) {
   require zoning.contents().is_before(date + 1), date <= last_date
   claim zoning.contents().label(date, cell) == zoning.latest(cell)
 }
+
+proof fn stray_can_move(earlier: Contents, later: Contents, move: Move, cell: Cell) {
+  require earlier.moves_only_strays(), label_among(earlier.strays(move.date - 1), cell) is not none
+  require every other in 0..cell_count { move.covers(other) == (other == cell) }
+  require later.moves == earlier.moves + [move]
+  require later.overlays == earlier.overlays,
+    later.specks == earlier.specks,
+    later.inks == earlier.inks
+  claim later.moves_only_strays()
+}
