@@ -91,7 +91,7 @@ test "lone cells that come and go cost the same, however many labels they have" 
   }))
 }
 
-// This is the dearest history that we know. Fifteen changed cells end an era, again and again.
+// Fifteen changed cells end an era, again and again.
 test "a leaf's zones can be used up by lone cells that stay" {
   plain = history(500, (map, edit grid) => {
     for corner in [0, 32, 32 * 64, 32 * 64 + 32] {
@@ -112,6 +112,43 @@ test "a leaf's zones can be used up by lone cells that stay" {
   })
 
   expect_room(plain)
+}
+
+// Makes a history in which the same happens in each of four leaves. Their rows are 64 cells apart.
+fn leaf_history(map_count: Int, draw: fn(Int, edit [Label])) -> Model {
+  history(map_count, (map, edit grid) => {
+    for corner in [0, 32, 32 * 64, 32 * 64 + 32] { draw(map, edit grid[corner..]) }
+  })
+}
+
+test "a thin province that's split down the middle isn't stored again when a cell changes sides" {
+  expect_room(leaf_history(300, (map, edit leaf) => {
+    for province, half in [47, 47, 32] {
+      rebel_count = if map == 0 { 0 } else { half + map / 3 % 2 }
+      for n in 0..=2 * half {
+        leaf[(province * 8 + n / 32 * 2) * 64 + n % 32] =
+          Label(u16(1 + 2 * province + Int(n < rebel_count)))
+      }
+    }
+
+    leaf[31 * 64] = Label(u16(map % 3 % 2))
+  }))
+}
+
+test "nor is a crowded leaf, when its villages change hands and a state grows cell by cell" {
+  expect_room(leaf_history(400, (map, edit leaf) => {
+    if map == 0 {
+      for n in 0..12 { leaf[2 * n] = Label(u16(n)) }
+      return
+    }
+
+    (turn, step) = ((map - 1) / 5, (map - 1) % 5)
+    if step == 0 {
+      for n in 0..4 { leaf[4 + 2 * n] = Label(u16(20 + turn % 2 * 4 + n)) }
+    } else {
+      leaf[(2 + turn / 10 * 3 + (step - 1) / 2) * 64 + turn % 10 * 3 + (step - 1) % 2] = 1
+    }
+  }))
 }
 
 test "a map that changes nothing takes only its year's room" (seed: u64) {
