@@ -102,6 +102,17 @@ pub inline fn Block.load(edit self, place: Rect, grid: [Label], bounds: Rect) {
   }
 }
 
+// Counts the cells before `end` that two blocks give different labels.
+pub spec fn unlike_count(a: [Label], b: [Label], end: Int) -> Int {
+  claim 0 <= result <= max(0, end)
+
+  if end <= 0 {
+    0
+  } else {
+    unlike_count(a, b, end - 1) + Int(a.get(end - 1) != b.get(end - 1))
+  }
+}
+
 pub inline fn Block.cells_with(self, label: Label) -> Mask {
   claim every cell in 0..cell_count { result.has(cell) == (@labels[cell] == label) }
 

@@ -95,8 +95,24 @@ pub fn Contents.word_count(self) -> Int {
   if @overlays.is_empty() { era.overlay_starts() } else { era.specks() + era.speck_count }
 }
 
+// An Era itself takes as much room as this many words.
+pub const header_words = 12
+
+// The room that the era takes once it's packed, in words.
+pub spec fn Contents.room(self) -> Int {
+  grid = @labels.size + if @zone_count > 1 { @zones.size } else { 0 }
+  strays = 3 * @overlays.size + @inks.size + speckled_size + @specks.size
+  header_words
+    + @dates.size
+    + @palettes.size
+    + grid
+    + move_size * @moves.size
+    + if @overlays.is_empty() { 0 } else { strays }
+}
+
 pub fn Contents.pack(self, first_map: MapNumber, edit words: List<u16>) -> Era {
   proved require @is_valid()
+  claim header_words + words.size - old words.size == @room()
   claim result.first_map == first_map and result.source == self and result.is_in(words)
   claim words.starts_with(old words)
   claim old words.size < preamble.size or result.has_room(words, 0)

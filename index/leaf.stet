@@ -1,6 +1,6 @@
 // One leaf's history while maps are still being added: the eras that have ended, and an open one.
 
-part proofs/leaf
+part proofs/leaf, proofs/room
 
 import ./block { Block, Cell, cell_count }
 import ./era { Contents, Date, Day, Era, MapNumber, last_date }
@@ -13,7 +13,15 @@ import ./zoning { Zoning }
 // A blank leaf has never had an era, and shows the label of a larger square.
 type Open = blank(Label) | zoning(Box<Zoning>) | mosaic(Box<Mosaic>)
 
-pub type Leaf { open: Open, first_map: MapNumber = 0, ended: List<Era> = [], words: List<u16> = [] }
+pub type Leaf {
+  open: Open,
+  first_map: MapNumber = 0,
+  ended: List<Era> = [],
+  words: List<u16> = [],
+  allowance: ProofOnly<Allowance> = proof_only(Allowance {}),
+}
+  // Whatever its history, a leaf takes no more room than its changes allow.
+  claim @room() <= @allowance.words
 
 pub fn Leaf.new(label: Label) -> Leaf {
   claim result.is_valid() and result.chapters().is_empty() and result.is_hidden()
@@ -84,6 +92,8 @@ pub inline fn Leaf.update_strays(edit self, map: MapNumber, strays: [Stray]) -> 
 
   date = @date_of(map) else return false
   is_taken = edit @open is :zoning(open) and open.record(date, strays)
+  @allowance =
+    proof_only(if is_taken { (old self).allowance_after(map, @open.cells()) } else { @allowance })
   proof era_goes_on(self, old self, map)
   is_taken
 }
@@ -92,12 +102,14 @@ pub fn Leaf.update(edit self, map: MapNumber, cells: Block) {
   proved require @is_valid(), are_before(@chapters(), map)
   claim @is_valid() and @has_recorded(old self, map) and @has_cells(cells.labels)
 
+  @allowance = proof_only(@allowance_after(map, cells.labels))
   if not @continue_era(map, cells) { @start_era(map, cells) }
 }
 
 // Returns false if the open era can't take the map.
 inline fn Leaf.continue_era(edit self, map: MapNumber, cells: Block) -> Bool {
   proved require @is_valid(), are_before(@chapters(), map)
+  proved require @room() + @change_words(cells.labels) + 20 <= @allowance.words
   claim @can_end() and agree_before(@chapters(), (old self).chapters(), map)
   claim if result {
     @is_valid() and @has_recorded(old self, map) and @has_cells(cells.labels)
@@ -118,6 +130,7 @@ inline fn Leaf.continue_era(edit self, map: MapNumber, cells: Block) -> Bool {
 
 inline fn Leaf.start_era(edit self, map: MapNumber, cells: Block) {
   proved require @can_end(), are_before(@chapters(), map)
+  proved require @room() + era.header_words + 1 + cell_count <= @allowance.words
   claim @is_valid()
     and @has_recorded(old self, map)
     and @has_cells(cells.labels)
@@ -147,6 +160,8 @@ pub fn Leaf.hide(edit self, label: Label) {
   claim @is_valid() and @is_hidden() and @chapters() == (old self).chapters()
   claim every cell in 0..cell_count { @latest(cell) == label }
 
+  @allowance = proof_only(@allowance_under(label))
+
   // The era stays open. The same borders often come back, and a new era for a few cells that come
   // and go would store the whole leaf each time.
   if edit @open is :zoning(open) { return open.hide(label) }
@@ -166,6 +181,7 @@ pub fn Leaf.pack(self, edit eras: List<Era>, edit words: List<u16>) {
   proved require @is_valid()
   claim (old eras).is_prefix_of(eras) and words.starts_with(old words)
   claim tell(eras[start..], words, @chapters())
+  claim era.header_words * (eras.size - start) + words.size - old words.size == @room()
   claim old words.size < era.preamble.size
     or every added in eras[start..] { added.has_room(words, 0) }
 

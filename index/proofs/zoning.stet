@@ -80,3 +80,12 @@ proof fn stray_can_move(earlier: Contents, later: Contents, move: Move, cell: Ce
     later.inks == earlier.inks
   claim later.moves_only_strays()
 }
+
+// The labels on the latest map.
+pub spec fn Zoning.cells(self) -> [Label] {
+  opaque
+
+  claim result.size == cell_count and every cell in 0..cell_count { result[cell] == @latest(cell) }
+
+  range_list(0, cell_count).map(cell => @latest(cell))
+}
