@@ -104,13 +104,38 @@ pub inline fn Block.load(edit self, place: Rect, grid: [Label], bounds: Rect) {
 
 // Counts the cells before `end` that two blocks give different labels.
 pub spec fn unlike_count(a: [Label], b: [Label], end: Int) -> Int {
-  claim 0 <= result <= max(0, end)
+  claim 0 <= result <= max(0, end) and (a != b or result == 0)
 
   if end <= 0 {
     0
   } else {
     unlike_count(a, b, end - 1) + Int(a.get(end - 1) != b.get(end - 1))
   }
+}
+
+pub proof fn unlike_count_rises(a: [Label], b: [Label], cell: Int, end: Int) {
+  require 0 <= cell <= end
+
+  about unlike_count(a, b, cell), unlike_count(a, b, end)
+  claim unlike_count(a, b, cell) <= unlike_count(a, b, end)
+}
+
+// Going by way of a third block changes no fewer cells.
+pub proof fn no_detour_is_shorter(a: [Label], way: [Label], b: [Label], end: Int) {
+  claim unlike_count(a, b, end) <= unlike_count(a, way, end) + unlike_count(way, b, end)
+}
+
+pub inline fn Block.count_unlike(self, other: Block) -> u16 {
+  claim result == unlike_count(@labels, other.labels, cell_count)
+
+  var count: u16 = 0
+  for cell in 0..cell_count {
+    invariant count == unlike_count(@labels, other.labels, cell)
+
+    count += u16(@labels[cell] != other.labels[cell])
+  }
+
+  count
 }
 
 pub inline fn Block.cells_with(self, label: Label) -> Mask {

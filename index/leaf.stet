@@ -22,6 +22,7 @@ pub type Leaf {
 }
   // Whatever its history, a leaf takes no more room than its changes allow.
   claim @room() <= @allowance.words
+  claim @can_afford(0)
 
 pub fn Leaf.new(label: Label) -> Leaf {
   claim result.is_valid() and result.chapters().is_empty() and result.is_hidden()
@@ -91,9 +92,10 @@ pub inline fn Leaf.update_strays(edit self, map: MapNumber, strays: [Stray]) -> 
   }
 
   date = @date_of(map) else return false
-  is_taken = edit @open is :zoning(open) and open.record(date, strays)
+  is_taken = edit @open is :zoning(open) and open.can_spare(strays) and open.record(date, strays)
   @allowance =
     proof_only(if is_taken { (old self).allowance_after(map, @open.cells()) } else { @allowance })
+  proof if @open is :zoning(open) { zoning.room_is_within(open) }
   proof era_goes_on(self, old self, map)
   is_taken
 }
@@ -109,12 +111,13 @@ pub fn Leaf.update(edit self, map: MapNumber, cells: Block) {
 // Returns false if the open era can't take the map.
 inline fn Leaf.continue_era(edit self, map: MapNumber, cells: Block) -> Bool {
   proved require @is_valid(), are_before(@chapters(), map)
-  proved require @room() + @change_words(cells.labels) + 20 <= @allowance.words
+  proved require @can_afford(@change_words(cells.labels) + 20)
+  proved require map - @first_map <= last_date or @can_afford_era()
   claim @can_end() and agree_before(@chapters(), (old self).chapters(), map)
   claim if result {
     @is_valid() and @has_recorded(old self, map) and @has_cells(cells.labels)
   } else {
-    are_before(@chapters(), map)
+    are_before(@chapters(), map) and @can_afford_era()
   }
 
   date = @date_of(map) else return false
@@ -124,13 +127,18 @@ inline fn Leaf.continue_era(edit self, map: MapNumber, cells: Block) -> Bool {
     :mosaic(open) => open.update(date, cells)
   }
 
+  proof if @open is :zoning(open) { zoning.room_is_within(open) }
+  proof if old @open is :mosaic(was) {
+    block.no_detour_is_shorter(was.latest.labels, (old @open).cells(), cells.labels, cell_count)
+  }
+
   proof era_goes_on(self, old self, map)
   is_taken
 }
 
 inline fn Leaf.start_era(edit self, map: MapNumber, cells: Block) {
   proved require @can_end(), are_before(@chapters(), map)
-  proved require @room() + era.header_words + 1 + cell_count <= @allowance.words
+  proved require @can_afford_era()
   claim @is_valid()
     and @has_recorded(old self, map)
     and @has_cells(cells.labels)
@@ -141,12 +149,15 @@ inline fn Leaf.start_era(edit self, map: MapNumber, cells: Block) {
     era.growth_keeps_era(earlier, old @words, @words)
   }
 
+  // Zones that didn't pay their way are followed by a mosaic, which always does.
+  is_unpaid = @open is :zoning(open) and not open.has_paid()
   @first_map = map
-  @open = match Zoning.of(cells) {
+  @open = match if is_unpaid { none } else { Zoning.of(cells) } {
     some(zoning) => :zoning(Box.of(zoning))
     none => :mosaic(Box.of(Mosaic.new(cells)))
   }
 
+  proof if @open is :zoning(open) { zoning.room_is_within(open) }
   proof era_starts(self, old self, map)
 }
 
@@ -161,6 +172,9 @@ pub fn Leaf.hide(edit self, label: Label) {
   claim every cell in 0..cell_count { @latest(cell) == label }
 
   @allowance = proof_only(@allowance_under(label))
+  proof if @open is :mosaic(open) {
+    block.no_detour_is_shorter(open.latest.labels, @open.cells(), [label; cell_count], cell_count)
+  }
 
   // The era stays open. The same borders often come back, and a new era for a few cells that come
   // and go would store the whole leaf each time.

@@ -132,7 +132,8 @@ test "an era ends before its specks outnumber its 16-bit positions" {
 
 test "the shortcut is refused once an era's dates have run out" {
   var leaf = Leaf.new(0)
-  leaf.update(5, traced(0))
+  leaf.update(5, Block.filled(1))
+  leaf.update(6, traced(0))  // These changes pay for the stray.
   expect leaf.update_strays(5 + 65_534, [Stray { cell: 3, label: 2 }])
   expect not leaf.update_strays(5 + 65_535, [])
 }

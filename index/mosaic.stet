@@ -3,7 +3,7 @@
 part proofs/mosaic
 
 import masks
-import ./block { Block, Mask, cell_count, side }
+import ./block { Block, Mask, cell_count, side, unlike_count }
 import ./era { Contents, Date, Move, last_date, undone }
 import ./legend { Label }
 
@@ -25,6 +25,7 @@ pub type Mosaic {
 pub fn Mosaic.new(cells: Block) -> Mosaic {
   claim result.contents().is_valid() and result.contents().is_before(1)
   claim result.latest == cells and result.cover is none
+  claim result.contents().dates.size == 1 and result.contents().moves.is_empty()
 
   Mosaic { latest: cells }
 }
@@ -47,15 +48,24 @@ pub simd fn Mosaic.update(edit self, date: Date, cells: Block) -> Bool {
   claim @contents().agrees_before(earlier, date)
   claim if result and old @cover is not none { @contents().day(date).is_fresh }
   claim @contents().dates.starts_with(earlier.dates)
+  claim @dates.size <= earlier.dates.size + 1
+
+  // Each move stands for at least one changed cell, and so does each that didn't fit.
+  claim (if result { @moves.size } else { max_moves + 1 })
+    <= earlier.moves.size + unlike_count(old @latest.labels, cells.labels, cell_count)
 
   (changed, earlier_count) = (cells.cells_unlike(@latest), @moves.size)
   for y in 0..side {
     invariant has_moves(@moves, earlier.moves, @latest, date, changed, y, u32.max_value())
+    invariant @moves.size <= earlier_count + unlike_count(@latest.labels, cells.labels, y * side)
 
     var left = changed.rows[y]
     while left != 0 {
       invariant has_moves(@moves, earlier.moves, @latest, date, changed, y, left)
         and (left & ~changed.rows[y]) == 0
+      invariant @moves.size
+        <= earlier_count
+          + unlike_count(@latest.labels, cells.labels, y * side + left.trailing_zeros())
       decreases left
 
       was = @latest.labels[y * side + left.trailing_zeros()]
@@ -63,6 +73,7 @@ pub simd fn Mosaic.update(edit self, date: Date, cells: Block) -> Bool {
       move = Move { cells: moved, date, y: u16(y), was: u16(was) }
       proof add_move(@moves, earlier.moves, @latest, changed, left, move)
       @moves.push(move)
+      prove changed.has(y * side + left.trailing_zeros())
       left &= ~moved
     }
 

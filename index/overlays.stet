@@ -5,7 +5,7 @@
 
 part proofs/overlays
 
-import ./block { Cell, Mask, cell_count, side }
+import ./block { Block, Cell, Mask, cell_count, side }
 import ./era { Date, last_date, no_date }
 import ./legend { Label }
 
@@ -41,7 +41,7 @@ pub fn Overlays.new() -> Overlays {
 }
 
 // A stray that has been in this many overlays in a row is taken to be there to stay.
-const lasting_streak = 3
+pub const lasting_streak = 3
 
 // Returns whether the latest map has just these strays, which are in reading order.
 pub inline fn Overlays.are_showing(self, strays: [Stray]) -> Bool {
@@ -56,6 +56,22 @@ pub inline fn Overlays.are_showing(self, strays: [Stray]) -> Bool {
   true
 }
 
+// Paints the latest map's strays.
+pub inline fn Overlays.paint(self, edit cells: Block) {
+  proved require @is_valid()
+  claim every cell in 0..cell_count {
+    cells.labels[cell] == (label_among(@latest(), cell) else (old cells).labels[cell])
+  }
+
+  for at, speck in @specks.last_items(@showing) {
+    invariant every cell in 0..cell_count {
+      cells.labels[cell] == (label_among(@latest()[..at], cell) else (old cells).labels[cell])
+    }
+
+    cells.labels[cell_of(speck)] = @inks[ink_of(speck)]
+  }
+}
+
 // Asks for what `are_showing` and `record` will use.
 pub inline fn Overlays.prefetch(self) {
   @all.prefetch(@all.size - 1)
@@ -67,7 +83,7 @@ pub inline fn Overlays.prefetch(self) {
 pub inline fn Overlays.make_room(edit self, strays: [Stray]) -> Bool {
   proved require @is_valid()
   claim @is_valid() and @strays() == (old self).strays()
-  claim @all == old @all and @showing == old @showing
+  claim @all == old @all and @specks == old @specks and @showing == old @showing
 
   for stray in strays {
     if @inks.has(stray.label) { continue }
@@ -116,6 +132,7 @@ pub inline fn Overlays.record(edit self, date: Date, strays: [Stray]) {
   claim every day in 0..date { has_edge(@all, day) == has_edge(all, day) }
   claim every day in Int(date)..=last_date { strays_on(@all, @strays(), day) == strays }
   claim strays.is_empty() or has_edge(@all, date)
+  claim @has_grown(old self, strays)
 
   if edit @all.last() is some(last) and last.end == no_date { last.end = date }
   @showing = u16(strays.size)

@@ -3,6 +3,9 @@
 // A new zone is split from an old one, and gets that one's label in all the earlier palettes. So
 // the zones as they are at the era's end serve all of its maps. Changes that are too thin to be
 // worth a zone go in overlays. If one of those lasts, its cell is moved to a zone that suits it.
+//
+// Those are guesses at what will be cheap, and some histories defeat them. So an era also keeps an
+// account, and only stores the specks and moves that its changed cells have paid for.
 
 part proofs/zoning
 
@@ -17,6 +20,13 @@ const max_first_zones = 12
 
 // Past this many lasting strays, it's cheaper to start an era whose zones fit.
 const max_lasting = 48
+
+// Each changed cell pays for this many words. A speck takes one, and a move six until it's packed.
+const change_words = 20
+const move_words = 6
+
+// The most that an era takes for its zones, its inks and its other parts that don't grow.
+pub const grid_words = 396
 
 // Returns whether some cells are better kept as a zone than as specks.
 pub inline fn deserves_zone(cells: Mask) -> Bool { cells.has_area() or cells.count() >= 48 }
@@ -37,6 +47,9 @@ pub type Zoning {
   pub readonly overlays: Overlays = Overlays.new(),
   moves: List<Move> = [],
   lasting_count: Int = 0,
+
+  // How many cells have changed on the maps that went through `update`.
+  change_count: u32 = 0,
 }
 
 // Starts an era with a zone for each label, or returns none if there are too many.
@@ -46,6 +59,9 @@ pub simd fn Zoning.of(cells: Block) -> Zoning? {
   }
 
   claim if result is some(zoning) { not zoning.is_hidden and zoning.matches(cells) }
+  claim if result is some(zoning) {
+    zoning.spare() == 0 and zoning.most_room() == grid_words + 1 + max_zones
+  }
 
   var zoning = Zoning { palette: [cells.labels[0]; max_zones] }
   var left = Mask.of(_ => u32.max_value()).without(cells.cells_with(cells.labels[0]))
@@ -85,6 +101,31 @@ inline fn Zoning.strays(self, cells: Block) -> List<Stray>? {
   strays
 }
 
+// Counts the cells that differ from the latest map's.
+inline fn Zoning.count_changes(self, cells: Block) -> u16 {
+  proved require @overlays.is_valid()
+  claim result == block.unlike_count(@cells(), cells.labels, cell_count)
+
+  var latest = Block.filled(0)
+  zones.draw(@zones, @palette, edit latest)
+  @overlays.paint(edit latest)
+  prove latest.labels[..] == @cells()
+  latest.count_unlike(cells)
+}
+
+inline fn Zoning.spare_words(self) -> Int {
+  change_words * Int(@change_count) - @overlays.specks.size - move_words * @moves.size
+}
+
+// Returns whether the era's changes have also paid for its grid, so that another can follow it.
+pub fn Zoning.has_paid(self) -> Bool { @spare_words() >= grid_words }
+
+// Returns whether these strays are paid for already, even if they last. If so, a map that has them
+// can go straight to `record`, which doesn't count its changes.
+pub inline fn Zoning.can_spare(self, strays: [Stray]) -> Bool {
+  @spare_words() >= grid_words + (overlays.lasting_streak + 1 + move_words) * strays.size
+}
+
 pub simd fn Zoning.shows(self, cells: Block) -> Bool {
   proved require @is_valid()
   claim if result { @matches(cells) }
@@ -96,6 +137,7 @@ pub fn Zoning.hide(edit self, label: Label) {
   proved require @is_valid()
   claim @is_valid() and @is_hidden and @contents() == (old self).contents()
   claim every cell in 0..cell_count { @latest(cell) == label }
+  claim @change_count == old @change_count
 
   (@palette, @is_hidden) = ([label; max_zones], true)
   @overlays.hide()
@@ -104,6 +146,7 @@ pub fn Zoning.hide(edit self, label: Label) {
 // Records a later map's cells. Returns false if they don't fit, and the era then has to end.
 pub simd fn Zoning.update(edit self, date: Date, cells: Block) -> Bool {
   spec earlier = (old self).contents()
+  spec changed = block.unlike_count((old self).cells(), cells.labels, cell_count)
 
   proved require @is_valid(), earlier.is_before(date), date <= last_date
   claim @is_valid()
@@ -112,11 +155,14 @@ pub simd fn Zoning.update(edit self, date: Date, cells: Block) -> Bool {
   claim @contents().is_before(if result { date + 1 } else { date })
   claim if result { @is_settled() and not @is_hidden and @matches(cells) }
   claim if result and old @is_hidden { @contents().day(date).is_fresh }
+  claim @has_grown(old self, changed, result)
 
+  @change_count += @count_changes(cells)
   unlike = @cells_unlike(cells)
   if deserves_zone(unlike) {
     for zone in 0..@zone_count {
       invariant @is_valid() and @is_rezoned(old self, date) and @moves == old @moves
+      invariant @change_count == old @change_count + changed
 
       if not @refit(zone, cells, unlike) { return false }
     }
@@ -144,8 +190,10 @@ pub simd fn Zoning.record(edit self, date: Date, strays: [Stray]) -> Bool {
   }
 
   claim if result and old @is_hidden { @contents().day(date).is_fresh }
+  claim @has_grown(old self, 0, result)
 
   if @is_hidden or not @overlays.are_showing(strays) {
+    if @spare_words() < (1 + move_words) * strays.size { return false }
     if @lasting_count >= max_lasting or not @overlays.make_room(strays) { return false }
     if strays.any(stray => @overlays.has_lasted(stray)) {
       left = @settle_lasting(date, strays)
@@ -168,6 +216,7 @@ inline fn Zoning.record_overlay(edit self, date: Date, strays: [Stray]) {
   claim @contents().agrees_before((old self).contents(), date)
   claim @overlays.latest() == strays and @contents().strays(last_date) == strays
   claim overlays.has_edge(@overlays.all, date) or @contents().strays(date).is_empty()
+  claim @overlays.has_grown(old @overlays, strays)
 
   @overlays.record(date, strays)
 }
@@ -183,12 +232,17 @@ inline fn Zoning.settle_lasting(edit self, date: Date, strays: [Stray]) -> List<
     @with_strays(result, cell) == (old self).with_strays(strays, cell)
   }
 
+  claim @moves.size <= old @moves.size + strays.size and result.size <= strays.size
+  claim @change_count == old @change_count
+
   proof overlays.strays_stay(@overlays.all, @overlays.strays(), date - 1)
   var left = List<Stray>()
   for at, stray in strays {
     // Settling a stray changes no earlier date, and keeps the moves and the strays in order.
     invariant @is_valid() and @is_rezoned(old self, date)
     invariant every move in @moves { move.date <= date }
+    invariant @moves.size <= old @moves.size + at and left.size <= at
+    invariant @change_count == old @change_count
     invariant are_in_order(left)
     invariant every kept in left {
       every later in at..strays.size { kept.cell < strays[later].cell }
@@ -213,6 +267,8 @@ fn Zoning.settle(edit self, date: Date, stray: Stray) -> Bool {
     @picture(cell)
       == if result and cell == stray.cell { stray.label } else { (old self).picture(cell) }
   }
+
+  claim @moves.size <= old @moves.size + 1 and @change_count == old @change_count
 
   @lasting_count += 1
   cell = Cell(stray.cell)
@@ -259,6 +315,7 @@ fn Zoning.zone_for(self, cell: Cell, label: Label) -> Zone? {
 inline fn Zoning.refit(edit self, zone: Zone, cells: Block, unlike: Mask) -> Bool {
   proved require @is_valid(), zone < @zone_count
   claim @is_valid() and @is_rezoned(old self, last_date + 1) and @moves == old @moves
+  claim @change_count == old @change_count
   claim terminates
 
   members = zones.cells_in(@zones, zone)

@@ -110,3 +110,7 @@ pub proof fn strays_stay(all: [Overlay], strays: [Stray], date: Int) {
   require are_valid(all, strays), are_before(all, date + 1), date <= last_date
   claim strays_on(all, strays, date) == strays_on(all, strays, last_date)
 }
+
+pub spec fn Overlays.has_grown(self, earlier: Overlays, strays: [Stray]) -> Bool {
+  @all.size <= earlier.all.size + 1 and @specks.size == earlier.specks.size + strays.size
+}

@@ -1,5 +1,5 @@
-// How much room a leaf may take. The numbers are README.md's limits, in words of two bytes, and the
-// code doesn't share them.
+// How much room a leaf may take, and why it never takes more. The allowance has README.md's limits,
+// in words of two bytes, and shares no number with the code.
 
 part of leaf
 
@@ -41,3 +41,27 @@ spec fn Leaf.room(self) -> Int {
 }
 
 spec fn Leaf.ended_room(self) -> Int { era.header_words * @ended.size + @words.size }
+
+// A leaf with zones always has enough in hand to start a mosaic. A mosaic puts by 15 of the 20
+// words that each move earns, which is enough for both kinds of era by the time that it's full.
+spec fn Leaf.can_afford(self, words: Int) -> Bool {
+  held = match @open {
+    :blank(_) => zoning_room + mosaic_room
+    :zoning(open) => open.most_room() + mosaic_room
+    :mosaic(open) => open.contents().room()
+      + 15 * open.contents().moves.size
+      + 20 * block.unlike_count(open.latest.labels, @open.cells(), cell_count)
+  }
+
+  @ended_room() + held + words <= @allowance.words
+    and if @open is :zoning(open) { open.spare() >= 0 }
+}
+
+spec fn Leaf.can_afford_era(self) -> Bool {
+  is_unpaid = @open is :zoning(open) and open.spare() < zoning.grid_words
+  @room() + mosaic_room + (if is_unpaid { 0 } else { zoning_room }) <= @allowance.words
+}
+
+// The most that each kind of era takes for its first map.
+const zoning_room = zoning.grid_words + 1 + max_zones
+const mosaic_room = era.header_words + 1 + cell_count

@@ -89,3 +89,26 @@ pub spec fn Zoning.cells(self) -> [Label] {
 
   range_list(0, cell_count).map(cell => @latest(cell))
 }
+
+// The words that have been paid for, and not yet spent.
+pub spec fn Zoning.spare(self) -> Int {
+  change_words * @change_count - @overlays.specks.size - move_words * @moves.size
+}
+
+// The room that the era would take if it used every zone and ink, and spent all that it has.
+pub spec fn Zoning.most_room(self) -> Int {
+  grid_words + (1 + max_zones) * @dates.size + 3 * @overlays.all.size + change_words * @change_count
+}
+
+pub proof fn room_is_within(zoning: Zoning) {
+  require zoning.is_valid()
+  claim zoning.contents().room() + zoning.spare() <= zoning.most_room()
+}
+
+// A map that changed this many cells has added a palette and an overlay at most, and no debt.
+pub spec fn Zoning.has_grown(self, earlier: Zoning, change_count: Int, is_taken: Bool) -> Bool {
+  @change_count == earlier.change_count + change_count
+    and @dates.size <= earlier.dates.size + Int(is_taken)
+    and @overlays.all.size <= earlier.overlays.all.size + Int(is_taken)
+    and (earlier.spare() < 0 or @spare() >= 0)
+}
