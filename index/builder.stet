@@ -58,7 +58,9 @@ pub type Builder {
 pub fn Builder.new(width: Int, height: Int) -> Builder fails BuildError {
   claim succeeds == (width > 0 and height > 0 and width * height <= 1 << 56)
   claim if succeeds {
-    result.bounds == Rect { x: 0, y: 0, width, height } and result.years.is_empty()
+    result.bounds == Rect { x: 0, y: 0, width, height }
+      and result.years.is_empty()
+      and result.legend.holders.is_empty()
   }
 
   if width < 1 or height < 1 or Size.of(i128(width) * height) is none { fail :bad_size }
@@ -70,7 +72,8 @@ pub fn Builder.new(width: Int, height: Int) -> Builder fails BuildError {
 // holder always gets the same one, whatever order a dispute's claimants are in.
 pub fn Builder.label(edit self, holder: Holder) -> Label fails BuildError {
   claim if succeeds { legend.is_same_holder(@legend.holders[Int(result)], holder) }
-  claim if fails { @legend.holders.size >= 65_536 }
+  claim if succeeds { @legend.has_given(old @legend, result, holder) }
+  claim if fails { @legend.holders.size >= 65_536 and not @legend.knows(holder) }
   claim @legend.holders.starts_with(old @legend.holders)
   claim @bounds == old @bounds and @years == old @years and @maps == old @maps
 

@@ -22,6 +22,10 @@ pub type Label = distinct u16
 pub type Legend { pub readonly holders: List<Holder>, labels: Map<Holder, Label> }
   claim every holder, label in @labels { @holders.get(Int(label)) == holder }
   claim every at, holder in @holders { @labels.get(holder) is some(label) and Int(label) == at }
+  claim every holder in @holders { is_normal(holder) }
+  claim every later in 0..@holders.size {
+    every earlier in 0..later { not is_same_holder(@holders[earlier], @holders[later]) }
+  }
 
 pub fn Legend.new() -> Legend { Legend { holders: [], labels: Map() } }
 
@@ -31,12 +35,18 @@ pub fn Legend.has(self, label: Label) -> Bool { Int(label) < @holders.size }
 pub fn Legend.label(edit self, holder: Holder) -> Label? {
   claim if result is some(label) { is_same_holder(@holders[Int(label)], holder) }
   claim if result is none { @holders.size >= 65_536 and @holders == old @holders }
+  claim if result is none { not (old self).knows(holder) }
   claim @holders.starts_with(old @holders)
+  claim if result is some(label) { @has_given(old self, label, holder) }
 
   // Disputed land never gets the label of a state, even if only one claimant is named.
   claim if holder is :disputed(_) and result is some(label) { @holders[Int(label)] is :disputed(_) }
 
   key = normalized(holder)
+  prove every known in @holders { not is_same_holder(known, holder) or known == key } by {
+    one_way_to_list(known, key)
+  }
+
   if @labels.get(key) is some(known) { return known }
   label = Label(try u16.of(@holders.size))
   @labels[key] = label
@@ -45,7 +55,7 @@ pub fn Legend.label(edit self, holder: Holder) -> Label? {
 }
 
 fn normalized(holder: Holder) -> Holder {
-  claim is_same_holder(result, holder)
+  claim is_same_holder(result, holder) and is_normal(result)
 
   :disputed(claimants) = holder else return holder
   var names = claimants.sorted()
@@ -58,5 +68,29 @@ pub spec fn is_same_holder(a: Holder, b: Holder) -> Bool {
     (every name in ours { theirs.has(name) }) and every name in theirs { ours.has(name) }
   } else {
     a == b
+  }
+}
+
+pub spec fn Legend.knows(self, holder: Holder) -> Bool {
+  any known in @holders { is_same_holder(known, holder) }
+}
+
+// Only a new holder is added, and it gets the next label.
+pub spec fn Legend.has_given(self, earlier: Legend, label: Label, holder: Holder) -> Bool {
+  if earlier.knows(holder) { return @holders == earlier.holders }
+  Int(label) == earlier.holders.size and @holders.size == earlier.holders.size + 1
+}
+
+// A dispute's claimants are sorted, with no repeats.
+spec fn is_normal(holder: Holder) -> Bool {
+  if holder is :disputed(names) { names.strictly_sorted((a, b) => a < b) }
+}
+
+proof fn one_way_to_list(a: Holder, b: Holder) {
+  require is_normal(a), is_normal(b)
+  claim if is_same_holder(a, b) { a == b }
+
+  if a is :disputed(ours) and b is :disputed(theirs) and is_same_holder(a, b) {
+    same_members_sorted(ours, theirs, (x, y) => x < y)
   }
 }
