@@ -111,6 +111,14 @@ pub fn Atlas.draw(self, year: Year, place: Rect, edit cells: [Label]) fails Quer
   claim succeeds
     == (year >= @years[0] and @has_window(place) and cells.size == place.width * place.height)
   claim if fails { cells == old cells }
+  claim if fails problem {
+    if problem is :wrong_cell_count(area) {
+      area == place.width * place.height and cells.size != area
+    } else {
+      @is_excuse(problem, year, place)
+    }
+  }
+
   claim if succeeds { @is_window(cells, year, place) }
 
   map = @map_in(year)
@@ -126,6 +134,7 @@ pub fn Atlas.timeline(self, x: Int, y: Int) -> List<Span> fails QueryError {
   claim never panics
   claim terminates
   claim succeeds == @bounds.covers(x, y)
+  claim if fails problem { problem is :outside_map }
   claim if succeeds { is_timeline(result) and result.first()?.start == @years[0] }
   claim if succeeds {
     every year: Year {

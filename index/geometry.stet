@@ -12,6 +12,10 @@ pub fn Rect.overlap(self, other: Rect) -> Rect? {
     }
   }
 
+  claim if result is some(both) {
+    both.width > 0 and both.height > 0 and @contains(both) and other.contains(both)
+  }
+
   (x, width) = try shared_range(@x, @width, other.x, other.width)
   (y, height) = try shared_range(@y, @height, other.y, other.height)
   Rect { x, y, width, height }
