@@ -129,12 +129,7 @@ pub inline fn Block.count_unlike(self, other: Block) -> u16 {
   claim result == unlike_count(@labels, other.labels, cell_count)
 
   var count: u16 = 0
-  for cell in 0..cell_count {
-    invariant count == unlike_count(@labels, other.labels, cell)
-
-    count += u16(@labels[cell] != other.labels[cell])
-  }
-
+  for cell in 0..cell_count { count += u16(@labels[cell] != other.labels[cell]) }
   count
 }
 

@@ -172,6 +172,8 @@ pub fn Leaf.hide(edit self, label: Label) {
   claim every cell in 0..cell_count { @latest(cell) == label }
 
   @allowance = proof_only(@allowance_under(label))
+
+  // The cells that change now pay for the moves that a mosaic may need when it shows again.
   proof if @open is :mosaic(open) {
     block.no_detour_is_shorter(open.latest.labels, @open.cells(), [label; cell_count], cell_count)
   }

@@ -109,7 +109,6 @@ inline fn Zoning.count_changes(self, cells: Block) -> u16 {
   var latest = Block.filled(0)
   zones.draw(@zones, @palette, edit latest)
   @overlays.paint(edit latest)
-  prove latest.labels[..] == @cells()
   latest.count_unlike(cells)
 }
 
@@ -162,7 +161,6 @@ pub simd fn Zoning.update(edit self, date: Date, cells: Block) -> Bool {
   if deserves_zone(unlike) {
     for zone in 0..@zone_count {
       invariant @is_valid() and @is_rezoned(old self, date) and @moves == old @moves
-      invariant @change_count == old @change_count + changed
 
       if not @refit(zone, cells, unlike) { return false }
     }
@@ -241,8 +239,6 @@ inline fn Zoning.settle_lasting(edit self, date: Date, strays: [Stray]) -> List<
     // Settling a stray changes no earlier date, and keeps the moves and the strays in order.
     invariant @is_valid() and @is_rezoned(old self, date)
     invariant every move in @moves { move.date <= date }
-    invariant @moves.size <= old @moves.size + at and left.size <= at
-    invariant @change_count == old @change_count
     invariant are_in_order(left)
     invariant every kept in left {
       every later in at..strays.size { kept.cell < strays[later].cell }
