@@ -6,6 +6,11 @@
 - Is it a change of hands when land becomes disputed or unclaimed, or when a dispute gains or loses
   a claimant? We say yes. Each change names both sides, so an exhibit can leave those out.
 - What does a year before the first map show? We refuse it, since there's no earlier map to use.
+- Will any map be only a few cells high or wide? We assume not. Where a side isn't a multiple of 32,
+  a change on that edge costs up to 32 times the usual, so such a map's index can be larger than the
+  maps themselves. Not storing what overhangs the edge would cure it, and means reworking the leaves.
+- Should `Builder.new` refuse a size that can't fit in memory? We set no limit below 2^56 cells, so a
+  damaged size ends the program. It could take a limit, or wait for the first map to allocate.
 
 ## Rules that must always hold
 1. Every map that I supplied comes back cell for cell, through any window.

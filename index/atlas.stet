@@ -105,7 +105,7 @@ pub fn Atlas.window(self, year: Year, place: Rect) -> List<Label> fails QueryErr
   cells
 }
 
-// Like `window`, but writes into the caller's buffer, so that a frame allocates nothing.
+// Like `window`, but writes into the caller's buffer, so that each frame can reuse it.
 pub fn Atlas.draw(self, year: Year, place: Rect, edit cells: [Label]) fails QueryError {
   claim never panics except ["deep recursion"]
   claim succeeds
