@@ -1,16 +1,9 @@
 # Notes
 
 ## Open questions about the spec
-- Has land "changed hands between two dates" if it was lost and won back in between? We say no:
-  only the two dates' maps are compared. The timeline shows what happened in between.
-- Is it a change of hands when land becomes disputed or unclaimed, or when a dispute gains or loses
-  a claimant? We say yes. Each change names both sides, so an exhibit can leave those out.
-- What does a year before the first map show? We refuse it, since there's no earlier map to use.
-- Will any map be only a few cells high or wide? We assume not. Where a side isn't a multiple of 32,
-  a change on that edge costs up to 32 times the usual, so such a map's index can be larger than the
-  maps themselves. Not storing what overhangs the edge would cure it, and means reworking the leaves.
-- Should `Builder.new` refuse a size that can't fit in memory? We set no limit below 2^56 cells, so a
-  damaged size ends the program. It could take a limit, or wait for the first map to allocate.
+- Should a caller also be able to limit how many maps a file has? We set no limit, since the ticket
+  gives only one, on cells. Loading takes about as long as adding the same maps, even those that
+  change nothing, so a small forged file that lists very many large maps is slow to load.
 
 ## Rules that must always hold
 1. Every map that I supplied comes back cell for cell, through any window.
@@ -21,8 +14,15 @@
 6. The index grows only with what changed, in bytes as well as in entries. Land that stays as it was
    costs nothing more.
 7. A map that's refused leaves no trace.
+8. What I load is what I saved: every map cell for cell, every year, and every holder, with disputes
+   still disputes.
+9. A damaged file is refused. It never shows a wrong border, and no file crashes the exhibit.
+10. A saved atlas grows only with what changed.
 
 ## Other rules
+- Land that was lost and won back between two dates hasn't changed hands: only the two dates' maps
+  are compared.
+- Becoming disputed or unclaimed is a change of hands, and so is a change of claimants.
 - Each map has to be later than the one before, so a second map for the same year is refused.
 - Names are compared exactly. A dispute's claimants come back sorted, with no repeats.
 - A dispute that names one claimant, or none, is accepted and stays a dispute.
@@ -31,3 +31,8 @@
 - Transfers of the same area are ordered by their labels. Their rectangles follow the tree's
   squares, halved down to 8 by 8 cells, and aren't the fewest possible.
 - A builder can take more maps after `build`, which doesn't affect the atlas that it returned.
+- Bytes that end before the first eight, which mark a saved atlas, aren't one. Any that end later
+  are damaged.
+- A file is checked for damage before its map's size is, so damage is never reported as too large.
+- A forged file that no builder could have taken, such as one with a holder listed twice or its
+  years out of order, is refused as damaged.
