@@ -1,0 +1,105 @@
+// How a saved map differs from the one before it: rectangles to paint, in patches of one label.
+//
+// A rectangle is at most 8 by 8 cells, or else is a square that lines up with the quadtree. Either
+// kind adds only a little to an index. If any rectangle could be written, a few forged bytes could
+// cut across thousands of leaves, again and again, until memory ran out.
+
+import bytes { Bytes }
+import ./changes { Transfer }
+import ./geometry { Rect }
+import ./legend { Label }
+
+// The map is divided into frames, so that a place within one takes a byte for x and a byte for y.
+const frame_side = 256
+type FrameNumber = Int where 0 <= it < 1 << 48
+
+// Gives a label to some rectangles whose top left corners are in one frame. From the lowest byte
+// up, a code has the corner's x and y within the frame, and then the rectangle's shape.
+pub data Patch { label: Label, column: FrameNumber, row: FrameNumber, codes: List<u32> = [] }
+pub Patch is Bytes
+
+// A shape below `first_square` is the width less one, plus 8 times the height less one. The rest
+// are squares, whose sides double from 16 cells up to 2^56.
+const box_side = 8
+const first_square = box_side * box_side
+const last_square = first_square + 52
+
+// Returns the part of a code's rectangle that's on the map, or none if the code isn't valid.
+fn place_of(code: u32, column: FrameNumber, row: FrameNumber, bounds: Rect) -> Rect? {
+  x = column * frame_side + Int(code % 256)
+  y = row * frame_side + Int(code / 256 % 256)
+  shape = Int(code / 65_536)
+  if shape < first_square {
+    return bounds.overlap(Rect { x, y, width: shape % box_side + 1, height: shape / box_side + 1 })
+  }
+
+  if shape > last_square { return none }
+  side = 16 << (shape - first_square)
+  if x % side != 0 or y % side != 0 { return none }
+  bounds.overlap(Rect { x, y, width: side, height: side })
+}
+
+fn code_of(place: Rect) -> u32 {
+  longest = max(place.width, place.height)
+  shape = if longest <= box_side {
+    place.width - 1 + (place.height - 1) * box_side
+  } else {
+    first_square + u64((longest - 1) / 16).bit_width()
+  }
+
+  u32(place.x % frame_side + place.y % frame_side * 256 + shape * 65_536)
+}
+
+// Returns patches that give the transfers' land to its new holders.
+pub fn patches_for(transfers: [Transfer], bounds: Rect) -> List<Patch> {
+  var patches = List<Patch>()
+  for transfer in transfers {
+    // Lone cells are most of a traced border. In a list by themselves, their codes take two bytes
+    // each and not four.
+    patches.append(frame_by_frame(transfer.after, transfer.land.filter(is_lone_cell), bounds))
+    larger = transfer.land.filter(place => not is_lone_cell(place))
+    patches.append(frame_by_frame(transfer.after, larger, bounds))
+  }
+
+  patches
+}
+
+fn is_lone_cell(place: Rect) -> Bool { place.width == 1 and place.height == 1 }
+
+// The land is in the tree's order, so each frame's rectangles come together.
+fn frame_by_frame(label: Label, land: [Rect], bounds: Rect) -> List<Patch> {
+  var patches = List<Patch>()
+  for place in land {
+    (column, row) = (FrameNumber(place.x / frame_side), FrameNumber(place.y / frame_side))
+    code = code_of(place)
+    if place_of(code, column, row, bounds) != place {
+      panic("a transfer's rectangles follow the tree's squares")
+    }
+
+    if edit patches.last() is some(last) and last.column == column and last.row == row {
+      last.codes.push(code)
+    } else {
+      patches.push(Patch { label, column, row, codes: [code] })
+    }
+  }
+
+  patches
+}
+
+// Paints the patches on a map. Returns false, with only some painted, if a code isn't valid.
+pub fn paint(patches: [Patch], bounds: Rect, edit grid: [Label]) -> Bool {
+  for patch in patches {
+    for code in patch.codes {
+      place = place_of(code, patch.column, patch.row, bounds) else return false
+      fill(place, patch.label, bounds, edit grid)
+    }
+  }
+
+  true
+}
+
+fn fill(place: Rect, label: Label, bounds: Rect, edit grid: [Label]) {
+  for y in place.y..place.y + place.height {
+    grid[y * bounds.width + place.x..][..place.width].fill(label)
+  }
+}
