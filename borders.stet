@@ -5,6 +5,7 @@ pub module
 import ./index/atlas
 import ./index/builder
 import ./index/changes
+import ./index/envelope
 import ./index/geometry
 import ./index/legend
 import ./index/timeline
@@ -16,6 +17,9 @@ pub type BuildError = builder.BuildError
 // All the maps in one quadtree. Asking it a question never changes it.
 pub type Atlas = atlas.Atlas
 pub type QueryError = atlas.QueryError
+
+// Why `Atlas.load` or `Builder.resume` refused some bytes.
+pub type LoadError = envelope.LoadError
 
 // Who has a piece of land: nobody, one state, or claimants who dispute it.
 pub type Holder = legend.Holder

@@ -1,4 +1,5 @@
-// Times an exhibit's start and a busy day of visitors. An argument picks another History.
+// Times an exhibit's start and a busy day of visitors. An argument picks another History, and
+// `loaded` after that saves the atlas and loads it again before the day begins.
 //
 // Only the package's calls are timed. Each part also prints a digest of its answers, for comparing
 // two builds.
@@ -29,14 +30,19 @@ fn Meter.report(self, name: Str) {
 fn main() {
   name = Env.args().first()?.utf8_lossy() else "provinces"
   history = History.from_name(name) else panic("there's no such history")
-  atlas = build(history)
+  is_loaded = Env.args().get(1)?.utf8_lossy() == "loaded"
+  atlas = if is_loaded { load(save(history)) } else { build(history) }
 
   // The speckle's answers are so large that a hundredth of the day is enough.
-  share = if history is :speckle { 100 } else { 1 }
+  _ = spend_day(atlas, if history is :speckle { 100 } else { 1 })
+}
+
+// Asks one in `share` of the day's questions, and returns the digests.
+pub fn spend_day(atlas: Atlas, share: Int) -> List<u64> {
   var rng = random.new(1)
-  draw_windows(atlas, 10_000 / share, edit rng)
-  read_timelines(atlas, 1_000_000 / share, edit rng)
-  list_changes(atlas, 250 / share, edit rng)
+  windows = draw_windows(atlas, 10_000 / share, edit rng)
+  timelines = read_timelines(atlas, 1_000_000 / share, edit rng)
+  [windows, timelines] + list_changes(atlas, 250 / share, edit rng)
 }
 
 fn build(history: History) -> Atlas {
@@ -48,8 +54,24 @@ fn build(history: History) -> Atlas {
   atlas
 }
 
+fn save(history: History) -> List<u8> {
+  var meter = Meter {}
+  atlas = build(history)
+  saved = meter.time(() => atlas.save())
+  for byte in saved { meter.note(byte) }
+  meter.report("saving {saved.size.with_commas()} B")
+  saved
+}
+
+fn load(saved: [u8]) -> Atlas {
+  var meter = Meter {}
+  atlas = meter.time(() => Atlas.load(saved, world.width * world.height))
+  meter.report("loading")
+  atlas
+}
+
 // The slider is dragged back and forth while the view pans, with a jump in one frame out of 50.
-fn draw_windows(atlas: Atlas, count: Int, edit rng: Rng) {
+fn draw_windows(atlas: Atlas, count: Int, edit rng: Rng) -> u64 {
   var meter = Meter {}, frame = List.filled(screen.width * screen.height, Label(0))
   var year = 0, place = screen, pace = (1, 0, 0)
   for _ in 0..count {
@@ -69,9 +91,10 @@ fn draw_windows(atlas: Atlas, count: Int, edit rng: Rng) {
   }
 
   meter.report("windows")
+  meter.digest
 }
 
-fn read_timelines(atlas: Atlas, count: Int, edit rng: Rng) {
+fn read_timelines(atlas: Atlas, count: Int, edit rng: Rng) -> u64 {
   var meter = Meter {}, spots = List<(u16, u16)>()
   while spots.size < count {
     (x, y) = (rng.below(world.width), rng.below(world.height))
@@ -89,10 +112,11 @@ fn read_timelines(atlas: Atlas, count: Int, edit rng: Rng) {
 
   meter.note(digest)
   meter.report("timelines")
+  meter.digest
 }
 
 // Asks `count` times in each of four ways, which take turns.
-fn list_changes(atlas: Atlas, count: Int, edit rng: Rng) {
+fn list_changes(atlas: Atlas, count: Int, edit rng: Rng) -> List<u64> {
   ways = ["next map, window", "next map, whole", "any years, window", "any years, whole"]
   var meters = [Meter {}; 4]
   for turn in 0..4 * count {
@@ -106,6 +130,7 @@ fn list_changes(atlas: Atlas, count: Int, edit rng: Rng) {
   }
 
   for at, way in ways { meters[at].report(way) }
+  meters.map(meter => meter.digest)
 }
 
 fn Meter.note_transfer(edit self, transfer: Transfer) {

@@ -1,5 +1,7 @@
 // The finished index, and the questions that an exhibit asks of it.
 
+part saving
+
 import ./changes { Transfer }
 import ./draft
 import ./drawing

@@ -1,6 +1,6 @@
 // Takes maps one at a time, checks them, and adds them to the tree.
 
-part proofs/builder
+part resuming, proofs/builder
 
 import ./atlas { Atlas }
 import ./block { cell_count }

@@ -1,8 +1,11 @@
 // Who can hold land, and the short labels that stand for them in a grid.
 
+import bytes { Bytes }
+
 // A dispute is a holder in its own right, with a label of its own. The tree only ever stores and
 // compares labels, so it has no way to choose among the claimants.
 pub type Holder = unclaimed | state(Text) | disputed(List<Text>)
+pub Holder is Bytes
 
 pub Holder is Shown {
   fn text(self) -> Text {

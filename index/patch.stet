@@ -15,7 +15,7 @@ type FrameNumber = Int where 0 <= it < 1 << 48
 
 // Gives a label to some rectangles whose top left corners are in one frame. From the lowest byte
 // up, a code has the corner's x and y within the frame, and then the rectangle's shape.
-pub data Patch { label: Label, column: FrameNumber, row: FrameNumber, codes: List<u32> = [] }
+pub data Patch { label: Label, column: FrameNumber, row: FrameNumber, codes: List<u32> }
 pub Patch is Bytes
 
 // A shape below `first_square` is the width less one, plus 8 times the height less one. The rest
