@@ -1,0 +1,63 @@
+// Bytes that were damaged by accident, or that have a map which is too large.
+
+import borders { Atlas, Builder, LoadError }
+import ./model { each_history }
+import ./saving { roomy, small_bytes }
+
+// Returns why the bytes are refused. Loading and carrying on have to agree.
+pub fn refusal(file: [u8], max_cells: Int = roomy) -> LoadError? {
+  var by_loading: LoadError? = none, by_resuming: LoadError? = none
+  _ = Atlas.load(file, max_cells) catch problem { by_loading = problem }
+  _ = Builder.resume(file, max_cells) catch problem { by_resuming = problem }
+  expect by_loading == by_resuming
+  by_loading
+}
+
+// The limit is low, to show that damage is never taken for a map that's too large.
+fn expect_unreadable(file: [u8]) {
+  for max_cells in [0, roomy] {
+    expect refusal(file, max_cells) is some(:not_an_atlas | :unknown_version(_) | :damaged)
+  }
+}
+
+test "every shorter start of the small atlas is refused" {
+  saved = small_bytes()
+  for size in 0..saved.size { expect_unreadable(saved[..size]) }
+}
+
+test "so is every change of one byte to any other value" {
+  var file = small_bytes()
+  for at in 0..file.size {
+    for flipped in 1..256 {
+      file[at] ^= u8(flipped)
+      expect_unreadable(file)
+      file[at] ^= u8(flipped)
+    }
+  }
+}
+
+expect refusal(small_bytes() + [0]) == :damaged
+expect refusal(small_bytes() + small_bytes()) == :damaged
+expect refusal("These are not the borders that you are looking for.") == :not_an_atlas
+
+test "a longer history is refused if it loses, gains or changes a byte anywhere" (seed: u64) {
+  each_history(seed, (_, atlas, edit rng) => {
+    saved = atlas.save()
+    (at, byte) = (rng.below(saved.size), u8(1 + rng.below(255)))
+    expect_unreadable(saved[..at])
+    expect_unreadable(concat([saved[..at], saved[at + 1..]]))
+    expect_unreadable(concat([saved[..at], [byte], saved[at..]]))
+    expect_unreadable(concat([saved[..at], [saved[at] ^ byte], saved[at + 1..]]))
+  })
+}
+
+test "a version that this release doesn't know is named" {
+  var file = small_bytes()
+  file[8] = 2
+  expect refusal(file) == :unknown_version(2)
+}
+
+test "a map may have as many cells as the caller allows, and no more" {
+  expect refusal(small_bytes(), each(6, Int.max_value())) is none
+  expect refusal(small_bytes(), each(5, 0, Int.min_value())) == :too_large(3, 2)
+}
