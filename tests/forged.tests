@@ -1,0 +1,130 @@
+// Bytes that were altered on purpose, and given a header that passes the check for damage.
+
+import borders { Atlas, Holder, Label, Year }
+import bytes
+import random { Rng }
+import ../index/archive { Archive, Revision }
+import ../index/envelope
+import ../index/patch { Patch }
+import ./model { Model, each_history }
+import ./rectangles { Question, plain_transfers }
+import ./refusals { refusal }
+import ./saving { roomy, small_bytes }
+import ./timelines { plain_timeline }
+
+fn revision(year: Int, patches: List<Patch>) -> Revision {
+  Revision { year: Year(year), patches: bytes.encode(patches) }
+}
+
+fn dot(label: Label, code: u32) -> Patch { Patch { label, column: 0, row: 0, codes: [code] } }
+
+test "an archive that no builder could have taken is damaged" {
+  real = Archive.read(small_bytes(), roomy)
+  expect refusal(real.write()) is none
+  forged = each(
+    Archive { ..real, width: 0 },
+    Archive { ..real, height: 0 },
+    Archive { ..real, width: 2 },
+    Archive { ..real, holders: real.holders[..3] },
+    Archive { ..real, holders: [], maps: [revision(900, [])] },
+    Archive { ..real, holders: [Holder.state("Bren")] + real.holders },
+    Archive { ..real, holders: real.holders + [Holder.disputed(["Bren", "Avar"])] },
+    Archive { ..real, holders: real.holders + [Holder.disputed(["Cole", "Cole"])] },
+    Archive { ..real, maps: [] },
+    Archive { ..real, maps: real.maps.reversed() },
+    Archive { ..real, maps: real.maps + [revision(1310, [])] },
+    Archive { ..real, maps: real.maps + [revision(1400, [dot(4, 0)])] },
+    Archive { ..real, maps: real.maps + [revision(1400, [dot(0, 3)])] },
+    Archive { ..real, maps: real.maps + [Revision { year: 1400, patches: [] }] },
+  )
+
+  expect refusal(forged.write()) == :damaged
+}
+
+test "so is one with more holders than there are labels" {
+  holders = List.filled_by(65_537, n => Holder.state("{n}"))
+  forged = Archive { width: 1, height: 1, holders, maps: [revision(0, [])] }
+  expect refusal(forged.write()) == :damaged
+}
+
+test "a size that couldn't fit in memory is refused before any is taken" {
+  (width, height) = each((1 << 28, 1 << 28), (1 << 56, 1 << 56), (1, 1 << 40))
+  forged = Archive { ..Archive.read(small_bytes(), roomy), width, height }
+  expect refusal(forged.write()) == :too_large(width, height)
+}
+
+test "one that no list could hold is refused whatever the limit" {
+  forged = Archive { ..Archive.read(small_bytes(), roomy), width: 1 << 28, height: 1 << 28 }
+  expect refusal(forged.write(), Int.max_value()) == :damaged
+}
+
+// Compares an atlas's answers with those of the plain version, which gets the atlas's own maps.
+fn expect_rules(atlas: Atlas, edit rng: Rng) {
+  maps = atlas.years.map(year => (year, atlas.window(year, atlas.bounds)))
+  plain = Model { width: atlas.bounds.width, height: atlas.bounds.height, maps }
+  for at in 1..maps.size { expect maps[at - 1].0 < maps[at].0 }
+  for (_, grid) in maps { expect grid.all(label => Int(label) < atlas.holders.size) }
+  expect Set.of(atlas.holders).size == atlas.holders.size
+
+  (start, end) = (maps[rng.below(maps.size)].0, maps[rng.below(maps.size)].0)
+  window = plain.random_window(edit rng)
+  expect atlas.changes(start, end, window)
+    == plain_transfers(plain, Question { start, end, window })
+  expect atlas.timeline(window.x, window.y) == plain_timeline(plain, window.x, window.y)
+
+  again = Atlas.load(atlas.save(), roomy)
+  expect again.holders == atlas.holders
+  for (year, grid) in maps { expect again.window(year, again.bounds) == grid }
+}
+
+fn expect_refusal_or_rules(body: [u8], edit rng: Rng) {
+  atlas = Atlas.load(envelope.seal(body), 128 * 128) catch problem {
+    expect problem is :damaged | :too_large(_, _)
+    return
+  }
+
+  expect_rules(atlas, edit rng)
+}
+
+test "with any byte forged, the small atlas is refused or keeps every rule" {
+  saved = small_bytes()
+  var body = copy envelope.unseal(saved), rng = random.new(1)
+  for at in 0..body.size {
+    for flipped in 1..256 {
+      body[at] ^= u8(flipped)
+      expect_refusal_or_rules(body, edit rng)
+      body[at] ^= u8(flipped)
+    }
+  }
+}
+
+test "so does a longer history, with a few bytes forged" (seed: u64) {
+  each_history(seed, (_, atlas, edit rng) => {
+    saved = atlas.save()
+    var body = copy envelope.unseal(saved)
+    for _ in 0..3 {
+      body[rng.below(body.size)] ^= u8(1) << rng.below(8)
+      expect_refusal_or_rules(body, edit rng)
+    }
+  })
+}
+
+// Returns a box or a square whose corner is on a map that has just one frame.
+fn random_code(width: Int, height: Int, edit rng: Rng) -> u32 {
+  shape = if rng.chance(0.9) { rng.below(64) } else { 64 + rng.below(5) }
+  step = if shape < 64 { 1 } else { 16 << (shape - 64) }
+  u32(rng.below(width) / step * step + rng.below(height) / step * step * 256 + shape * 65_536)
+}
+
+test "patches that overlap, or change nothing, give an atlas that keeps every rule" (seed: u64) {
+  var rng = random.new(seed)
+  (width, height, label_count) = (1 + rng.below(100), 1 + rng.below(100), 1 + rng.below(40))
+  maps = List.filled_by(1 + rng.below(30), year => {
+    revision(year, List.filled_by(rng.below(30), _ => {
+      dot(Label(u16(rng.below(label_count))), random_code(width, height, edit rng))
+    }))
+  })
+
+  holders = List.filled_by(label_count, n => Holder.state("{n}"))
+  expect_rules(Atlas.load(Archive { width, height, holders, maps }.write(), roomy), edit rng)
+}
