@@ -1,6 +1,6 @@
 // Checks the bytes that the index takes against what changed, by the limits in README.md.
 
-import borders { Label, Year }
+import borders { Builder, Label, Year }
 import bytes
 import random
 import ./model { Model, each_history, label_count }
@@ -47,18 +47,21 @@ fn sides(plain: Model) -> List<Int> {
   found
 }
 
-// What the maps add to an atlas and to a builder, beyond the same years' maps with only label 0.
-fn growth(plain: Model) -> (Int, Int) {
+// What the maps add to an atlas, to a builder and to the saved bytes, beyond the same years' maps
+// with only label 0.
+fn growth(plain: Model) -> (Int, Int, Int) {
   blank = List.filled(plain.width * plain.height, Label(0))
   (least, builder) =
     (Model { ..plain, maps: plain.maps.map(map => (map.0, blank)) }.builder(), plain.builder())
-  (size_of(builder.build()) - size_of(least.build()), size_of(builder) - size_of(least))
+  (atlas, blank_atlas) = (builder.build(), least.build())
+  in_bytes = atlas.save().size - blank_atlas.save().size
+  (size_of(atlas) - size_of(blank_atlas), size_of(builder) - size_of(least), in_bytes)
 }
 
 fn expect_room(plain: Model) {
-  (in_atlas, in_builder) = growth(plain)
+  (in_atlas, in_builder, in_bytes) = growth(plain)
   allowed = allowance(plain)
-  expect in_atlas <= allowed and in_builder <= allowed
+  expect in_atlas <= allowed and in_builder <= allowed and in_bytes <= allowed
 }
 
 test "a history takes no more room than its changes allow" (seed: u64) {
@@ -159,4 +162,29 @@ test "a map that changes nothing takes only its year's room" (seed: u64) {
     longer = builder.build()
     expect size_of(longer) - size_of(longer.years) == size_of(atlas) - size_of(atlas.years)
   })
+}
+
+test "it adds at most 16 bytes to a saved atlas, however far off its year is" (seed: u64) {
+  each_history(seed, (plain, atlas, edit _) => {
+    var builder = plain.builder(), size = atlas.save().size
+    (last, grid) = plain.maps[plain.maps.size - 1]
+    for year in List.filled_by(30, at => last + Year(at + 1)) + [1000, 100_000, Year.max_value()] {
+      builder.add(year, grid)
+      longer = builder.build().save().size
+      expect longer - size <= 16
+      size = longer
+    }
+  })
+}
+
+test "a blank atlas's bytes are a small header, the holders and the years" {
+  var builder = Builder.new(1000, 600)
+  builder.add(0, List.filled(1000 * 600, builder.label(:unclaimed)))
+  expect builder.build().save().size <= 64
+}
+
+test "a saved conquest costs by its border, and not by its area" {
+  maps = List.filled_by(10, map => (Year(map), List.filled(1000 * 600, Label(u16(1 + map)))))
+  (_, _, in_bytes) = growth(Model { width: 1000, height: 600, maps })
+  expect in_bytes <= maps.size * change_bytes
 }
