@@ -1,5 +1,6 @@
 // Checks made-up histories that span many regions against their maps, on several numbers of cores.
-// The runs also have to agree on a digest of their answers, which has the rectangles in order.
+// The runs also have to agree on a digest of their answers, which has the rectangles in order,
+// and the saved bytes.
 
 import borders { Atlas, Builder, Label, Rect, Span, Year }
 import cores
@@ -41,6 +42,7 @@ fn check_all() -> Text {
     for year, grid in history.maps { builder.add(Year(year), grid) }
     atlas = builder.build()
     mix(edit digest, atlas.entry_count())
+    history.check_saving(atlas, edit digest)
     for year in 0..map_count {
       history.check_windows(atlas, year, edit rng)
       history.check_changes(atlas, year, edit rng, edit digest)
@@ -115,6 +117,17 @@ fn History.scatter(self, edit grid: [Label], edit rng: Rng) {
     cells = @positions(@random_place([40, 200, 2000][rng.below(3)], edit rng))
     for _ in 0..[3, 14, 300][rng.below(3)] {
       grid[cells[rng.below(cells.size)]] = random_label(edit rng)
+    }
+  }
+}
+
+fn History.check_saving(self, atlas: Atlas, edit digest: u64) {
+  saved = atlas.save()
+  for byte in saved { mix(edit digest, byte) }
+  loaded = Atlas.load(saved, @bounds.width * @bounds.height)
+  for year, grid in @maps {
+    if loaded.window(Year(year), @bounds) != grid {
+      fail Mismatch { what: "loaded map", width: @bounds.width, year }
     }
   }
 }
