@@ -4,7 +4,10 @@
 // kind adds only a little to an index. If any rectangle could be written, a few forged bytes could
 // cut across thousands of leaves, again and again, until memory ran out.
 
+part proofs/patch
+
 import bytes { Bytes }
+import ./block { pixel }
 import ./changes { Transfer }
 import ./geometry { Rect }
 import ./legend { Label }
@@ -26,6 +29,11 @@ const last_square = first_square + 52
 
 // Returns the part of a code's rectangle that's on the map, or none if the code isn't valid.
 fn place_of(code: u32, column: FrameNumber, row: FrameNumber, bounds: Rect) -> Rect? {
+  claim never panics
+  claim if result is some(place) {
+    place.width > 0 and place.height > 0 and bounds.contains(place)
+  }
+
   x = column * frame_side + Int(code % 256)
   y = row * frame_side + Int(code / 256 % 256)
   shape = Int(code / 65_536)
@@ -52,8 +60,16 @@ fn code_of(place: Rect) -> u32 {
 
 // Returns patches that give the transfers' land to its new holders.
 pub fn patches_for(transfers: [Transfer], bounds: Rect) -> List<Patch> {
+  claim are_valid(result, bounds)
+  claim every dot: Dot { have(result, bounds, dot) == is_gained(transfers, dot) }
+
   var patches = List<Patch>()
-  for transfer in transfers {
+  for at, transfer in transfers {
+    invariant are_valid(patches, bounds)
+    invariant every dot: Dot {
+      have(patches, bounds, dot) == is_gained(transfers[..at], dot)
+    }
+
     // Lone cells are most of a traced border. In a list by themselves, their codes take two bytes
     // each and not four.
     patches.append(frame_by_frame(transfer.after, transfer.land.filter(is_lone_cell), bounds))
@@ -68,8 +84,18 @@ fn is_lone_cell(place: Rect) -> Bool { place.width == 1 and place.height == 1 }
 
 // The land is in the tree's order, so each frame's rectangles come together.
 fn frame_by_frame(label: Label, land: [Rect], bounds: Rect) -> List<Patch> {
+  claim are_valid(result, bounds)
+  claim every dot: Dot {
+    have(result, bounds, dot) == (dot.label == label and is_on(land, dot))
+  }
+
   var patches = List<Patch>()
-  for place in land {
+  for at, place in land {
+    invariant are_valid(patches, bounds) and every patch in patches { patch.label == label }
+    invariant every dot: Dot {
+      have(patches, bounds, dot) == (dot.label == label and is_on(land[..at], dot))
+    }
+
     (column, row) = (FrameNumber(place.x / frame_side), FrameNumber(place.y / frame_side))
     code = code_of(place)
     if place_of(code, column, row, bounds) != place {
@@ -88,18 +114,55 @@ fn frame_by_frame(label: Label, land: [Rect], bounds: Rect) -> List<Patch> {
 
 // Paints the patches on a map. Returns false, with only some painted, if a code isn't valid.
 pub fn paint(patches: [Patch], bounds: Rect, edit grid: [Label]) -> Bool {
-  for patch in patches {
-    for code in patch.codes {
-      place = place_of(code, patch.column, patch.row, bounds) else return false
-      fill(place, patch.label, bounds, edit grid)
+  proved require is_grid(grid, bounds)
+  claim never panics
+  claim result == are_valid(patches, bounds)
+  claim if result { is_painted(grid, old grid, patches, bounds) }
+
+  for at, patch in patches {
+    invariant are_valid(patches[..at], bounds) and is_painted(grid, old grid, patches[..at], bounds)
+
+    if not patch.paint(bounds, edit grid) { return false }
+  }
+
+  true
+}
+
+fn Patch.paint(self, bounds: Rect, edit grid: [Label]) -> Bool {
+  proved require is_grid(grid, bounds)
+  claim result == @is_valid(bounds)
+  claim if result {
+    every x in 0..bounds.width {
+      every y in 0..bounds.height {
+        pixel(grid, bounds.width, x, y)
+          == if @covers(bounds, x, y) { @label } else { pixel(old grid, bounds.width, x, y) }
+      }
     }
+  }
+
+  for at, code in @codes {
+    invariant every done in @codes[..at] { place_of(done, @column, @row, bounds) is not none }
+    invariant every x in 0..bounds.width {
+      every y in 0..bounds.height {
+        pixel(grid, bounds.width, x, y)
+          == if @covers_by(at, bounds, x, y) { @label } else { pixel(old grid, bounds.width, x, y) }
+      }
+    }
+
+    place = place_of(code, @column, @row, bounds) else return false
+    fill(place, @label, bounds, edit grid)
   }
 
   true
 }
 
 fn fill(place: Rect, label: Label, bounds: Rect, edit grid: [Label]) {
+  proved require is_grid(grid, bounds), bounds.contains(place)
+  claim is_filled(grid, old grid, bounds, place, label)
+
   for y in place.y..place.y + place.height {
+    invariant is_filled(grid, old grid, bounds, Rect { ..place, height: y - place.y }, label)
+
     grid[y * bounds.width + place.x..][..place.width].fill(label)
   }
 }
