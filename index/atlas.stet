@@ -1,6 +1,6 @@
 // The finished index, and the questions that an exhibit asks of it.
 
-part saving
+part saving, proofs/saving
 
 import ./changes { Transfer }
 import ./draft
@@ -44,6 +44,7 @@ pub type Atlas {
   claim is_rising(@years)
     and @root == @tree.source.root
     and is_index(@tree, @bounds, @years.size, @maps)
+  claim are_labeled(@maps, @holders)
 
 pub fn assemble(
   bounds: Rect,
@@ -52,7 +53,9 @@ pub fn assemble(
   take packed: Tree,
   maps: ProofOnly<List<List<Label>>>,
 ) -> Atlas {
-  proved require is_rising(years), is_index(packed, bounds, years.size, maps)
+  proved require is_rising(years),
+    is_index(packed, bounds, years.size, maps),
+    are_labeled(maps, holders)
   claim result.bounds == bounds
     and result.years == years
     and result.holders == holders
@@ -241,6 +244,13 @@ pub spec fn is_index(packed: Tree, bounds: Rect, count: Int, maps: [List<Label>]
     and every map, grid in maps {
       grid.size == bounds.width * bounds.height and packed.source.shows(map, grid)
     }
+}
+
+// No holder has two labels, and each cell's label stands for a holder.
+pub spec fn are_labeled(maps: [List<Label>], holders: [Holder]) -> Bool {
+  legend.is_listing(holders) and every grid in maps {
+    every label in grid { Int(label) < holders.size }
+  }
 }
 
 proof fn tree_has_cell(index: Atlas, map: Size, x: Size, y: Size) {

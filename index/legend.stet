@@ -29,6 +29,7 @@ pub type Legend { pub readonly holders: List<Holder>, labels: Map<Holder, Label>
   claim every later in 0..@holders.size {
     every earlier in 0..later { not is_same_holder(@holders[earlier], @holders[later]) }
   }
+  claim @holders.size <= 65_536
 
 pub fn Legend.new() -> Legend { Legend { holders: [], labels: Map() } }
 
@@ -84,12 +85,21 @@ pub spec fn Legend.has_given(self, earlier: Legend, label: Label, holder: Holder
   Int(label) == earlier.holders.size and @holders.size == earlier.holders.size + 1
 }
 
+// They're the holders of some Legend.
+pub spec fn is_listing(holders: [Holder]) -> Bool {
+  holders.size <= 65_536
+    and (every holder in holders { is_normal(holder) })
+    and every later in 0..holders.size {
+      every earlier in 0..later { not is_same_holder(holders[earlier], holders[later]) }
+    }
+}
+
 // A dispute's claimants are sorted, with no repeats.
-spec fn is_normal(holder: Holder) -> Bool {
+pub spec fn is_normal(holder: Holder) -> Bool {
   if holder is :disputed(names) { names.strictly_sorted((a, b) => a < b) }
 }
 
-proof fn one_way_to_list(a: Holder, b: Holder) {
+pub proof fn one_way_to_list(a: Holder, b: Holder) {
   require is_normal(a), is_normal(b)
   claim if is_same_holder(a, b) { a == b }
 

@@ -17,6 +17,18 @@ spec fn land_count(land: [Rect], probe: Probe) -> Int {
   land.count(place => place.covers(probe.x, probe.y))
 }
 
+// A transfer between the probe's two holders has its cell.
+pub spec fn is_listed(transfers: [Transfer], probe: Probe) -> Bool {
+  any transfer in transfers {
+    probe.is_pair(transfer.before, transfer.after)
+      and any place in transfer.land { place.covers(probe.x, probe.y) }
+  }
+}
+
+pub proof fn counted_is_listed(transfers: [Transfer], probe: Probe) {
+  claim (count_of(transfers, probe) > 0) == is_listed(transfers, probe)
+}
+
 spec fn Job.is_for(self, query: Query, packed: Tree) -> Bool {
   query.can_compare(packed, @square, @before, @after)
     and if @square.level <= region.level {

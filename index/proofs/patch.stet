@@ -35,7 +35,7 @@ pub spec fn is_gained(transfers: [Transfer], dot: Dot) -> Bool {
   any transfer in transfers { transfer.after == dot.label and is_on(transfer.land, dot) }
 }
 
-spec fn is_on(land: [Rect], dot: Dot) -> Bool {
+pub spec fn is_on(land: [Rect], dot: Dot) -> Bool {
   any place in land { place.covers(dot.x, dot.y) }
 }
 
