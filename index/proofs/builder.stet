@@ -39,6 +39,36 @@ pub fn dispute_is_kept(
     )
 }
 
+// Returns whether a visitor to a kiosk that loaded an atlas is told of the same holder as one who
+// asks the atlas that was saved.
+pub fn kiosk_agrees(index: Atlas, year: Year, x: Int, y: Int) -> Bool {
+  claim if succeeds { result }
+
+  kiosk = Atlas.load(index.save(), Int.max_value())
+  kiosk.holder(kiosk.label_at(year, x, y)) == index.holder(index.label_at(year, x, y))
+}
+
+// Returns whether a kiosk refuses an atlas that was cut short, added to or changed in one byte on
+// its way there, and doesn't blame the map's size.
+pub fn damage_is_refused(index: Atlas, mishap: Mishap, max_cells: Int) -> Bool {
+  claim result
+
+  sent = index.save()
+  var arrived = copy sent
+  match mishap {
+    :cut(size) => arrived.truncate(size)
+    :added(more) => arrived.extend(more)
+    :changed(at, byte) => if at < arrived.size { arrived[at] = byte }
+  }
+
+  if arrived == sent { return true }
+  proof envelope.spoiling_shows(arrived, sent)
+  _ = Atlas.load(arrived, max_cells) catch problem { return problem is not :too_large(_, _) }
+  false
+}
+
+pub type Mishap = cut(Size) | added(List<u8>) | changed(Size, u8)
+
 // A leaf that the surveys pass over has only labels that the map before had.
 proof fn labels_are_known(builder: Builder, cells: [Label], surveys: [Survey]) {
   spec tree = builder.draft
