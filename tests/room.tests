@@ -164,17 +164,24 @@ test "a map that changes nothing takes only its year's room" (seed: u64) {
   })
 }
 
-test "it adds at most 16 bytes to a saved atlas, however far off its year is" (seed: u64) {
-  each_history(seed, (plain, atlas, edit _) => {
-    var builder = plain.builder(), size = atlas.save().size
-    (last, grid) = plain.maps[plain.maps.size - 1]
-    for year in List.filled_by(30, at => last + Year(at + 1)) + [1000, 100_000, Year.max_value()] {
-      builder.add(year, grid)
-      longer = builder.build().save().size
-      expect longer - size <= 16
-      size = longer
-    }
-  })
+// Adds the last map again in each of the years, which are later than its own.
+fn expect_cheap_repeats(plain: Model, years: [Year]) {
+  var builder = plain.builder(), size = builder.build().save().size
+  for year in years {
+    builder.add(year, plain.maps[plain.maps.size - 1].1)
+    longer = builder.build().save().size
+    expect longer - size <= 16
+    size = longer
+  }
+}
+
+test "it adds at most 16 bytes to a saved atlas" (seed: u64) {
+  each_history(seed, (plain, _, edit _) => expect_cheap_repeats(plain, [1000, Year.max_value()]))
+}
+
+test "however many maps came before it, and however far off its year is" {
+  years = List.filled_by(300, at => Year(at + 1)) + [100_000, Year.max_value()]
+  expect_cheap_repeats(Model { width: 2, height: 1, maps: [(0, [1, 2])] }, years)
 }
 
 test "a blank atlas's bytes are a small header, the holders and the years" {
