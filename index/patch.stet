@@ -119,9 +119,7 @@ pub fn paint(patches: [Patch], bounds: Rect, edit grid: [Label]) -> Bool {
   claim result == are_valid(patches, bounds)
   claim if result { is_painted(grid, old grid, patches, bounds) }
 
-  for at, patch in patches {
-    invariant are_valid(patches[..at], bounds) and is_painted(grid, old grid, patches[..at], bounds)
-
+  for patch in patches {
     if not patch.paint(bounds, edit grid) { return false }
   }
 
@@ -141,7 +139,6 @@ fn Patch.paint(self, bounds: Rect, edit grid: [Label]) -> Bool {
   }
 
   for at, code in @codes {
-    invariant every done in @codes[..at] { place_of(done, @column, @row, bounds) is not none }
     invariant every x in 0..bounds.width {
       every y in 0..bounds.height {
         pixel(grid, bounds.width, x, y)

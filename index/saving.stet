@@ -78,7 +78,6 @@ fn Atlas.blank_then_first(self) -> Atlas fails QueryError {
 
   var two_maps = Draft.new(@bounds), grid = List.filled(@bounds.width * @bounds.height, Label(0))
   spec blank = grid
-  prove blank == @before(0)
   two_maps.add(0, grid, two_maps.survey(grid))
   @draw(@years[0], @bounds, edit grid)
   proof first_map_is_drawn(self, grid)

@@ -25,10 +25,6 @@ pub spec fn is_listed(transfers: [Transfer], probe: Probe) -> Bool {
   }
 }
 
-pub proof fn counted_is_listed(transfers: [Transfer], probe: Probe) {
-  claim (count_of(transfers, probe) > 0) == is_listed(transfers, probe)
-}
-
 spec fn Job.is_for(self, query: Query, packed: Tree) -> Bool {
   query.can_compare(packed, @square, @before, @after)
     and if @square.level <= region.level {

@@ -98,9 +98,7 @@ pub proof fn painting_arrives(
 
   prove every at in 0..grid.size { grid[at] == after[at] } by {
     (x, y) = (at % bounds.width, at / bounds.width)
-    prove bounds.covers(x, y) and at == y * bounds.width + x
     prove have(patches, bounds, Dot { x, y, label: after[at] })
       == (pixel(before, bounds.width, x, y) != after[at])
-    prove pixel(grid, bounds.width, x, y) == pixel(after, bounds.width, x, y)
   }
 }

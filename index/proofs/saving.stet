@@ -50,8 +50,6 @@ proof fn patches_lead_on(index: Atlas, map: Size, transfers: [Transfer], patches
 
   prove every probe: Probe {
     changes.is_listed(transfers, probe) == index.has_passed_on(probe, map)
-  } by {
-    changes.counted_is_listed(transfers, probe)
   }
 
   prove every dot: Dot {
@@ -79,12 +77,8 @@ proof fn first_map_is_drawn(index: Atlas, grid: [Label]) {
 
   claim grid == index.maps[0] and index.holders.size > 0
 
-  prove index.map_of(index.years[0]) == 0
   prove every at in 0..grid.size { grid[at] == index.maps[0][at] } by {
     (x, y) = (at % width, at / width)
-    prove index.bounds.covers(x, y) and at == y * width + x
     prove grid.get(y * width + x) == index.supplied(index.years[0], x, y)
   }
-
-  prove Int(index.maps[0][0]) < index.holders.size
 }
