@@ -1,9 +1,6 @@
-// Saves the benchmark's 500 large maps, loads them, and carries on from halfway through.
+// Saves the benchmark's 500 large maps, and 1,000 blank ones, and loads them again.
 
 import borders { Atlas, Builder, Label, Year }
-import codec
-import exec
-import sha256
 import ../bench/main as bench
 import ../bench/world { History }
 
@@ -15,28 +12,14 @@ data TooLarge { what: Text, size: Int }
 fn main() {
   built = build()
   saved = built.save()
-  if not Env.args().is_empty() { return Console.print(digest(saved)) }
-
   Console.print("the benchmark's history takes {saved.size.with_commas()} bytes")
   if saved.size > 25_000_000 {
     fail TooLarge { what: "the benchmark's history", size: saved.size }
   }
 
   check_loaded(Atlas.load(saved, max_cells), built)
-  if save_in_halves() != saved { fail Mismatch { what: "carrying on" } }
-
-  counts: List<Setting> = ["1", "4"]
-  for count in counts {
-    options = exec.Start { settings: [exec.EnvVar { name: "STET_CORES", value: count }] }
-    if exec.output("/proc/self/exe once", options) != "{digest(saved)}\n" {
-      fail Mismatch { what: "the bytes on {count} cores" }
-    }
-  }
-
   check_blank_maps()
 }
-
-fn digest(saved: [u8]) -> Text { codec.hex(sha256.sha256(saved)) }
 
 fn build() -> Atlas {
   var builder = world.new_builder()
@@ -60,16 +43,6 @@ fn check_loaded(loaded: Atlas, built: Atlas) {
   if bench.spend_day(loaded, 1) != bench.spend_day(built, 1) {
     fail Mismatch { what: "the day's answers" }
   }
-}
-
-fn save_in_halves() -> List<u8> {
-  var builder = world.new_builder()
-  History.provinces.play((year, cells) => {
-    if year == world.year_of(250) { builder = Builder.resume(builder.build().save(), max_cells) }
-    builder.add(year, cells)
-  })
-
-  builder.build().save()
 }
 
 fn check_blank_maps() {

@@ -1,0 +1,45 @@
+// Checks that the benchmark's history saves to the same bytes on one core and on four, and when
+// it's carried on from halfway through.
+
+import borders { Builder }
+import codec
+import exec
+import sha256
+import ../bench/world { History }
+
+const max_cells = world.width * world.height
+
+data Disagreement { core_count: Text }
+
+fn main() {
+  if not Env.args().is_empty() { return Console.print(digest(save_in_one_go())) }
+
+  carried_on = digest(save_in_halves())
+  counts: List<Setting> = ["1", "4"]
+  for count in counts {
+    options = exec.Start { settings: [exec.EnvVar { name: "STET_CORES", value: count }] }
+    if exec.output("/proc/self/exe once", options) != "{carried_on}\n" {
+      fail Disagreement { core_count: "{count}" }
+    }
+  }
+
+  Console.print("every way gives the bytes with the digest {carried_on}")
+}
+
+fn digest(saved: [u8]) -> Text { codec.hex(sha256.sha256(saved)) }
+
+fn save_in_one_go() -> List<u8> {
+  var builder = world.new_builder()
+  History.provinces.play((year, cells) => builder.add(year, cells))
+  builder.build().save()
+}
+
+fn save_in_halves() -> List<u8> {
+  var builder = world.new_builder()
+  History.provinces.play((year, cells) => {
+    if year == world.year_of(250) { builder = Builder.resume(builder.build().save(), max_cells) }
+    builder.add(year, cells)
+  })
+
+  builder.build().save()
+}
