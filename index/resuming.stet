@@ -61,7 +61,7 @@ fn replay(found: Archive) -> Builder fails BuildError | LoadError {
       if atlas.is_archive_of(found, original) {
         builder.years == original.years[..map]
           and builder.maps == original.maps[..map]
-          and grid == original.before(map)
+          and grid == original.map_before(map)
       }
     }
 

@@ -73,7 +73,9 @@ fn Atlas.changes_on(self, map: Size) -> List<Transfer> {
 // Returns an atlas that has only label 0 in the year 0, and this one's first map in the year 1.
 fn Atlas.blank_then_first(self) -> Atlas fails QueryError {
   claim if succeeds {
-    result.bounds == @bounds and result.years == [0, 1] and result.maps == [@before(0), @maps[0]]
+    result.bounds == @bounds
+      and result.years == [0, 1]
+      and result.maps == [@map_before(0), @maps[0]]
   }
 
   var two_maps = Draft.new(@bounds), grid = List.filled(@bounds.width * @bounds.height, Label(0))

@@ -17,20 +17,20 @@ pub spec fn is_archive_of(written: Archive, index: Atlas) -> Bool {
 spec fn is_revision_of(revision: Revision, index: Atlas, map: Int) -> Bool {
   index.years.get(map) == revision.year and any patches: List<Patch> {
     bytes.spells(revision.patches, patches)
-      and patch.lead_to(patches, index.bounds, index.before(map), index.before(map + 1))
+      and patch.lead_to(patches, index.bounds, index.map_before(map), index.map_before(map + 1))
   }
 }
 
 // The map before this one, which for the first is blank.
-pub spec fn Atlas.before(self, map: Int) -> [Label] {
+pub spec fn Atlas.map_before(self, map: Int) -> [Label] {
   @maps.get(map - 1) else range_list(0, @bounds.width * @bounds.height).map(_ => Label(0))
 }
 
 // The probe's cell went from the first of its holders to the other on this map.
 spec fn Atlas.has_passed_on(self, probe: Probe, map: Int) -> Bool {
   @bounds.covers(probe.x, probe.y)
-    and probe.before == block.pixel(@before(map), @bounds.width, probe.x, probe.y)
-    and probe.after == block.pixel(@before(map + 1), @bounds.width, probe.x, probe.y)
+    and probe.before == block.pixel(@map_before(map), @bounds.width, probe.x, probe.y)
+    and probe.after == block.pixel(@map_before(map + 1), @bounds.width, probe.x, probe.y)
     and probe.before != probe.after
 }
 
@@ -46,14 +46,14 @@ proof fn patches_lead_on(index: Atlas, map: Size, transfers: [Transfer], patches
     patch.have(patches, bounds, dot) == patch.is_gained(transfers, dot)
   }
 
-  claim patch.lead_to(patches, bounds, index.before(map), index.before(map + 1))
+  claim patch.lead_to(patches, bounds, index.map_before(map), index.map_before(map + 1))
 
   prove every probe: Probe {
     changes.is_listed(transfers, probe) == index.has_passed_on(probe, map)
   }
 
   prove every dot: Dot {
-    before = block.pixel(index.before(map), bounds.width, dot.x, dot.y)
+    before = block.pixel(index.map_before(map), bounds.width, dot.x, dot.y)
     patch.is_gained(transfers, dot)
       == index.has_passed_on(Probe { x: dot.x, y: dot.y, before, after: dot.label }, map)
   } by {
