@@ -4,6 +4,9 @@
 - Should a caller also be able to limit how many maps a file has? We set no limit, since the ticket
   gives only one, on cells. Loading takes about as long as adding the same maps, even those that
   change nothing, so a small forged file that lists very many large maps is slow to load.
+- Should a caller be able to limit the memory that a loaded index takes? We set no limit there either.
+  It stays in proportion to the file, but a large forged file can describe more than a kiosk can hold,
+  just as a real history could. For now the caller has to limit the file's size.
 
 ## Rules that must always hold
 1. Every map that I supplied comes back cell for cell, through any window.
