@@ -1,12 +1,7 @@
 # Notes
 
 ## Open questions about the spec
-- Should a caller also be able to limit how many maps a file has? We set no limit, since the ticket
-  gives only one, on cells. Loading takes about as long as adding the same maps, even those that
-  change nothing, so a small forged file that lists very many large maps is slow to load.
-- Should a caller be able to limit the memory that a loaded index takes? We set no limit there either.
-  It stays in proportion to the file, but a large forged file can describe more than a kiosk can hold,
-  just as a real history could. For now the caller has to limit the file's size.
+None.
 
 ## Rules that must always hold
 1. Every map that I supplied comes back cell for cell, through any window.
@@ -21,6 +16,8 @@
    still disputes.
 9. A damaged file is refused. It never shows a wrong border, and no file crashes the exhibit.
 10. A saved atlas grows only with what changed.
+11. A zoomed-out pixel never shows a holder who has no land in its block in that year.
+12. At scale 1, the zoomed-out picture is the ordinary window, cell for cell.
 
 ## Other rules
 - Land that was lost and won back between two dates hasn't changed hands: only the two dates' maps
@@ -39,3 +36,9 @@
 - A file is checked for damage before its map's size is, so damage is never reported as too large.
 - A forged file that no builder could have taken, such as one with a holder listed twice or its
   years out of order, is refused as damaged.
+- Loading has no limit on the number of maps or on memory, only on a map's cells.
+- A zoomed-out pixel shows whoever holds the most cells of its block, and a tie goes to the lowest
+  label. Unclaimed land counts like any holder's. So does a dispute's, which adds nothing to its
+  claimants' own.
+- A zoomed-out window's year is checked first, then its place, then its scale. A scale below 1 is
+  refused even if the window has no cells.
