@@ -1,6 +1,6 @@
 // The finished index, and the questions that an exhibit asks of it.
 
-part saving, proofs/saving
+part overview, saving, proofs/saving
 
 import ./changes { Transfer }
 import ./draft
@@ -13,7 +13,7 @@ import ./spot
 import ./timeline { Span, Year, is_rising, is_timeline, spans_of }
 import ./tree { Tree }
 
-pub type QueryError = before_first_map(Year) | outside_map | wrong_cell_count(Int)
+pub type QueryError = before_first_map(Year) | outside_map | wrong_cell_count(Int) | scale_below_one
 
 pub QueryError is Shown {
   fn text(self) -> Text {
@@ -21,6 +21,7 @@ pub QueryError is Shown {
       :before_first_map(first) => "there is no map before {first}"
       :outside_map => "that place isn't within the map"
       :wrong_cell_count(expected) => "the window's buffer must have {expected} cells"
+      :scale_below_one => "the scale must be at least 1"
     }
   }
 }
@@ -271,7 +272,7 @@ pub spec fn Atlas.is_excuse(self, problem: QueryError, year: Year, place: Rect) 
   match problem {
     :before_first_map(first) => year < first and first == @years[0]
     :outside_map => not @has_window(place)
-    :wrong_cell_count(_) => false
+    :wrong_cell_count(_) | :scale_below_one => false
   }
 }
 

@@ -33,6 +33,34 @@ pub fn Model.window(self, year: Year, place: Rect) -> List<Label> {
   cells
 }
 
+pub fn Model.overview(self, year: Year, place: Rect, scale: Int) -> List<Label> {
+  var pixels = List<Label>()
+  for block in blocks_of(place, scale) {
+    cells = @window(year, block)
+    held = Map.of(Set.of(cells).keys(), label => (label, cells.count(cell => cell == label)))
+    most = held.values().max()
+    pixels.push(
+      held.keys().filter(label => held.get(label) == most).min() else panic("one has most")
+    )
+  }
+
+  pixels
+}
+
+// Cuts a window into blocks, row by row.
+pub fn blocks_of(place: Rect, scale: Int) -> List<Rect> {
+  var blocks = List<Rect>()
+  for y in place.y..place.y + place.height by scale {
+    for x in place.x..place.x + place.width by scale {
+      blocks.push(
+        place.overlap(Rect { x, y, width: scale, height: scale }) else panic("it has x, y")
+      )
+    }
+  }
+
+  blocks
+}
+
 pub fn Model.atlas(self) -> Atlas { @builder().build() }
 
 pub fn Model.builder(self) -> Builder {

@@ -1,0 +1,92 @@
+// Zoomed-out windows.
+
+import borders { Atlas, Builder, Holder, Label, QueryError, Rect }
+import ./model { Model, blocks_of, each_history }
+import ./saving { roomy }
+
+const map_of_900: List<Label> = [1, 1, 2, 2, 0] + [1, 3, 2, 1, 0] + [3, 3, 0, 2, 2]
+const map_of_1200: List<Label> = [2, 2, 2, 2, 0] + [2, 3, 3, 3, 3] + [3, 3, 0, 2, 2]
+
+fn labeled_builder(width: Int, height: Int) -> Builder {
+  var builder = Builder.new(width, height)
+  holders: List<Holder> = [:unclaimed, :state("Avar"), :state("Bren"), :state("Cole")]
+  for holder in holders { _ = builder.label(holder) }
+  builder
+}
+
+fn small_atlas() -> Atlas {
+  var builder = labeled_builder(5, 3)
+  builder.add(900, map_of_900)
+  builder.add(1200, map_of_1200)
+  builder.build()
+}
+
+test "each pixel shows who holds most of its block, on the latest map" {
+  atlas = small_atlas()
+  expect atlas.overview(each(900, 1199), atlas.bounds, 2) == [1, 2, 0, 3, 0, 2]
+  expect atlas.overview(1200, atlas.bounds, 2) == [2, 2, 0, 3, 0, 2]
+  expect atlas.overview(900, atlas.bounds, 3) == [1, 2]
+  expect atlas.overview(1200, atlas.bounds, 3) == [2, 2]
+}
+
+test "blocks start at the window's corner, and stop at its edge" {
+  expect small_atlas().overview(900, Rect { x: 1, y: 1, width: 3, height: 2 }, 2) == [3, 1]
+}
+
+test "a scale that covers the window gives one pixel, and scale 1 gives the map" {
+  atlas = small_atlas()
+  expect atlas.overview(900, atlas.bounds, each(5, Int.max_value())) == [2]
+  expect atlas.overview(900, atlas.bounds, 1) == map_of_900
+}
+
+test "a window with no width or no height has no pixels" {
+  (width, height) = each((0, 3), (3, 0), (0, 0))
+  place = Rect { x: 2, y: 0, width, height }
+  expect small_atlas().overview(900, place, each(1, 2, Int.max_value())) == []
+}
+
+test "a scale below 1 is refused, even for a window with no cells" {
+  atlas = small_atlas()
+  place = Rect { ..atlas.bounds, width: each(5, 0) }
+  expect atlas.overview(900, place, each(0, -1, Int.min_value())) fails :scale_below_one
+}
+
+expect "{QueryError.scale_below_one}" == "the scale must be at least 1"
+
+test "years and places are refused as for a window, whatever the scale" {
+  (atlas, scale) = (small_atlas(), each(2, 0))
+  expect atlas.overview(899, atlas.bounds, scale) fails :before_first_map(900)
+  place = Rect { ..atlas.bounds, width: each(6, -1, Int.max_value()) }
+  expect atlas.overview(900, place, scale) fails :outside_map
+  expect atlas.overview(899, place, scale) fails :before_first_map(900)
+}
+
+test "a dispute is counted as a holder of its own, and never for a claimant" {
+  // Label 0 is Avar, 1 is Bren and 2 is their dispute.
+  maps: List<(i32, List<Label>)> = [(1, [0, 0, 2, 2, 2, 1]), (2, [0, 1, 1, 1, 2, 2])]
+  atlas = Model { width: 3, height: 2, maps }.atlas()
+  expect atlas.overview(1, atlas.bounds, 3) == [2]
+  expect atlas.overview(2, atlas.bounds, 3) == [1]
+}
+
+test "any window at any scale is as the plain version shrinks it" (seed: u64) {
+  each_history(seed, (plain, atlas, edit rng) => {
+    for _ in 0..4 {
+      year = rng.choice(plain.all_years()) else panic("there's a map")
+      place = if rng.chance(0.3) { atlas.bounds } else { plain.random_window(edit rng) }
+      scale = 1 + rng.below([4, 12, 140][rng.below(3)])
+      pixels = atlas.overview(year, place, scale)
+      expect pixels == plain.overview(year, place, scale)
+      for at, block in blocks_of(place, scale) { expect plain.window(year, block).has(pixels[at]) }
+      expect atlas.overview(year, place, 1) == atlas.window(year, place)
+    }
+  })
+}
+
+test "a window of several strips has no seams" {
+  (width, height) = (2100, 131)
+  grid = List.filled_by(width * height, at => Label(u16((at / 7 + at * at % 11 / 8) % 5)))
+  plain = Model { width, height, maps: [(0, grid)] }
+  (place, scale) = (Rect { x: 3, y: 1, width: 2095, height: 129 }, each(5, 64))
+  expect plain.atlas().overview(0, place, scale) == plain.overview(0, place, scale)
+}
