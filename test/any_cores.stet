@@ -1,6 +1,6 @@
 // Checks made-up histories that span many regions against their maps, on several numbers of cores.
 // The runs also have to agree on a digest of their answers, which has the rectangles in order,
-// and the saved bytes.
+// the zoomed-out pictures and the saved bytes.
 
 import borders { Atlas, Builder, Label, Rect, Span, Year }
 import cores
@@ -46,6 +46,9 @@ fn check_all() -> Text {
     for year in 0..map_count {
       history.check_windows(atlas, year, edit rng)
       history.check_changes(atlas, year, edit rng, edit digest)
+      for pixel in atlas.overview(Year(year), atlas.bounds, 1 + year) {
+        mix(edit digest, Int(pixel))
+      }
     }
 
     history.check_timelines(atlas, edit rng)
