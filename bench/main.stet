@@ -1,5 +1,6 @@
-// Times an exhibit's start and a busy day of visitors. An argument picks another History, and
-// `loaded` after that saves the atlas and loads it again before the day begins.
+// Times an exhibit's start, a busy day of visitors, and then the zoomed-out view. An argument picks
+// another History, and `loaded` after that saves the atlas and loads it again before the day
+// begins.
 //
 // Only the package's calls are timed. Each part also prints a digest of its answers, for comparing
 // two builds.
@@ -35,6 +36,7 @@ fn main() {
 
   // The speckle's answers are so large that a hundredth of the day is enough.
   _ = spend_day(atlas, if history is :speckle { 100 } else { 1 })
+  zoom_out(atlas)
 }
 
 // Asks one in `share` of the day's questions, and returns the digests.
@@ -92,6 +94,16 @@ fn draw_windows(atlas: Atlas, count: Int, edit rng: Rng) -> u64 {
 
   meter.report("windows")
   meter.digest
+}
+
+// The slider is dragged through every map, with the whole world at scale 4.
+fn zoom_out(atlas: Atlas) {
+  var meter = Meter {}
+  for year in atlas.years {
+    for pixel in meter.time(() => atlas.overview(year, atlas.bounds, 4)) { meter.note(Int(pixel)) }
+  }
+
+  meter.report("{atlas.years.size} overviews")
 }
 
 fn read_timelines(atlas: Atlas, count: Int, edit rng: Rng) -> u64 {
