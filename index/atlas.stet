@@ -1,6 +1,6 @@
 // The finished index, and the questions that an exhibit asks of it.
 
-part overview, saving, proofs/saving
+part overview, saving, proofs/overview, proofs/saving
 
 import ./changes { Transfer }
 import ./draft

@@ -24,6 +24,8 @@ pub fn Tally.new() -> Tally {
 }
 
 pub inline fn Tally.add(edit self, cells: [Label]) {
+  proved require @seen.size + cells.size <= Int.max_value()
+  claim never panics
   claim @seen == old @seen + cells
 
   for at, label in cells {
@@ -72,4 +74,12 @@ spec fn ranks_first(label: Label, other: Label, cells: [Label]) -> Bool {
   } else {
     cells.count_of(label) >= cells.count_of(other)
   }
+}
+
+pub proof fn winner_is_present(winner: Label, cells: [Label]) {
+  require is_winner(winner, cells), cells.size > 0
+  claim cells.has(winner)
+
+  count_of_positive(cells, cells[0])
+  prove ranks_first(winner, cells[0], cells)
 }
