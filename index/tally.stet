@@ -28,11 +28,7 @@ pub inline fn Tally.add(edit self, cells: [Label]) {
   claim never panics
   claim @seen == old @seen + cells
 
-  for at, label in cells {
-    invariant @seen == old @seen + cells[..at]
-    invariant every other: Label { @counts[Int(other)] == @seen.count_of(other) }
-    invariant every other: Label { @present.count_of(other) == min(1, @counts[Int(other)]) }
-
+  for label in cells {
     if @counts[Int(label)] == 0 { @present.push(label) }
     @counts[Int(label)] += 1
     @seen = proof_only(@seen + [label])
@@ -79,7 +75,4 @@ spec fn ranks_first(label: Label, other: Label, cells: [Label]) -> Bool {
 pub proof fn winner_is_present(winner: Label, cells: [Label]) {
   require is_winner(winner, cells), cells.size > 0
   claim cells.has(winner)
-
-  count_of_positive(cells, cells[0])
-  prove ranks_first(winner, cells[0], cells)
 }

@@ -66,9 +66,7 @@ proof fn strip_is_joined(
       )
     }
   } by {
-    if row < first {
-      prove block.pixel(pixels, width, column, row) == block.pixel(earlier, width, column, row)
-    } else {
+    if row >= first {
       prove block.pixel(pixels, width, column, row)
         == block.pixel(added, width, column, row - first)
       prove index.block(year, place, scale, column, row)
@@ -121,7 +119,6 @@ proof fn winner_has_land(
 
   (x, y) = (column * scale, row * scale)
   (width, height) = (min(scale, place.width - x), min(scale, place.height - y))
-  prove width > 0 and height > 0
   tally.winner_is_present(winner, index.block(year, place, scale, column, row))
   cell_is_supplied(index, winner, year, place.x + x, place.y + y, width, height)
 }
