@@ -1,13 +1,17 @@
 # Notes
 
 ## Open questions about the spec
-None.
+- Should a zoomed-out pixel ever show a claimant over disputed land? The ticket gives each pixel to
+  whoever holds the most cells, and doesn't mention disputes. But if that's a claimant of a dispute in
+  the same block, the pixel would show disputed land as that claimant's, against rule 4. We kept rule
+  4, so just those pixels show the dispute. Disputes then look larger as the scale grows, since one
+  cell is enough.
 
 ## Rules that must always hold
 1. Every map that I supplied comes back cell for cell, through any window.
 2. A year between maps shows the latest earlier map, and never a later one.
 3. A spot's timeline agrees with the maps, and has no overlaps, gaps or repeated neighbors.
-4. Land that I marked as disputed is never shown as one claimant's.
+4. Land that I marked as disputed is never shown as one claimant's, at any scale.
 5. The changes between two dates cover each cell whose holder differs, once, and no other cell.
 6. The index grows only with what changed, in bytes as well as in entries. Land that stays as it was
    costs nothing more.
@@ -40,5 +44,8 @@ None.
 - A zoomed-out pixel shows whoever holds the most cells of its block, and a tie goes to the lowest
   label. Unclaimed land counts like any holder's. So does a dispute's, which adds nothing to its
   claimants' own.
+- If that winner is a state which claims disputed land in the block, the pixel shows the dispute
+  instead. Of several that name it, that's the one with the most cells there, and then the lowest
+  label. A winner who isn't a claimant is shown as usual.
 - A zoomed-out window's year is checked first, then its place, then its scale. A scale below 1 is
   refused even if the window has no cells.

@@ -5,7 +5,7 @@ part of atlas
 
 import parallel
 import ./geometry { leaf_side }
-import ./tally { Tally, is_winner }
+import ./tally { Tally, is_choice }
 
 // A strip has about this many cells, unless one row of blocks or of leaves has more.
 const strip_cells = 1 << 17
@@ -13,6 +13,8 @@ const strip_cells = 1 << 17
 // Returns a label for each block of `scale` by `scale` cells in a window, row by row: the one with
 // the most cells there, or the lowest of those that tie. The last blocks stop at the window's edge,
 // so the picture is `place.width.ceil_div(scale)` wide and `place.height.ceil_div(scale)` high.
+//
+// If the label's holder is a claimant of disputed land in the block, the pixel shows that dispute.
 pub fn Atlas.overview(self, year: Year, place: Rect, scale: Int) -> List<Label> fails QueryError {
   claim never panics except ["deep recursion"]
   claim terminates
@@ -25,7 +27,7 @@ pub fn Atlas.overview(self, year: Year, place: Rect, scale: Int) -> List<Label> 
 
   // No pixel shows a holder who has no land in its block, and scale 1 gives the ordinary window.
   claim if succeeds { @shows_landholders(result, year, place, scale) } by {
-    winners_have_land(self, result, year, place, scale)
+    choices_have_land(self, result, year, place, scale)
   }
 
   claim if succeeds and scale == 1 { @is_window(result, year, place) } by {
@@ -44,7 +46,7 @@ pub fn Atlas.overview(self, year: Year, place: Rect, scale: Int) -> List<Label> 
   prove rows <= max(leaf_side, strip_cells / place.width) and width <= place.width
   prove rows * width <= max(leaf_side * place.width, strip_cells)
   parallel.each_index(height.ceil_div(rows), number => {
-    invariant @has_winners(pixels, year, place, scale, min(height, number * rows))
+    invariant @has_choices(pixels, year, place, scale, min(height, number * rows))
 
     spec earlier = pixels
     proof strip_has_rows(place, scale, width, height, rows, number)
@@ -68,12 +70,16 @@ fn Atlas.shrink(self, year: Year, strip: Rect, scale: Int, edit pixels: [Label])
   width = strip.width.ceil_div(scale)
   var tally = Tally.new()
   for row in 0..strip.height.ceil_div(scale) {
-    invariant tally.seen.is_empty() and @has_winners(pixels, year, strip, scale, row)
+    invariant tally.seen.is_empty() and @has_choices(pixels, year, strip, scale, row)
 
     for column in 0..width {
-      invariant tally.seen.is_empty() and @has_winners(pixels, year, strip, scale, row)
+      invariant tally.seen.is_empty() and @has_choices(pixels, year, strip, scale, row)
       invariant every done in 0..column {
-        is_winner(block.pixel(pixels, width, done, row), @block(year, strip, scale, done, row))
+        is_choice(
+          block.pixel(pixels, width, done, row),
+          @block(year, strip, scale, done, row),
+          @holders,
+        )
       }
 
       (x, y) = (column * scale, row * scale)
@@ -85,20 +91,22 @@ fn Atlas.shrink(self, year: Year, strip: Rect, scale: Int, edit pixels: [Label])
         tally.add(cells.chunk(y + down, strip.width)[x..][..across])
       }
 
-      pixels[row * width + column] = tally.take_winner()
+      proof block_is_labeled(self, year, strip, scale, column, row)
+      pixels[row * width + column] = tally.choice(@holders)
+      tally.clear()
     }
   }
 }
 
-// There's a pixel for each block, row by row, which has the label that's on most of its cells.
+// There's a pixel for each block, row by row, which has the label that's chosen from its cells.
 pub spec fn Atlas.is_overview(self, pixels: [Label], year: Int, place: Rect, scale: Int) -> Bool {
   scale >= 1
     and pixels.size == place.width.ceil_div(scale) * place.height.ceil_div(scale)
-    and @has_winners(pixels, year, place, scale, place.height.ceil_div(scale))
+    and @has_choices(pixels, year, place, scale, place.height.ceil_div(scale))
 }
 
 // The first `count` rows of pixels are right.
-spec fn Atlas.has_winners(
+spec fn Atlas.has_choices(
   self,
   pixels: [Label],
   year: Int,
@@ -108,9 +116,10 @@ spec fn Atlas.has_winners(
 ) -> Bool {
   scale >= 1 and every column in 0..place.width.ceil_div(scale) {
     every row in 0..count {
-      is_winner(
+      is_choice(
         block.pixel(pixels, place.width.ceil_div(scale), column, row),
         @block(year, place, scale, column, row),
+        @holders,
       )
     }
   }

@@ -1,6 +1,6 @@
-// Finds the label that's on the most cells, for one block of cells after another.
+// Counts labels and chooses the one to show, for one block of cells after another.
 
-import ./legend { Label }
+import ./legend { Holder, Label }
 
 const label_count = 1 << 16
 
@@ -35,32 +35,81 @@ pub inline fn Tally.add(edit self, cells: [Label]) {
   }
 }
 
-// Returns the label with the most cells, or the lowest of those that tie, and starts again.
-pub inline fn Tally.take_winner(edit self) -> Label {
-  claim is_winner(result, old @seen) and @seen.is_empty()
+// Returns the label with the most cells, or the lowest of those that tie. But disputed land is
+// never shown as one claimant's, so a winner who claims any gives way to the largest such dispute.
+pub inline fn Tally.choice(self, holders: [Holder]) -> Label {
+  proved require @seen.size > 0, every label in @seen { Int(label) < holders.size }
+  claim never panics
+  claim is_choice(result, @seen, holders)
 
-  var winner = Label(0), most = 0
+  prove every label: Label { @present.has(label) == @seen.has(label) } by {
+    count_of_positive(@present, label)
+    count_of_positive(@seen, label)
+  }
+
+  winner = @leader(_ => true) else panic("a block has cells")
+  prove is_winner(winner, @seen)
+  :state(name) = holders[Int(winner)] else return winner
+  @leader(label => holders[Int(label)] is :disputed(names) and names.has(name)) else winner
+}
+
+// Returns the label with the most cells, and then the lowest, of those that are eligible.
+inline fn Tally.leader(self, is_eligible: pure fn(Label) -> Bool) -> Label? {
+  var leader = Label(0), most = 0
   for at, label in @present {
-    invariant most == @seen.count_of(winner) or (at == 0 and most == 0 and winner == 0)
-    invariant every other: Label {
-      if @present[..at].count_of(other) > 0 {
-        @counts[Int(other)] == 0 and ranks_first(winner, other, @seen)
-      } else {
-        @counts[Int(other)] == @seen.count_of(other)
-      }
+    invariant most == 0
+      or (most == @seen.count_of(leader) and @present.has(leader) and is_eligible(leader))
+    invariant every other in @present[..at] {
+      if is_eligible(other) { most > 0 and ranks_first(leader, other, @seen) }
     }
 
-    count = replace(edit @counts[Int(label)], 0)
-    if count > most or (count == most and label < winner) { (winner, most) = (label, count) }
+    count = @counts[Int(label)]
+    if (count > most or (count == most and label < leader)) and is_eligible(label) {
+      (leader, most) = (label, count)
+    }
+  }
+
+  if most > 0 { leader } else { none }
+}
+
+pub inline fn Tally.clear(edit self) {
+  claim @seen.is_empty()
+
+  for at, label in @present {
+    invariant every other: Label {
+      @counts[Int(other)]
+        == if @present[..at].count_of(other) > 0 { 0 } else { @seen.count_of(other) }
+    }
+
+    @counts[Int(label)] = 0
   }
 
   @present.clear()
   @seen = proof_only([])
-  winner
+}
+
+// It's the winner, unless that claims some of the cells. Then it's the first in rank of those
+// disputes.
+pub spec fn is_choice(shown: Label, cells: [Label], holders: [Holder]) -> Bool {
+  cells.has(shown) and any winner in cells {
+    is_winner(winner, cells)
+      and (shown == winner or is_claimant(winner, shown, holders))
+      and every other in cells {
+        if is_claimant(winner, other, holders) {
+          is_claimant(winner, shown, holders) and ranks_first(shown, other, cells)
+        }
+      }
+  }
+}
+
+spec fn is_claimant(state: Label, dispute: Label, holders: [Holder]) -> Bool {
+  holders.get(Int(state)) is some(:state(name))
+    and holders.get(Int(dispute)) is some(:disputed(names))
+    and names.has(name)
 }
 
 // No label is on more of the cells, and no lower one is on as many.
-pub spec fn is_winner(winner: Label, cells: [Label]) -> Bool {
+spec fn is_winner(winner: Label, cells: [Label]) -> Bool {
   every other: Label { ranks_first(winner, other, cells) }
 }
 
@@ -70,9 +119,4 @@ spec fn ranks_first(label: Label, other: Label, cells: [Label]) -> Bool {
   } else {
     cells.count_of(label) >= cells.count_of(other)
   }
-}
-
-pub proof fn winner_is_present(winner: Label, cells: [Label]) {
-  require is_winner(winner, cells), cells.size > 0
-  claim cells.has(winner)
 }

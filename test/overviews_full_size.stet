@@ -44,15 +44,15 @@ fn check_benchmark() {
     }
 
     for (place, scale) in [(atlas.bounds, 4), (inner, 3), (inner, 45), (inner, 1500)] {
-      if atlas.overview(year + 1, place, scale) != shrunk(cells, place, scale) {
+      if atlas.overview(year + 1, place, scale) != shrunk(cells, atlas.holders, place, scale) {
         fail Mismatch { what: "{year} at scale {scale}" }
       }
     }
   })
 }
 
-// The plain version, which sorts each block's cells and takes the first of the longest runs.
-fn shrunk(grid: [Label], place: Rect, scale: Int) -> List<Label> {
+// The plain version, which sorts each block's cells and ranks their runs by length.
+fn shrunk(grid: [Label], holders: [Holder], place: Rect, scale: Int) -> List<Label> {
   var pixels = List<Label>()
   (right, bottom) = (place.x + place.width, place.y + place.height)
   for top in place.y..bottom by scale {
@@ -63,8 +63,13 @@ fn shrunk(grid: [Label], place: Rect, scale: Int) -> List<Label> {
       }
 
       cells.sort()
-      runs = cells.chunks_by(label => label).list()
-      pixels.push((runs.max_by(run => run.size) else panic("a block has cells"))[0])
+      ranked = cells.chunks_by(label => label).list().sorted_by(run => -run.size).map(run => run[0])
+      dispute = ranked.first_where(label => {
+        holders[Int(label)] is :disputed(names)
+          and names.any(name => holders[Int(ranked[0])] == :state(name))
+      })
+
+      pixels.push(dispute else ranked[0])
     }
   }
 

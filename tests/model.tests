@@ -37,14 +37,22 @@ pub fn Model.overview(self, year: Year, place: Rect, scale: Int) -> List<Label> 
   var pixels = List<Label>()
   for block in blocks_of(place, scale) {
     cells = @window(year, block)
-    held = Map.of(Set.of(cells).keys(), label => (label, cells.count(cell => cell == label)))
-    most = held.values().max()
-    pixels.push(
-      held.keys().filter(label => held.get(label) == most).min() else panic("one has most")
-    )
+    labels = Set.of(cells).keys()
+    winner = commonest(labels, cells) else panic("a block has cells")
+    pixels.push(commonest(labels.filter(label => is_claimant(winner, label)), cells) else winner)
   }
 
   pixels
+}
+
+// Returns the lowest of the labels that have the most cells.
+fn commonest(labels: [Label], cells: [Label]) -> Label? {
+  labels.sorted().max_by(label => cells.count(cell => cell == label))
+}
+
+// Avar claims both of the disputes in `holders`, and Bren the first.
+pub fn is_claimant(state: Label, dispute: Label) -> Bool {
+  (Int(state), Int(dispute)) is (0, 2) | (0, 3) | (1, 2)
 }
 
 // Cuts a window into blocks, row by row.

@@ -1,7 +1,7 @@
 // Zoomed-out windows.
 
 import borders { Atlas, Builder, Holder, Label, QueryError, Rect }
-import ./model { Model, blocks_of, each_history }
+import ./model { Model, blocks_of, each_history, is_claimant }
 import ./saving { roomy }
 
 const map_of_900: List<Label> = [1, 1, 2, 2, 0] + [1, 3, 2, 1, 0] + [3, 3, 0, 2, 2]
@@ -61,12 +61,42 @@ test "years and places are refused as for a window, whatever the scale" {
   expect atlas.overview(899, place, scale) fails :before_first_map(900)
 }
 
+// Shrinks a row to one pixel. Label 0 is Avar, 1 is Bren and 2 is their dispute. 3 is a dispute
+// that names only Avar, 4 is unclaimed and 5 is another state.
+fn pixel_for(cells: [Label]) -> Label {
+  atlas = Model { width: cells.size, height: 1, maps: [(1, cells)] }.atlas()
+  atlas.overview(1, atlas.bounds, cells.size)[0]
+}
+
 test "a dispute is counted as a holder of its own, and never for a claimant" {
-  // Label 0 is Avar, 1 is Bren and 2 is their dispute.
-  maps: List<(i32, List<Label>)> = [(1, [0, 0, 2, 2, 2, 1]), (2, [0, 1, 1, 1, 2, 2])]
-  atlas = Model { width: 3, height: 2, maps }.atlas()
-  expect atlas.overview(1, atlas.bounds, 3) == [2]
-  expect atlas.overview(2, atlas.bounds, 3) == [1]
+  expect pixel_for([0, 0, 2, 2, 2, 1]) == 2
+  expect pixel_for([0, 0, 2, 2, 5, 5, 5]) == 5
+}
+
+test "disputed land is never shown as a claimant's, even one who has most of the block" {
+  expect pixel_for([0, 1, 1, 1, 2, 2]) == 2
+  expect pixel_for([0, 2]) == 2
+  expect pixel_for([0, 0, 0, 4, 4, 3]) == 3
+}
+
+test "of the winner's disputes, the largest is shown, and then the lowest" {
+  expect pixel_for([0, 0, 0, 2, 3, 3]) == 3
+  expect pixel_for([0, 0, 0, 3, 2]) == 2
+  expect pixel_for([1, 1, 1, 2, 3, 3]) == 2
+}
+
+test "a winner who isn't a claimant is shown as usual" {
+  expect pixel_for([1, 1, 3]) == 1
+  expect pixel_for([4, 4, 2]) == 4
+  expect pixel_for([3, 3, 2]) == 3
+}
+
+test "a dispute only affects its own block, and only in its own years" {
+  maps: List<(i32, List<Label>)> = [(1, [0, 2, 0, 0, 0, 0]), (2, [0, 0, 0, 0, 0, 0])]
+  atlas = Model { width: 6, height: 1, maps }.atlas()
+  expect atlas.overview(1, atlas.bounds, 3) == [2, 0]
+  expect atlas.overview(1, Rect { x: 2, y: 0, width: 4, height: 1 }, 4) == [0]
+  expect atlas.overview(2, atlas.bounds, 3) == [0, 0]
 }
 
 test "any window at any scale is as the plain version shrinks it" (seed: u64) {
@@ -77,7 +107,11 @@ test "any window at any scale is as the plain version shrinks it" (seed: u64) {
       scale = 1 + rng.below([4, 12, 140][rng.below(3)])
       pixels = atlas.overview(year, place, scale)
       expect pixels == plain.overview(year, place, scale)
-      for at, block in blocks_of(place, scale) { expect plain.window(year, block).has(pixels[at]) }
+      for at, block in blocks_of(place, scale) {
+        cells = plain.window(year, block)
+        expect cells.has(pixels[at]) and not cells.any(cell => is_claimant(pixels[at], cell))
+      }
+
       expect atlas.overview(year, place, 1) == atlas.window(year, place)
     }
   })

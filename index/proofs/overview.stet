@@ -54,15 +54,16 @@ proof fn strip_is_joined(
   require strip.height == min(count * scale, place.height - first * scale)
   require (first + count) * width <= pixels.size, earlier.size == pixels.size
   require every at in 0..first * width { pixels[at] == earlier[at] }
-  require index.has_winners(earlier, year, place, scale, first)
+  require index.has_choices(earlier, year, place, scale, first)
   require index.is_overview(added, year, strip, scale)
   require every at in 0..added.size { pixels.get(first * width + at) == added[at] }
 
   claim every column in 0..width {
     every row in 0..first + count {
-      is_winner(
+      is_choice(
         block.pixel(pixels, width, column, row),
         index.block(year, place, scale, column, row),
+        index.holders,
       )
     }
   } by {
@@ -75,8 +76,7 @@ proof fn strip_is_joined(
   }
 }
 
-// A block has a cell, so its winner has one too.
-proof fn winners_have_land(index: Atlas, pixels: [Label], year: Int, place: Rect, scale: Int) {
+proof fn choices_have_land(index: Atlas, pixels: [Label], year: Int, place: Rect, scale: Int) {
   require index.is_overview(pixels, year, place, scale), index.has_window(place)
   claim every column in 0..place.width.ceil_div(scale) {
     every row in 0..place.height.ceil_div(scale) {
@@ -90,7 +90,7 @@ proof fn winners_have_land(index: Atlas, pixels: [Label], year: Int, place: Rect
       )
     }
   } by {
-    winner_has_land(
+    label_has_land(
       index,
       block.pixel(pixels, place.width.ceil_div(scale), column, row),
       year,
@@ -102,9 +102,9 @@ proof fn winners_have_land(index: Atlas, pixels: [Label], year: Int, place: Rect
   }
 }
 
-proof fn winner_has_land(
+proof fn label_has_land(
   index: Atlas,
-  winner: Label,
+  label: Label,
   year: Int,
   place: Rect,
   scale: Int,
@@ -114,13 +114,12 @@ proof fn winner_has_land(
   require scale >= 1,
     0 <= column < place.width.ceil_div(scale),
     0 <= row < place.height.ceil_div(scale)
-  require index.has_window(place), is_winner(winner, index.block(year, place, scale, column, row))
-  claim index.has_land(winner, year, place, scale, column, row)
+  require index.has_window(place), index.block(year, place, scale, column, row).has(label)
+  claim index.has_land(label, year, place, scale, column, row)
 
   (x, y) = (column * scale, row * scale)
   (width, height) = (min(scale, place.width - x), min(scale, place.height - y))
-  tally.winner_is_present(winner, index.block(year, place, scale, column, row))
-  cell_is_supplied(index, winner, year, place.x + x, place.y + y, width, height)
+  cell_is_supplied(index, label, year, place.x + x, place.y + y, width, height)
 }
 
 proof fn cell_is_supplied(
@@ -150,7 +149,7 @@ proof fn lone_cells_win(index: Atlas, pixels: [Label], year: Int, place: Rect) {
         == index.supplied(year, place.x + column, place.y + row)
     }
   } by {
-    winner_has_land(
+    label_has_land(
       index,
       block.pixel(pixels, place.width, column, row),
       year,
@@ -159,5 +158,18 @@ proof fn lone_cells_win(index: Atlas, pixels: [Label], year: Int, place: Rect) {
       column,
       row,
     )
+  }
+}
+
+proof fn block_is_labeled(index: Atlas, year: Int, place: Rect, scale: Int, column: Int, row: Int) {
+  require scale >= 1,
+    0 <= column < place.width.ceil_div(scale),
+    0 <= row < place.height.ceil_div(scale)
+  require year >= index.years[0], index.has_window(place)
+  claim index.block(year, place, scale, column, row).size > 0
+  claim every label in index.block(year, place, scale, column, row) {
+    Int(label) < index.holders.size
+  } by {
+    label_has_land(index, label, year, place, scale, column, row)
   }
 }
