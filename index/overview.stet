@@ -34,6 +34,10 @@ pub fn Atlas.overview(self, year: Year, place: Rect, scale: Int) -> List<Label> 
     lone_cells_win(self, result, year, place)
   }
 
+  claim if succeeds { @keeps_disputes(result, year, place, scale) } by {
+    disputes_are_kept(self, result, year, place, scale)
+  }
+
   _ = @map_in(year)
   @check_place(place)
   if scale < 1 { fail :scale_below_one }
@@ -174,4 +178,21 @@ spec fn Atlas.has_land(
       place.covers(x, y) and @supplied(year, x, y) == label
     }
   }
+}
+
+// The pixel that covers a disputed cell never shows one of its claimants.
+spec fn Atlas.keeps_disputes(self, pixels: [Label], year: Int, place: Rect, scale: Int) -> Bool {
+  scale >= 1 and every x in 0..place.width {
+    every y in 0..place.height {
+      not @gives_away(
+        @supplied(year, place.x + x, place.y + y),
+        block.pixel(pixels, place.width.ceil_div(scale), x / scale, y / scale),
+      )
+    }
+  }
+}
+
+spec fn Atlas.gives_away(self, cell: Label, shown: Label) -> Bool {
+  @holders.get(Int(cell)) is some(:disputed(claimants))
+    and any name in claimants { @holders.get(Int(shown)) == :state(name) }
 }

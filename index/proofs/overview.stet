@@ -173,3 +173,68 @@ proof fn block_is_labeled(index: Atlas, year: Int, place: Rect, scale: Int, colu
     label_has_land(index, label, year, place, scale, column, row)
   }
 }
+
+proof fn disputes_are_kept(index: Atlas, pixels: [Label], year: Int, place: Rect, scale: Int) {
+  require index.is_overview(pixels, year, place, scale), index.has_window(place)
+  claim every x in 0..place.width {
+    every y in 0..place.height {
+      not index.gives_away(
+        index.supplied(year, place.x + x, place.y + y),
+        block.pixel(pixels, place.width.ceil_div(scale), x / scale, y / scale),
+      )
+    }
+  } by {
+    cell_is_in_block(index, year, place, scale, x, y)
+    choice_is_no_claimant(
+      index,
+      block.pixel(pixels, place.width.ceil_div(scale), x / scale, y / scale),
+      index.supplied(year, place.x + x, place.y + y),
+      index.block(year, place, scale, x / scale, y / scale),
+    )
+  }
+}
+
+proof fn choice_is_no_claimant(index: Atlas, shown: Label, cell: Label, cells: [Label]) {
+  require is_choice(shown, cells, index.holders), cells.has(cell)
+  claim not index.gives_away(cell, shown)
+}
+
+proof fn cell_is_in_block(index: Atlas, year: Int, place: Rect, scale: Int, x: Int, y: Int) {
+  require scale >= 1, 0 <= x < place.width, 0 <= y < place.height
+  claim x / scale < place.width.ceil_div(scale) and y / scale < place.height.ceil_div(scale)
+  claim index.block(year, place, scale, x / scale, y / scale)
+    .has(index.supplied(year, place.x + x, place.y + y))
+
+  (left, top) = (x / scale * scale, y / scale * scale)
+  (width, height) = (min(scale, place.width - left), min(scale, place.height - top))
+  cell_is_listed(
+    index,
+    year,
+    place.x + left,
+    place.y + top,
+    width,
+    height,
+    place.x + x,
+    place.y + y,
+  )
+}
+
+proof fn cell_is_listed(
+  index: Atlas,
+  year: Int,
+  x: Int,
+  y: Int,
+  width: Int,
+  height: Int,
+  column: Int,
+  row: Int,
+) {
+  require x <= column < x + width, y <= row < y + height
+  claim index.cells_in(year, x, y, width, height).has(index.supplied(year, column, row))
+
+  if row < y + height - 1 {
+    cell_is_listed(index, year, x, y, width, height - 1, column, row)
+  } else {
+    prove index.row_at(year, x, row, width)[column - x] == index.supplied(year, column, row)
+  }
+}
