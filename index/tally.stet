@@ -42,10 +42,7 @@ pub inline fn Tally.choice(self, holders: [Holder]) -> Label {
   claim never panics
   claim is_choice(result, @seen, holders)
 
-  prove every label: Label { @present.has(label) == @seen.has(label) } by {
-    count_of_positive(@present, label)
-    count_of_positive(@seen, label)
-  }
+  prove every label: Label { @present.has(label) == @seen.has(label) }
 
   winner = @leader(_ => true) else panic("a block has cells")
   prove is_winner(winner, @seen)

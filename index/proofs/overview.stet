@@ -70,6 +70,8 @@ proof fn strip_is_joined(
     if row >= first {
       prove block.pixel(pixels, width, column, row)
         == block.pixel(added, width, column, row - first)
+
+      // A strip begins on a block's edge, so its blocks are the window's own.
       prove index.block(year, place, scale, column, row)
         == index.block(year, strip, scale, column, row - first)
     }
