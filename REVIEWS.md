@@ -49,3 +49,53 @@ README.md or NOTES.md names each of these, so they aren't counted as bugs. Each 
   65,536 holders, at 8 s. Six tasks that asked for overviews at once got the same picture.
 - Windows whose corners and sizes are negative, zero, at the edge or the extremes of an Int.
 - Every cut of a small file, every flip of one or two of its bits, and the file twice. All were refused.
+
+## 2027-01-09, at 86906b8, a second review
+
+One bug, which stops a user from shipping. No wrong answer, lost data or panic. The code is as it was
+for the review above, so its bug and its questions still stand.
+
+### Bug: a program that imports the package can't be released
+- **Input:** follow README.md in a new project, with stet 20270105-b000e3838. Run `stet new DIR tool`,
+  empty its src/ and remove its test/, and run `stet add PATH/TO/THIS/FOLDER museum/borders`. Put
+  README.md's first example in src/main.stet, as it stands, and run `stet release`.
+- **Right answer:** a release in out/. SPEC.md asks for "a package that other programs import", and a
+  release is how a Stet program ships. `stet run` of that project prints README.md's five lines.
+- **What it did:** after about four minutes of proving, it built nothing, and said:
+  ```text
+  deps/museum.borders/index/atlas.stet:57: not proved: the step on proofs/builder.stet:93 isn't proved. The search reached its limit at the step at proofs/builder.stet:93.
+    It couldn't prove `every at in 0..cells.size { Int(cells[at]) < limit }` (proofs/builder.stet:93).
+    It first failed to prove what `label_is_known` requires at proofs/builder.stet:94, and went on without that line.
+  release: FAILED: the claim at deps/museum.borders/index/atlas.stet:57 isn't proved.
+  ```
+  The user's own `stet prove` fails the same way. So does the release of a kiosk that only calls
+  `Atlas.load` and `window`, and of a program that makes nearly every call.
+- **What didn't help:** `--thorough --fresh`, copying this package's proofs/found/ into the project,
+  or first running `stet prove deps`, which passes. `stet build` works, but isn't meant for shipping.
+- **The gate doesn't show it.** In this folder, `stet prove --thorough --fresh`,
+  `stet release --no-tests` and `stet release demo/main.stet` all pass. So check a fix from another
+  project. Nothing that was tried suggests that the claim is false.
+
+### For the owner to decide
+- **`max_cells` doesn't limit a map's shape, and a thin map costs far more.** A blank Builder of 1 by
+  8,388,608 takes 50 MB, where README.md's "a byte for every seven cells" gives 1.2 MB. A forged file
+  of 4,772 bytes with 500 such blank maps passes `max_cells` of `4096 * 2048`, and takes 19 s to
+  load. At 4096 by 2048 it takes 0.1 s. Building it is about as slow, and no real map has that shape.
+
+### What was tried, and was right
+All of it from another project that had added the package.
+- 600 random histories against a new plain model, in a plain build, with `--no-avx512`, `--dev` and
+  `--min`, and as Wasm, and 150 of them as JavaScript. The answers were right, and the saved bytes'
+  checksums agreed. They had refused maps, copies of a builder that went their own way, and atlases
+  that were built, or carried on from, partway.
+- Nine histories in which one leaf changes on each of 140,000 maps, aimed at the limits on its dates,
+  palettes, overlays, specks and inks, hidden or not. Each was saved and loaded, and every map checked.
+- Building, saving, loading and zooming out inside a caller's parallel loop, in an isolated task, in
+  a canceled task, and after 20 tasks had been stopped partway by a memory limit.
+- Forged bodies that no `Archive` could write: counts up to 2^64 - 1, unknown fields and cases,
+  2,000,000 levels of nesting, bad UTF-8, a year out of range, and an atlas inside an atlas. Each was
+  refused as damaged, in 2 ms or less.
+- Carrying on with all 65,536 labels and the greatest year used up, and names that are empty, have a
+  NUL, differ only in how an accent is written, look like a dispute's or are 20 MB long.
+- The whole of a 4096 by 2048 map at scales from 1 to 2048, with a dispute in every block of 4 by 4.
+  That took under 60 ms with up to 300 claimants, and 0.5 s with 3,000.
