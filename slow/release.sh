@@ -3,6 +3,9 @@
 #
 # A release proves the package's claims again, for just the calls that its program makes, and
 # without this folder's proofs/found/. So a proof that only just passes here can fail there.
+#
+# It takes about 6 minutes. `slow/release.sh each` also releases a program for each call by itself,
+# in about 15 more.
 set -eu
 
 package=$(cd "$(dirname "$0")/.." && pwd)
@@ -34,6 +37,15 @@ first_block() {
     "$package/README.md"
 }
 
+# A lemma that needs a list's size to fit, and doesn't require that, is only proved on a second try.
+# That passes here, with this remark, but a release may not get so far.
+echo "proving the package"
+(cd "$package" && stet prove -v) >verdict 2>&1 || { cat verdict; exit 1; }
+if grep "for values that code can hold" verdict; then
+  echo "those lemmas have to require a limit on their lists' sizes" >&2
+  exit 1
+fi
+
 first_block stet | release example
 first_block text | expect example
 
@@ -51,5 +63,35 @@ END
 # It loads the small atlas that every_call saved.
 release kiosk <"$package/slow/kiosk.stet"
 echo "1 3 2 0 1 2" | expect kiosk
+
+# Releases a program that has only these statements, which can use the bytes `saved`.
+release_only() {
+  release "only_$1" <<END
+import borders
+import io
+
+fn main() {
+  saved = io.read("borders.atlas")
+  $2
+}
+END
+}
+
+if [ "${1-}" = each ]; then
+  new="var builder = borders.Builder.new(saved.size, 1)"
+  load="atlas = borders.Atlas.load(saved, 6)"
+  release_only label "$new; _ = builder.label(:unclaimed)"
+  release_only add "$new; builder.add(900, [0])"
+  release_only build "_ = borders.Builder.new(saved.size, 1).build()"
+  release_only resume "_ = borders.Builder.resume(saved, 6)"
+  release_only draw "$load; var cells = [borders.Label(0); 6]; atlas.draw(9, atlas.bounds, edit cells)"
+  release_only overview "$load; _ = atlas.overview(900, atlas.bounds, 2)"
+  release_only label_at "$load; _ = atlas.label_at(900, 0, 0)"
+  release_only timeline "$load; _ = atlas.timeline(0, 0)"
+  release_only changes "$load; _ = atlas.changes(900, 1400, atlas.bounds)"
+  release_only holder "$load; _ = atlas.holder(0)"
+  release_only entry_count "$load; _ = atlas.entry_count()"
+  release_only save "$load; _ = atlas.save()"
+fi
 
 echo "every exhibit was released, and printed what it should"
