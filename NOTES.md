@@ -22,6 +22,7 @@
 10. A saved atlas grows only with what changed.
 11. A zoomed-out pixel never shows a holder who has no land in its block in that year.
 12. At scale 1, the zoomed-out picture is the ordinary window, cell for cell.
+13. A program that uses the package as README.md shows can be released.
 
 ## Other rules
 - Land that was lost and won back between two dates hasn't changed hands: only the two dates' maps

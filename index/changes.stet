@@ -55,7 +55,9 @@ pub fn between(
     list_jobs(packed, whole, window, map_count, edit jobs)
   }
 
-  reports = parallel.map(jobs, job => report_on(packed, job, window))
+  // With `parallel.map`, an importer's release can't prove what `report_on` requires.
+  prove every at in 0..jobs.size { jobs[at].is_for(query, packed) }
+  reports = parallel.filled_by(jobs.size, at => report_on(packed, jobs[at], window))
   proof reports_add_up(query, jobs, reports)
 
   var transfers = List<Transfer>()

@@ -61,7 +61,7 @@ pub spec fn is_intact(file: [u8]) -> Bool {
   file.starts_with(signature)
     and file.size >= body_at
     and file.le32(version_at) == version
-    and file.le64(size_at) == u64(file.size - body_at)
+    and file.le64(size_at) == file.size - body_at
     and file.le32(checksum_at) == crc.crc32_of(0, body_of(file))
 }
 

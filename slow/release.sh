@@ -4,7 +4,7 @@
 # A release proves the package's claims again, for just the calls that its program makes, and
 # without this folder's proofs/found/. So a proof that only just passes here can fail there.
 #
-# It takes about 6 minutes. `slow/release.sh each` also releases a program for each call by itself,
+# It takes about 5 minutes. `slow/release.sh each` also releases a program for each call by itself,
 # in about 15 more.
 set -eu
 
@@ -40,7 +40,7 @@ first_block() {
 # A lemma that needs a list's size to fit, and doesn't require that, is only proved on a second try.
 # That passes here, with this remark, but a release may not get so far.
 echo "proving the package"
-(cd "$package" && stet prove -v) >verdict 2>&1 || { cat verdict; exit 1; }
+(cd "$package" && stet prove --thorough && stet prove -v >"$work/verdict" 2>&1)
 if grep "for values that code can hold" verdict; then
   echo "those lemmas have to require a limit on their lists' sizes" >&2
   exit 1

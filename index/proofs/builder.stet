@@ -74,7 +74,7 @@ proof fn labels_are_known(builder: Builder, cells: [Label], surveys: [Survey]) {
   spec tree = builder.draft
   spec limit = builder.legend.holders.size
 
-  require tree.is_surveyed(cells, surveys)
+  require tree.is_surveyed(cells, surveys), cells.size <= Size.max_items()
 
   claim if every survey in surveys { Int(survey.highest) < limit } {
     every label in cells { Int(label) < limit }
