@@ -1,5 +1,5 @@
 // Checks that the benchmark's history saves to the same bytes on one core and on four, and when
-// it's carried on from halfway through.
+// it's carried on from halfway through, and that those are the bytes of earlier releases.
 
 import borders { Builder }
 import codec
@@ -9,12 +9,16 @@ import ../bench/world { History }
 
 const max_cells = world.width * world.height
 
+const known_digest = "f684e2290d77c50406c2a5f0a8a4f4418b7d9af0076f8e2818d028ee91596387"
+
 data Disagreement { core_count: Text }
+data NewBytes { digest: Text }
 
 fn main() {
   if not Env.args().is_empty() { return Console.print(digest(save_in_one_go())) }
 
   carried_on = digest(save_in_halves())
+  if carried_on != known_digest { fail NewBytes { digest: carried_on } }
   counts: List<Setting> = ["1", "4"]
   for count in counts {
     options = exec.Start { settings: [exec.EnvVar { name: "STET_CORES", value: count }] }

@@ -1,6 +1,7 @@
-// Saves the benchmark's 500 large maps, and 1,000 blank ones, and loads them again.
+// Saves the benchmark's 500 large maps, 1,000 blank ones, and 200 that each change every cell, and
+// loads them again.
 
-import borders { Atlas, Builder, Label, Year }
+import borders { Atlas, Builder, Label, Span, Year }
 import ../bench/main as bench
 import ../bench/world { History }
 
@@ -19,6 +20,7 @@ fn main() {
 
   check_loaded(Atlas.load(saved, max_cells), built)
   check_blank_maps()
+  check_conquests()
 }
 
 fn build() -> Atlas {
@@ -54,4 +56,17 @@ fn check_blank_maps() {
   Console.print("1,000 blank maps take {saved.size.with_commas()} bytes")
   if saved.size >= 20_000 { fail TooLarge { what: "the blank maps", size: saved.size } }
   if Atlas.load(saved, max_cells).years != years { fail Mismatch { what: "the blank maps' years" } }
+}
+
+// Avar holds every cell in the odd years, and Bren in the even ones.
+fn check_conquests() {
+  var builder = Builder.new(world.width, world.height)
+  _ = builder.label(:unclaimed)
+  (avar, bren) = (builder.label(:state("Avar")), builder.label(:state("Bren")))
+  grids = [List.filled(max_cells, bren), List.filled(max_cells, avar)]
+  for year in 1..=200 { builder.add(Year(year), grids[year % 2]) }
+  spans = Atlas.load(builder.build().save(), max_cells).timeline(4095, 2047)
+  if spans.size != 200 or spans.last() != Span { label: bren, start: 200, end: none } {
+    fail Mismatch { what: "the conquests' timeline" }
+  }
 }
