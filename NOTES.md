@@ -23,6 +23,8 @@
 11. A zoomed-out pixel never shows a holder who has no land in its block in that year.
 12. At scale 1, the zoomed-out picture is the ordinary window, cell for cell.
 13. A program that uses the package as README.md shows can be released.
+14. No file takes much longer to load than reading its bytes and building its atlas would.
+15. Every file that the package has saved still loads, with the same answers.
 
 ## Other rules
 - Land that was lost and won back between two dates hasn't changed hands: only the two dates' maps
@@ -41,6 +43,9 @@
 - A file is checked for damage before its map's size is, so damage is never reported as too large.
 - A forged file that no builder could have taken, such as one with a holder listed twice or its
   years out of order, is refused as damaged.
+- So is one that wastes a square, which is a rectangle of 16 cells a side or more: two overlap on one
+  map, or one gives the first cell of any 16 by 16 the label that it had on the map before. Smaller
+  rectangles may overlap or change nothing, and the last one painted wins.
 - Loading has no limit on the number of maps or on memory, only on a map's cells.
 - A zoomed-out pixel shows whoever holds the most cells of its block, and a tie goes to the lowest
   label. Unclaimed land counts like any holder's. So does a dispute's, which adds nothing to its

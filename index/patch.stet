@@ -2,9 +2,10 @@
 //
 // A rectangle is at most 8 by 8 cells, or else is a square that lines up with the quadtree. Either
 // kind adds only a little to an index. If any rectangle could be written, a few forged bytes could
-// cut across thousands of leaves, again and again, until memory ran out.
+// cut across thousands of leaves, again and again, until memory ran out. squares.stet
+// does the same for the time that painting takes.
 
-part proofs/patch
+part squares, proofs/patch
 
 import bytes { Bytes }
 import ./block { pixel }
@@ -27,6 +28,8 @@ const box_side = 8
 const first_square = box_side * box_side
 const last_square = first_square + 52
 
+fn is_square(code: u32) -> Bool { code / 65_536 >= first_square }
+
 // Returns the part of a code's rectangle that's on the map, or none if the code isn't valid.
 fn place_of(code: u32, column: FrameNumber, row: FrameNumber, bounds: Rect) -> Rect? {
   claim never panics
@@ -37,7 +40,7 @@ fn place_of(code: u32, column: FrameNumber, row: FrameNumber, bounds: Rect) -> R
   x = column * frame_side + Int(code % 256)
   y = row * frame_side + Int(code / 256 % 256)
   shape = Int(code / 65_536)
-  if shape < first_square {
+  if not is_square(code) {
     return bounds.overlap(Rect { x, y, width: shape % box_side + 1, height: shape / box_side + 1 })
   }
 
@@ -62,6 +65,7 @@ fn code_of(place: Rect) -> u32 {
 pub fn patches_for(transfers: [Transfer], bounds: Rect) -> List<Patch> {
   claim are_valid(result, bounds)
   claim every dot: Dot { have(result, bounds, dot) == is_gained(transfers, dot) }
+  claim every spot: Spot { coats(result, bounds, spot) == gains(transfers, spot) }
 
   var patches = List<Patch>()
   for at, transfer in transfers {
@@ -70,11 +74,18 @@ pub fn patches_for(transfers: [Transfer], bounds: Rect) -> List<Patch> {
       have(patches, bounds, dot) == is_gained(transfers[..at], dot)
     }
 
+    invariant every spot: Spot { coats(patches, bounds, spot) == gains(transfers[..at], spot) }
+
     // Lone cells are most of a traced border. In a list by themselves, their codes take two bytes
     // each and not four.
     patches.append(frame_by_frame(transfer.after, transfer.land.filter(is_lone_cell), bounds))
     larger = transfer.land.filter(place => not is_lone_cell(place))
     patches.append(frame_by_frame(transfer.after, larger, bounds))
+    prove every spot: Spot {
+      coats(patches, bounds, spot) == gains(transfers[..at], spot) + count_on(transfer.land, spot)
+    } by {
+      land_is_split(transfer.land, spot)
+    }
   }
 
   patches
@@ -89,12 +100,16 @@ fn frame_by_frame(label: Label, land: [Rect], bounds: Rect) -> List<Patch> {
     have(result, bounds, dot) == (dot.label == label and is_on(land, dot))
   }
 
+  claim every spot: Spot { coats(result, bounds, spot) == count_on(land, spot) }
+
   var patches = List<Patch>()
   for at, place in land {
     invariant are_valid(patches, bounds) and every patch in patches { patch.label == label }
     invariant every dot: Dot {
       have(patches, bounds, dot) == (dot.label == label and is_on(land[..at], dot))
     }
+
+    invariant every spot: Spot { coats(patches, bounds, spot) == count_on(land[..at], spot) }
 
     (column, row) = (FrameNumber(place.x / frame_side), FrameNumber(place.y / frame_side))
     code = code_of(place)
@@ -156,6 +171,12 @@ fn Patch.paint(self, bounds: Rect, edit grid: [Label]) -> Bool {
 fn fill(place: Rect, label: Label, bounds: Rect, edit grid: [Label]) {
   proved require is_grid(grid, bounds), bounds.contains(place)
   claim is_filled(grid, old grid, bounds, place, label)
+
+  // Most of a file is lone cells, which are quicker without the loops.
+  if is_lone_cell(place) {
+    grid[place.y * bounds.width + place.x] = label
+    return
+  }
 
   for y in place.y..place.y + place.height {
     invariant is_filled(grid, old grid, bounds, Rect { ..place, height: y - place.y }, label)

@@ -67,6 +67,7 @@ fn replay(found: Archive) -> Builder fails BuildError | LoadError {
 
     spec before = grid
     patches = bytes.try_decode<List<Patch>>(revision.patches) else fail LoadError.damaged
+    if patch.has_wasted_square(patches, builder.bounds, grid) { fail LoadError.damaged }
     if not patch.paint(patches, builder.bounds, edit grid) { fail LoadError.damaged }
     prove every original: Atlas {
       if atlas.is_archive_of(found, original) { grid == original.maps[map] }

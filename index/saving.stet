@@ -8,7 +8,7 @@ import ./block
 import ./builder { Builder }
 import ./draft { Draft }
 import ./envelope { LoadError }
-import ./patch { Dot, Patch }
+import ./patch { Dot, Patch, Spot }
 
 // Returns bytes for `Atlas.load` or `Builder.resume`. They depend only on the holders and the maps.
 pub fn Atlas.save(self) -> List<u8> {

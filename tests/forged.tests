@@ -1,12 +1,12 @@
 // Bytes that were altered on purpose, and given a header that passes the check for damage.
 
-import borders { Atlas, Holder, Label, Year }
+import borders { Atlas, Holder, Label, Rect, Year }
 import bytes
 import random { Rng }
 import ../index/archive { Archive, Revision }
 import ../index/envelope
 import ../index/patch { Patch }
-import ./model { Model, each_history }
+import ./model { Model, blocks_of, each_history }
 import ./rectangles { Question, plain_transfers }
 import ./refusals { refusal }
 import ./saving { roomy, small_bytes }
@@ -109,22 +109,57 @@ test "so does a longer history, with a few bytes forged" (seed: u64) {
   })
 }
 
-// Returns a box or a square whose corner is on a map that has just one frame.
-fn random_code(width: Int, height: Int, edit rng: Rng) -> u32 {
+// Returns a box or a square whose corner is on a map that has just one frame, and its code.
+fn random_rectangle(bounds: Rect, edit rng: Rng) -> (Rect, u32) {
   shape = if rng.chance(0.9) { rng.below(64) } else { 64 + rng.below(5) }
   step = if shape < 64 { 1 } else { 16 << (shape - 64) }
-  u32(rng.below(width) / step * step + rng.below(height) / step * step * 256 + shape * 65_536)
+  (x, y) = (rng.below(bounds.width) / step * step, rng.below(bounds.height) / step * step)
+  (width, height) = if shape < 64 { (shape % 8 + 1, shape / 8 + 1) } else { (step, step) }
+  (Rect { x, y, width, height }, u32(x + y * 256 + shape * 65_536))
 }
 
-test "patches that overlap, or change nothing, give an atlas that keeps every rule" (seed: u64) {
+// The plain version of the rule for a square, given the map before and the squares painted since.
+fn is_wasted(square: Rect, label: Label, plain: Model, year: Year, earlier: [Rect]) -> Bool {
+  bounds = Rect { x: 0, y: 0, width: plain.width, height: plain.height }
+  on_map = bounds.overlap(square) else panic("its corner is on the map")
+  earlier.any(other => other.overlap(square) is not none)
+    or blocks_of(on_map, 16).any(plot => plain.label_at(year - 1, plot.x, plot.y) == label)
+}
+
+test "boxes may overlap or change nothing, but a square that's wasted is damage" (seed: u64) {
   var rng = random.new(seed)
   (width, height, label_count) = (1 + rng.below(100), 1 + rng.below(100), 1 + rng.below(40))
-  maps = List.filled_by(1 + rng.below(30), year => {
-    revision(year, List.filled_by(rng.below(30), _ => {
-      dot(Label(u16(rng.below(label_count))), random_code(width, height, edit rng))
-    }))
-  })
-
+  bounds = Rect { x: 0, y: 0, width, height }
+  var grid = List.filled(width * height, Label(0))
+  var plain = Model { width, height, maps: [(-1, grid)] }
   holders = List.filled_by(label_count, n => Holder.state("{n}"))
-  expect_rules(Atlas.load(Archive { width, height, holders, maps }.write(), roomy), edit rng)
+  var forged = Archive { width, height, holders, maps: [] }
+  for year in 0..1 + rng.below(30) {
+    var patches = List<Patch>(), squares = List<Rect>()
+    for _ in 0..rng.below(30) {
+      (place, code) = random_rectangle(bounds, edit rng)
+      label = Label(u16(rng.below(label_count)))
+      if place.width > 8 and is_wasted(place, label, plain, Year(year), squares) {
+        maps = forged.maps + [revision(year, patches + [dot(label, code)])]
+        expect refusal(Archive { ..forged, maps }.write()) == :damaged
+        continue
+      }
+
+      if place.width > 8 { squares.push(place) }
+      patches.push(dot(label, code))
+      for y in place.y..min(place.y + place.height, height) {
+        grid.chunk(y, width)[place.x..min(place.x + place.width, width)].fill(label)
+      }
+    }
+
+    forged.maps.push(revision(year, patches))
+    plain.maps.push((Year(year), grid))
+  }
+
+  atlas = Atlas.load(forged.write(), roomy)
+  for year in atlas.years {
+    expect atlas.window(year, bounds) == plain.window(year, bounds)
+  }
+
+  expect_rules(atlas, edit rng)
 }

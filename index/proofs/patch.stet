@@ -39,6 +39,43 @@ pub spec fn is_on(land: [Rect], dot: Dot) -> Bool {
   any place in land { place.covers(dot.x, dot.y) }
 }
 
+// A cell, whatever its label.
+pub data Spot { x: Int, y: Int }
+
+// Counts the patches' rectangles that have a cell.
+pub spec fn coats(patches: [Patch], bounds: Rect, spot: Spot) -> Int {
+  patches.sum(patch => patch.coats(patch.codes, bounds, spot))
+}
+
+// The same, among some of a patch's codes.
+spec fn Patch.coats(self, codes: [u32], bounds: Rect, spot: Spot) -> Int {
+  codes.count(code => {
+    place_of(code, @column, @row, bounds) is some(place) and place.covers(spot.x, spot.y)
+  })
+}
+
+pub spec fn gains(transfers: [Transfer], spot: Spot) -> Int {
+  transfers.sum(transfer => count_on(transfer.land, spot))
+}
+
+pub spec fn count_on(land: [Rect], spot: Spot) -> Int {
+  land.count(place => place.covers(spot.x, spot.y))
+}
+
+// No cell is painted twice.
+pub spec fn are_apart(patches: [Patch], bounds: Rect) -> Bool {
+  every spot: Spot { coats(patches, bounds, spot) <= 1 }
+}
+
+// No cell is given the label that it has in the grid.
+pub spec fn are_changes(patches: [Patch], bounds: Rect, grid: [Label]) -> Bool {
+  every dot: Dot {
+    if bounds.covers(dot.x, dot.y) and have(patches, bounds, dot) {
+      pixel(grid, bounds.width, dot.x, dot.y) != dot.label
+    }
+  }
+}
+
 pub spec fn is_grid(grid: [Label], bounds: Rect) -> Bool {
   bounds.x == 0
     and bounds.y == 0
@@ -74,9 +111,9 @@ pub spec fn is_painted(grid: [Label], earlier: [Label], patches: [Patch], bounds
   }
 }
 
-// The patches have just the cells that differ between two maps, each with its later label.
+// The patches have just the cells that differ between two maps, each once, with its later label.
 pub spec fn lead_to(patches: [Patch], bounds: Rect, before: [Label], after: [Label]) -> Bool {
-  are_valid(patches, bounds) and every dot: Dot {
+  are_valid(patches, bounds) and are_apart(patches, bounds) and every dot: Dot {
     if bounds.covers(dot.x, dot.y) {
       have(patches, bounds, dot)
         == (pixel(after, bounds.width, dot.x, dot.y) == dot.label
@@ -101,4 +138,74 @@ pub proof fn painting_arrives(
     prove have(patches, bounds, Dot { x, y, label: after[at] })
       == (pixel(before, bounds.width, x, y) != after[at])
   }
+}
+
+// The spot is the first cell of a plot that's taken.
+spec fn is_taken_at(is_taken: [Bool], bounds: Rect, spot: Spot) -> Bool {
+  columns = (bounds.width + plot_side - 1) / plot_side
+  bounds.covers(spot.x, spot.y)
+    and spot.x % plot_side == 0
+    and spot.y % plot_side == 0
+    and is_taken.get(spot.y / plot_side * columns + spot.x / plot_side) == true
+}
+
+// The spot comes before a plot's first cell, in reading order.
+spec fn Spot.is_before(self, row: Int, column: Int) -> Bool {
+  @y < row * plot_side or (@y == row * plot_side and @x < column * plot_side)
+}
+
+// One rectangle's cells are among all the patches'.
+proof fn rectangle_is_counted(patches: [Patch], done: Int, at: Int, place: Rect, bounds: Rect) {
+  spec patch = patches[done]
+
+  require 0 <= done < patches.size, 0 <= at < patch.codes.size
+  require place_of(patch.codes[at], patch.column, patch.row, bounds) == place
+
+  claim every spot: Spot {
+    if place.covers(spot.x, spot.y) {
+      have(patches, bounds, Dot { x: spot.x, y: spot.y, label: patch.label })
+    }
+  } by {
+    prove not place.covers(spot.x, spot.y) or patch.covers(bounds, spot.x, spot.y)
+  }
+
+  claim every spot: Spot {
+    if place.covers(spot.x, spot.y) {
+      coats(patches[..done], bounds, spot) + patch.coats(patch.codes[..at], bounds, spot)
+        < coats(patches, bounds, spot)
+    }
+  } by {
+    patch_is_counted(patches, done, bounds, spot)
+    code_is_counted(patch, patch.codes, at, bounds, spot)
+  }
+}
+
+proof fn patch_is_counted(patches: [Patch], done: Int, bounds: Rect, spot: Spot) {
+  require 0 <= done < patches.size
+  claim coats(patches[..done], bounds, spot)
+      + patches[done].coats(patches[done].codes, bounds, spot)
+    <= coats(patches, bounds, spot)
+
+  if done < patches.size - 1 {
+    patch_is_counted(patches[..patches.size - 1], done, bounds, spot)
+  }
+}
+
+proof fn code_is_counted(patch: Patch, codes: [u32], at: Int, bounds: Rect, spot: Spot) {
+  require 0 <= at < codes.size
+  claim if place_of(codes[at], patch.column, patch.row, bounds) is some(place)
+      and place.covers(spot.x, spot.y) {
+    patch.coats(codes[..at], bounds, spot) < patch.coats(codes, bounds, spot)
+  }
+
+  if at < codes.size - 1 {
+    code_is_counted(patch, codes[..codes.size - 1], at, bounds, spot)
+  }
+}
+
+// Each rectangle is either a lone cell or a larger one.
+proof fn land_is_split(land: [Rect], spot: Spot) {
+  claim count_on(land.filter(is_lone_cell), spot)
+      + count_on(land.filter(place => not is_lone_cell(place)), spot)
+    == count_on(land, spot)
 }

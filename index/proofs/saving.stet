@@ -46,10 +46,31 @@ proof fn patches_lead_on(index: Atlas, map: Size, transfers: [Transfer], patches
     patch.have(patches, bounds, dot) == patch.is_gained(transfers, dot)
   }
 
+  require every cell: Spot {
+    patch.coats(patches, bounds, cell) == patch.gains(transfers, cell)
+  }
+
   claim patch.lead_to(patches, bounds, index.map_before(map), index.map_before(map + 1))
 
   prove every probe: Probe {
     changes.is_listed(transfers, probe) == index.has_passed_on(probe, map)
+  }
+
+  prove every cell: Spot { patch.gains(transfers, cell) <= 1 } by {
+    before = block.pixel(index.map_before(map), bounds.width, cell.x, cell.y)
+    after = block.pixel(index.map_before(map + 1), bounds.width, cell.x, cell.y)
+    prove every transfer in transfers {
+      if patch.count_on(transfer.land, cell) > 0 {
+        changes.is_listed(transfers, Probe {
+          x: cell.x,
+          y: cell.y,
+          before: transfer.before,
+          after: transfer.after,
+        })
+      }
+    }
+
+    one_pair_gains(transfers, cell, Probe { x: cell.x, y: cell.y, before, after })
   }
 
   prove every dot: Dot {
@@ -68,6 +89,16 @@ proof fn patches_lead_on(index: Atlas, map: Size, transfers: [Transfer], patches
       }
     }
   }
+}
+
+// If only one pair of holders' transfers have a cell, counting theirs counts them all.
+proof fn one_pair_gains(transfers: [Transfer], cell: Spot, probe: Probe) {
+  require probe.x == cell.x, probe.y == cell.y
+  require every transfer in transfers {
+    patch.count_on(transfer.land, cell) == 0 or probe.is_pair(transfer.before, transfer.after)
+  }
+
+  claim patch.gains(transfers, cell) == changes.count_of(transfers, probe)
 }
 
 proof fn first_map_is_drawn(index: Atlas, grid: [Label]) {

@@ -1,0 +1,81 @@
+// Finds squares that would be painted for nothing, which no saved atlas has.
+//
+// A square takes four bytes, and may be the whole map. If it could lie on another, or on land that
+// has its label already, a small file could take minutes to paint. A box is too small for that.
+
+part of patch
+
+// The map is checked in plots that are as wide as the smallest square, by each one's first cell.
+// A forger can change just those cells beforehand, but that takes bytes for every plot.
+const plot_side = 16
+
+// Returns whether two squares overlap, or one has a plot that begins with the square's own label.
+pub fn has_wasted_square(patches: [Patch], bounds: Rect, grid: [Label]) -> Bool {
+  proved require is_grid(grid, bounds)
+  claim never panics
+  claim if are_apart(patches, bounds) and are_changes(patches, bounds, grid) { not result }
+
+  var is_taken = List.filled(plots_along(bounds.width) * plots_along(bounds.height), false)
+  for done, patch in patches {
+    for at, code in patch.codes {
+      invariant is_taken.size == plots_along(bounds.width) * plots_along(bounds.height)
+      invariant every spot: Spot {
+        Int(is_taken_at(is_taken, bounds, spot))
+          <= coats(patches[..done], bounds, spot) + patch.coats(patch.codes[..at], bounds, spot)
+      }
+
+      if not is_square(code) { continue }
+      place = place_of(code, patch.column, patch.row, bounds) else continue
+      proof rectangle_is_counted(patches, done, at, place, bounds)
+      if not take_plots(place, patch.label, bounds, grid, edit is_taken) { return true }
+    }
+  }
+
+  false
+}
+
+fn plots_along(size: Size) -> Size { size.ceil_div(plot_side) }
+
+// Takes a square's plots. Returns false if one was taken before, or begins with the label.
+fn take_plots(
+  place: Rect,
+  label: Label,
+  bounds: Rect,
+  grid: [Label],
+  edit is_taken: [Bool],
+) -> Bool {
+  proved require is_grid(grid, bounds), bounds.contains(place), place.width > 0, place.height > 0
+  proved require place.x % plot_side == 0, place.y % plot_side == 0
+  proved require is_taken.size == plots_along(bounds.width) * plots_along(bounds.height)
+  claim never panics
+  claim every spot: Spot {
+    if is_taken_at(is_taken, bounds, spot) {
+      is_taken_at(old is_taken, bounds, spot) or place.covers(spot.x, spot.y)
+    }
+  }
+
+  claim result or any spot: Spot {
+    place.covers(spot.x, spot.y)
+      and (is_taken_at(old is_taken, bounds, spot)
+        or pixel(grid, bounds.width, spot.x, spot.y) == label)
+  }
+
+  for row in place.y / plot_side..plots_along(place.y + place.height) {
+    for column in place.x / plot_side..plots_along(place.x + place.width) {
+      invariant every spot: Spot {
+        if is_taken_at(is_taken, bounds, spot) and not is_taken_at(old is_taken, bounds, spot) {
+          place.covers(spot.x, spot.y) and spot.is_before(row, column)
+        }
+      }
+
+      first = Spot { x: column * plot_side, y: row * plot_side }
+      plot = row * plots_along(bounds.width) + column
+      prove place.covers(first.x, first.y)
+        and is_taken_at(is_taken, bounds, first) == is_taken[plot]
+      if is_taken[plot] or grid[first.y * bounds.width + first.x] == label { return false }
+      is_taken[plot] = true
+    }
+  }
+
+  true
+}
