@@ -57,6 +57,14 @@ test "a version that this release doesn't know is named" {
   expect refusal(file) == :unknown_version(2)
 }
 
+test "the sentence for a flipped bit in the version says that the file may be damaged" {
+  var file = small_bytes()
+  file[8] = 3
+  problem = refusal(file) else panic("it's refused")
+  expect problem == :unknown_version(3)
+  expect "{problem}".contains("version 3") and "{problem}".contains("may be damaged")
+}
+
 test "a map may have as many cells as the caller allows, and no more" {
   expect refusal(small_bytes(), each(6, Int.max_value())) is none
   expect refusal(small_bytes(), each(5, 0, Int.min_value())) == :too_large(3, 2)
