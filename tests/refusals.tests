@@ -16,7 +16,13 @@ pub fn refusal(file: [u8], max_cells: Int = roomy) -> LoadError? {
 // The limit is low, to show that damage is never taken for a map that's too large.
 fn expect_unreadable(file: [u8]) {
   for max_cells in [0, roomy] {
-    expect refusal(file, max_cells) is some(:not_an_atlas | :unknown_version(_) | :damaged)
+    problem = refusal(file, max_cells) else panic("damage is refused")
+    expect problem is :not_an_atlas | :unknown_version(_) | :damaged
+
+    // Staff are told of damage to anything that still begins as an atlas does.
+    if file.starts_with([0x89, 'B', 'O', 'R', 'D', 'E', 'R', 'S']) {
+      expect "{problem}".contains("damaged")
+    }
   }
 }
 
