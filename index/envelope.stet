@@ -11,7 +11,8 @@ pub LoadError is Shown {
   fn text(self) -> Text {
     match self {
       :not_an_atlas => "these bytes aren't a saved atlas"
-      :unknown_version(found) => "this release can't read version {found} of the atlas format"
+      :unknown_version(found) => "this release can't read version {found} of the atlas format, "
+        + "or the file may be damaged"
       :damaged => "the saved atlas is damaged"
       :too_large(width, height) => "a map of {width} by {height} cells is larger than is allowed"
     }
