@@ -1,11 +1,7 @@
 # Notes
 
 ## Open questions about the spec
-- Should a zoomed-out pixel ever show a claimant over disputed land? The ticket gives each pixel to
-  whoever holds the most cells, and doesn't mention disputes. But if that's a claimant of a dispute in
-  the same block, the pixel would show disputed land as that claimant's, against rule 4. We kept rule
-  4, so just those pixels show the dispute. Disputes then look larger as the scale grows, since one
-  cell is enough.
+None.
 
 ## Rules that must always hold
 1. Every map that I supplied comes back cell for cell, through any window.
