@@ -23,7 +23,7 @@ fn main() {
 }
 
 // Gives label 1 to a square that's at least 16 cells wide.
-fn square(x: Int, y: Int, side: Int) -> Patch {
+pub fn square(x: Int, y: Int, side: Int) -> Patch {
   shape = 64 + u64(side / 16).trailing_zeros()
   code = u32(x % 256 + y % 256 * 256 + shape * 65_536)
   Patch { label: 1, column: x / 256, row: y / 256, codes: [code] }
@@ -37,7 +37,7 @@ fn in_turn(coat: [Patch], count: Int) -> List<Patch> {
   })
 }
 
-fn forge(width: Int, height: Int, maps: [List<Patch>]) -> List<u8> {
+pub fn forge(width: Int, height: Int, maps: [List<Patch>]) -> List<u8> {
   holders = List.filled_by(20, at => Holder.state("{at}"))
   revisions =
     List.filled_by(maps.size, at => Revision { year: Year(at), patches: bytes.encode(maps[at]) })

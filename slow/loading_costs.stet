@@ -1,0 +1,82 @@
+// Checks README.md's rules for what loading costs, on the costliest files that we know of. Each is
+// loaded by a process of its own, which reads its peak memory from Linux.
+//
+//     stet build slow/loading_costs.stet -o tmp/costs && tmp/costs
+
+import borders { Atlas, Builder, Label }
+import exec
+import io
+import ../index/patch { Patch }
+import ../test/forged_in_time { forge }
+
+const file_name = "tmp/costly.atlas"
+
+data Cost { memory: Int, time: Duration }
+data OverRule { what: Text }
+
+fn main() {
+  match Env.args().first()?.utf8_lossy() else "" {
+    "" => check_all()
+    "builder" => report(() => { _ = Builder.new(1, 1 << 23) })
+    else => report(() => { _ = Atlas.load(io.read(file_name), 1 << 23) })
+  }
+}
+
+fn check_all() {
+  compare("a thin builder", exec.output("/proc/self/exe builder"), Cost {
+    memory: (1 << 23) / 7,
+    time: forever,
+  })
+
+  check("a lone cell in each leaf", 4096, 2048, [in_each_leaf(4096, 2048, 1, 0)])
+  check("thin blank maps", 1, 1 << 23, List.filled(500, []))
+  check("many blank maps", 4096, 2048, List.filled(200_000, []))
+}
+
+// Gives a label to the cell that's `x` along the top row of each leaf.
+fn in_each_leaf(width: Int, height: Int, label: Int, x: Int) -> List<Patch> {
+  var patches = List<Patch>()
+  for row in 0..height.ceil_div(256) {
+    for column in 0..width.ceil_div(256) {
+      var codes = List<u32>()
+      for top in 0..min(256, height - row * 256) by 32 {
+        for left in x..min(256, width - column * 256) by 32 { codes.push(u32(left + top * 256)) }
+      }
+
+      patches.push(Patch { label: Label(u16(label)), column, row, codes })
+    }
+  }
+
+  patches
+}
+
+fn check(what: Str, width: Int, height: Int, maps: [List<Patch>]) {
+  file = forge(width, height, maps)
+  io.save(file_name, file)
+  rule = Cost { memory: 300 * file.size, time: forever }
+  compare(what, exec.output("/proc/self/exe load"), rule)
+}
+
+fn compare(what: Str, reported: Str, rule: Cost) {
+  [memory, micros] = reported.words().filter_map(word => word.to_int()) else panic("it has two")
+  cost = Cost { memory, time: 1us * micros }
+  Console.print("{what}: {cost.text()}, where the rules give {rule.text()}")
+  if cost.memory > rule.memory or cost.time > rule.time { fail OverRule { what } }
+}
+
+fn Cost.text(self) -> Text { "{@memory.ceil_div(1_000_000)} MB and {@time.ms()} ms" }
+
+// Prints how much some work adds to the peak, in bytes, and its time in microseconds.
+fn report<E>(work: fn() fails E) {
+  (peak, start) = (peak_memory(), Clock.monotonic())
+  work()
+  elapsed = Clock.monotonic() - start
+  Console.print("{peak_memory() - peak} {elapsed.micros()}")
+}
+
+fn peak_memory() -> Int {
+  status = io.read("/proc/self/status").utf8_lossy()
+  line = status.lines().first_where(each_line => each_line.starts_with("VmHWM:"))
+    else panic("Linux has it")
+  1024 * (line.words().get(1)?.to_int() else panic("it's in KB"))
+}
