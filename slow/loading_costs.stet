@@ -7,7 +7,7 @@ import borders { Atlas, Builder, Label }
 import exec
 import io
 import ../index/patch { Patch }
-import ../test/forged_in_time { forge }
+import ../test/forged_in_time { forge, square }
 
 const file_name = "tmp/costly.atlas"
 
@@ -31,6 +31,22 @@ fn check_all() {
   check("a lone cell in each leaf", 4096, 2048, [in_each_leaf(4096, 2048, 1, 0)])
   check("thin blank maps", 1, 1 << 23, List.filled(500, []))
   check("many blank maps", 4096, 2048, List.filled(200_000, []))
+
+  // In a map that's one cell high, a lone cell takes a byte, and changes a whole column of its
+  // leaf.
+  for (width, height) in [(1, 1), (33, 33), (1000, 600), (4096, 2048), (1, 1 << 16), (1 << 16, 1)] {
+    size = "{width} by {height}"
+    conquests = List.filled_by(300, map => conquest(1 + map % 2))
+    check("conquests of {size}", width, height, conquests)
+    crowded = List.filled_by(13, x => in_each_leaf(width, height, 1 + x, x)).join([])
+    check("crowded leaves of {size}", width, height, [crowded] + List.filled(300, []))
+    restless = List.filled_by(300, map => in_each_leaf(width, height, 1 + map % 19, map % 32))
+    check("restless leaves of {size}", width, height, restless)
+  }
+}
+
+fn conquest(label: Int) -> List<Patch> {
+  [Patch { ..square(0, 0, 1 << 16), label: Label(u16(label)) }]
 }
 
 // Gives a label to the cell that's `x` along the top row of each leaf.

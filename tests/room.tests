@@ -73,6 +73,13 @@ test "nor does one whose changes come round again and again" (seed: u64) {
   for _ in 0..4 { expect_room(restless_model(100, edit rng)) }
 }
 
+test "a blank builder of any shape keeps to its rule" (seed: u64) {
+  var rng = random.new(seed)
+  (long, short) = (1 + rng.below(1 << rng.below(17)), 1 + rng.below(1 << rng.below(9)))
+  (width, height) = if rng.chance(0.5) { (long, short) } else { (short, long) }
+  expect size_of(Builder.new(width, height)) <= 1024 + width * height / 7
+}
+
 // Makes a history of a square of 64 by 64, in which `draw` gets each map in turn to change.
 fn history(map_count: Int, draw: fn(Int, edit [Label])) -> Model {
   var model = Model { width: 64, height: 64, maps: [] }, grid = List.filled(64 * 64, Label(0))
