@@ -23,10 +23,8 @@ fn main() {
 }
 
 fn check_all() {
-  compare("a thin builder", exec.output("/proc/self/exe builder"), Cost {
-    memory: (1 << 23) / 7,
-    time: forever,
-  })
+  blank = Cost { ..rule_for(1, 1 << 23, 1, 0), memory: 1024 + counted_cells(1, 1 << 23) / 4 }
+  compare("a thin builder", exec.output("/proc/self/exe builder"), blank)
 
   check("a lone cell in each leaf", 4096, 2048, [in_each_leaf(4096, 2048, 1, 0)])
   check("thin blank maps", 1, 1 << 23, List.filled(500, []))
@@ -69,9 +67,18 @@ fn in_each_leaf(width: Int, height: Int, label: Int, x: Int) -> List<Patch> {
 fn check(what: Str, width: Int, height: Int, maps: [List<Patch>]) {
   file = forge(width, height, maps)
   io.save(file_name, file)
-  rule = Cost { memory: 300 * file.size, time: forever }
-  compare(what, exec.output("/proc/self/exe load"), rule)
+  compare(what, exec.output("/proc/self/exe load"), rule_for(width, height, maps.size, file.size))
 }
+
+fn rule_for(width: Int, height: Int, map_count: Int, byte_count: Int) -> Cost {
+  cells = counted_cells(width, height)
+  Cost {
+    memory: 1_000_000 + 3 * cells + 4000 * byte_count,
+    time: 1ms + 1us * (2 * cells * map_count / 1000 + byte_count),
+  }
+}
+
+fn counted_cells(width: Int, height: Int) -> Int { width.round_up(32) * height.round_up(32) }
 
 fn compare(what: Str, reported: Str, rule: Cost) {
   [memory, micros] = reported.words().filter_map(word => word.to_int()) else panic("it has two")

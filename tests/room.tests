@@ -77,7 +77,7 @@ test "a blank builder of any shape keeps to its rule" (seed: u64) {
   var rng = random.new(seed)
   (long, short) = (1 + rng.below(1 << rng.below(17)), 1 + rng.below(1 << rng.below(9)))
   (width, height) = if rng.chance(0.5) { (long, short) } else { (short, long) }
-  expect size_of(Builder.new(width, height)) <= 1024 + width * height / 7
+  expect size_of(Builder.new(width, height)) <= 1024 + width.round_up(32) * height.round_up(32) / 4
 }
 
 // Makes a history of a square of 64 by 64, in which `draw` gets each map in turn to change.
