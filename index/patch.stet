@@ -2,8 +2,8 @@
 //
 // A rectangle is at most 8 by 8 cells, or else is a square that lines up with the quadtree. Either
 // kind adds only a little to an index. If any rectangle could be written, a few forged bytes could
-// cut across thousands of leaves, again and again, until memory ran out. squares.stet
-// does the same for the time that painting takes.
+// cut across thousands of leaves, again and again, until memory ran out. What keeps them from
+// taking too long to paint is in squares.stet.
 
 part squares, proofs/patch
 

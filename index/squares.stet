@@ -18,13 +18,14 @@ pub fn has_wasted_square(patches: [Patch], bounds: Rect, grid: [Label]) -> Bool 
   var is_taken = List.filled(plots_along(bounds.width) * plots_along(bounds.height), false)
   for done, patch in patches {
     for at, code in patch.codes {
-      invariant is_taken.size == plots_along(bounds.width) * plots_along(bounds.height)
       invariant every spot: Spot {
         Int(is_taken_at(is_taken, bounds, spot))
           <= coats(patches[..done], bounds, spot) + patch.coats(patch.codes[..at], bounds, spot)
       }
 
       if not is_square(code) { continue }
+
+      // `paint` refuses a code that isn't valid.
       place = place_of(code, patch.column, patch.row, bounds) else continue
       proof rectangle_is_counted(patches, done, at, place, bounds)
       if not take_plots(place, patch.label, bounds, grid, edit is_taken) { return true }

@@ -165,8 +165,6 @@ proof fn rectangle_is_counted(patches: [Patch], done: Int, at: Int, place: Rect,
     if place.covers(spot.x, spot.y) {
       have(patches, bounds, Dot { x: spot.x, y: spot.y, label: patch.label })
     }
-  } by {
-    prove not place.covers(spot.x, spot.y) or patch.covers(bounds, spot.x, spot.y)
   }
 
   claim every spot: Spot {
@@ -174,32 +172,6 @@ proof fn rectangle_is_counted(patches: [Patch], done: Int, at: Int, place: Rect,
       coats(patches[..done], bounds, spot) + patch.coats(patch.codes[..at], bounds, spot)
         < coats(patches, bounds, spot)
     }
-  } by {
-    patch_is_counted(patches, done, bounds, spot)
-    code_is_counted(patch, patch.codes, at, bounds, spot)
-  }
-}
-
-proof fn patch_is_counted(patches: [Patch], done: Int, bounds: Rect, spot: Spot) {
-  require 0 <= done < patches.size
-  claim coats(patches[..done], bounds, spot)
-      + patches[done].coats(patches[done].codes, bounds, spot)
-    <= coats(patches, bounds, spot)
-
-  if done < patches.size - 1 {
-    patch_is_counted(patches[..patches.size - 1], done, bounds, spot)
-  }
-}
-
-proof fn code_is_counted(patch: Patch, codes: [u32], at: Int, bounds: Rect, spot: Spot) {
-  require 0 <= at < codes.size
-  claim if place_of(codes[at], patch.column, patch.row, bounds) is some(place)
-      and place.covers(spot.x, spot.y) {
-    patch.coats(codes[..at], bounds, spot) < patch.coats(codes, bounds, spot)
-  }
-
-  if at < codes.size - 1 {
-    code_is_counted(patch, codes[..codes.size - 1], at, bounds, spot)
   }
 }
 
