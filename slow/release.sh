@@ -4,8 +4,8 @@
 # A release proves the package's claims again, for just the calls that its program makes, and
 # without this folder's proofs/found/. So a proof that only just passes here can fail there.
 #
-# It takes about 5 minutes. `slow/release.sh each` also releases a program for each call by itself,
-# in about 15 more.
+# It takes about 4 minutes. `slow/release.sh each` also releases a program for each call by itself,
+# in about 10 more.
 set -eu
 
 package=$(cd "$(dirname "$0")/.." && pwd)
