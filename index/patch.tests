@@ -1,4 +1,4 @@
-import ../tests/model { each_history }
+import ../tests/support/histories { each_history }
 
 const map_bounds = Rect { x: 0, y: 0, width: 600, height: 300 }
 

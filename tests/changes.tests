@@ -1,20 +1,6 @@
-import borders { Atlas, Label, Rect, Transfer, Year }
-import ./model { Model, each_history }
-
-// A cell's row and column, and its labels before and after.
-type ChangedCell = (Int, Int, Label, Label)
-
-fn plain_changes(plain: Model, start: Year, end: Year, place: Rect) -> List<ChangedCell> {
-  var cells = List<ChangedCell>()
-  for y in place.y..place.y + place.height {
-    for x in place.x..place.x + place.width {
-      (before, after) = (plain.label_at(start, x, y), plain.label_at(end, x, y))
-      if before != after { cells.push((y, x, before, after)) }
-    }
-  }
-
-  cells
-}
+import borders { Atlas, Label, Rect, Transfer }
+import ./support/histories { each_history, random_window }
+import ./support/model { ChangedCell, Model }
 
 fn cells_of(transfer: Transfer) -> List<ChangedCell> {
   var cells = List<ChangedCell>()
@@ -34,9 +20,9 @@ test "the changes cover each cell that differs once, and no other" (seed: u64) {
     years = plain.all_years()
     for start in years {
       end = years[rng.below(years.size)]
-      place = if rng.chance(0.5) { atlas.bounds } else { plain.random_window(edit rng) }
+      place = if rng.chance(0.5) { atlas.bounds } else { random_window(plain, edit rng) }
       transfers = atlas.changes(start, end, place)
-      expect transfers.flat_map(cells_of).sorted() == plain_changes(plain, start, end, place)
+      expect transfers.flat_map(cells_of).sorted() == plain.changed_cells(start, end, place)
       expect transfers.all(
         transfer => 0 < transfer.area and transfer.area == cells_of(transfer).size
       )

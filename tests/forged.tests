@@ -6,11 +6,10 @@ import random { Rng }
 import ../index/archive { Archive, Revision }
 import ../index/envelope
 import ../index/patch { Patch }
-import ./model { Model, blocks_of, each_history }
-import ./rectangles { Question, plain_transfers }
 import ./refusals { refusal }
 import ./saving { roomy, small_bytes }
-import ./timelines { plain_timeline }
+import ./support/histories { each_history, random_window }
+import ./support/model { Model, blocks_of }
 
 fn revision(year: Int, patches: List<Patch>) -> Revision {
   Revision { year: Year(year), patches: bytes.encode(patches) }
@@ -67,10 +66,9 @@ fn expect_rules(atlas: Atlas, edit rng: Rng) {
   expect Set.of(atlas.holders).size == atlas.holders.size
 
   (start, end) = (maps[rng.below(maps.size)].0, maps[rng.below(maps.size)].0)
-  window = plain.random_window(edit rng)
-  expect atlas.changes(start, end, window)
-    == plain_transfers(plain, Question { start, end, window })
-  expect atlas.timeline(window.x, window.y) == plain_timeline(plain, window.x, window.y)
+  window = random_window(plain, edit rng)
+  expect atlas.changes(start, end, window) == plain.changes(start, end, window)
+  expect atlas.timeline(window.x, window.y) == plain.timeline(window.x, window.y)
 
   again = Atlas.load(atlas.save(), roomy)
   expect again.holders == atlas.holders

@@ -4,9 +4,8 @@ import borders { Atlas, Builder, Label, Rect, Year }
 import random { Rng }
 import ../index/atlas
 import ../index/draft { Draft }
-import ./model { Model, each_history, holders }
-import ./rectangles { Question, plain_transfers }
-import ./timelines { plain_timeline }
+import ./support/histories { each_history }
+import ./support/model { Model, holders }
 
 // Returns the atlas of a map for every year from 0 on, which is the model's latest. It leaves out
 // the repeated maps' turns, which change nothing, and so is quick enough for generated histories.
@@ -47,11 +46,10 @@ fn expect_answers(plain: Model, found: Atlas, spots: [(Int, Int)]) {
     if earlier == year - 1 { continue }
     expect found.window(year - 1, found.bounds) == earlier_grid
     expect found.changes(earlier, year - 1, found.bounds) == []
-    expect found.changes(year - 1, year, found.bounds)
-      == plain_transfers(plain, Question { start: earlier, end: year, window: found.bounds })
+    expect found.changes(year - 1, year, found.bounds) == plain.changes(earlier, year, found.bounds)
   }
 
-  for (x, y) in spots { expect found.timeline(x, y) == plain_timeline(plain, x, y) }
+  for (x, y) in spots { expect found.timeline(x, y) == plain.timeline(x, y) }
 }
 
 test "every answer is right across a wait that uses up the eras' dates" (seed: u64) {

@@ -1,8 +1,9 @@
 // Zoomed-out windows.
 
 import borders { Atlas, Builder, Holder, Label, QueryError, Rect }
-import ./model { Model, blocks_of, each_history, is_claimant }
 import ./saving { roomy }
+import ./support/histories { each_history, random_window }
+import ./support/model { Model, blocks_of, is_claimant }
 
 const map_of_900: List<Label> = [1, 1, 2, 2, 0] + [1, 3, 2, 1, 0] + [3, 3, 0, 2, 2]
 const map_of_1200: List<Label> = [2, 2, 2, 2, 0] + [2, 3, 3, 3, 3] + [3, 3, 0, 2, 2]
@@ -103,7 +104,7 @@ test "any window at any scale is as the plain version shrinks it" (seed: u64) {
   each_history(seed, (plain, atlas, edit rng) => {
     for _ in 0..4 {
       year = rng.choice(plain.all_years()) else panic("there's a map")
-      place = if rng.chance(0.3) { atlas.bounds } else { plain.random_window(edit rng) }
+      place = if rng.chance(0.3) { atlas.bounds } else { random_window(plain, edit rng) }
       scale = 1 + rng.below([4, 12, 140][rng.below(3)])
       pixels = atlas.overview(year, place, scale)
       expect pixels == plain.overview(year, place, scale)

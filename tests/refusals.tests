@@ -1,8 +1,8 @@
 // Bytes that were damaged by accident, or that have a map which is too large.
 
 import borders { Atlas, Builder, LoadError }
-import ./model { each_history }
 import ./saving { roomy, small_bytes }
+import ./support/histories { each_history }
 
 // Returns why the bytes are refused. Loading and carrying on have to agree.
 pub fn refusal(file: [u8], max_cells: Int = roomy) -> LoadError? {

@@ -3,8 +3,8 @@
 import borders { Builder, Label, Year }
 import bytes
 import random
-import ./model { Model, each_history, label_count }
-import ./restless { restless_model }
+import ./support/histories { each_history, restless_model }
+import ./support/model { Model, label_count }
 
 // For each cell that a map changed, and each square of the tree above one.
 const change_bytes = 40

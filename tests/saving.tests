@@ -1,7 +1,8 @@
 // Saves atlases, loads them and carries on from them.
 
 import borders { Atlas, Builder, Holder, Label, Rect, Span, Transfer, Year }
-import ./model { Model, each_history }
+import ./support/histories { each_history, random_window }
+import ./support/model { Model }
 
 // No map in these tests has more cells.
 pub const roomy = 1 << 24
@@ -106,7 +107,7 @@ test "a loaded atlas has the supplied maps, and answers as the built one does" (
     years = plain.all_years()
     for _ in 0..6 {
       (start, end) = (years[rng.below(years.size)], years[rng.below(years.size)])
-      place = plain.random_window(edit rng)
+      place = random_window(plain, edit rng)
       expect loaded.changes(start, end, place) == built.changes(start, end, place)
       expect loaded.timeline(place.x, place.y) == built.timeline(place.x, place.y)
     }

@@ -1,5 +1,6 @@
 import borders { Builder, Label, Year }
-import ./model { Model, each_history }
+import ./support/histories { each_history }
+import ./support/model { Model }
 
 test "a map adds at most one entry for each changed cell and each square above one" (seed: u64) {
   each_history(seed, (plain, atlas, edit _) => {

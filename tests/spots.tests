@@ -1,5 +1,6 @@
 import borders { QueryError }
-import ./model { Model, each_history }
+import ./support/histories { each_history }
+import ./support/model { Model }
 
 test "every cell in every year is as on the latest map" (seed: u64) {
   each_history(seed, (plain, atlas, edit _) => {

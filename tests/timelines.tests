@@ -1,18 +1,11 @@
 import borders { Builder, Label, Span }
-import ./model { Model, each_history }
-
-pub fn plain_timeline(plain: Model, x: Int, y: Int) -> List<Span> {
-  var starts = plain.maps.map(map => (map.0, map.1[y * plain.width + x]))
-  starts.dedup_by(start => start.1)
-  List.filled_by(starts.size, at => {
-    Span { label: starts[at].1, start: starts[at].0, end: starts.get(at + 1).map(next => next.0) }
-  })
-}
+import ./support/histories { each_history }
+import ./support/model { Model }
 
 test "each spot's timeline is what the maps say, with no repeats" (seed: u64) {
   each_history(seed, (plain, atlas, edit _) => {
     for y in 0..plain.height {
-      for x in 0..plain.width { expect atlas.timeline(x, y) == plain_timeline(plain, x, y) }
+      for x in 0..plain.width { expect atlas.timeline(x, y) == plain.timeline(x, y) }
     }
   })
 }
@@ -48,7 +41,7 @@ test "a leaf with too many labels for zones can be hidden, and show again" {
   plain = Model { width: 64, height: 32, maps: List.filled_by(8, at => (i32(at), grids[at])) }
   atlas = plain.atlas()
   for (year, grid) in plain.maps { expect atlas.window(year, atlas.bounds) == grid }
-  for x in 0..64 { expect atlas.timeline(x, 0) == plain_timeline(plain, x, 0) }
+  for x in 0..64 { expect atlas.timeline(x, 0) == plain.timeline(x, 0) }
 }
 
 test "a spot off the map has no timeline" {

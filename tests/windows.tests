@@ -1,5 +1,6 @@
 import borders { Label, Rect }
-import ./model { Model, each_history }
+import ./support/histories { each_history, random_window }
+import ./support/model { Model }
 
 test "every supplied map comes back cell for cell" (seed: u64) {
   each_history(seed, (plain, atlas, edit _) => {
@@ -10,7 +11,7 @@ test "every supplied map comes back cell for cell" (seed: u64) {
 test "any window in any year is cut from the latest map, whatever the buffer held" (seed: u64) {
   each_history(seed, (plain, atlas, edit rng) => {
     for year in plain.all_years() {
-      place = plain.random_window(edit rng)
+      place = random_window(plain, edit rng)
       var cells = List.filled(place.width * place.height, Label(999))
       atlas.draw(year, place, edit cells)
       expect cells == plain.window(year, place)
