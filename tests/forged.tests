@@ -6,10 +6,10 @@ import random { Rng }
 import ../index/archive { Archive, Revision }
 import ../index/envelope
 import ../index/patch { Patch }
-import ./refusals { refusal }
-import ./saving { roomy, small_bytes }
 import ./support/histories { each_history, random_window }
+import ./support/loading { refusal, roomy }
 import ./support/model { Model, blocks_of }
+import ./support/small { small_bytes }
 
 fn revision(year: Int, patches: List<Patch>) -> Revision {
   Revision { year: Year(year), patches: bytes.encode(patches) }

@@ -1,7 +1,6 @@
 // Zoomed-out windows.
 
 import borders { Atlas, Builder, Holder, Label, QueryError, Rect }
-import ./saving { roomy }
 import ./support/histories { each_history, random_window }
 import ./support/model { Model, blocks_of, is_claimant }
 
@@ -15,7 +14,7 @@ fn labeled_builder(width: Int, height: Int) -> Builder {
   builder
 }
 
-fn small_atlas() -> Atlas {
+fn five_by_three() -> Atlas {
   var builder = labeled_builder(5, 3)
   builder.add(900, map_of_900)
   builder.add(1200, map_of_1200)
@@ -23,7 +22,7 @@ fn small_atlas() -> Atlas {
 }
 
 test "each pixel shows who holds most of its block, on the latest map" {
-  atlas = small_atlas()
+  atlas = five_by_three()
   expect atlas.overview(each(900, 1199), atlas.bounds, 2) == [1, 2, 0, 3, 0, 2]
   expect atlas.overview(1200, atlas.bounds, 2) == [2, 2, 0, 3, 0, 2]
   expect atlas.overview(900, atlas.bounds, 3) == [1, 2]
@@ -31,11 +30,11 @@ test "each pixel shows who holds most of its block, on the latest map" {
 }
 
 test "blocks start at the window's corner, and stop at its edge" {
-  expect small_atlas().overview(900, Rect { x: 1, y: 1, width: 3, height: 2 }, 2) == [3, 1]
+  expect five_by_three().overview(900, Rect { x: 1, y: 1, width: 3, height: 2 }, 2) == [3, 1]
 }
 
 test "a scale that covers the window gives one pixel, and scale 1 gives the map" {
-  atlas = small_atlas()
+  atlas = five_by_three()
   expect atlas.overview(900, atlas.bounds, each(5, Int.max_value())) == [2]
   expect atlas.overview(900, atlas.bounds, 1) == map_of_900
 }
@@ -43,11 +42,11 @@ test "a scale that covers the window gives one pixel, and scale 1 gives the map"
 test "a window with no width or no height has no pixels" {
   (width, height) = each((0, 3), (3, 0), (0, 0))
   place = Rect { x: 2, y: 0, width, height }
-  expect small_atlas().overview(900, place, each(1, 2, Int.max_value())) == []
+  expect five_by_three().overview(900, place, each(1, 2, Int.max_value())) == []
 }
 
 test "a scale below 1 is refused, even for a window with no cells" {
-  atlas = small_atlas()
+  atlas = five_by_three()
   place = Rect { ..atlas.bounds, width: each(5, 0) }
   expect atlas.overview(900, place, each(0, -1, Int.min_value())) fails :scale_below_one
 }
@@ -55,7 +54,7 @@ test "a scale below 1 is refused, even for a window with no cells" {
 expect "{QueryError.scale_below_one}" == "the scale must be at least 1"
 
 test "years and places are refused as for a window, whatever the scale" {
-  (atlas, scale) = (small_atlas(), each(2, 0))
+  (atlas, scale) = (five_by_three(), each(2, 0))
   expect atlas.overview(899, atlas.bounds, scale) fails :before_first_map(900)
   place = Rect { ..atlas.bounds, width: each(6, -1, Int.max_value()) }
   expect atlas.overview(900, place, scale) fails :outside_map

@@ -1,17 +1,8 @@
 // Bytes that were damaged by accident, or that have a map which is too large.
 
-import borders { Atlas, Builder, LoadError }
-import ./saving { roomy, small_bytes }
 import ./support/histories { each_history }
-
-// Returns why the bytes are refused. Loading and carrying on have to agree.
-pub fn refusal(file: [u8], max_cells: Int = roomy) -> LoadError? {
-  var by_loading: LoadError? = none, by_resuming: LoadError? = none
-  _ = Atlas.load(file, max_cells) catch problem { by_loading = problem }
-  _ = Builder.resume(file, max_cells) catch problem { by_resuming = problem }
-  expect by_loading == by_resuming
-  by_loading
-}
+import ./support/loading { refusal, roomy }
+import ./support/small { small_bytes }
 
 // The limit is low, to show that damage is never taken for a map that's too large.
 fn expect_unreadable(file: [u8]) {

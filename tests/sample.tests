@@ -2,7 +2,7 @@
 // so never change the file or its history. A new version of the format gets a sample of its own.
 
 import borders { Atlas, Builder, Holder, Label, Rect, Year }
-import ./saving { roomy }
+import ./support/loading { roomy }
 
 const sample: [u8] = embed "version-1.atlas"
 

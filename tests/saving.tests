@@ -1,24 +1,10 @@
 // Saves atlases, loads them and carries on from them.
 
-import borders { Atlas, Builder, Holder, Label, Rect, Span, Transfer, Year }
+import borders { Atlas, Builder, Holder, Rect, Span, Transfer }
 import ./support/histories { each_history, random_window }
+import ./support/loading { roomy }
 import ./support/model { Model }
-
-// No map in these tests has more cells.
-pub const roomy = 1 << 24
-
-// This has README.md's holders and maps.
-pub fn small_builder() -> Builder {
-  var builder = Builder.new(3, 2)
-  holders: List<Holder> = [:unclaimed, :state("Avar"), :state("Bren"), :disputed(["Avar", "Bren"])]
-  for holder in holders { _ = builder.label(holder) }
-  builder.add(900, [1, 1, 2, 0, 1, 2])
-  builder.add(1150, [1, 3, 2, 0, 1, 2])
-  builder.add(1310, [1, 2, 2, 0, 2, 2])
-  builder
-}
-
-pub fn small_bytes() -> List<u8> { small_builder().build().save() }
+import ./support/small { small_builder, small_bytes }
 
 const contested_spans = [
   Span { label: 1, start: 900, end: 1150 },
