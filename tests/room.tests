@@ -1,4 +1,5 @@
-// Checks the bytes that the index takes against what changed, by the limits in README.md.
+// Checks the bytes that an atlas, a builder and a saved file take against what changed, by the
+// limits in README.md. The number of the index's entries is in entries.tests.
 
 import borders { Builder, Label, Year }
 import bytes
@@ -28,7 +29,7 @@ fn allowance(plain: Model) -> Int {
       changes += copies(x, plain.width) * copies(y, plain.height)
       if squares.has((32, x / 32, y / 32)) { continue }
       leaves.add((x / 32, y / 32))
-      for side in sides(plain) { squares.add((side, x / side, y / side)) }
+      for side in plain.square_sides() { squares.add((side, x / side, y / side)) }
     }
 
     changes += squares.size
@@ -39,12 +40,6 @@ fn allowance(plain: Model) -> Int {
 
 fn copies(place: Int, size: Int) -> Int {
   if place == size - 1 { size.round_up(32) - place } else { 1 }
-}
-
-fn sides(plain: Model) -> List<Int> {
-  var found: List<Int> = [32, 64]
-  while found[found.size - 1] < max(plain.width, plain.height) { found.push(32 << found.size) }
-  found
 }
 
 // What the maps add to an atlas, to a builder and to the saved bytes, beyond the same years' maps
@@ -91,6 +86,13 @@ fn history(map_count: Int, draw: fn(Int, edit [Label])) -> Model {
   model
 }
 
+// Makes a history in which the same happens in each of four leaves. Their rows are 64 cells apart.
+fn leaf_history(map_count: Int, draw: fn(Int, edit [Label])) -> Model {
+  history(map_count, (map, edit grid) => {
+    for corner in [0, 32, 32 * 64, 32 * 64 + 32] { draw(map, edit grid[corner..]) }
+  })
+}
+
 test "lone cells that come and go cost the same, however many labels they have" {
   (count, drift) = (each(1, 11, 12, 13, 16, 65, 129), each(0, 1))
   expect_room(history(100, (map, edit grid) => {
@@ -103,32 +105,20 @@ test "lone cells that come and go cost the same, however many labels they have" 
 
 // Fifteen changed cells end an era, again and again.
 test "a leaf's zones can be used up by lone cells that stay" {
-  plain = history(500, (map, edit grid) => {
-    for corner in [0, 32, 32 * 64, 32 * 64 + 32] {
-      edit leaf = grid[corner..]
-      for x in 0..12 { leaf[x] = Label(u16(x)) }
-      for n in 0..4 {
-        leaf[2 * 64 + 2 * n] = Label(u16(if map % 5 == 0 { 0 } else { 20 + n }))
-      }
-
-      if map % 5 > 1 {
-        leaf[4 * 64] = if leaf[4 * 64] == 0 { 1 } else { 0 }
-      }
-
-      if map % 5 > 0 { continue }
-      (x, y) = (map / 5 % 10 * 3, 6 + map / 50 * 2)
-      for row in y..y + 2 { leaf[row * 64 + x..][..2].fill(1) }
+  expect_room(leaf_history(500, (map, edit leaf) => {
+    for x in 0..12 { leaf[x] = Label(u16(x)) }
+    for n in 0..4 {
+      leaf[2 * 64 + 2 * n] = Label(u16(if map % 5 == 0 { 0 } else { 20 + n }))
     }
-  })
 
-  expect_room(plain)
-}
+    if map % 5 > 1 {
+      leaf[4 * 64] = if leaf[4 * 64] == 0 { 1 } else { 0 }
+    }
 
-// Makes a history in which the same happens in each of four leaves. Their rows are 64 cells apart.
-fn leaf_history(map_count: Int, draw: fn(Int, edit [Label])) -> Model {
-  history(map_count, (map, edit grid) => {
-    for corner in [0, 32, 32 * 64, 32 * 64 + 32] { draw(map, edit grid[corner..]) }
-  })
+    if map % 5 > 0 { return }
+    (x, y) = (map / 5 % 10 * 3, 6 + map / 50 * 2)
+    for row in y..y + 2 { leaf[row * 64 + x..][..2].fill(1) }
+  }))
 }
 
 test "a thin province that's split down the middle isn't stored again when a cell changes sides" {

@@ -159,6 +159,13 @@ pub fn Model.builder(self) -> Builder {
   builder
 }
 
+// The sides of the tree's squares, from a leaf's up to the root's.
+pub fn Model.square_sides(self) -> List<Int> {
+  var found: List<Int> = [32, 64]
+  while found[found.size - 1] < max(@width, @height) { found.push(32 << found.size) }
+  found
+}
+
 // Every year from the first map's until just after the last one's.
 pub fn Model.all_years(self) -> List<Year> {
   first = Int(@maps[0].0)

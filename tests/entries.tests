@@ -1,3 +1,5 @@
+// Checks how many entries the index has, by `entry_count`. Its size in bytes is in room.tests.
+
 import borders { Builder, Label, Year }
 import ./support/histories { each_history }
 import ./support/model { Model }
@@ -7,11 +9,12 @@ test "a map adds at most one entry for each changed cell and each square above o
     count = plain.maps.size
     if count < 2 { return }
 
-    // Each is a side, a column and a row. No model is wider than 128 cells.
+    // Each is a side, a column and a row. A cell's side is 1.
     var changed = Set<(Int, Int, Int)>()
+    sides = [1] + plain.square_sides()
     for at, label in plain.maps[count - 1].1 {
       if label == plain.maps[count - 2].1[at] { continue }
-      for side in [1, 16, 32, 64, 128] {
+      for side in sides {
         changed.add((side, at % plain.width / side, at / plain.width / side))
       }
     }
