@@ -3,11 +3,11 @@
 //
 //     stet build slow/loading_costs.stet -o tmp/costs && tmp/costs
 
-import borders { Atlas, Builder, Label }
+import borders { Atlas, Builder, Label, Rect }
 import exec
 import io
 import ../index/patch { Patch }
-import ../test/forged_in_time { forge, square }
+import ../tests/support/forge
 
 const file_name = "tmp/costly.atlas"
 
@@ -44,28 +44,21 @@ fn check_all() {
 }
 
 fn conquest(label: Int) -> List<Patch> {
-  [Patch { ..square(0, 0, 1 << 16), label: Label(u16(label)) }]
+  forge.patches(Label(u16(label)), [forge.square(0, 0, 1 << 16)])
 }
 
 // Gives a label to the cell that's `x` along the top row of each leaf.
 fn in_each_leaf(width: Int, height: Int, label: Int, x: Int) -> List<Patch> {
-  var patches = List<Patch>()
-  for row in 0..height.ceil_div(256) {
-    for column in 0..width.ceil_div(256) {
-      var codes = List<u32>()
-      for top in 0..min(256, height - row * 256) by 32 {
-        for left in x..min(256, width - column * 256) by 32 { codes.push(u32(left + top * 256)) }
-      }
-
-      patches.push(Patch { label: Label(u16(label)), column, row, codes })
-    }
+  var cells = List<Rect>()
+  for top in 0..height by 32 {
+    for left in x..width by 32 { cells.push(forge.cell(left, top)) }
   }
 
-  patches
+  forge.patches(Label(u16(label)), cells)
 }
 
 fn check(what: Str, width: Int, height: Int, maps: [List<Patch>]) {
-  file = forge(width, height, maps)
+  file = forge.archive(width, height, 20, maps).write()
   io.save(file_name, file)
   compare(what, exec.output("/proc/self/exe load"), rule_for(width, height, maps.size, file.size))
 }

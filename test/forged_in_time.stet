@@ -1,12 +1,12 @@
 // Checks that forged files don't hold up loading, or carrying on.
 
-import borders { Atlas, Builder, Holder, Label, LoadError, Year }
-import bytes
+import borders { Atlas, Builder, Label, LoadError, Year }
 import random { Rng }
-import ../index/archive { Archive, Revision }
 import ../index/patch { Patch }
+import ../tests/support/forge
 
 const max_cells = 4096 * 2048
+const holder_count = 20
 
 data TooSlow { what: Text, elapsed: Duration, allowed: Duration }
 data Mismatch { what: Text }
@@ -15,18 +15,11 @@ fn main() {
   var rng = random.new(1)
   for _ in 0..100 { check_drawn(edit rng) }
 
-  whole = square(0, 0, 4096)
-  check_coats("250,000 coats", [Patch { ..whole, codes: List.filled(250_000, whole.codes[0]) }], 1)
-  check_coats("100,000 coats of two labels", in_turn([whole], 100_000), 2)
-  eighths = List.filled_by(8, at => square(at % 4 * 1024, at / 4 * 1024, 1024))
-  check_coats("10,000 coats of eight squares", in_turn(eighths, 10_000), 2)
-}
-
-// Gives label 1 to a square that's at least 16 cells wide.
-pub fn square(x: Int, y: Int, side: Int) -> Patch {
-  shape = 64 + u64(side / 16).trailing_zeros()
-  code = u32(x % 256 + y % 256 * 256 + shape * 65_536)
-  Patch { label: 1, column: x / 256, row: y / 256, codes: [code] }
+  whole = forge.square(0, 0, 4096)
+  check_coats("250,000 coats", forge.patches(1, List.filled(250_000, whole)), 1)
+  check_coats("100,000 coats of two labels", in_turn(forge.patches(1, [whole]), 100_000), 2)
+  eighths = List.filled_by(8, at => forge.square(at % 4 * 1024, at / 4 * 1024, 1024))
+  check_coats("10,000 coats of eight squares", in_turn(forge.patches(1, eighths), 10_000), 2)
 }
 
 // Repeats a coat, with one added to its labels every other time.
@@ -37,16 +30,9 @@ fn in_turn(coat: [Patch], count: Int) -> List<Patch> {
   })
 }
 
-pub fn forge(width: Int, height: Int, maps: [List<Patch>]) -> List<u8> {
-  holders = List.filled_by(20, at => Holder.state("{at}"))
-  revisions =
-    List.filled_by(maps.size, at => Revision { year: Year(at), patches: bytes.encode(maps[at]) })
-  Archive { width, height, holders, maps: revisions }.write()
-}
-
 // A map that's painted all over, again and again, is refused or has the last coat's label.
 fn check_coats(what: Str, patches: List<Patch>, last: Label) {
-  file = forge(4096, 2048, [patches])
+  file = forge.archive(4096, 2048, holder_count, [patches]).write()
   for is_resumed in [false, true] {
     start = Clock.monotonic()
     loaded = load(file, is_resumed)
@@ -66,12 +52,12 @@ const sizes = [(4096, 2048), (2049, 2048), (2048, 2049), (1, 1 << 17), (1 << 17,
 fn check_drawn(edit rng: Rng) {
   (width, height) = sizes[rng.below(sizes.size)]
   coats = List.filled_by(2, _ => {
-    List.filled_by(rng.below(3), _ => random_patch(width, height, edit rng))
+    List.filled_by(rng.below(3), _ => random_patch(width, height, edit rng)).join([])
   })
 
   (coat_count, map_count) = [(1, 200), (2, 100), (64, 20), (2048, 8)][rng.below(4)]
   maps = List.filled_by(map_count, map => in_turn(coats[map % 2], coat_count))
-  file = forge(width, height, maps)
+  file = forge.archive(width, height, holder_count, maps).write()
 
   // A pause on a busy machine spoils one timing, but a slow file is slow every time.
   for tries_left in reverse 0..5 {
@@ -85,18 +71,18 @@ fn check_drawn(edit rng: Rng) {
   }
 }
 
-// Returns a box or a square, which is often at the map's right or bottom edge.
-fn random_patch(width: Int, height: Int, edit rng: Rng) -> Patch {
+// Paints one box or square, which is often at the map's right or bottom edge.
+fn random_patch(width: Int, height: Int, edit rng: Rng) -> List<Patch> {
   x = if rng.chance(0.5) { width - 1 } else { rng.below(width) }
   y = if rng.chance(0.5) { height - 1 } else { rng.below(height) }
   label = Label(u16(rng.below(3)))
-  if rng.chance(0.8) {
-    side = 16 << rng.below(14)
-    return Patch { ..square(x - x % side, y - y % side, side), label }
+  place = if rng.chance(0.8) {
+    forge.square(x, y, 16 << rng.below(14))
+  } else {
+    forge.random_box(x, y, edit rng)
   }
 
-  code = u32(x % 256 + y % 256 * 256 + rng.below(64) * 65_536)
-  Patch { label, column: x / 256, row: y / 256, codes: [code] }
+  forge.patches(label, [place])
 }
 
 // Times a caller who builds the loaded atlas, and only rewrites the cells that each map changed. A
@@ -105,7 +91,7 @@ fn time_to_build(width: Int, height: Int, map_count: Int, loaded: Atlas?) -> Dur
   var start = Clock.monotonic(), builder = Builder.new(width, height)
   var grid = List.filled(width * height, Label(1))
   grid.fill(0)
-  for at in 0..20 { _ = builder.label(:state("{at}")) }
+  for at in 0..holder_count { _ = builder.label(:state("{at}")) }
   for year in 0..map_count {
     asked = Clock.monotonic()
     transfers = if loaded is some(atlas) {

@@ -1,21 +1,15 @@
 // Bytes that were altered on purpose, and given a header that passes the check for damage.
 
 import borders { Atlas, Holder, Label, Rect, Year }
-import bytes
 import random { Rng }
 import ../index/archive { Archive, Revision }
 import ../index/envelope
 import ../index/patch { Patch }
+import ./support/forge { revision }
 import ./support/histories { each_history, random_window }
 import ./support/loading { refusal, roomy }
 import ./support/model { Model, blocks_of }
 import ./support/small { small_bytes }
-
-fn revision(year: Int, patches: List<Patch>) -> Revision {
-  Revision { year: Year(year), patches: bytes.encode(patches) }
-}
-
-fn dot(label: Label, code: u32) -> Patch { Patch { label, column: 0, row: 0, codes: [code] } }
 
 test "an archive that no builder could have taken is damaged" {
   real = Archive.read(small_bytes(), roomy)
@@ -32,8 +26,8 @@ test "an archive that no builder could have taken is damaged" {
     Archive { ..real, maps: [] },
     Archive { ..real, maps: real.maps.reversed() },
     Archive { ..real, maps: real.maps + [revision(1310, [])] },
-    Archive { ..real, maps: real.maps + [revision(1400, [dot(4, 0)])] },
-    Archive { ..real, maps: real.maps + [revision(1400, [dot(0, 3)])] },
+    Archive { ..real, maps: real.maps + [revision(1400, forge.patches(4, [forge.cell(0, 0)]))] },
+    Archive { ..real, maps: real.maps + [revision(1400, forge.patches(0, [forge.cell(3, 0)]))] },
     Archive { ..real, maps: real.maps + [Revision { year: 1400, patches: [] }] },
   )
 
@@ -41,9 +35,7 @@ test "an archive that no builder could have taken is damaged" {
 }
 
 test "so is one with more holders than there are labels" {
-  holders = List.filled_by(65_537, n => Holder.state("{n}"))
-  forged = Archive { width: 1, height: 1, holders, maps: [revision(0, [])] }
-  expect refusal(forged.write()) == :damaged
+  expect refusal(forge.archive(1, 1, 65_537, [[]]).write()) == :damaged
 }
 
 test "a size that couldn't fit in memory is refused before any is taken" {
@@ -107,13 +99,14 @@ test "so does a longer history, with a few bytes forged" (seed: u64) {
   })
 }
 
-// Returns a box or a square whose corner is on a map that has just one frame, and its code.
-fn random_rectangle(bounds: Rect, edit rng: Rng) -> (Rect, u32) {
-  shape = if rng.chance(0.9) { rng.below(64) } else { 64 + rng.below(5) }
-  step = if shape < 64 { 1 } else { 16 << (shape - 64) }
-  (x, y) = (rng.below(bounds.width) / step * step, rng.below(bounds.height) / step * step)
-  (width, height) = if shape < 64 { (shape % 8 + 1, shape / 8 + 1) } else { (step, step) }
-  (Rect { x, y, width, height }, u32(x + y * 256 + shape * 65_536))
+// Returns a box or a square whose corner is on the map.
+fn random_rectangle(bounds: Rect, edit rng: Rng) -> Rect {
+  (x, y) = (rng.below(bounds.width), rng.below(bounds.height))
+  if rng.chance(0.9) {
+    forge.random_box(x, y, edit rng)
+  } else {
+    forge.square(x, y, 16 << rng.below(5))
+  }
 }
 
 // The plain version of the rule for a square, given the map before and the squares painted since.
@@ -130,21 +123,20 @@ test "boxes may overlap or change nothing, but a square that's wasted is damage"
   bounds = Rect { x: 0, y: 0, width, height }
   var grid = List.filled(width * height, Label(0))
   var plain = Model { width, height, maps: [(-1, grid)] }
-  holders = List.filled_by(label_count, n => Holder.state("{n}"))
-  var forged = Archive { width, height, holders, maps: [] }
+  var forged = forge.archive(width, height, label_count, [])
   for year in 0..1 + rng.below(30) {
     var patches = List<Patch>(), squares = List<Rect>()
     for _ in 0..rng.below(30) {
-      (place, code) = random_rectangle(bounds, edit rng)
+      place = random_rectangle(bounds, edit rng)
       label = Label(u16(rng.below(label_count)))
-      if place.width > 8 and is_wasted(place, label, plain, Year(year), squares) {
-        maps = forged.maps + [revision(year, patches + [dot(label, code)])]
+      if forge.is_square(place) and is_wasted(place, label, plain, Year(year), squares) {
+        maps = forged.maps + [revision(year, patches + forge.patches(label, [place]))]
         expect refusal(Archive { ..forged, maps }.write()) == :damaged
         continue
       }
 
-      if place.width > 8 { squares.push(place) }
-      patches.push(dot(label, code))
+      if forge.is_square(place) { squares.push(place) }
+      patches.append(forge.patches(label, [place]))
       for y in place.y..min(place.y + place.height, height) {
         grid.chunk(y, width)[place.x..min(place.x + place.width, width)].fill(label)
       }
