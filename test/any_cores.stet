@@ -6,6 +6,7 @@ import borders { Atlas, Builder, Label, Rect, Span, Year }
 import cores
 import exec
 import random { Rng }
+import ../bench/digest { Digest }
 
 const map_count = 120
 const label_count = 300
@@ -34,31 +35,25 @@ fn main() {
 data History { bounds: Rect, maps: List<List<Label>> = [] }
 
 fn check_all() -> Text {
-  var digest: u64 = 0
+  var digest = Digest {}
   for seed, (width, height) in sizes {
     var rng = random.new(u64(seed)), builder = Builder.new(width, height)
     for n in 0..label_count { _ = builder.label(:state("{n}")) }
     history = History.random(Rect { x: 0, y: 0, width, height }, edit rng)
     for year, grid in history.maps { builder.add(Year(year), grid) }
     atlas = builder.build()
-    mix(edit digest, atlas.entry_count())
+    digest.add(atlas.entry_count())
     history.check_saving(atlas, edit digest)
     for year in 0..map_count {
       history.check_windows(atlas, year, edit rng)
       history.check_changes(atlas, year, edit rng, edit digest)
-      for pixel in atlas.overview(Year(year), atlas.bounds, 1 + year) {
-        mix(edit digest, Int(pixel))
-      }
+      for pixel in atlas.overview(Year(year), atlas.bounds, 1 + year) { digest.add(Int(pixel)) }
     }
 
     history.check_timelines(atlas, edit rng)
   }
 
-  digest.hex(16)
-}
-
-fn mix(edit digest: u64, number: Int) {
-  digest = (digest.rotate_left(5) ^ u64.wrap(number)) *% 0x517c_c1b7_2722_0a95
+  "{digest}"
 }
 
 // Provinces change hands, whole squares are conquered and won back, and cells stray for one map or
@@ -124,9 +119,9 @@ fn History.scatter(self, edit grid: [Label], edit rng: Rng) {
   }
 }
 
-fn History.check_saving(self, atlas: Atlas, edit digest: u64) {
+fn History.check_saving(self, atlas: Atlas, edit digest: Digest) {
   saved = atlas.save()
-  for byte in saved { mix(edit digest, byte) }
+  for byte in saved { digest.add(byte) }
   loaded = Atlas.load(saved, @bounds.width * @bounds.height)
   for year, grid in @maps {
     if loaded.window(Year(year), @bounds) != grid {
@@ -144,7 +139,7 @@ fn History.check_windows(self, atlas: Atlas, year: Int, edit rng: Rng) {
 }
 
 // Applying the changes to one map has to give the other, and can't pass over a cell twice.
-fn History.check_changes(self, atlas: Atlas, year: Int, edit rng: Rng, edit digest: u64) {
+fn History.check_changes(self, atlas: Atlas, year: Int, edit rng: Rng, edit digest: Digest) {
   start = if rng.chance(0.5) { max(0, year - 1) } else { rng.below(map_count) }
   window = if rng.chance(0.5) { @bounds } else { @random_place(2000, edit rng) }
   mismatch = Mismatch { what: "changes", width: @bounds.width, year }
@@ -154,7 +149,7 @@ fn History.check_changes(self, atlas: Atlas, year: Int, edit rng: Rng, edit dige
     area = transfer.land.sum(place => place.width * place.height)
     if transfer.before == transfer.after or transfer.area != area { fail mismatch }
     for place in transfer.land {
-      mix(edit digest, (place.x << 48) + (place.y << 32) + (place.width << 16) + place.height)
+      digest.add_rect(place)
       for at in @positions(place) {
         if grid[at] != transfer.before { fail mismatch }
         grid[at] = transfer.after

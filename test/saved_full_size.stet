@@ -2,7 +2,7 @@
 // loads them again.
 
 import borders { Atlas, Builder, Label, Span, Year }
-import ../bench/main as bench
+import ../bench/day
 import ../bench/world { History }
 
 const max_cells = world.width * world.height
@@ -42,9 +42,7 @@ fn check_loaded(loaded: Atlas, built: Atlas) {
     if frame != cells { fail Mismatch { what: "the map of {year}" } }
   })
 
-  if bench.spend_day(loaded, 1) != bench.spend_day(built, 1) {
-    fail Mismatch { what: "the day's answers" }
-  }
+  if day.spend(loaded, 1) != day.spend(built, 1) { fail Mismatch { what: "the day's answers" } }
 }
 
 fn check_blank_maps() {
