@@ -41,7 +41,7 @@ fn save(history: History) -> List<u8> {
 
 fn load(saved: [u8]) -> Atlas {
   var meter = Meter {}
-  atlas = meter.time(() => Atlas.load(saved, world.width * world.height))
+  atlas = meter.time(() => Atlas.load(saved, world.cell_count))
   meter.report("loading")
   atlas
 }

@@ -1,11 +1,12 @@
 // The made-up histories that are timed and checked. Each is the same every time that it's played.
 
-import borders { Builder, Label, Year }
+import borders { Atlas, Builder, Label, Year }
 import random { Rng }
 import ./provinces
 
 pub const width = 4096
 pub const height = 2048
+pub const cell_count = width * height
 pub const map_count = 500
 pub const holder_count = 300
 
@@ -30,9 +31,15 @@ pub fn new_builder() -> Builder {
   builder
 }
 
+pub fn History.atlas(self) -> Atlas {
+  var builder = new_builder()
+  @play((year, cells) => builder.add(year, cells))
+  builder.build()
+}
+
 // Calls `visit` with each map in turn. About 1% of the land changes hands from one to the next.
 pub fn History.play<E>(self, visit: fn(Year, [Label]) fails E) fails E {
-  var rng = random.new(1648), grid = List.filled(width * height, sea)
+  var rng = random.new(1648), grid = List.filled(cell_count, sea)
   if self is :provinces | :retraced {
     var land = provinces.settle(edit grid, edit rng)
     for map in 0..map_count {

@@ -1,6 +1,6 @@
 // Checks atlases of the benchmark's 500 large maps against those maps.
 
-import borders { Atlas, Label, Rect, Year }
+import borders { Atlas, Label, Year }
 import ../bench/world { History }
 
 data Mismatch { what: Text, year: Year }
@@ -11,10 +11,7 @@ fn main() {
 }
 
 fn check(history: History) {
-  var builder = world.new_builder()
-  history.play((year, cells) => builder.add(year, cells))
-  atlas = builder.build()
-
+  atlas = history.atlas()
   var frame = atlas.window(atlas.years[0], atlas.bounds), shown = atlas.years[0]
   history.play((year, cells) => {
     apply_changes(atlas, shown, year, edit frame)

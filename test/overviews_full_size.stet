@@ -8,7 +8,7 @@ data Mismatch { what: Text }
 fn main() {
   built = two_states()
   check_two_states(built)
-  check_two_states(Atlas.load(built.save(), world.width * world.height))
+  check_two_states(Atlas.load(built.save(), world.cell_count))
   check_benchmark()
   Console.print("the zoomed-out pictures match")
 }
@@ -33,9 +33,7 @@ fn check_two_states(atlas: Atlas) {
 
 // Tries every 49th map, so that some are freshly traced and some aren't.
 fn check_benchmark() {
-  var builder = world.new_builder()
-  History.provinces.play((year, cells) => builder.add(year, cells))
-  atlas = builder.build()
+  atlas = History.provinces.atlas()
   inner = Rect { x: 37, y: 5, width: 4001, height: 2039 }
   History.provinces.play((year, cells) => {
     if year % world.year_of(49) != 0 { return }

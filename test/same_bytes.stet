@@ -3,45 +3,34 @@
 
 import borders { Builder }
 import codec
-import exec
 import sha256
 import ../bench/world { History }
-
-const max_cells = world.width * world.height
+import ../tests/support/reruns
 
 const known_digest = "f684e2290d77c50406c2a5f0a8a4f4418b7d9af0076f8e2818d028ee91596387"
 
-data Disagreement { core_count: Text }
 data NewBytes { digest: Text }
 
 fn main() {
-  if not Env.args().is_empty() { return Console.print(digest(save_in_one_go())) }
+  if reruns.is_rerun() {
+    return reruns.report(digest(History.provinces.atlas().save()))
+  }
 
   carried_on = digest(save_in_halves())
   if carried_on != known_digest { fail NewBytes { digest: carried_on } }
-  counts: List<Setting> = ["1", "4"]
-  for count in counts {
-    options = exec.Start { settings: [exec.EnvVar { name: "STET_CORES", value: count }] }
-    if exec.output("/proc/self/exe once", options) != "{carried_on}\n" {
-      fail Disagreement { core_count: "{count}" }
-    }
-  }
-
+  reruns.expect_answer(carried_on, ["1", "4"])
   Console.print("every way gives the bytes with the digest {carried_on}")
 }
 
 fn digest(saved: [u8]) -> Text { codec.hex(sha256.sha256(saved)) }
 
-fn save_in_one_go() -> List<u8> {
-  var builder = world.new_builder()
-  History.provinces.play((year, cells) => builder.add(year, cells))
-  builder.build().save()
-}
-
 fn save_in_halves() -> List<u8> {
   var builder = world.new_builder()
   History.provinces.play((year, cells) => {
-    if year == world.year_of(250) { builder = Builder.resume(builder.build().save(), max_cells) }
+    if year == world.year_of(250) {
+      builder = Builder.resume(builder.build().save(), world.cell_count)
+    }
+
     builder.add(year, cells)
   })
 

@@ -3,30 +3,22 @@
 
 import borders { Atlas, Builder, Label, Span, Year }
 import ../bench/day
-import ../bench/world { History }
-
-const max_cells = world.width * world.height
+import ../bench/world { History, cell_count }
 
 data Mismatch { what: Text }
 data TooLarge { what: Text, size: Int }
 
 fn main() {
-  built = build()
+  built = History.provinces.atlas()
   saved = built.save()
   Console.print("the benchmark's history takes {saved.size.with_commas()} bytes")
   if saved.size > 25_000_000 {
     fail TooLarge { what: "the benchmark's history", size: saved.size }
   }
 
-  check_loaded(Atlas.load(saved, max_cells), built)
+  check_loaded(Atlas.load(saved, cell_count), built)
   check_blank_maps()
   check_conquests()
-}
-
-fn build() -> Atlas {
-  var builder = world.new_builder()
-  History.provinces.play((year, cells) => builder.add(year, cells))
-  builder.build()
 }
 
 fn check_loaded(loaded: Atlas, built: Atlas) {
@@ -36,7 +28,7 @@ fn check_loaded(loaded: Atlas, built: Atlas) {
     fail Mismatch { what: "the bounds, years or holders" }
   }
 
-  var frame = List.filled(max_cells, Label(0))
+  var frame = List.filled(cell_count, Label(0))
   History.provinces.play((year, cells) => {
     loaded.draw(year, loaded.bounds, edit frame)
     if frame != cells { fail Mismatch { what: "the map of {year}" } }
@@ -47,13 +39,15 @@ fn check_loaded(loaded: Atlas, built: Atlas) {
 
 fn check_blank_maps() {
   var builder = Builder.new(world.width, world.height)
-  grid = List.filled(max_cells, builder.label(:unclaimed))
+  grid = List.filled(cell_count, builder.label(:unclaimed))
   years = List.filled_by(1000, year => Year(year))
   for year in years { builder.add(year, grid) }
   saved = builder.build().save()
   Console.print("1,000 blank maps take {saved.size.with_commas()} bytes")
   if saved.size >= 20_000 { fail TooLarge { what: "the blank maps", size: saved.size } }
-  if Atlas.load(saved, max_cells).years != years { fail Mismatch { what: "the blank maps' years" } }
+  if Atlas.load(saved, cell_count).years != years {
+    fail Mismatch { what: "the blank maps' years" }
+  }
 }
 
 // Avar holds every cell in the odd years, and Bren in the even ones.
@@ -61,9 +55,9 @@ fn check_conquests() {
   var builder = Builder.new(world.width, world.height)
   _ = builder.label(:unclaimed)
   (avar, bren) = (builder.label(:state("Avar")), builder.label(:state("Bren")))
-  grids = [List.filled(max_cells, bren), List.filled(max_cells, avar)]
+  grids = [List.filled(cell_count, bren), List.filled(cell_count, avar)]
   for year in 1..=200 { builder.add(Year(year), grids[year % 2]) }
-  spans = Atlas.load(builder.build().save(), max_cells).timeline(4095, 2047)
+  spans = Atlas.load(builder.build().save(), cell_count).timeline(4095, 2047)
   if spans.size != 200 or spans.last() != Span { label: bren, start: 200, end: none } {
     fail Mismatch { what: "the conquests' timeline" }
   }
