@@ -9,6 +9,7 @@ import ./era { MapNumber }
 import ./geometry { Rect, Square }
 import ./legend { Holder, Label }
 import ./region { Probe, Query }
+import ./sheet { grid_label }
 import ./spot
 import ./timeline { Span, Year, is_rising, is_timeline, spans_of }
 import ./tree { Tree }
@@ -259,7 +260,7 @@ proof fn tree_has_cell(index: Atlas, map: Size, x: Size, y: Size) {
   claim index.tree.source.has_leaf(geometry.leaf_at(x, y))
   claim index.maps[map].get(y * index.bounds.width + x) == index.tree.source.label_at(map, x, y)
 
-  draft.block_has_cell(index.tree.source, index.maps[map], x, y)
+  draft.sheet_has_cell(index.tree.source, index.maps[map], x, y)
 }
 
 pub spec fn Atlas.has_window(self, place: Rect) -> Bool {

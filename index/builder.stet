@@ -3,11 +3,11 @@
 part resuming, proofs/builder
 
 import ./atlas { Atlas }
-import ./block { cell_count }
 import ./draft { Draft }
 import ./era { MapNumber }
 import ./geometry { Rect, Square }
 import ./legend { Holder, Label, Legend }
+import ./sheet { cell_count }
 import ./survey { Survey }
 import ./timeline { Year, is_rising }
 

@@ -4,12 +4,12 @@
 part proofs/draft, proofs/recording, proofs/logs
 
 import parallel
-import ./block { Block, Cell, cell_at, cell_count, side }
 import ./era { MapNumber }
 import ./geometry { Level, Rect, Square, leaf_at }
 import ./leaf { Chapter, Leaf, agree_before, are_before, day_on, label_on }
 import ./legend { Label }
-import ./survey { Change, Row, Survey, block_at }
+import ./sheet { Cell, Sheet, cell_at, cell_count, side }
+import ./survey { Change, Row, Survey, sheet_at }
 import ./tree { Entry, Node, Tree, applying_entry, backdrop, logged_level }
 
 pub type Draft {
@@ -201,7 +201,7 @@ simd fn update_row(edit leaves: [Leaf], parents: [Slot], found: Survey, step: St
   claim terminates
   claim are_updated(leaves, line, above, step.map)
 
-  var cells = Block.filled(0), count = 0
+  var cells = Sheet.filled(0), count = 0
   for at, change in found.changes {
     invariant every column in 0..leaves.size {
       if any later in at..found.changes.size { found.changes[later].column == column } {
@@ -224,9 +224,9 @@ inline fn update_leaf(
   change: Change,
   found: Survey,
   step: Step,
-  edit cells: Block,
+  edit cells: Sheet,
 ) {
-  spec expected = block_at(step.grid, step.bounds, change.column, step.row)
+  spec expected = sheet_at(step.grid, step.bounds, change.column, step.row)
 
   proved require changed.is_valid(),
     are_before(changed.chapters(), step.map),

@@ -4,11 +4,11 @@
 part proofs/drawing
 
 import parallel
-import ./block { Block, Canvas, Cell, cell_count, pixel, side }
 import ./draft { Draft }
 import ./era { MapNumber, Version }
 import ./geometry { Level, Rect, Square, quadrant_at }
 import ./legend { Label }
+import ./sheet { Canvas, Cell, Sheet, cell_count, grid_label, side }
 import ./tree { LeafView, Tree, View }
 import ./zones { Palette, Strip, max_zones, strip_height, word_count, zone_at }
 
@@ -60,9 +60,9 @@ pub fn draw(packed: Tree, root: Square, map: MapNumber, window: Rect, edit out: 
 }
 
 // What to draw in a leaf's square. `zones` is a position in the tree's words.
-data Stamp { palette: Palette, zones: Size = era.one_zone, leaf: Version? = none }
+data Stamp { palette: Palette, zones: Size = era.one_zone_at, leaf: Version? = none }
 
-inline fn Stamp.is_solid(self) -> Bool { @zones == era.one_zone }
+inline fn Stamp.is_solid(self) -> Bool { @zones == era.one_zone_at }
 
 // It makes three passes, so that each one's reads from memory overlap.
 simd fn draw_band(packed: Tree, root: Square, view: View, place: Rect, edit out: [Label]) {
@@ -85,7 +85,7 @@ simd fn draw_band(packed: Tree, root: Square, view: View, place: Rect, edit out:
   band.draw_stamps(packed.words, stamps, proof_only(leaves), edit out)
   prove every column in 0..band.width {
     every row in 0..band.height {
-      pixel(out, band.width, column, row)
+      grid_label(out, band.width, column, row)
         == packed.source.label_at(map, band.left + column, band.top + row)
     }
   } by {
@@ -243,11 +243,11 @@ inline fn Band.put_row(self, row: [Label; side], is_whole: Bool, edit pen: Pen, 
   claim @has_pen(pen, was.x, was.y + 1)
   claim every column in 0..@width {
     every y in 0..@height {
-      pixel(out, @width, column, y)
+      grid_label(out, @width, column, y)
         == if y == was.y and 0 <= column - was.x < side {
           row[column - was.x]
         } else {
-          pixel(old out, @width, column, y)
+          grid_label(old out, @width, column, y)
         }
     }
   }
@@ -354,7 +354,7 @@ inline fn Band.touch_up(self, words: [u16], x: Int, leaf: Version, edit out: [La
   proved require not leaf.has_zones() or every column in 0..@width {
     every row in 0..@height {
       if canvas.cell(column, row) is some(cell) {
-        pixel(out, @width, column, row) == leaf.picture(cell)
+        grid_label(out, @width, column, row) == leaf.picture(cell)
       }
     }
   }
@@ -373,7 +373,7 @@ simd fn Band.draw_mosaic(self, words: [u16], x: Int, leaf: Version, edit out: [L
   proved require @fits(out), leaf.is_in(words), era.preamble.is_prefix_of(words)
   claim @has_leaf(out, old out, x, leaf, @height)
 
-  var cells = Block.filled(0)
+  var cells = Sheet.filled(0)
   leaf.draw(words, edit cells)
   (start, end) = (max(x, 0), min(x + side, @width))
   for y in 0..@height {

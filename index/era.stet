@@ -10,11 +10,11 @@
 part following, version, proofs/contents, proofs/layout, proofs/following
 
 import masks
-import ./block { Block, Canvas, Cell, cell_count, paint_row, pixel, side }
 import ./legend { Label }
 import ./overlays {
   Overlay, Stray, cell_of, first_speck, has_edge, ink_bits, ink_of, label_among, strays_on,
 }
+import ./sheet { Canvas, Cell, Sheet, cell_count, grid_label, paint_row, side }
 import ./timeline { Mark, Year, is_rising }
 import ./zones { Palette, max_zones, zone_at }
 
@@ -73,7 +73,9 @@ pub const padding = 2 * lanes
 
 // The first era has to come after these zeros, which are a padded grid of a single zone.
 pub const preamble = [u16(0); lanes + zones.word_count + lanes]
-pub const one_zone = lanes
+
+// Where that grid begins in the words.
+pub const one_zone_at = lanes
 
 fn Era.of(first_map: MapNumber, contents: Contents, start: Size) -> Era {
   Era {

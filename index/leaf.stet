@@ -2,11 +2,11 @@
 
 part proofs/leaf, proofs/room
 
-import ./block { Block, Cell, cell_count }
 import ./era { Contents, Date, Day, Era, MapNumber, last_date }
 import ./legend { Label }
 import ./mosaic { Mosaic }
 import ./overlays { Stray, are_in_order, label_among }
+import ./sheet { Cell, Sheet, cell_count }
 import ./zones { Palette, max_zones, zone_at }
 import ./zoning { Zoning }
 
@@ -32,7 +32,7 @@ pub fn Leaf.new(label: Label) -> Leaf {
 }
 
 // Returns whether the latest map had these cells.
-pub inline fn Leaf.shows(self, cells: Block) -> Bool {
+pub inline fn Leaf.shows(self, cells: Sheet) -> Bool {
   proved require @is_valid()
   claim if result { @has_cells(cells.labels) }
 
@@ -100,7 +100,7 @@ pub inline fn Leaf.update_strays(edit self, map: MapNumber, strays: [Stray]) -> 
   is_taken
 }
 
-pub fn Leaf.update(edit self, map: MapNumber, cells: Block) {
+pub fn Leaf.update(edit self, map: MapNumber, cells: Sheet) {
   proved require @is_valid(), are_before(@chapters(), map)
   claim @is_valid() and @has_recorded(old self, map) and @has_cells(cells.labels)
 
@@ -109,7 +109,7 @@ pub fn Leaf.update(edit self, map: MapNumber, cells: Block) {
 }
 
 // Returns false if the open era can't take the map.
-inline fn Leaf.continue_era(edit self, map: MapNumber, cells: Block) -> Bool {
+inline fn Leaf.continue_era(edit self, map: MapNumber, cells: Sheet) -> Bool {
   proved require @is_valid(), are_before(@chapters(), map)
   proved require @can_afford(@change_words(cells.labels) + 20)
   proved require map - @first_map <= last_date or @can_afford_era()
@@ -129,14 +129,14 @@ inline fn Leaf.continue_era(edit self, map: MapNumber, cells: Block) -> Bool {
 
   proof if @open is :zoning(open) { zoning.room_is_within(open) }
   proof if old @open is :mosaic(was) {
-    block.no_detour_is_shorter(was.latest.labels, (old @open).cells(), cells.labels, cell_count)
+    sheet.no_detour_is_shorter(was.latest.labels, (old @open).cells(), cells.labels, cell_count)
   }
 
   proof era_goes_on(self, old self, map)
   is_taken
 }
 
-inline fn Leaf.start_era(edit self, map: MapNumber, cells: Block) {
+inline fn Leaf.start_era(edit self, map: MapNumber, cells: Sheet) {
   proved require @can_end(), are_before(@chapters(), map)
   proved require @can_afford_era()
   claim @is_valid()
@@ -175,7 +175,7 @@ pub fn Leaf.hide(edit self, label: Label) {
 
   // The cells that change now pay for the moves that a mosaic may need when it shows again.
   proof if @open is :mosaic(open) {
-    block.no_detour_is_shorter(open.latest.labels, @open.cells(), [label; cell_count], cell_count)
+    sheet.no_detour_is_shorter(open.latest.labels, @open.cells(), [label; cell_count], cell_count)
   }
 
   // The era stays open. The same borders often come back, and a new era for a few cells that come

@@ -1,9 +1,9 @@
 import random { Rng }
-import ./block { cell_count, side }
+import ./sheet { cell_count, side }
 import ./timeline { Mark, Year }
 
 // A leaf's maps, kept whole. Each is from the map with that number on.
-type Versions = List<(MapNumber, Block)>
+type Versions = List<(MapNumber, Sheet)>
 
 // Makes up a history that's mostly the passing of whole provinces, some of it traced badly.
 fn random_versions(edit rng: Rng) -> Versions {
@@ -19,7 +19,7 @@ fn random_versions(edit rng: Rng) -> Versions {
       else => {}
     }
 
-    var cells = Block.filled(0)
+    var cells = Sheet.filled(0)
     for at, province in provinces { cells.labels[at] = holders[province] }
     for _ in 0..[0, 0, 0, 0, 1, 5, 20, 200][rng.below(8)] {
       cells.labels[rng.below(cell_count)] = Label(u16(rng.below(label_count)))
@@ -61,7 +61,7 @@ fn expect_versions(versions: Versions, eras: [Era], words: [u16], cell: Int) {
     for map in [first, last] {
       found = eras.last_where(each_era => each_era.first_map <= map) else panic("it has an era")
       version = found.version(words, map)
-      var drawn = Block.filled(999)
+      var drawn = Sheet.filled(999)
       version.draw(words, edit drawn)
       expect drawn == cells and version.label_at(words, cell) == cells.labels[cell]
     }
@@ -78,7 +78,7 @@ test "each version comes back, until the next one" (seed: u64) {
 }
 
 test "provinces that change hands share one era, and cost a palette each" {
-  var cells = Block.filled(0), versions: Versions = []
+  var cells = Sheet.filled(0), versions: Versions = []
   for map in 0..400 {
     cells.labels[map % 4 * 256..][..256].fill(Label(u16(map)))
     versions.push((MapNumber(map), cells))
@@ -89,10 +89,10 @@ test "provinces that change hands share one era, and cost a palette each" {
 }
 
 // Two provinces, with the cells of one row on the wrong side where `mistakes` has a bit.
-fn traced(mistakes: u32) -> Block {
-  var cells = Block.filled(1)
+fn traced(mistakes: u32) -> Sheet {
+  var cells = Sheet.filled(1)
   cells.labels[16 * side..].fill(2)
-  block.paint_row(edit cells.labels[16 * side..][..side], mistakes, 1)
+  sheet.paint_row(edit cells.labels[16 * side..][..side], mistakes, 1)
   cells
 }
 
@@ -108,7 +108,7 @@ test "a badly traced border costs its mistakes, even if the first map had some t
 
 test "cells that change for good, one at a time, aren't stored again and again" {
   label_count = each(2, 10, 1000)
-  var cells = Block.filled(0), versions: Versions = []
+  var cells = Sheet.filled(0), versions: Versions = []
   for map in 0..1000 {
     cells.labels[map * 37 % cell_count] = Label(u16(1 + map % label_count))
     versions.push((MapNumber(map), cells))
@@ -132,7 +132,7 @@ test "an era ends before its specks outnumber its 16-bit positions" {
 
 test "the shortcut is refused once an era's dates have run out" {
   var leaf = Leaf.new(0)
-  leaf.update(5, Block.filled(1))
+  leaf.update(5, Sheet.filled(1))
   leaf.update(6, traced(0))  // These changes pay for the stray.
   expect leaf.update_strays(5 + 65_534, [Stray { cell: 3, label: 2 }])
   expect not leaf.update_strays(5 + 65_535, [])

@@ -3,16 +3,16 @@
 part proofs/mosaic
 
 import masks
-import ./block { Block, Mask, cell_count, side, unlike_count }
 import ./era { Contents, Date, Move, last_date, undone }
 import ./legend { Label }
+import ./sheet { Mask, Sheet, cell_count, side, unlike_count }
 
 // The moves then take a little more room than the cells, so a new era at most doubles the cost.
 const max_moves = 256
 
 pub type Mosaic {
   // The cells as they were last recorded.
-  pub readonly latest: Block,
+  pub readonly latest: Sheet,
 
   // The label of a larger square, if one has hidden the leaf since then.
   pub readonly cover: Label? = none,
@@ -22,7 +22,7 @@ pub type Mosaic {
   moves: List<Move> = [],
 }
 
-pub fn Mosaic.new(cells: Block) -> Mosaic {
+pub fn Mosaic.new(cells: Sheet) -> Mosaic {
   claim result.contents().is_valid() and result.contents().is_before(1)
   claim result.latest == cells and result.cover is none
   claim result.contents().dates.size == 1 and result.contents().moves.is_empty()
@@ -37,7 +37,7 @@ pub fn Mosaic.hide(edit self, label: Label) {
 }
 
 // Records a later map's cells. Returns false, and records nothing, if a new era would be better.
-pub simd fn Mosaic.update(edit self, date: Date, cells: Block) -> Bool {
+pub simd fn Mosaic.update(edit self, date: Date, cells: Sheet) -> Bool {
   spec earlier = (old self).contents()
 
   proved require earlier.is_valid(), earlier.is_before(date), date <= last_date

@@ -5,9 +5,9 @@
 
 part proofs/overlays
 
-import ./block { Block, Cell, Mask, cell_count, side }
 import ./era { Date, last_date, no_date }
 import ./legend { Label }
+import ./sheet { Cell, Mask, Sheet, cell_count, side }
 
 // A leaf with more strays than this gets new zones, or a new era.
 pub const max_strays = 128
@@ -57,7 +57,7 @@ pub inline fn Overlays.are_showing(self, strays: [Stray]) -> Bool {
 }
 
 // Paints the latest map's strays.
-pub inline fn Overlays.paint(self, edit cells: Block) {
+pub inline fn Overlays.paint(self, edit cells: Sheet) {
   proved require @is_valid()
   claim every cell in 0..cell_count {
     cells.labels[cell] == (label_among(@latest(), cell) else (old cells).labels[cell])

@@ -80,7 +80,7 @@ fn Atlas.shrink(self, year: Year, strip: Rect, scale: Int, edit pixels: [Label])
       invariant tally.seen.is_empty() and @has_choices(pixels, year, strip, scale, row)
       invariant every done in 0..column {
         is_choice(
-          block.pixel(pixels, width, done, row),
+          grid_label(pixels, width, done, row),
           @block(year, strip, scale, done, row),
           @holders,
         )
@@ -121,7 +121,7 @@ spec fn Atlas.has_choices(
   scale >= 1 and every column in 0..place.width.ceil_div(scale) {
     every row in 0..count {
       is_choice(
-        block.pixel(pixels, place.width.ceil_div(scale), column, row),
+        grid_label(pixels, place.width.ceil_div(scale), column, row),
         @block(year, place, scale, column, row),
         @holders,
       )
@@ -152,7 +152,7 @@ spec fn Atlas.shows_landholders(self, pixels: [Label], year: Int, place: Rect, s
   scale >= 1 and every column in 0..place.width.ceil_div(scale) {
     every row in 0..place.height.ceil_div(scale) {
       @has_land(
-        block.pixel(pixels, place.width.ceil_div(scale), column, row),
+        grid_label(pixels, place.width.ceil_div(scale), column, row),
         year,
         place,
         scale,
@@ -186,7 +186,7 @@ spec fn Atlas.keeps_disputes(self, pixels: [Label], year: Int, place: Rect, scal
     every y in 0..place.height {
       not @gives_away(
         @supplied(year, place.x + x, place.y + y),
-        block.pixel(pixels, place.width.ceil_div(scale), x / scale, y / scale),
+        grid_label(pixels, place.width.ceil_div(scale), x / scale, y / scale),
       )
     }
   }

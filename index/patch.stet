@@ -8,10 +8,10 @@
 part squares, proofs/patch
 
 import bytes { Bytes }
-import ./block { pixel }
 import ./changes { Transfer }
 import ./geometry { Rect }
 import ./legend { Label }
+import ./sheet { grid_label }
 
 // The map is divided into frames, so that a place within one takes a byte for x and a byte for y.
 const frame_side = 256
@@ -147,8 +147,8 @@ fn Patch.paint(self, bounds: Rect, edit grid: [Label]) -> Bool {
   claim if result {
     every x in 0..bounds.width {
       every y in 0..bounds.height {
-        pixel(grid, bounds.width, x, y)
-          == if @covers(bounds, x, y) { @label } else { pixel(old grid, bounds.width, x, y) }
+        grid_label(grid, bounds.width, x, y)
+          == if @covers(bounds, x, y) { @label } else { grid_label(old grid, bounds.width, x, y) }
       }
     }
   }
@@ -156,8 +156,12 @@ fn Patch.paint(self, bounds: Rect, edit grid: [Label]) -> Bool {
   for at, code in @codes {
     invariant every x in 0..bounds.width {
       every y in 0..bounds.height {
-        pixel(grid, bounds.width, x, y)
-          == if @covers_by(at, bounds, x, y) { @label } else { pixel(old grid, bounds.width, x, y) }
+        grid_label(grid, bounds.width, x, y)
+          == if @covers_by(at, bounds, x, y) {
+            @label
+          } else {
+            grid_label(old grid, bounds.width, x, y)
+          }
       }
     }
 

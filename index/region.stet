@@ -3,12 +3,12 @@
 
 part proofs/region
 
-import ./block { Block, Mask, cell_at, cell_count, side }
 import ./draft { Draft }
 import ./era { MapNumber, Version }
 import ./geometry { Rect, Square }
 import ./legend { Label }
-import ./tile { Cells, Tiles, column_of, first_block, row_of, tile_at, tile_side }
+import ./sheet { Mask, Sheet, cell_at, cell_count, side }
+import ./tile { Cells, Tiles, column_of, first_box, row_of, tile_at, tile_side }
 import ./tree { LeafView, Tree, View }
 
 // Squares of this level are 256 cells wide.
@@ -67,7 +67,7 @@ pub simd fn compare(
 
   // The pairs that may differ are picked out first, so that their words can be asked for early.
   unlike = unlike_pairs(pairs, packed.words, proof_only(query), proof_only(square.rect()))
-  var was = Block.filled(0), now = Block.filled(0)
+  var was = Sheet.filled(0), now = Sheet.filled(0)
   found.pieces.reserve(8 * unlike.size)
   found.codes.reserve(96 * unlike.size)
   for at, (before_leaf, after_leaf, number) in unlike {
@@ -209,7 +209,7 @@ fn list_pairs(
   }
 }
 
-inline fn draw(version: Version?, ground: Label, words: [u16], edit cells: Block) {
+inline fn draw(version: Version?, ground: Label, words: [u16], edit cells: Sheet) {
   proved require era.preamble.is_prefix_of(words), if version is some(leaf) { leaf.is_in(words) }
   claim every cell in 0..cell_count {
     cells.labels[cell] == if version is some(leaf) { leaf.label(cell) } else { ground }
@@ -233,7 +233,7 @@ fn Found.add_whole(edit self, before: Label, after: Label, place: Rect) {
   proof piece_is_added(self, old self, place)
 }
 
-inline fn Found.add_leaf(edit self, was: Block, now: Block, place: Rect, visible: Rect) {
+inline fn Found.add_leaf(edit self, was: Sheet, now: Sheet, place: Rect, visible: Rect) {
   proved require @is_valid(), is_leaf(place), is_part(visible, place)
   claim terminates
   claim @is_valid()
@@ -359,30 +359,30 @@ inline fn cut_tile(all: Cells, corner: Code, place: ProofOnly<Rect>, edit codes:
         == Int(tile_has(all, corner, place, probe))
     }
 
-    block = first_block(cells)
-    proof block_is_removed(cells, block)
-    cells ^= block
-    code = block_code(block, corner)
+    box = first_box(cells)
+    proof box_is_removed(cells, box)
+    cells ^= box
+    code = box_code(box, corner)
     prove every probe: Probe {
-      covers(code, place, probe) == tile_has(block, corner, place, probe)
+      covers(code, place, probe) == tile_has(box, corner, place, probe)
     } by {
-      code_has_block(code, block, corner, place, probe)
+      code_has_box(code, box, corner, place, probe)
     }
 
     codes.push(code)
   }
 }
 
-inline fn block_code(block: Cells, corner: Code) -> Code {
-  spec first = block.trailing_zeros()
-  spec last = 63 - block.leading_zeros()
+inline fn box_code(box: Cells, corner: Code) -> Code {
+  spec first = box.trailing_zeros()
+  spec last = 63 - box.leading_zeros()
 
-  proved require tile.is_block(block), is_corner(corner)
+  proved require tile.is_box(box), is_corner(corner)
   claim is_code_for(result, corner, first, last)
 
-  // The block's first cell, and its last one's offset from that, are each a column and a row.
-  start = u32(block.trailing_zeros())
-  both = start | ((u32(63 - block.leading_zeros()) - start) << 16)
+  // The box's first cell, and its last one's offset from that, are each a column and a row.
+  start = u32(box.trailing_zeros())
+  both = start | ((u32(63 - box.leading_zeros()) - start) << 16)
   proof corners_are_spread(start, u32(last))
   corner + ((both | (both << 5)) & 0x0707_0707)
 }

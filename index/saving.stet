@@ -4,7 +4,6 @@ part of atlas
 
 import bytes
 import ./archive { Archive, Revision }
-import ./block
 import ./builder { Builder }
 import ./draft { Draft }
 import ./envelope { LoadError }

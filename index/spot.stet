@@ -2,12 +2,12 @@
 
 part proofs/spot
 
-import ./block { Cell, cell_at, side }
 import ./draft { Draft, ancestor, path_leads_down }
 import ./era { MapNumber }
 import ./geometry { Level, Square, leaf_at, quadrant_at }
 import ./leaf { Chapter, chapter_on, day_on, label_on }
 import ./legend { Label }
+import ./sheet { Cell, cell_at, side }
 import ./timeline { Mark, Year, are_sorted, is_rising, label_by }
 import ./tree { Entry, Node, Tree, backdrop }
 

@@ -58,7 +58,7 @@ fn take_plots(
   claim result or any spot: Spot {
     place.covers(spot.x, spot.y)
       and (is_taken_at(old is_taken, bounds, spot)
-        or pixel(grid, bounds.width, spot.x, spot.y) == label)
+        or grid_label(grid, bounds.width, spot.x, spot.y) == label)
   }
 
   for row in place.y / plot_side..plots_along(place.y + place.height) {

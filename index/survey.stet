@@ -6,11 +6,11 @@
 part proofs/survey
 
 import masks
-import ./block { Block, Cell, Mask, cell_count, label_in, map_label, side }
 import ./geometry { Rect, Square }
 import ./leaf { Leaf, Picture }
 import ./legend { Label }
 import ./overlays { Stray, are_in_order, max_strays }
+import ./sheet { Cell, Mask, Sheet, cell_count, label_in, map_label, side }
 import ./zones { Palette, strip_height, zone_at, zone_in }
 import ./zoning
 
@@ -37,7 +37,7 @@ pub simd fn of_row(leaves: [Leaf], row: Size, grid: [Label], bounds: Rect) -> Su
   claim result.covers(line, leaves.size)
   claim terminates
 
-  var survey = Survey {}, cells = Block.filled(0)
+  var survey = Survey {}, cells = Sheet.filled(0)
   var unlike = List.filled(min(batch_size, leaves.size), Mask { rows: [0; side] })
   whole_count = if (row + 1) * side <= bounds.height { bounds.width / side } else { 0 }
   for first in 0..whole_count by batch_size {
@@ -51,9 +51,9 @@ pub simd fn of_row(leaves: [Leaf], row: Size, grid: [Label], bounds: Rect) -> Su
       spec earlier = survey
       if leaf.shows_mosaic() {
         cells.load(Square { level: 0, column: first + at, row }.rect(), grid, bounds)
-        survey.add_block(first + at, leaf, cells)
+        survey.add_sheet(first + at, leaf, cells)
       } else {
-        proof corner_has_block(line, first, at)
+        proof corner_has_sheet(line, first, at)
         survey.add_leaf(first + at, leaf, unlike[at], corner[at * side..], bounds.width)
       }
 
@@ -66,7 +66,7 @@ pub simd fn of_row(leaves: [Leaf], row: Size, grid: [Label], bounds: Rect) -> Su
     invariant survey.covers(line, column)
 
     cells.load(Square { level: 0, column, row }.rect(), grid, bounds)
-    survey.add_block(column, leaves[column], cells)
+    survey.add_sheet(column, leaves[column], cells)
   }
 
   survey
@@ -146,7 +146,7 @@ inline fn Survey.add_leaf(
     unlike.has(cell) == (label_in(grid, stride, cell) != leaf.ground(cell))
   }
 
-  claim @has_added(old self, column, leaf, block_in(grid, stride))
+  claim @has_added(old self, column, leaf, sheet_in(grid, stride))
 
   if unlike.used_rows() == 0 and leaf.shows_strays([]) { return }
   var range: (u32, u32)? = none
@@ -162,7 +162,7 @@ inline fn Survey.add_leaf(
     }
 
     @note_labels(leaf.picture().palette)
-    prove describe(@strays[start..], leaf, block_in(grid, stride))
+    prove describe(@strays[start..], leaf, sheet_in(grid, stride))
     prove every cell in 0..cell_count { leaf.ground(cell) <= @highest }
     if not zoning.deserves_zone(unlike) { range = (u32(start), u32(@strays.size)) }
   } else {
@@ -174,10 +174,10 @@ inline fn Survey.add_leaf(
     }
   }
 
-  @changes.push(Change { column, sole_label: block.sole_label(grid, stride), strays: range })
+  @changes.push(Change { column, sole_label: sheet.sole_label(grid, stride), strays: range })
 }
 
-inline fn Survey.add_block(edit self, column: Size, leaf: Leaf, cells: Block) {
+inline fn Survey.add_sheet(edit self, column: Size, leaf: Leaf, cells: Sheet) {
   proved require leaf.is_valid()
   claim @has_added(old self, column, leaf, cells.labels)
 

@@ -1,9 +1,10 @@
-// Changed land is cut into rectangles within tiles of 8 by 8 cells, whose sets are machine words.
+// Changed land is cut into boxes, which are rectangles within a tile of 8 by 8 cells. A set of a
+// tile's cells is one machine word.
 
 part proofs/tile
 
 import masks
-import ./block { Mask, side }
+import ./sheet { Mask, side }
 
 pub const tile_side = 8
 
@@ -84,18 +85,18 @@ pub inline fn Tiles.full(self) -> u16 {
 
 // Returns the rectangle that starts at the first cell, and goes as far right, and then as far down,
 // as the set allows.
-pub inline fn first_block(cells: Cells) -> Cells {
+pub inline fn first_box(cells: Cells) -> Cells {
   require cells != 0
   claim (result & ~cells) == 0
   claim result.trailing_zeros() == cells.trailing_zeros()
-  claim is_block(result)
+  claim is_box(result)
 
   run = first_run(cells)
   below = run *% first_column
   kept = rows_above(below & ~cells)
   spec (first, end) = (run.trailing_zeros(), 63 - run.leading_zeros())
   proof run_is_above_gap(first, end, cells)
-  proof rows_make_block(first, end, (below & ~cells).trailing_zeros() / 8 * 8 - 1)
+  proof rows_make_box(first, end, (below & ~cells).trailing_zeros() / 8 * 8 - 1)
   proof gaps_are_left_out(below, cells, kept)
   below & kept
 }
@@ -125,7 +126,7 @@ inline fn rows_above(cells: Cells) -> Cells {
 }
 
 // The cells are just those of the rectangle that has their first and their last for corners.
-pub spec fn is_block(cells: Cells) -> Bool {
+pub spec fn is_box(cells: Cells) -> Bool {
   (first, last) = (cells.trailing_zeros(), 63 - cells.leading_zeros())
   cells != 0 and every at in 0..64 {
     has_bit(cells, at) == (first % 8 <= at % 8 <= last % 8 and first / 8 <= at / 8 <= last / 8)

@@ -1,8 +1,8 @@
-expect first_block(all_cells) == all_cells
-expect first_block(0x0c_1c_0c_00) == 0x0c_0c_0c_00
-expect first_block(0x01_ff_f0) == 0xf0_f0
+expect first_box(all_cells) == all_cells
+expect first_box(0x0c_1c_0c_00) == 0x0c_0c_0c_00
+expect first_box(0x01_ff_f0) == 0xf0_f0
 
-fn plain_first_block(cells: Cells) -> Cells {
+fn plain_first_box(cells: Cells) -> Cells {
   first = cells.trailing_zeros()
   var run: Cells = 0, found: Cells = 0
   for at in first..(first / 8 + 1) * 8 {
@@ -14,9 +14,9 @@ fn plain_first_block(cells: Cells) -> Cells {
   found
 }
 
-test "a set's first block goes right and then down from its first cell" (cells: u64, more: u64) {
+test "a set's first box goes right and then down from its first cell" (cells: u64, more: u64) {
   for dense in [cells, cells | more, cells | more | more.rotate_left(17)] {
-    if dense != 0 { expect first_block(dense) == plain_first_block(dense) }
+    if dense != 0 { expect first_box(dense) == plain_first_box(dense) }
   }
 }
 

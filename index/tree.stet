@@ -7,12 +7,12 @@
 
 part proofs/tree
 
-import ./block { Cell, cell_count }
 import ./draft { Draft, is_within }
 import ./era { Era, MapNumber, Version }
 import ./geometry { Quadrant, Square }
 import ./leaf { Chapter, chapter_of, chapter_on }
 import ./legend { Label }
+import ./sheet { Cell, cell_count }
 
 // Applies from `map` until the square's next entry, or until a larger square is painted over it.
 pub data Entry {

@@ -97,7 +97,7 @@ pub inline fn Version.zones(self) -> Size {
     }
   }
 
-  if @era.zone_count > 1 { @era.grid() } else { one_zone }
+  if @era.zone_count > 1 { @era.grid() } else { one_zone_at }
 }
 
 // Paints the cells that the zones and the palette get wrong.
@@ -126,7 +126,7 @@ pub inline fn Version.paint_strays(self, words: [u16], canvas: Canvas, edit grid
   }
 }
 
-pub inline fn Version.draw(self, words: [u16], edit cells: Block) {
+pub inline fn Version.draw(self, words: [u16], edit cells: Sheet) {
   proved require @is_in(words), preamble.is_prefix_of(words)
   claim every cell in 0..cell_count { cells.labels[cell] == @label(cell) }
 
@@ -136,7 +136,7 @@ pub inline fn Version.draw(self, words: [u16], edit cells: Block) {
     prove every cell in 0..cell_count { drawn[cell] == @picture(cell) }
     @paint_strays(words, Canvas { width: side, height: side }, edit cells.labels)
     prove every cell in 0..cell_count { cells.labels[cell] == @label(cell) } by {
-      prove cells.labels[cell] == pixel(cells.labels, side, cell % side, cell / side)
+      prove cells.labels[cell] == grid_label(cells.labels, side, cell % side, cell / side)
     }
 
     return

@@ -2,8 +2,8 @@
 // changes hands, only the palette changes.
 
 import masks
-import ./block { Block, Cell, Mask, cell_count, side }
 import ./legend { Label }
+import ./sheet { Cell, Mask, Sheet, cell_count, side }
 
 pub const max_zones = 16
 pub type Zone = Int where 0 <= it < max_zones
@@ -45,7 +45,7 @@ pub spec fn zone_at(zones: [u16], cell: Cell) -> Zone {
 
 inline fn word_of(cell: Cell) -> Int { cell / side / strip_height * side + cell % side }
 
-pub inline fn draw(zones: [u16], palette: Palette, edit cells: Block) {
+pub inline fn draw(zones: [u16], palette: Palette, edit cells: Sheet) {
   claim every cell in 0..cell_count { cells.labels[cell] == palette[zone_at(zones, cell)] }
 
   for number in 0..side / strip_height {

@@ -9,10 +9,10 @@
 
 part proofs/zoning
 
-import ./block { Block, Cell, Mask, cell_count, side }
 import ./era { Contents, Date, Move, last_date, palette_label, undone }
 import ./legend { Label }
 import ./overlays { Overlays, Stray, are_in_order, label_among, max_strays, strays_on }
+import ./sheet { Cell, Mask, Sheet, cell_count, side }
 import ./zones { Palette, Zone, Zones, max_zones, zone_at }
 
 // An era that began with nearly all its zones in use would end too soon to be worth its room.
@@ -53,7 +53,7 @@ pub type Zoning {
 }
 
 // Starts an era with a zone for each label, or returns none if there are too many.
-pub simd fn Zoning.of(cells: Block) -> Zoning? {
+pub simd fn Zoning.of(cells: Sheet) -> Zoning? {
   claim if result is some(zoning) {
     zoning.is_valid() and zoning.is_settled() and zoning.contents().is_before(1)
   }
@@ -80,15 +80,15 @@ pub simd fn Zoning.of(cells: Block) -> Zoning? {
   zoning
 }
 
-inline fn Zoning.cells_unlike(self, cells: Block) -> Mask {
+inline fn Zoning.cells_unlike(self, cells: Sheet) -> Mask {
   claim every cell in 0..cell_count { result.has(cell) == (@picture(cell) != cells.labels[cell]) }
 
-  var drawn = Block.filled(0)
+  var drawn = Sheet.filled(0)
   zones.draw(@zones, @palette, edit drawn)
   drawn.cells_unlike(cells)
 }
 
-inline fn Zoning.strays(self, cells: Block) -> List<Stray>? {
+inline fn Zoning.strays(self, cells: Sheet) -> List<Stray>? {
   claim if result is some(strays) { are_in_order(strays) }
   claim if result is some(strays) {
     every cell in 0..cell_count { @with_strays(strays, cell) == cells.labels[cell] }
@@ -102,11 +102,11 @@ inline fn Zoning.strays(self, cells: Block) -> List<Stray>? {
 }
 
 // Counts the cells that differ from the latest map's.
-inline fn Zoning.count_changes(self, cells: Block) -> u16 {
+inline fn Zoning.count_changes(self, cells: Sheet) -> u16 {
   proved require @overlays.is_valid()
-  claim result == block.unlike_count(@cells(), cells.labels, cell_count)
+  claim result == sheet.unlike_count(@cells(), cells.labels, cell_count)
 
-  var latest = Block.filled(0)
+  var latest = Sheet.filled(0)
   zones.draw(@zones, @palette, edit latest)
   @overlays.paint(edit latest)
   latest.count_unlike(cells)
@@ -125,7 +125,7 @@ pub inline fn Zoning.can_spare(self, strays: [Stray]) -> Bool {
   @spare_words() >= grid_words + (overlays.lasting_streak + 1 + move_words) * strays.size
 }
 
-pub simd fn Zoning.shows(self, cells: Block) -> Bool {
+pub simd fn Zoning.shows(self, cells: Sheet) -> Bool {
   proved require @is_valid()
   claim if result { @matches(cells) }
 
@@ -143,9 +143,9 @@ pub fn Zoning.hide(edit self, label: Label) {
 }
 
 // Records a later map's cells. Returns false if they don't fit, and the era then has to end.
-pub simd fn Zoning.update(edit self, date: Date, cells: Block) -> Bool {
+pub simd fn Zoning.update(edit self, date: Date, cells: Sheet) -> Bool {
   spec earlier = (old self).contents()
-  spec changed = block.unlike_count((old self).cells(), cells.labels, cell_count)
+  spec changed = sheet.unlike_count((old self).cells(), cells.labels, cell_count)
 
   proved require @is_valid(), earlier.is_before(date), date <= last_date
   claim @is_valid()
@@ -308,7 +308,7 @@ fn Zoning.zone_for(self, cell: Cell, label: Label) -> Zone? {
 }
 
 // Gives a zone the label that most of its cells now have, and splits off the other large groups.
-inline fn Zoning.refit(edit self, zone: Zone, cells: Block, unlike: Mask) -> Bool {
+inline fn Zoning.refit(edit self, zone: Zone, cells: Sheet, unlike: Mask) -> Bool {
   proved require @is_valid(), zone < @zone_count
   claim @is_valid() and @is_rezoned(old self, last_date + 1) and @moves == old @moves
   claim @change_count == old @change_count

@@ -50,7 +50,7 @@ pub spec fn Draft.is_painted(self, square: Square, map: Int) -> Bool {
 pub spec fn Draft.shows(self, map: Int, grid: [Label]) -> Bool {
   every square: Square {
     if @has_leaf(square) {
-      every cell in 0..cell_count { @label(square, map, cell) == @block(grid, square)[cell] }
+      every cell in 0..cell_count { @label(square, map, cell) == @sheet(grid, square)[cell] }
     }
   }
 }
@@ -67,8 +67,8 @@ pub spec fn Draft.agrees_at(self, other: Draft, square: Square, end: Int) -> Boo
   }
 }
 
-pub spec fn Draft.block(self, grid: [Label], square: Square) -> [Label] {
-  block_at(grid, @bounds, square.column, square.row)
+pub spec fn Draft.sheet(self, grid: [Label], square: Square) -> [Label] {
+  sheet_at(grid, @bounds, square.column, square.row)
 }
 
 // Counts the squares of a level along a side of this many cells.

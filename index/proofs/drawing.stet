@@ -7,7 +7,7 @@ pub spec fn shows(out: [Label], source: Draft, map: Int, window: Rect) -> Bool {
     every row in 0..window.height {
       (x, y) = (window.x + column, window.y + row)
       source.bounds.covers(x, y)
-        and pixel(out, window.width, column, row) == source.label_at(map, x, y)
+        and grid_label(out, window.width, column, row) == source.label_at(map, x, y)
     }
   }
 }
@@ -32,7 +32,7 @@ proof fn rows_are_joined(out: [Label], source: Draft, map: Int, window: Rect, co
 
   claim every column in 0..window.width {
     every row in 0..window.height {
-      pixel(out, window.width, column, row)
+      grid_label(out, window.width, column, row)
         == source.label_at(map, window.x + column, window.y + row)
     }
   }
@@ -152,11 +152,11 @@ spec fn Band.has_column(
 ) -> Bool {
   every column in 0..@width {
     every row in 0..@height {
-      pixel(out, @width, column, row)
+      grid_label(out, @width, column, row)
         == if row < end and 0 <= column - x < side {
           pair.label(@left % side + column - x, @top % side + row)
         } else {
-          pixel(earlier, @width, column, row)
+          grid_label(earlier, @width, column, row)
         }
     }
   }
@@ -173,11 +173,11 @@ spec fn Band.has_leaf(
 ) -> Bool {
   every column in 0..@width {
     every row in 0..@height {
-      pixel(out, @width, column, row)
+      grid_label(out, @width, column, row)
         == if row < end and @canvas(x).cell(column, row) is some(cell) {
           leaf.label(cell)
         } else {
-          pixel(earlier, @width, column, row)
+          grid_label(earlier, @width, column, row)
         }
     }
   }
@@ -196,7 +196,7 @@ spec fn Band.has_stamps(
     every row in 0..min(@height, side - @top % side) {
       (number, x, y) = ((@left % side + column) / side, (@left + column) % side, @top % side + row)
       number < min(leaves.size, stamps.size)
-        and pixel(out, @width, column, row)
+        and grid_label(out, @width, column, row)
           == if number < count {
             leaves[number].label(y * side + x)
           } else {

@@ -130,8 +130,8 @@ pub spec fn Version.has_painted(
 ) -> Bool {
   every column in 0..canvas.width {
     every row in 0..canvas.height {
-      was = pixel(earlier, canvas.width, column, row)
-      pixel(grid, canvas.width, column, row)
+      was = grid_label(earlier, canvas.width, column, row)
+      grid_label(grid, canvas.width, column, row)
         == if canvas.cell(column, row) is some(cell) {
           @painted(cell, first, strays) else was
         } else {

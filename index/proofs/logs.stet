@@ -229,7 +229,7 @@ proof fn unlisted_is_quiet(
     }
   } by {
     row_has_leaf(earlier, grid, inner)
-    prove earlier.leaf_of(inner).has_cells(later.block(grid, inner))
+    prove earlier.leaf_of(inner).has_cells(later.sheet(grid, inner))
       and later.agrees_at(earlier, inner, map)
     prove every cell in 0..cell_count {
       earlier.leaf_of(inner).latest(cell) == earlier.label(inner, map - 1, cell)

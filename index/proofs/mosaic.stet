@@ -6,7 +6,7 @@ part of mosaic
 spec fn has_moves(
   moves: [Move],
   earlier: [Move],
-  latest: Block,
+  latest: Sheet,
   date: Date,
   changed: Mask,
   y: Int,
@@ -31,7 +31,7 @@ spec fn has_moves(
 proof fn add_move(
   moves: [Move],
   earlier: [Move],
-  latest: Block,
+  latest: Sheet,
   changed: Mask,
   left: u32,
   move: Move,

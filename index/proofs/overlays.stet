@@ -101,7 +101,7 @@ pub spec fn lists(strays: [Stray], cells: Mask, grid: [Label], stride: Int, end:
     and (every stray in strays { stray.cell < end })
     and every cell in 0..min(end, cell_count) {
       label_among(strays, cell)
-        == if cells.has(cell) { block.label_in(grid, stride, cell) } else { none }
+        == if cells.has(cell) { sheet.label_in(grid, stride, cell) } else { none }
     }
 }
 

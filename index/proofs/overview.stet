@@ -61,15 +61,14 @@ proof fn strip_is_joined(
   claim every column in 0..width {
     every row in 0..first + count {
       is_choice(
-        block.pixel(pixels, width, column, row),
+        grid_label(pixels, width, column, row),
         index.block(year, place, scale, column, row),
         index.holders,
       )
     }
   } by {
     if row >= first {
-      prove block.pixel(pixels, width, column, row)
-        == block.pixel(added, width, column, row - first)
+      prove grid_label(pixels, width, column, row) == grid_label(added, width, column, row - first)
 
       // A strip begins on a block's edge, so its blocks are the window's own.
       prove index.block(year, place, scale, column, row)
@@ -83,7 +82,7 @@ proof fn choices_have_land(index: Atlas, pixels: [Label], year: Int, place: Rect
   claim every column in 0..place.width.ceil_div(scale) {
     every row in 0..place.height.ceil_div(scale) {
       index.has_land(
-        block.pixel(pixels, place.width.ceil_div(scale), column, row),
+        grid_label(pixels, place.width.ceil_div(scale), column, row),
         year,
         place,
         scale,
@@ -94,7 +93,7 @@ proof fn choices_have_land(index: Atlas, pixels: [Label], year: Int, place: Rect
   } by {
     label_has_land(
       index,
-      block.pixel(pixels, place.width.ceil_div(scale), column, row),
+      grid_label(pixels, place.width.ceil_div(scale), column, row),
       year,
       place,
       scale,
@@ -151,15 +150,7 @@ proof fn lone_cells_win(index: Atlas, pixels: [Label], year: Int, place: Rect) {
         == index.supplied(year, place.x + column, place.y + row)
     }
   } by {
-    label_has_land(
-      index,
-      block.pixel(pixels, place.width, column, row),
-      year,
-      place,
-      1,
-      column,
-      row,
-    )
+    label_has_land(index, grid_label(pixels, place.width, column, row), year, place, 1, column, row)
   }
 }
 
@@ -182,14 +173,14 @@ proof fn disputes_are_kept(index: Atlas, pixels: [Label], year: Int, place: Rect
     every y in 0..place.height {
       not index.gives_away(
         index.supplied(year, place.x + x, place.y + y),
-        block.pixel(pixels, place.width.ceil_div(scale), x / scale, y / scale),
+        grid_label(pixels, place.width.ceil_div(scale), x / scale, y / scale),
       )
     }
   } by {
     cell_is_in_block(index, year, place, scale, x, y)
     choice_is_no_claimant(
       index,
-      block.pixel(pixels, place.width.ceil_div(scale), x / scale, y / scale),
+      grid_label(pixels, place.width.ceil_div(scale), x / scale, y / scale),
       index.supplied(year, place.x + x, place.y + y),
       index.block(year, place, scale, x / scale, y / scale),
     )

@@ -71,7 +71,7 @@ pub spec fn are_apart(patches: [Patch], bounds: Rect) -> Bool {
 pub spec fn are_changes(patches: [Patch], bounds: Rect, grid: [Label]) -> Bool {
   every dot: Dot {
     if bounds.covers(dot.x, dot.y) and have(patches, bounds, dot) {
-      pixel(grid, bounds.width, dot.x, dot.y) != dot.label
+      grid_label(grid, bounds.width, dot.x, dot.y) != dot.label
     }
   }
 }
@@ -93,8 +93,8 @@ spec fn is_filled(
 ) -> Bool {
   every x in 0..bounds.width {
     every y in 0..bounds.height {
-      pixel(grid, bounds.width, x, y)
-        == if place.covers(x, y) { label } else { pixel(earlier, bounds.width, x, y) }
+      grid_label(grid, bounds.width, x, y)
+        == if place.covers(x, y) { label } else { grid_label(earlier, bounds.width, x, y) }
     }
   }
 }
@@ -103,9 +103,9 @@ spec fn is_filled(
 pub spec fn is_painted(grid: [Label], earlier: [Label], patches: [Patch], bounds: Rect) -> Bool {
   every x in 0..bounds.width {
     every y in 0..bounds.height {
-      label = pixel(grid, bounds.width, x, y)
+      label = grid_label(grid, bounds.width, x, y)
       have(patches, bounds, Dot { x, y, label })
-        or (label == pixel(earlier, bounds.width, x, y)
+        or (label == grid_label(earlier, bounds.width, x, y)
           and every patch in patches { not patch.covers(bounds, x, y) })
     }
   }
@@ -116,8 +116,8 @@ pub spec fn lead_to(patches: [Patch], bounds: Rect, before: [Label], after: [Lab
   are_valid(patches, bounds) and are_apart(patches, bounds) and every dot: Dot {
     if bounds.covers(dot.x, dot.y) {
       have(patches, bounds, dot)
-        == (pixel(after, bounds.width, dot.x, dot.y) == dot.label
-          and pixel(before, bounds.width, dot.x, dot.y) != dot.label)
+        == (grid_label(after, bounds.width, dot.x, dot.y) == dot.label
+          and grid_label(before, bounds.width, dot.x, dot.y) != dot.label)
     }
   }
 }
@@ -136,7 +136,7 @@ pub proof fn painting_arrives(
   prove every at in 0..grid.size { grid[at] == after[at] } by {
     (x, y) = (at % bounds.width, at / bounds.width)
     prove have(patches, bounds, Dot { x, y, label: after[at] })
-      == (pixel(before, bounds.width, x, y) != after[at])
+      == (grid_label(before, bounds.width, x, y) != after[at])
   }
 }
 

@@ -179,7 +179,7 @@ spec fn can_update(line: Row, parents: [Slot], found: Survey, map: Int) -> Bool 
     and every column, own in line.leaves {
       are_before(own.chapters(), map)
         and if parents[column / 2].sole_label is none {
-          is_described(found, own, line.block(column), column)
+          is_described(found, own, line.sheet(column), column)
         }
     }
 }
@@ -201,7 +201,7 @@ spec fn is_updated(now: Leaf, line: Row, column: Int, parents: [Slot], map: Int)
   if parent.sole_label is not none {
     identical(now, was)
   } else {
-    has_taken(now, was, line.block(column), map)
+    has_taken(now, was, line.sheet(column), map)
   }
 }
 
@@ -213,7 +213,7 @@ spec fn has_taken(now: Leaf, was: Leaf, cells: [Label], map: Int) -> Bool {
 spec fn Draft.is_marked_for(self, earlier: Draft, map: MapNumber, grid: [Label]) -> Bool {
   earlier.is_ready(map) and @is_marked_from(earlier) and every square: Square {
     if @has_leaf(square) and @sole(square) is some(sole) {
-      every label in @block(grid, square) { label == sole }
+      every label in @sheet(grid, square) { label == sole }
     }
   }
 }
@@ -238,7 +238,7 @@ spec fn Draft.has_leaf_from(
   if square.level > 0 { return false }
   (now, was, parent) = (@leaf_of(square), marked.leaf_of(square), marked.slot_of(square.parent()))
   if parent.sole_label is none {
-    has_taken(now, was, @block(grid, square), map)
+    has_taken(now, was, @sheet(grid, square), map)
   } else {
     is_hidden_by(now, was, parent)
   }
@@ -288,7 +288,7 @@ proof fn marks_are_right(
 
   prove every square: Square {
     if marked.has_leaf(square) and marked.sole(square) is some(sole) {
-      every label in marked.block(grid, square) { label == sole }
+      every label in marked.sheet(grid, square) { label == sole }
     }
   } by {
     row_has_leaf(earlier, grid, square)
@@ -518,7 +518,7 @@ proof fn leaf_is_ready(
     later.has_leaf(square)
   claim later.is_leaf_ready(square, map + 1)
   claim every cell in 0..cell_count {
-    later.label(square, map, cell) == later.block(grid, square)[cell]
+    later.label(square, map, cell) == later.sheet(grid, square)[cell]
   }
 
   (parent, now, was) = (square.parent(), later.leaf_of(square), earlier.leaf_of(square))
@@ -533,7 +533,7 @@ proof fn leaf_is_ready(
   leaf_past_stays(later, marked, earlier, map, grid, square)
   prove now.is_valid()
     and are_before(now.chapters(), map + 1)
-    and now.has_cells(later.block(grid, square))
+    and now.has_cells(later.sheet(grid, square))
   leaf.nothing_is_new(was.chapters(), map)
   leaf.nothing_is_new(now.chapters(), map + 1)
   prove now.is_hidden() != later.is_visible(square, map)
@@ -563,7 +563,7 @@ proof fn map_is_added(later: Draft, marked: Draft, earlier: Draft, map: MapNumbe
   prove every square: Square {
     if later.has_leaf(square) {
       later.agrees_at(earlier, square, map) and every cell in 0..cell_count {
-        later.label(square, map, cell) == later.block(grid, square)[cell]
+        later.label(square, map, cell) == later.sheet(grid, square)[cell]
       }
     }
   } by {
@@ -618,13 +618,13 @@ pub proof fn label_is_known(
   claim Int(grid[at]) < limit
 
   (x, y) = (at % tree.bounds.width, at / tree.bounds.width)
-  block_has_cell(tree, grid, x, y)
+  sheet_has_cell(tree, grid, x, y)
   row_has_leaf(tree, grid, leaf_at(x, y))
   latest_is_shown(tree, count, leaf_at(x, y), cell_at(x, y))
 }
 
-pub proof fn block_has_cell(tree: Draft, grid: [Label], x: Size, y: Size) {
+pub proof fn sheet_has_cell(tree: Draft, grid: [Label], x: Size, y: Size) {
   require tree.bounds.covers(x, y), grid.size == tree.bounds.width * tree.bounds.height
   claim tree.has_leaf(leaf_at(x, y)) and y * tree.bounds.width + x < grid.size
-  claim tree.block(grid, leaf_at(x, y))[cell_at(x, y)] == grid[y * tree.bounds.width + x]
+  claim tree.sheet(grid, leaf_at(x, y))[cell_at(x, y)] == grid[y * tree.bounds.width + x]
 }

@@ -9,9 +9,9 @@ pub spec fn Probe.is_pair(self, before: Label, after: Label) -> Bool {
   @before == before and @after == after
 }
 
-spec fn Probe.cell(self) -> block.Cell { @y.floor_mod(side) * side + @x.floor_mod(side) }
+spec fn Probe.cell(self) -> sheet.Cell { @y.floor_mod(side) * side + @x.floor_mod(side) }
 
-spec fn Probe.passes(self, was: Block, now: Block) -> Bool {
+spec fn Probe.passes(self, was: Sheet, now: Sheet) -> Bool {
   @before != @after and @is_pair(was.labels[@cell()], now.labels[@cell()])
 }
 
@@ -253,7 +253,7 @@ proof fn piece_is_added(later: Found, earlier: Found, near: Rect) {
 
 // The cells that are left changed in the window, and so are all those that passed between the same
 // holders.
-spec fn has_whole_pairs(left: Mask, in_window: Mask, was: Block, now: Block) -> Bool {
+spec fn has_whole_pairs(left: Mask, in_window: Mask, was: Sheet, now: Sheet) -> Bool {
   every cell in 0..cell_count {
     not left.has(cell)
       or in_window.has(cell)
@@ -379,13 +379,13 @@ proof fn tile_has_cells(shown: Tiles, number: Int, code: Code, place: Rect) {
   }
 }
 
-proof fn code_has_block(code: Code, block: Cells, corner: Code, near: Rect, probe: Probe) {
-  spec first = block.trailing_zeros()
-  spec last = 63 - block.leading_zeros()
+proof fn code_has_box(code: Code, box: Cells, corner: Code, near: Rect, probe: Probe) {
+  spec first = box.trailing_zeros()
+  spec last = 63 - box.leading_zeros()
 
-  require tile.is_block(block), is_corner(corner), is_code_for(code, corner, first, last)
+  require tile.is_box(box), is_corner(corner), is_code_for(code, corner, first, last)
 
-  claim covers(code, near, probe) == tile_has(block, corner, near, probe)
+  claim covers(code, near, probe) == tile_has(box, corner, near, probe)
 
   bytes_are_apart(
     code,
@@ -428,11 +428,11 @@ spec fn have_tiles(codes: [Code], shown: Tiles, left: u16, place: Rect) -> Bool 
   }
 }
 
-proof fn block_is_removed(cells: Cells, block: Cells) {
-  require (block & ~cells) == 0, block != 0
-  claim (cells ^ block) < cells by bits
+proof fn box_is_removed(cells: Cells, box: Cells) {
+  require (box & ~cells) == 0, box != 0
+  claim (cells ^ box) < cells by bits
   claim every at in 0..64 {
-    Int(has_bit(cells ^ block, at)) + Int(has_bit(block, at)) == Int(has_bit(cells, at))
+    Int(has_bit(cells ^ box, at)) + Int(has_bit(box, at)) == Int(has_bit(cells, at))
   } by bits
 }
 

@@ -8,7 +8,7 @@ spec data Allowance { words: Int = 2048 }
 
 // Each cell that changes adds 40 bytes.
 spec fn Leaf.change_words(self, cells: [Label]) -> Int {
-  20 * block.unlike_count(@open.cells(), cells, cell_count)
+  20 * sheet.unlike_count(@open.cells(), cells, cell_count)
 }
 
 // So does each map that the leaf records, and the 4 KB comes again if an era's dates have run out.
@@ -50,7 +50,7 @@ spec fn Leaf.can_afford(self, words: Int) -> Bool {
     :zoning(open) => open.most_room() + mosaic_room
     :mosaic(open) => open.contents().room()
       + 15 * open.contents().moves.size
-      + 20 * block.unlike_count(open.latest.labels, @open.cells(), cell_count)
+      + 20 * sheet.unlike_count(open.latest.labels, @open.cells(), cell_count)
   }
 
   @ended_room() + held + words <= @allowance.words

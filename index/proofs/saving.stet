@@ -29,8 +29,8 @@ pub spec fn Atlas.map_before(self, map: Int) -> [Label] {
 // The probe's cell went from the first of its holders to the other on this map.
 spec fn Atlas.has_passed_on(self, probe: Probe, map: Int) -> Bool {
   @bounds.covers(probe.x, probe.y)
-    and probe.before == block.pixel(@map_before(map), @bounds.width, probe.x, probe.y)
-    and probe.after == block.pixel(@map_before(map + 1), @bounds.width, probe.x, probe.y)
+    and probe.before == grid_label(@map_before(map), @bounds.width, probe.x, probe.y)
+    and probe.after == grid_label(@map_before(map + 1), @bounds.width, probe.x, probe.y)
     and probe.before != probe.after
 }
 
@@ -57,8 +57,8 @@ proof fn patches_lead_on(index: Atlas, map: Size, transfers: [Transfer], patches
   }
 
   prove every cell: Spot { patch.gains(transfers, cell) <= 1 } by {
-    before = block.pixel(index.map_before(map), bounds.width, cell.x, cell.y)
-    after = block.pixel(index.map_before(map + 1), bounds.width, cell.x, cell.y)
+    before = grid_label(index.map_before(map), bounds.width, cell.x, cell.y)
+    after = grid_label(index.map_before(map + 1), bounds.width, cell.x, cell.y)
     prove every transfer in transfers {
       if patch.count_on(transfer.land, cell) > 0 {
         changes.is_listed(transfers, Probe {
@@ -74,7 +74,7 @@ proof fn patches_lead_on(index: Atlas, map: Size, transfers: [Transfer], patches
   }
 
   prove every dot: Dot {
-    before = block.pixel(index.map_before(map), bounds.width, dot.x, dot.y)
+    before = grid_label(index.map_before(map), bounds.width, dot.x, dot.y)
     patch.is_gained(transfers, dot)
       == index.has_passed_on(Probe { x: dot.x, y: dot.y, before, after: dot.label }, map)
   } by {

@@ -13,7 +13,7 @@ pub spec fn Row.is_valid(self) -> Bool {
 }
 
 // The cells that a map has in a leaf's square.
-pub spec fn block_at(grid: [Label], bounds: Rect, column: Int, row: Int) -> [Label] {
+pub spec fn sheet_at(grid: [Label], bounds: Rect, column: Int, row: Int) -> [Label] {
   opaque
 
   claim result.size == cell_count
@@ -25,9 +25,9 @@ pub spec fn block_at(grid: [Label], bounds: Rect, column: Int, row: Int) -> [Lab
     .map(cell => map_label(grid, bounds, column * side + cell % side, row * side + cell / side))
 }
 
-pub spec fn Row.block(self, column: Int) -> [Label] { block_at(@grid, @bounds, column, @row) }
+pub spec fn Row.sheet(self, column: Int) -> [Label] { sheet_at(@grid, @bounds, column, @row) }
 
-spec fn block_in(grid: [Label], stride: Int) -> [Label] {
+spec fn sheet_in(grid: [Label], stride: Int) -> [Label] {
   opaque
 
   claim result.size == cell_count
@@ -44,10 +44,10 @@ pub spec fn Survey.covers(self, line: Row, end: Int) -> Bool {
     })
     and (every change in @changes {
       change.column < end
-        and @is_right(change, line.leaves[change.column], line.block(change.column))
+        and @is_right(change, line.leaves[change.column], line.sheet(change.column))
     })
     and every column in 0..end {
-      @lists(column) or line.leaves[column].has_cells(line.block(column))
+      @lists(column) or line.leaves[column].has_cells(line.sheet(column))
     }
 }
 
@@ -83,16 +83,16 @@ spec fn Survey.has_added(self, earlier: Survey, column: Int, leaf: Leaf, cells: 
 
 proof fn leaf_is_covered(found: Survey, earlier: Survey, line: Row, column: Int) {
   require earlier.covers(line, column), column < line.leaves.size
-  require found.has_added(earlier, column, line.leaves[column], line.block(column))
+  require found.has_added(earlier, column, line.leaves[column], line.sheet(column))
   claim found.covers(line, column + 1)
 }
 
-// A cell of the block that's `at` blocks along from where a grid begins.
+// A cell of the sheet that's `at` sheets along from where a grid begins.
 spec fn label_at(grid: [Label], stride: Int, at: Int, cell: Cell) -> Label {
   grid.get(cell / side * stride + at * side + cell % side) else 0
 }
 
-proof fn corner_has_block(line: Row, first: Int, at: Int) {
+proof fn corner_has_sheet(line: Row, first: Int, at: Int) {
   spec width = line.bounds.width
   spec start = line.row * side * width + first * side
 
@@ -103,7 +103,7 @@ proof fn corner_has_block(line: Row, first: Int, at: Int) {
     (first + at + 1) * side <= width,
     line.is_valid()
 
-  claim block_in(line.grid[start..][at * side..], width) == line.block(first + at)
+  claim sheet_in(line.grid[start..][at * side..], width) == line.sheet(first + at)
   claim every cell in 0..cell_count {
     label_in(line.grid[start..][at * side..], width, cell)
       == label_at(line.grid[start..], width, at, cell)

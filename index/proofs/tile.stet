@@ -1,4 +1,4 @@
-// Why `first_block` finds a rectangle. Each lemma is about a few bit positions, since a proof by
+// Why `first_box` finds a rectangle. Each lemma is about a few bit positions, since a proof by
 // bits can't follow the multiplication for every set of cells.
 
 part of tile
@@ -19,13 +19,13 @@ proof fn run_is_above_gap(first: Bit, end: Bit, cells: Cells) {
   claim ((from_to(first, end) *% first_column) & ~cells).trailing_zeros() / 8 > first / 8 by bits
 }
 
-proof fn rows_make_block(first: Bit, end: Bit, last: Bit) {
+proof fn rows_make_box(first: Bit, end: Bit, last: Bit) {
   require first <= end <= last, first / 8 == end / 8, last % 8 == 7
 
-  spec block = (from_to(first, end) *% first_column) & from_to(0, last)
+  spec box = (from_to(first, end) *% first_column) & from_to(0, last)
 
-  claim block.trailing_zeros() == first by bits
-  claim is_block(block) by bits
+  claim box.trailing_zeros() == first by bits
+  claim is_box(box) by bits
 }
 
 proof fn gaps_are_left_out(below: Cells, cells: Cells, kept: Cells) {

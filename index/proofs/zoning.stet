@@ -11,7 +11,7 @@ pub spec fn Zoning.with_strays(self, strays: [Stray], cell: Cell) -> Label {
 // A cell's label on the latest map.
 pub spec fn Zoning.latest(self, cell: Cell) -> Label { @with_strays(@overlays.latest(), cell) }
 
-pub spec fn Zoning.matches(self, cells: Block) -> Bool {
+pub spec fn Zoning.matches(self, cells: Sheet) -> Bool {
   every cell in 0..cell_count { @latest(cell) == cells.labels[cell] }
 }
 

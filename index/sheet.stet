@@ -1,5 +1,5 @@
-// The cells of one of the quadtree's leaves. A row of 32 labels is one 64-byte vector, and a set of
-// a row's cells is one u32.
+// A sheet is the cells of one of the quadtree's leaves. A row of 32 labels is one 64-byte vector,
+// and a set of a row's cells is one u32.
 
 import masks
 import ./geometry { Rect, leaf_side }
@@ -8,7 +8,7 @@ import ./legend { Label }
 pub const side = leaf_side
 pub const cell_count = side * side
 
-// Counts a block's cells in reading order.
+// Counts a sheet's cells in reading order.
 pub type Cell = Int where 0 <= it < cell_count
 
 // Bit x of row y stands for the cell at (x, y).
@@ -77,13 +77,13 @@ pub inline fn Mask.has_area(self) -> Bool {
   squares != 0
 }
 
-pub data Block { labels: [Label; cell_count] }
+pub data Sheet { labels: [Label; cell_count] }
 
-pub inline fn Block.filled(label: Label) -> Block { Block { labels: [label; cell_count] } }
+pub inline fn Sheet.filled(label: Label) -> Sheet { Sheet { labels: [label; cell_count] } }
 
 // Copies the square `place` out of a grid. Where it overhangs the grid, it repeats the cells at the
 // edge, so that the overhang has no label, and no change, that the real cells don't have.
-pub inline fn Block.load(edit self, place: Rect, grid: [Label], bounds: Rect) {
+pub inline fn Sheet.load(edit self, place: Rect, grid: [Label], bounds: Rect) {
   proved require 0 <= place.x < bounds.width, 0 <= place.y < bounds.height
   claim every cell in 0..cell_count {
     @labels[cell] == map_label(grid, bounds, place.x + cell % side, place.y + cell / side)
@@ -102,7 +102,7 @@ pub inline fn Block.load(edit self, place: Rect, grid: [Label], bounds: Rect) {
   }
 }
 
-// Counts the cells before `end` that two blocks give different labels.
+// Counts the cells before `end` that two sheets give different labels.
 pub spec fn unlike_count(a: [Label], b: [Label], end: Int) -> Int {
   claim 0 <= result <= max(0, end) and (a != b or result == 0)
 
@@ -120,12 +120,12 @@ pub proof fn unlike_count_rises(a: [Label], b: [Label], cell: Int, end: Int) {
   claim unlike_count(a, b, cell) <= unlike_count(a, b, end)
 }
 
-// Going by way of a third block changes no fewer cells.
+// Going by way of a third sheet changes no fewer cells.
 pub proof fn no_detour_is_shorter(a: [Label], way: [Label], b: [Label], end: Int) {
   claim unlike_count(a, b, end) <= unlike_count(a, way, end) + unlike_count(way, b, end)
 }
 
-pub inline fn Block.count_unlike(self, other: Block) -> u16 {
+pub inline fn Sheet.count_unlike(self, other: Sheet) -> u16 {
   claim result == unlike_count(@labels, other.labels, cell_count)
 
   var count: u16 = 0
@@ -133,20 +133,20 @@ pub inline fn Block.count_unlike(self, other: Block) -> u16 {
   count
 }
 
-pub inline fn Block.cells_with(self, label: Label) -> Mask {
+pub inline fn Sheet.cells_with(self, label: Label) -> Mask {
   claim every cell in 0..cell_count { result.has(cell) == (@labels[cell] == label) }
 
   Mask.of(y => masks.bitmask_x32(x => @labels[y * side + x] == label))
 }
 
-pub inline fn Block.cells_unlike(self, other: Block) -> Mask {
+pub inline fn Sheet.cells_unlike(self, other: Sheet) -> Mask {
   claim every cell in 0..cell_count { result.has(cell) == (@labels[cell] != other.labels[cell]) }
 
   Mask.of(y => masks.bitmask_x32(x => @labels[y * side + x] != other.labels[y * side + x]))
 }
 
-// Returns the cells that have the label `before` in this block, and `after` in a later one.
-pub inline fn Block.cells_that_pass(self, before: Label, later: Block, after: Label) -> Mask {
+// Returns the cells that have the label `before` in this sheet, and `after` in a later one.
+pub inline fn Sheet.cells_that_pass(self, before: Label, later: Sheet, after: Label) -> Mask {
   claim every cell in 0..cell_count {
     result.has(cell) == (@labels[cell] == before and later.labels[cell] == after)
   }
@@ -156,7 +156,7 @@ pub inline fn Block.cells_that_pass(self, before: Label, later: Block, after: La
   }))
 }
 
-pub inline fn Block.sole_label(self) -> Label? {
+pub inline fn Sheet.sole_label(self) -> Label? {
   claim if result is some(label) {
     every cell in 0..cell_count { @labels[cell] == label }
   }
@@ -195,7 +195,7 @@ pub inline fn paint_row(edit row: [Label], cells: u32, label: Label) {
   }
 }
 
-// A cell of the block that begins a grid, whose rows begin every `stride` cells.
+// A cell of the sheet that begins a grid, whose rows begin every `stride` cells.
 pub spec fn label_in(grid: [Label], stride: Int, cell: Cell) -> Label {
   grid.get(cell / side * stride + cell % side) else 0
 }
@@ -207,14 +207,18 @@ pub spec fn map_label(grid: [Label], bounds: Rect, x: Int, y: Int) -> Label {
 
 pub fn cell_at(x: Size, y: Size) -> Cell { y % side * side + x % side }
 
-// A grid that a block is drawn on. The block's corner is at (x, y), which may be outside it.
+// A grid that a sheet is drawn on. The sheet's corner is at (x, y), which may be outside it.
 pub data Canvas { width: Size, height: Size, x: Int = 0, y: Int = 0 }
 
 pub inline fn Canvas.paint(self, cell: Cell, label: Label, edit grid: [Label]) {
   claim every column in 0..@width {
     every row in 0..@height {
-      pixel(grid, @width, column, row)
-        == if @cell(column, row) == cell { label } else { pixel(old grid, @width, column, row) }
+      grid_label(grid, @width, column, row)
+        == if @cell(column, row) == cell {
+          label
+        } else {
+          grid_label(old grid, @width, column, row)
+        }
     }
   }
 
@@ -222,7 +226,7 @@ pub inline fn Canvas.paint(self, cell: Cell, label: Label, edit grid: [Label]) {
   if 0 <= column < @width and 0 <= row < @height { grid[row * @width + column] = label }
 }
 
-// Which of the block's cells is at a place in the grid, if any is.
+// Which of the sheet's cells is at a place in the grid, if any is.
 pub spec fn Canvas.cell(self, column: Int, row: Int) -> Cell? {
   if 0 <= column - @x < side and 0 <= row - @y < side {
     (row - @y) * side + column - @x
@@ -231,6 +235,7 @@ pub spec fn Canvas.cell(self, column: Int, row: Int) -> Cell? {
   }
 }
 
-pub spec fn pixel(grid: [Label], width: Int, column: Int, row: Int) -> Label {
+// A cell of any grid that's listed row by row, such as a map, a window or a zoomed-out picture.
+pub spec fn grid_label(grid: [Label], width: Int, column: Int, row: Int) -> Label {
   grid.get(row * width + column) else 0
 }
