@@ -1,8 +1,8 @@
 // How a saved map differs from the one before it: rectangles to paint, in patches of one label.
 //
-// A rectangle is at most 8 by 8 cells, or else is a square that lines up with the quadtree. Either
-// kind adds only a little to an index. If any rectangle could be written, a few forged bytes could
-// cut across thousands of leaves, again and again, until memory ran out. What keeps them from
+// A rectangle is a box of at most 8 by 8 cells, or else a square that lines up with the quadtree.
+// Either kind adds only a little to an index. If any rectangle could be written, a few forged bytes
+// could cut across thousands of leaves, again and again, until memory ran out. What keeps them from
 // taking too long to paint is in squares.stet.
 
 part squares, proofs/patch
@@ -17,18 +17,34 @@ import ./sheet { grid_label }
 const frame_side = 256
 type FrameNumber = Int where 0 <= it < 1 << 48
 
-// Gives a label to some rectangles whose top left corners are in one frame. From the lowest byte
-// up, a code has the corner's x and y within the frame, and then the rectangle's shape.
+// Gives a label to some rectangles whose top left corners are in one frame. Each has a code.
 pub data Patch { label: Label, column: FrameNumber, row: FrameNumber, codes: List<u32> }
 pub Patch is Bytes
 
-// A shape below `first_square` is the width less one, plus 8 times the height less one. The rest
-// are squares, whose sides double from 16 cells up to 2^56.
+// What a code holds. From its lowest byte up, it has the corner's x and y within the frame, and
+// then the rectangle's shape.
+data Stroke { x: Int, y: Int, shape: Int }
+
+fn Stroke.of(code: u32) -> Stroke {
+  Stroke {
+    x: code % frame_side,
+    y: code / frame_side % frame_side,
+    shape: code / (frame_side * frame_side),
+  }
+}
+
+fn Stroke.code(self) -> u32 {
+  u32(@x + @y * frame_side + @shape * (frame_side * frame_side))
+}
+
+// A shape below `first_square` is a box: its width less one, plus 8 times its height less one. The
+// rest are squares, whose sides double from `smallest_side` up to 2^56.
 const box_side = 8
+const smallest_side = 2 * box_side
 const first_square = box_side * box_side
 const last_square = first_square + 52
 
-fn is_square(code: u32) -> Bool { code / 65_536 >= first_square }
+fn Stroke.is_square(self) -> Bool { @shape >= first_square }
 
 // Returns the part of a code's rectangle that's on the map, or none if the code isn't valid.
 fn place_of(code: u32, column: FrameNumber, row: FrameNumber, bounds: Rect) -> Rect? {
@@ -37,15 +53,14 @@ fn place_of(code: u32, column: FrameNumber, row: FrameNumber, bounds: Rect) -> R
     place.width > 0 and place.height > 0 and bounds.contains(place)
   }
 
-  x = column * frame_side + Int(code % 256)
-  y = row * frame_side + Int(code / 256 % 256)
-  shape = Int(code / 65_536)
-  if not is_square(code) {
+  stroke = Stroke.of(code)
+  (x, y, shape) = (column * frame_side + stroke.x, row * frame_side + stroke.y, stroke.shape)
+  if not stroke.is_square() {
     return bounds.overlap(Rect { x, y, width: shape % box_side + 1, height: shape / box_side + 1 })
   }
 
   if shape > last_square { return none }
-  side = 16 << (shape - first_square)
+  side = smallest_side << (shape - first_square)
   if x % side != 0 or y % side != 0 { return none }
   bounds.overlap(Rect { x, y, width: side, height: side })
 }
@@ -55,10 +70,10 @@ fn code_of(place: Rect) -> u32 {
   shape = if longest <= box_side {
     place.width - 1 + (place.height - 1) * box_side
   } else {
-    first_square + u64((longest - 1) / 16).bit_width()
+    first_square + u64((longest - 1) / smallest_side).bit_width()
   }
 
-  u32(place.x % frame_side + place.y % frame_side * 256 + shape * 65_536)
+  Stroke { x: place.x % frame_side, y: place.y % frame_side, shape }.code()
 }
 
 // Returns patches that give the transfers' land to its new holders.

@@ -7,7 +7,7 @@ part of patch
 
 // The map is checked in plots that are as wide as the smallest square, by each one's first cell.
 // A forger can change just those cells beforehand, but that takes bytes for every plot.
-const plot_side = 16
+const plot_side = smallest_side
 
 // Returns whether two squares overlap, or one has a plot that begins with the square's own label.
 pub fn has_wasted_square(patches: [Patch], bounds: Rect, grid: [Label]) -> Bool {
@@ -23,7 +23,7 @@ pub fn has_wasted_square(patches: [Patch], bounds: Rect, grid: [Label]) -> Bool 
           <= coats(patches[..done], bounds, spot) + patch.coats(patch.codes[..at], bounds, spot)
       }
 
-      if not is_square(code) { continue }
+      if not Stroke.of(code).is_square() { continue }
 
       // `paint` refuses a code that isn't valid.
       place = place_of(code, patch.column, patch.row, bounds) else continue
