@@ -5,7 +5,7 @@
 // could cut across thousands of leaves, again and again, until memory ran out. What keeps them from
 // taking too long to paint is in squares.stet.
 
-part squares, proofs/patch
+part squares, proofs/patch, proofs/squares
 
 import bytes { Bytes }
 import ./changes { Transfer }
@@ -79,27 +79,23 @@ fn code_of(place: Rect) -> u32 {
 // Returns patches that give the transfers' land to its new holders.
 pub fn patches_for(transfers: [Transfer], bounds: Rect) -> List<Patch> {
   claim are_valid(result, bounds)
-  claim every dot: Dot { have(result, bounds, dot) == is_gained(transfers, dot) }
-  claim every spot: Spot { coats(result, bounds, spot) == gains(transfers, spot) }
+  claim every dot: Dot { coats(result, bounds, dot) == gains(transfers, dot) }
 
   var patches = List<Patch>()
   for at, transfer in transfers {
     invariant are_valid(patches, bounds)
-    invariant every dot: Dot {
-      have(patches, bounds, dot) == is_gained(transfers[..at], dot)
-    }
-
-    invariant every spot: Spot { coats(patches, bounds, spot) == gains(transfers[..at], spot) }
+    invariant every dot: Dot { coats(patches, bounds, dot) == gains(transfers[..at], dot) }
 
     // Lone cells are most of a traced border. In a list by themselves, their codes take two bytes
     // each and not four.
     patches.append(frame_by_frame(transfer.after, transfer.land.filter(is_lone_cell), bounds))
     larger = transfer.land.filter(place => not is_lone_cell(place))
     patches.append(frame_by_frame(transfer.after, larger, bounds))
-    prove every spot: Spot {
-      coats(patches, bounds, spot) == gains(transfers[..at], spot) + count_on(transfer.land, spot)
+    prove every dot: Dot {
+      coats(patches, bounds, dot)
+        == gains(transfers[..at], dot) + land_gains(transfer.after, transfer.land, dot)
     } by {
-      land_is_split(transfer.land, spot)
+      land_is_split(transfer.after, transfer.land, dot)
     }
   }
 
@@ -111,20 +107,14 @@ fn is_lone_cell(place: Rect) -> Bool { place.width == 1 and place.height == 1 }
 // The land is in the tree's order, so each frame's rectangles come together.
 fn frame_by_frame(label: Label, land: [Rect], bounds: Rect) -> List<Patch> {
   claim are_valid(result, bounds)
-  claim every dot: Dot {
-    have(result, bounds, dot) == (dot.label == label and is_on(land, dot))
-  }
-
-  claim every spot: Spot { coats(result, bounds, spot) == count_on(land, spot) }
+  claim every dot: Dot { coats(result, bounds, dot) == land_gains(label, land, dot) }
 
   var patches = List<Patch>()
   for at, place in land {
     invariant are_valid(patches, bounds) and every patch in patches { patch.label == label }
     invariant every dot: Dot {
-      have(patches, bounds, dot) == (dot.label == label and is_on(land[..at], dot))
+      coats(patches, bounds, dot) == land_gains(label, land[..at], dot)
     }
-
-    invariant every spot: Spot { coats(patches, bounds, spot) == count_on(land[..at], spot) }
 
     (column, row) = (FrameNumber(place.x / frame_side), FrameNumber(place.y / frame_side))
     code = code_of(place)
@@ -159,26 +149,10 @@ pub fn paint(patches: [Patch], bounds: Rect, edit grid: [Label]) -> Bool {
 fn Patch.paint(self, bounds: Rect, edit grid: [Label]) -> Bool {
   proved require is_grid(grid, bounds)
   claim result == @is_valid(bounds)
-  claim if result {
-    every x in 0..bounds.width {
-      every y in 0..bounds.height {
-        grid_label(grid, bounds.width, x, y)
-          == if @covers(bounds, x, y) { @label } else { grid_label(old grid, bounds.width, x, y) }
-      }
-    }
-  }
+  claim if result { @has_painted(@codes, grid, old grid, bounds) }
 
   for at, code in @codes {
-    invariant every x in 0..bounds.width {
-      every y in 0..bounds.height {
-        grid_label(grid, bounds.width, x, y)
-          == if @covers_by(at, bounds, x, y) {
-            @label
-          } else {
-            grid_label(old grid, bounds.width, x, y)
-          }
-      }
-    }
+    invariant @has_painted(@codes[..at], grid, old grid, bounds)
 
     place = place_of(code, @column, @row, bounds) else return false
     fill(place, @label, bounds, edit grid)

@@ -7,7 +7,7 @@ import ./archive { Archive, Revision }
 import ./builder { Builder }
 import ./draft { Draft }
 import ./envelope { LoadError }
-import ./patch { Dot, Patch, Spot }
+import ./patch { Dot, Patch }
 
 // Returns bytes for `Atlas.load` or `Builder.resume`. They depend only on the holders and the maps.
 pub fn Atlas.save(self) -> List<u8> {

@@ -18,16 +18,19 @@ pub fn has_wasted_square(patches: [Patch], bounds: Rect, grid: [Label]) -> Bool 
   var is_taken = List.filled(plots_along(bounds.width) * plots_along(bounds.height), false)
   for done, patch in patches {
     for at, code in patch.codes {
-      invariant every spot: Spot {
-        Int(is_taken_at(is_taken, bounds, spot))
-          <= coats(patches[..done], bounds, spot) + patch.coats(patch.codes[..at], bounds, spot)
+      // A plot that's taken has had all the coats that its first cell gets.
+      invariant every dot: Dot {
+        if are_apart(patches, bounds) and is_taken_at(is_taken, bounds, dot.x, dot.y) {
+          coats(patches[..done], bounds, dot) + patch.coats(patch.codes[..at], bounds, dot)
+            >= coats(patches, bounds, dot)
+        }
       }
 
       if not Stroke.of(code).is_square() { continue }
 
       // `paint` refuses a code that isn't valid.
       place = place_of(code, patch.column, patch.row, bounds) else continue
-      proof rectangle_is_counted(patches, done, at, place, bounds)
+      proof coat_is_alone(patches, done, at, place, bounds)
       if not take_plots(place, patch.label, bounds, grid, edit is_taken) { return true }
     }
   }
@@ -49,30 +52,32 @@ fn take_plots(
   proved require place.x % plot_side == 0, place.y % plot_side == 0
   proved require is_taken.size == plots_along(bounds.width) * plots_along(bounds.height)
   claim never panics
-  claim every spot: Spot {
-    if is_taken_at(is_taken, bounds, spot) {
-      is_taken_at(old is_taken, bounds, spot) or place.covers(spot.x, spot.y)
+  claim every dot: Dot {
+    if is_taken_at(is_taken, bounds, dot.x, dot.y) {
+      is_taken_at(old is_taken, bounds, dot.x, dot.y) or place.covers(dot.x, dot.y)
     }
   }
 
-  claim result or any spot: Spot {
-    place.covers(spot.x, spot.y)
-      and (is_taken_at(old is_taken, bounds, spot)
-        or grid_label(grid, bounds.width, spot.x, spot.y) == label)
+  claim result or any dot: Dot {
+    dot.label == label
+      and place.covers(dot.x, dot.y)
+      and (is_taken_at(old is_taken, bounds, dot.x, dot.y)
+        or grid_label(grid, bounds.width, dot.x, dot.y) == label)
   }
 
   for row in place.y / plot_side..plots_along(place.y + place.height) {
     for column in place.x / plot_side..plots_along(place.x + place.width) {
-      invariant every spot: Spot {
-        if is_taken_at(is_taken, bounds, spot) and not is_taken_at(old is_taken, bounds, spot) {
-          place.covers(spot.x, spot.y) and spot.is_before(row, column)
+      invariant every dot: Dot {
+        if is_taken_at(is_taken, bounds, dot.x, dot.y)
+            and not is_taken_at(old is_taken, bounds, dot.x, dot.y) {
+          place.covers(dot.x, dot.y) and is_before_plot(dot.x, dot.y, row, column)
         }
       }
 
-      first = Spot { x: column * plot_side, y: row * plot_side }
+      first = Dot { x: column * plot_side, y: row * plot_side, label }
       plot = row * plots_along(bounds.width) + column
       prove place.covers(first.x, first.y)
-        and is_taken_at(is_taken, bounds, first) == is_taken[plot]
+        and is_taken_at(is_taken, bounds, first.x, first.y) == is_taken[plot]
       if is_taken[plot] or grid[first.y * bounds.width + first.x] == label { return false }
       is_taken[plot] = true
     }

@@ -43,11 +43,7 @@ proof fn patches_lead_on(index: Atlas, map: Size, transfers: [Transfer], patches
 
   require patch.are_valid(patches, bounds)
   require every dot: Dot {
-    patch.have(patches, bounds, dot) == patch.is_gained(transfers, dot)
-  }
-
-  require every cell: Spot {
-    patch.coats(patches, bounds, cell) == patch.gains(transfers, cell)
+    patch.coats(patches, bounds, dot) == patch.gains(transfers, dot)
   }
 
   claim patch.lead_to(patches, bounds, index.map_before(map), index.map_before(map + 1))
@@ -56,49 +52,34 @@ proof fn patches_lead_on(index: Atlas, map: Size, transfers: [Transfer], patches
     changes.is_listed(transfers, probe) == index.has_passed_on(probe, map)
   }
 
-  prove every cell: Spot { patch.gains(transfers, cell) <= 1 } by {
-    before = grid_label(index.map_before(map), bounds.width, cell.x, cell.y)
-    after = grid_label(index.map_before(map + 1), bounds.width, cell.x, cell.y)
-    prove every transfer in transfers {
-      if patch.count_on(transfer.land, cell) > 0 {
-        changes.is_listed(transfers, Probe {
-          x: cell.x,
-          y: cell.y,
-          before: transfer.before,
-          after: transfer.after,
-        })
-      }
-    }
-
-    one_pair_gains(transfers, cell, Probe { x: cell.x, y: cell.y, before, after })
-  }
-
   prove every dot: Dot {
-    before = grid_label(index.map_before(map), bounds.width, dot.x, dot.y)
-    patch.is_gained(transfers, dot)
-      == index.has_passed_on(Probe { x: dot.x, y: dot.y, before, after: dot.label }, map)
+    patch.gains(transfers, dot)
+      == Int(dot.is_new(bounds, index.map_before(map), index.map_before(map + 1)))
   } by {
+    before = grid_label(index.map_before(map), bounds.width, dot.x, dot.y)
     prove every transfer in transfers {
-      if patch.is_on(transfer.land, dot) {
+      if patch.land_gains(transfer.after, transfer.land, dot) > 0 {
         changes.is_listed(transfers, Probe {
           x: dot.x,
           y: dot.y,
           before: transfer.before,
-          after: transfer.after,
+          after: dot.label,
         })
       }
     }
+
+    one_pair_gains(transfers, dot, Probe { x: dot.x, y: dot.y, before, after: dot.label })
   }
 }
 
-// If only one pair of holders' transfers have a cell, counting theirs counts them all.
-proof fn one_pair_gains(transfers: [Transfer], cell: Spot, probe: Probe) {
-  require probe.x == cell.x, probe.y == cell.y
+// If only one pair of holders' transfers give a cell its label, counting theirs counts them all.
+proof fn one_pair_gains(transfers: [Transfer], dot: Dot, probe: Probe) {
+  require probe.x == dot.x, probe.y == dot.y, probe.after == dot.label
   require every transfer in transfers {
-    patch.count_on(transfer.land, cell) == 0 or probe.is_pair(transfer.before, transfer.after)
+    patch.land_gains(transfer.after, transfer.land, dot) == 0 or transfer.before == probe.before
   }
 
-  claim patch.gains(transfers, cell) == changes.count_of(transfers, probe)
+  claim patch.gains(transfers, dot) == changes.count_of(transfers, probe)
 }
 
 proof fn first_map_is_drawn(index: Atlas, grid: [Label]) {
