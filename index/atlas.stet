@@ -1,6 +1,6 @@
 // The finished index, and the questions that an exhibit asks of it.
 
-part overview, saving, proofs/overview, proofs/saving
+part overview, saving, proofs/atlas, proofs/overview, proofs/saving
 
 import ./changes { Transfer }
 import ./draft
@@ -255,14 +255,6 @@ pub spec fn are_labeled(maps: [List<Label>], holders: [Holder]) -> Bool {
   }
 }
 
-proof fn tree_has_cell(index: Atlas, map: Size, x: Size, y: Size) {
-  require map < index.years.size, index.bounds.covers(x, y)
-  claim index.tree.source.has_leaf(geometry.leaf_at(x, y))
-  claim index.maps[map].get(y * index.bounds.width + x) == index.tree.source.label_at(map, x, y)
-
-  draft.sheet_has_cell(index.tree.source, index.maps[map], x, y)
-}
-
 pub spec fn Atlas.has_window(self, place: Rect) -> Bool {
   @bounds.x <= place.x <= place.x + place.width <= @bounds.x + @bounds.width
     and @bounds.y <= place.y <= place.y + place.height <= @bounds.y + @bounds.height
@@ -274,17 +266,5 @@ pub spec fn Atlas.is_excuse(self, problem: QueryError, year: Year, place: Rect) 
     :before_first_map(first) => year < first and first == @years[0]
     :outside_map => not @has_window(place)
     :wrong_cell_count(_) | :scale_below_one => false
-  }
-}
-
-proof fn window_is_supplied(index: Atlas, cells: [Label], year: Year, place: Rect) {
-  require year >= index.years[0], index.has_window(place), cells.size == place.width * place.height
-  require drawing.shows(cells, index.tree.source, index.map_of(year), place)
-  claim every column in 0..place.width {
-    every row in 0..place.height {
-      cells.get(row * place.width + column) == index.supplied(year, place.x + column, place.y + row)
-    }
-  } by {
-    tree_has_cell(index, index.map_of(year), place.x + column, place.y + row)
   }
 }

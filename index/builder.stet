@@ -1,6 +1,6 @@
 // Takes maps one at a time, checks them, and adds them to the tree.
 
-part resuming, proofs/builder
+part promises, resuming, proofs/builder
 
 import ./atlas { Atlas }
 import ./draft { Draft }
