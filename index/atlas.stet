@@ -105,7 +105,9 @@ pub fn Atlas.window(self, year: Year, place: Rect) -> List<Label> fails QueryErr
   claim if fails problem { @is_excuse(problem, year, place) }
   claim if succeeds { @is_window(result, year, place) }
 
-  _ = @map_in(year)
+  // `draw` checks these too, but only a place that's on the map gives a safe size for the cells.
+  // The year goes first, so that both calls give the same reason.
+  @check_year(year)
   @check_place(place)
   var cells = List.filled(place.width * place.height, Label(0))
   @draw(year, place, edit cells)
@@ -199,8 +201,12 @@ fn Atlas.map_in(self, year: Year) -> MapNumber fails QueryError {
   claim succeeds == (year >= @years[0])
   claim if succeeds { result == @map_of(year) }
 
-  if year < @years[0] { fail :before_first_map(@years[0]) }
+  @check_year(year)
   MapNumber(@years.partition_point(supplied => supplied <= year) - 1)
+}
+
+fn Atlas.check_year(self, year: Year) fails QueryError {
+  if year < @years[0] { fail :before_first_map(@years[0]) }
 }
 
 fn Atlas.check_place(self, place: Rect) fails QueryError {

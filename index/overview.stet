@@ -38,7 +38,8 @@ pub fn Atlas.overview(self, year: Year, place: Rect, scale: Int) -> List<Label> 
     disputes_are_kept(self, result, year, place, scale)
   }
 
-  _ = @map_in(year)
+  // The strips can't fail, and an empty picture has none, so everything is checked here.
+  @check_year(year)
   @check_place(place)
   if scale < 1 { fail :scale_below_one }
   (width, height) = (place.width.ceil_div(scale), place.height.ceil_div(scale))

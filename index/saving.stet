@@ -70,6 +70,10 @@ fn Atlas.changes_on(self, map: Size) -> List<Transfer> {
 }
 
 // Returns an atlas that has only label 0 in the year 0, and this one's first map in the year 1.
+//
+// The first map is saved as a change from a blank one, but `changes` only compares two maps of one
+// atlas, and this atlas has none before its first. Asking a second atlas gives the first map's
+// rectangles by the same proved code as every other map's.
 fn Atlas.blank_then_first(self) -> Atlas fails QueryError {
   claim if succeeds {
     result.bounds == @bounds
