@@ -1,4 +1,4 @@
-// An exhibit that makes every call in README.md's table. slow/release.sh releases it.
+// An exhibit that makes every call in README.md. slow/release.sh releases it.
 
 import borders { Atlas, Builder, Label, Rect }
 import io

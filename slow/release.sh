@@ -31,10 +31,11 @@ expect() {
   diff - printed
 }
 
-# Prints README.md's first block in a language.
-first_block() {
-  awk -v fence="\`\`\`$1" 'found && /^```/ { exit } found; $0 == fence { found = 1 }' \
-    "$package/README.md"
+# Prints a block of README.md's nth example: its program, in stet, or the text that it prints.
+example() {
+  awk -v n="$1" -v fence="\`\`\`$2" '
+    /^```/ { count += $0 == "```stet"; found = count == n && $0 == fence; next }
+    found' "$package/README.md"
 }
 
 # A lemma that needs a list's size to fit, and doesn't require that, is only proved on a second try.
@@ -46,8 +47,16 @@ if grep "for values that code can hold" verdict; then
   exit 1
 fi
 
-first_block stet | release example
-first_block text | expect example
+example 1 stet | release example
+example 1 text | expect example
+
+# The other examples are only run. They go in order, since some read what an earlier one saved.
+for n in $(seq 2 "$(grep -c '^```stet$' "$package/README.md")"); do
+  echo "running example $n"
+  example "$n" stet >example/src/main.stet
+  (cd example && stet needs src/main.stet --fix && stet run src/main.stet </dev/null >../printed)
+  example "$n" text | diff - printed
+done
 
 release every_call <"$package/slow/every_call.stet"
 expect every_call <<END
