@@ -109,6 +109,9 @@ pub fn Atlas.window(self, year: Year, place: Rect) -> List<Label> fails QueryErr
   // The year goes first, so that both calls give the same reason.
   @check_year(year)
   @check_place(place)
+
+  // Without this step, the proof that the size fits takes a long search.
+  prove place.width * place.height <= @bounds.width * @bounds.height
   var cells = List.filled(place.width * place.height, Label(0))
   @draw(year, place, edit cells)
   cells
