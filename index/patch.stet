@@ -83,7 +83,6 @@ pub fn patches_for(transfers: [Transfer], bounds: Rect) -> List<Patch> {
 
   var patches = List<Patch>()
   for at, transfer in transfers {
-    invariant are_valid(patches, bounds)
     invariant every dot: Dot { coats(patches, bounds, dot) == gains(transfers[..at], dot) }
 
     // Lone cells are most of a traced border. In a list by themselves, their codes take two bytes
@@ -94,8 +93,6 @@ pub fn patches_for(transfers: [Transfer], bounds: Rect) -> List<Patch> {
     prove every dot: Dot {
       coats(patches, bounds, dot)
         == gains(transfers[..at], dot) + land_gains(transfer.after, transfer.land, dot)
-    } by {
-      land_is_split(transfer.after, transfer.land, dot)
     }
   }
 

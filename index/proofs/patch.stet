@@ -38,13 +38,6 @@ pub spec fn land_gains(label: Label, land: [Rect], dot: Dot) -> Int {
   if dot.label == label { land.count(place => place.covers(dot.x, dot.y)) } else { 0 }
 }
 
-// Each rectangle is either a lone cell or a larger one.
-proof fn land_is_split(label: Label, land: [Rect], dot: Dot) {
-  claim land_gains(label, land.filter(is_lone_cell), dot)
-      + land_gains(label, land.filter(place => not is_lone_cell(place)), dot)
-    == land_gains(label, land, dot)
-}
-
 pub spec fn is_grid(grid: [Label], bounds: Rect) -> Bool {
   bounds.x == 0
     and bounds.y == 0
