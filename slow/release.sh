@@ -1,10 +1,11 @@
 #!/bin/sh
 # Releases exhibits from new projects of their own, by README.md's steps, and runs them.
+# It also runs each of README.md's examples.
 #
 # A release proves the package's claims again, for just the calls that its program makes, and
 # without this folder's proofs/found/. So a proof that only just passes here can fail there.
 #
-# It takes about 4 minutes. `slow/release.sh each` also releases a program for each call by itself,
+# It takes about 6 minutes. `slow/release.sh each` also releases a program for each call by itself,
 # in about 10 more.
 set -eu
 
